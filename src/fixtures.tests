@@ -1,0 +1,21 @@
+// Small inputs for the tests of several modules.
+import ./ascent { Ascent, GapLimit, Reading, Row }
+import ./blend { Blend, Weight }
+import ./units { Height, Metres, Temperature }
+
+pub const gap = GapLimit { height: 100, time: 60s }
+
+// An ascent through these points, which climbs at 5 m/s and drifts 2 m for each metre of height.
+pub fn ascent_through(points: [(Height, Temperature)]) -> Ascent {
+  Ascent("a", points.map(((height, temperature)) => Row {
+    time: Moment.from_ms(height.units / 5),
+    height,
+    reading: Reading { distance: height * 2, temperature },
+  }))
+}
+
+pub fn blend_of(weights: [(Height, F64)]) -> Blend {
+  Blend(weights.map(((source, weight)) => Weight { source, weight }))
+}
+
+pub fn metres(count: Int) -> Metres { Metres.units(count * 1000) }
