@@ -1,0 +1,96 @@
+// Decides, for each of the instrument's heights, whether an ascent can be compared there.
+import ./ascent { Ascent, GapLimit, Sample }
+import ./blend { Blend }
+import ./ground { Scan, Series }
+import ./units { Degrees, Height, Metres }
+
+// One of the instrument's heights. It has no blend if only the ground record names it.
+pub data Level { height: Height, blend: Blend?, series: Series }
+
+pub data Limits { time: Duration, distance: Metres, gap: GapLimit }
+
+pub data Pair { balloon: Sample, blurred: Degrees, ground: Scan }
+
+// If several of these apply, a height is excluded for the first. But if a blend lacks data at
+// several heights, the lowest of them decides which of the last three it is.
+pub table Exclusion  | meaning: Str {
+  no_weights         | "no weights were given for this height"
+  below_launch       | "the balloon's record starts above this height"
+  above_burst        | "the balloon never reached this height"
+  in_gap             | "this height is in a gap in the balloon's record"
+  too_far            | "the balloon had drifted too far away"
+  no_ground_reading  | "the instrument has no reading close enough in time"
+  blend_below_launch | "the weights reach below the start of the balloon's record"
+  blend_in_gap       | "the weights reach into a gap in the balloon's record"
+  blend_above_burst  | "the weights reach above the balloon's highest point"
+}
+
+pub type Outcome = compared(Pair) | excluded(Exclusion)
+
+// The instrument's error, with the detail that it could never see taken out.
+pub fn Pair.bias(self) -> Degrees { @ground.temperature - @blurred }
+
+// What a comparison without blurring would report.
+pub fn Pair.raw_bias(self) -> Degrees { @ground.temperature - @balloon.temperature }
+
+// Returns one outcome for each level, in the same order.
+pub fn pair_levels(ascent: Ascent, levels: [Level], limits: Limits) -> List<Outcome> {
+  claim result.size == levels.size
+
+  // Nothing is extrapolated, either for the height itself or for any height in its blend.
+  claim every i in 0..levels.size {
+    if result[i] is :compared(_) { is_measured(ascent, levels[i], limits.gap) }
+  }
+
+  levels.map(level => Outcome.compared(pair(ascent, level, limits)) catch reason {
+    :excluded(reason)
+  })
+}
+
+spec fn is_measured(ascent: Ascent, level: Level, gap: GapLimit) -> Bool {
+  level.blend is some(blend)
+    and ascent.covers(level.height, gap)
+    and blend.terms.all(term => term.source <= ascent.burst and ascent.covers(term.source, gap))
+}
+
+spec fn is_near(balloon: Sample, scan: Scan, limits: Limits) -> Bool {
+  balloon.distance <= limits.distance and (scan.time - balloon.time).abs() <= limits.time
+}
+
+fn pair(ascent: Ascent, level: Level, limits: Limits) -> Pair {
+  // A height is compared whenever it can be, and only then.
+  claim succeeds
+    == (is_measured(ascent, level, limits.gap)
+      and level.series.scans.any(
+        scan => is_near(ascent.at(level.height, limits.gap), scan, limits)
+      ))
+
+  claim if succeeds {
+    result.balloon == ascent.at(level.height, limits.gap)
+      and level.series.nearest(result.balloon.time) == result.ground
+      and is_near(result.balloon, result.ground, limits)
+  }
+
+  blend = level.blend else fail Exclusion.no_weights
+  balloon = ascent.at(level.height, limits.gap) catch uncovered {
+    fail match uncovered {
+      :below_launch => Exclusion.below_launch
+      :above_burst => Exclusion.above_burst
+      :in_gap => Exclusion.in_gap
+    }
+  }
+
+  if balloon.distance > limits.distance { fail Exclusion.too_far }
+  ground = level.series.nearest(balloon.time) else fail Exclusion.no_ground_reading
+  if (ground.time - balloon.time).abs() > limits.time { fail Exclusion.no_ground_reading }
+
+  blurred = blend.blur(ascent, limits.gap) catch uncovered {
+    fail match uncovered {
+      :below_launch => Exclusion.blend_below_launch
+      :above_burst => Exclusion.blend_above_burst
+      :in_gap => Exclusion.blend_in_gap
+    }
+  }
+
+  Pair { balloon, blurred, ground }
+}
