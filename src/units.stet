@@ -5,7 +5,7 @@ pub type Metres = Decimal(3)
 pub type Degrees = Decimal(3)
 
 // Metres above the ground instrument. Balloons burst far below the top of this range.
-pub type Height = Metres where -10_000 <= it <= 100_000
+pub type Height = Metres where -100_000 <= it <= 100_000
 
 // Metres along the ground from the instrument, which can be half of the way around the Earth.
 pub type Distance = Metres where 0 <= it <= 20_100_000

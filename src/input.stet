@@ -1,0 +1,137 @@
+// Turns the researcher's three files into ascents and levels.
+import ./ascent { Ascent, Reading }
+import ./blend { Blend, Weight }
+import ./ground { Scan, Series }
+import ./pairing { Level }
+import ./rows { Row, each_row, file_error }
+import ./site { Altitude, Latitude, Longitude, Site }
+import ./units { Degrees, Height, Metres, Temperature }
+
+const balloon_columns: [Str] = [
+  "ascent", "time", "altitude_m", "latitude", "longitude", "temperature_c",
+]
+
+const ground_columns: [Str] = ["time", "height_m", "temperature_c"]
+const weights_columns: [Str] = ["height_m", "source_height_m", "weight"]
+
+// Returns the ascents in the order that the file first names them.
+pub fn read_ascents(path: Path, site: Site) -> List<Ascent> {
+  var flights = Map<Text, List<ascent.Row>>()
+  each_row(path, balloon_columns, row => {
+    name = row.text("ascent")
+    if name.is_empty() { fail row.error("ascent", "is missing") }
+    edit flight = flights.get_or_insert(name, [])
+    time = row.time("time")
+    reading = balloon_reading(row, site)
+    if altitude(row) is some(found) {
+      flight.push(ascent.Row { time, height: found - site.altitude, reading })
+    }
+  })
+
+  flights.map((name, flight) => {
+    if flight.is_empty() {
+      fail file_error(path, "ascent {name} has no row with an altitude")
+    }
+
+    sorted = flight.sorted_by(row => row.time)
+    for i in 1..sorted.size {
+      if sorted[i - 1].time == sorted[i].time {
+        fail file_error(path, "ascent {name} has two rows for {sorted[i].time}")
+      }
+    }
+
+    Ascent(name, sorted)
+  })
+}
+
+// Returns a level for each height that either file names, from the lowest up.
+pub fn read_levels(ground_path: Path, weights_path: Path) -> List<Level> {
+  blends = read_blends(weights_path)
+  var scans = read_scans(ground_path)
+  for height, _ in blends { _ = scans.get_or_insert(height, []) }
+
+  scans.keys().sorted().map(height => {
+    found = scans.swap_remove(height) else panic("that's one of its keys")
+    series = Series(found) catch repeated {
+      fail file_error(ground_path, "height {height} m has two readings for {repeated.time}")
+    }
+
+    Level { height, blend: blends.get(height), series }
+  })
+}
+
+fn read_scans(path: Path) -> Map<Height, List<Scan>> {
+  var scans = Map<Height, List<Scan>>()
+  each_row(path, ground_columns, row => {
+    time = row.time("time")
+    edit level = scans.get_or_insert(height(row, "height_m"), [])
+    if temperature(row) is some(found) { level.push(Scan { time, temperature: found }) }
+  })
+
+  scans
+}
+
+fn read_blends(path: Path) -> Map<Height, Blend> {
+  var weights = Map<Height, List<Weight>>()
+  each_row(path, weights_columns, row => {
+    edit level = weights.get_or_insert(height(row, "height_m"), [])
+    level.push(Weight { source: height(row, "source_height_m"), weight: row.number("weight") })
+  })
+
+  var blends = Map<Height, Blend>()
+  for level, given in weights {
+    blends[level] = Blend(given) catch problem {
+      fail file_error(path, match problem {
+        :repeated_source(source) => "height {level} m has two weights for {source} m"
+        :no_positive_sum =>
+          "the weights for height {level} m must have a positive sum, and not nearly cancel"
+      })
+    }
+  }
+
+  blends
+}
+
+// Every value that's present is checked, even if another is missing.
+fn balloon_reading(row: Row, site: Site) -> Reading? {
+  latitude = row.optional_number("latitude").map(number => {
+    Latitude.of(number) else fail row.error("latitude", "must be from -90 to 90")
+  })
+
+  longitude = row.optional_number("longitude").map(number => {
+    Longitude.of(number) else fail row.error("longitude", "must be from -180 to 360")
+  })
+
+  Reading {
+    temperature: try temperature(row),
+    distance: site.distance_to(try latitude, try longitude),
+  }
+}
+
+fn temperature(row: Row) -> Temperature? {
+  number = try row.optional_number("temperature_c")
+  if Degrees.from_float(number, :half_even) is some(degrees)
+      and Temperature.of(degrees) is some(valid) {
+    return valid
+  }
+
+  fail row.error("temperature_c", "must be from -150 to 100, or blank if it's missing")
+}
+
+fn altitude(row: Row) -> Altitude? {
+  number = try row.optional_number("altitude_m")
+  if Metres.from_float(number, :half_even) is some(metres) and Altitude.of(metres) is some(valid) {
+    return valid
+  }
+
+  fail row.error("altitude_m", "must be from -500 to 90000, or blank if it's missing")
+}
+
+fn height(row: Row, column: Str) -> Height {
+  number = row.number(column)
+  if Metres.from_float(number, :half_even) is some(metres) and 0 <= metres <= 100_000 {
+    return metres
+  }
+
+  fail row.error(column, "must be from 0 to 100000")
+}

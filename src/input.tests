@@ -1,0 +1,112 @@
+import system { FakeDisk }
+import ./rows { InputError }
+
+with Fs, Disk, FileInfo, FileControl = FakeDisk.new()
+
+const station = Site { latitude: 50.0, longitude: 8.0, altitude: 100 }
+const noon = "2026-01-15T12:00:00Z"
+
+fn put(name: Str, lines: [Str]) { Fs.files[name] = concat([lines.join("\n"), "\n"]) }
+
+fn ascents_of(lines: [Str]) -> List<Ascent> {
+  put("b.csv", [balloon_columns.join(","), lines.join("\n")])
+  read_ascents("b.csv", station)
+}
+
+fn levels_of(ground_lines: Str, weight_lines: Str) -> List<Level> {
+  put("g.csv", [ground_columns.join(","), ground_lines])
+  put("w.csv", [weights_columns.join(","), weight_lines])
+  read_levels("g.csv", "w.csv")
+}
+
+fn refusal(read: fn() fails InputError) -> Text {
+  read() catch e { return e.message }
+  "accepted"
+}
+
+test "rows are grouped by ascent, put in order of time, and measured from the instrument" {
+  ascents = ascents_of([
+    "b,2026-01-15T13:00:10+01:00,150,50.001,8,-1.5",
+    "a,{noon},100,50,8,3",
+    "b,{noon}, 100 ,50,8,2e0",
+  ])
+  expect ascents.map(found => found.name) == ["b", "a"]
+  expect ascents[0].samples.map(sample => (sample.height, sample.distance, sample.temperature))
+    == [(0, 0, 2), (50, 111.195, -1.5)]
+}
+
+test "a missing value is a dropout" {
+  cells = each(",50,8,1", "110,,8,1", "110,50,,1", "110,50,8,", "110,50,8,NaN")
+  expect ascents_of(["a,{noon},100,50,8,3", "a,2026-01-15T12:00:02Z,{cells}"])[0].samples.size == 1
+}
+
+test "columns are found by name, in a file from a spreadsheet" {
+  put("g.csv", [
+    "\u{feff}note,temperature_c,height_m,time\r",
+    "\"a,\r",
+    "b\",4.5,10,{noon}\r",
+    "\r",
+  ])
+  expect read_scans("g.csv").get(10)?.size == 1
+}
+
+test "a height in either file is a level" {
+  levels = levels_of("{noon},20,1\n{noon},0.0,2\n{noon},30,", "10,0,1\n0,0,1")
+  expect levels.map(level => (level.height, level.blend is not none, level.series.scans.size))
+    == [(0, true, 1), (10, true, 0), (20, false, 1), (30, false, 0)]
+}
+
+test "a damaged balloon record is refused" {
+  (lines, message) = each(
+    ("", "there are no rows of data"),
+    (",{noon},100,50,8,3", "line 2: ascent is missing"),
+    (
+      "a,2026-01-15T12:00:00,100,50,8,3",
+      "line 2: time must be a time with its zone, such as 2026-01-15T11:00:00Z",
+    ),
+    (
+      "a,{noon},-9999,50,8,3",
+      "line 2: altitude_m must be from -500 to 90000, or blank if it's missing",
+    ),
+    ("a,{noon},100,91,8,", "line 2: latitude must be from -90 to 90"),
+    ("a,{noon},100,,-181,3", "line 2: longitude must be from -180 to 360"),
+    (
+      "a,{noon},100,50,8,276.15",
+      "line 2: temperature_c must be from -150 to 100, or blank if it's missing",
+    ),
+    ("a,{noon},100,50,8,inf", "line 2: temperature_c must be a number"),
+    ("a,{noon},,50,8,3", "ascent a has no row with an altitude"),
+    (
+      "a,{noon},100,50,8,3\na,{noon},110,50,8,3",
+      "ascent a has two rows for 2026-01-15T12:00:00.000Z",
+    ),
+    ("a,{noon},100,50,8", "line 2: a row has a different number of cells than the header"),
+    ("\"a,{noon},100,50,8,3", "line 2: a quote isn't closed"),
+  )
+  expect refusal(() => _ = ascents_of([lines])) == "b.csv: {message}"
+}
+
+test "a damaged ground record or table of weights is refused" {
+  (ground_lines, weight_lines, message) = each(
+    ("{noon},-1,1", "0,0,1", "g.csv: line 2: height_m must be from 0 to 100000"),
+    (
+      "{noon},0,1\n{noon},0,2",
+      "0,0,1",
+      "g.csv: height 0.000 m has two readings for 2026-01-15T12:00:00.000Z",
+    ),
+    ("{noon},0,1", "0,0,", "w.csv: line 2: weight is missing"),
+    ("{noon},0,1", "0,5,1\n0,5,1", "w.csv: height 0.000 m has two weights for 5.000 m"),
+    (
+      "{noon},0,1",
+      "0,5,0",
+      "w.csv: the weights for height 0.000 m must have a positive sum, and not nearly cancel",
+    ),
+  )
+  expect refusal(() => _ = levels_of(ground_lines, weight_lines)) == message
+}
+
+test "a missing column or file is refused" {
+  put("g.csv", ["time,height_m,temperature_k", "{noon},0,280"])
+  expect refusal(() => _ = read_scans("g.csv")) == "g.csv: there's no column called temperature_c"
+  expect refusal(() => _ = read_scans("x.csv")) == "x.csv: no such file or folder"
+}
