@@ -1,6 +1,8 @@
 // Small inputs for the tests of several modules.
-import ./ascent { Ascent, GapLimit, Reading, Row }
+import ./ascent { Ascent, GapLimit, Reading, Row, Sample }
 import ./blend { Blend, Weight }
+import ./ground { Scan }
+import ./pairing { Outcome, Pair }
 import ./units { Height, Metres, Temperature }
 
 pub const gap = GapLimit { height: 100, time: 60s }
@@ -19,3 +21,12 @@ pub fn blend_of(weights: [(Height, F64)]) -> Blend {
 }
 
 pub fn metres(count: Int) -> Metres { Metres.units(count * 1000) }
+
+pub fn compared(balloon: Temperature, blurred: Temperature, ground: Temperature) -> Outcome {
+  time = Moment.epoch()
+  :compared(Pair {
+    balloon: Sample { time, height: 0, distance: 0, temperature: balloon },
+    blurred,
+    ground: Scan { time, temperature: ground },
+  })
+}

@@ -4,13 +4,14 @@ import io
 import system
 import ./ascent { GapLimit }
 import ./input
-import ./pairing { Limits, pair_levels }
+import ./pairing { Exclusion, Limits, pair_levels }
 import ./site { Altitude, Latitude, Longitude, Site }
 import ./tables { Comparison }
 import ./units { Metres }
 
 type Length = Metres where it >= 0, "can't be negative"
 type Wait = Duration where it >= 0s, "can't be negative"
+type TableName = bias | heights
 
 // Compares weather balloon ascents with a ground instrument's temperature profiles.
 data Options {
@@ -24,6 +25,7 @@ data Options {
   max_distance: Length = 20_000,  // the farthest that the balloon may have drifted
   max_gap: Length = 100,  // the tallest gap in the balloon's record to interpolate across
   max_gap_time: Wait = 60s,  // the longest gap in the balloon's record to interpolate across
+  csv: TableName = :heights,  // the table to print
 }
 
 Options is cli.Cli {
@@ -35,6 +37,7 @@ Options is cli.Cli {
   altitude as "--altitude METRES"
   max_distance as "--max-distance METRES"
   max_gap as "--max-gap METRES"
+  csv as "--csv"
 }
 
 fn Options.site(self) -> Site {
@@ -57,7 +60,10 @@ fn run(options: Options) -> Text {
     outcomes: pair_levels(ascent, levels, options.limits()),
   })
 
-  tables.heights(levels, comparisons).csv()
+  match options.csv {
+    :bias => tables.bias_by_height(levels, tables.tallies(levels, comparisons), Exclusion.all).csv()
+    :heights => tables.heights(levels, comparisons).csv()
+  }
 }
 
 fn main() -> u8 {

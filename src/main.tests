@@ -61,6 +61,19 @@ test "every height is listed, with its pair or its reason" with scenarios {
   })
 }
 
+test "bias by height counts every ascent at every height" with scenarios {
+  with_tool(() => {
+    write_file("b", "{balloon_csv}\nb,2026-01-15T12:05:00Z,50,-34,151,9")
+    expect run_command("{inputs} --csv bias").stdout.lines()[1..] == [
+      "0,2,0,1.000,0.707,0.000,1.000,0,0,0,0,0,0,0,0,0",
+      "100,1,1,0.000,,2.000,2.000,0,0,1,0,0,0,0,0,0",
+      "200,1,1,-0.250,,-2.000,-2.250,0,0,1,0,0,0,0,0,0",
+      "300,0,2,,,,,0,0,1,0,0,0,0,0,1",
+      "400,0,2,,,,,0,0,2,0,0,0,0,0,0",
+    ]
+  })
+}
+
 test "each limit on pairing is an option" with scenarios {
   with_tool(() => {
     expect statuses("--max-time 10s")
