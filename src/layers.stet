@@ -16,45 +16,59 @@ pub fn Layer.overlaps(self, other: Layer) -> Bool {
   @base.height < other.top.height and other.base.height < @top.height
 }
 
-// Returns the layers in an unbroken profile, whose points are in order of height. A layer runs from
-// its coldest point up to its warmest. Only a fall of `min_rise` ends it, so that noise in a finely
-// sampled profile doesn't cut it into slivers.
-pub fn find_layers(profile: [Point], min_rise: Rise) -> List<Layer> {
-  claim every layer in result { layer.rise() >= min_rise }
+// Whether the profile has both ends of this layer, and is at least `min_rise` warmer at the top.
+pub spec fn Layer.is_in(self, profile: [Point?], min_rise: Rise) -> Bool {
+  profile.has(@base) and profile.has(@top) and @top.temperature - @base.temperature >= min_rise
+}
 
-  var layers = List<Layer>()
-  var base = profile.first() else return layers
-  var top: Point? = none
-  for point in profile {
-    if top is some(warmest) {
-      if point.temperature > warmest.temperature {
-        top = point
-      } else if warmest.temperature - point.temperature >= min_rise {
-        layers.push(Layer { base, top: warmest })
-        (base, top) = (point, none)
+// Returns the layers in a profile whose points are in order of height. A none is a break in the
+// data, which no layer crosses. A layer runs from its coldest point up to its warmest. Only a fall
+// of `min_rise` ends it, so that noise in a finely sampled profile doesn't cut it into slivers.
+pub fn find_layers(profile: [Point?], min_rise: Rise) -> List<Layer> {
+  claim every layer in result { layer.is_in(profile, min_rise) }
+
+  var layers = List<Layer>(), coldest: Point? = none, rising: Layer? = none
+  for entry in profile {
+    invariant every layer in layers { layer.is_in(profile, min_rise) }
+    invariant if rising is some(layer) { layer.is_in(profile, min_rise) }
+    invariant coldest is none or profile.has(coldest)
+
+    if rising is some(layer) and is_ended_by(layer, entry, min_rise) {
+      layers.push(layer)
+      (coldest, rising) = (none, none)
+    }
+
+    if entry is some(point) and coldest is some(base) and point.temperature > base.temperature {
+      is_warmest = if rising is some(layer) {
+        point.temperature > layer.top.temperature
+      } else {
+        true
       }
-    } else if point.temperature <= base.temperature {
-      base = point
-    } else if point.temperature - base.temperature >= min_rise {
-      top = point
+
+      if is_warmest and point.temperature - base.temperature >= min_rise {
+        rising = Layer { base, top: point }
+      }
+    } else {
+      coldest = entry
     }
   }
 
-  if top is some(warmest) { layers.push(Layer { base, top: warmest }) }
+  if rising is some(layer) { layers.push(layer) }
   layers
+}
+
+fn is_ended_by(layer: Layer, entry: Point?, min_rise: Rise) -> Bool {
+  point = entry else return true
+  layer.top.temperature - point.temperature >= min_rise
 }
 
 // Returns the layers in the balloon's own readings. None of them crosses a long gap.
 pub fn balloon_layers(ascent: Ascent, gap: GapLimit, min_rise: Rise) -> List<Layer> {
-  var layers = List<Layer>(), stretch = List<Point>()
+  var profile = List<Point?>()
   for i, sample in ascent.samples {
-    if i > 0 and gap.is_exceeded(ascent.samples[i - 1], sample) {
-      layers.append(find_layers(stretch, min_rise))
-      stretch.clear()
-    }
-
-    stretch.push(Point { height: sample.height, temperature: sample.temperature })
+    if i > 0 and gap.is_exceeded(ascent.samples[i - 1], sample) { profile.push(none) }
+    profile.push(Point { height: sample.height, temperature: sample.temperature })
   }
 
-  layers + find_layers(stretch, min_rise)
+  find_layers(profile, min_rise)
 }

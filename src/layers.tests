@@ -2,7 +2,7 @@ import ./fixtures { ascent_through, gap, metres }
 
 // The temperatures are one metre apart, so a height is also a position in the list.
 fn spans(temperatures: [Degrees], min_rise: Rise = 0.5) -> List<(Int, Int)> {
-  profile = List.filled_by(temperatures.size, i => Point {
+  profile: List<Point?> = List.filled_by(temperatures.size, i => Point {
     height: metres(i),
     temperature: temperatures[i],
   })
