@@ -1,0 +1,81 @@
+import ./fixtures { ascent_through, blend_of, metres }
+import ./ground { Scan, Series }
+import ./pairing { Limits, pair_levels }
+import ./units { Height, Temperature }
+
+const limits = Limits { time: 1h, distance: 100_000, gap: GapLimit { height: 10_000, time: 1h } }
+const criteria = Criteria { min_rise: 0.5, tolerance: 100, max_shift: 300 }
+
+type Points = List<(Height, Temperature)>
+
+// The instrument reports every 100 m from 0 to 2,000 m, apart from a height that it `lacks`. Its
+// weights don't blur, so only what lies between those heights is lost.
+fn findings(balloon: Points, ground: Points, lacks: Height? = none) -> List<Finding> {
+  levels = List.filled_by(21, i => {
+    height = metres(100 * i)
+    scan = Scan {
+      time: Moment.epoch(),
+      temperature: ascent_through(ground).at(height, limits.gap).temperature,
+    }
+
+    Level {
+      height,
+      blend: blend_of([(height, 1.0)]),
+      series: Series(if height == lacks { [] } else { [scan] }),
+    }
+  })
+
+  flight = ascent_through(balloon)
+  judge_layers(flight, limits.gap, levels, pair_levels(flight, levels, limits), criteria)
+}
+
+fn verdicts(balloon: Points, ground: Points, lacks: Height? = none) -> List<Verdict> {
+  findings(balloon, ground, lacks).map(finding => finding.verdict)
+}
+
+fn layer_at(base: Height, top: Height) -> Points { [(0, 10), (base, 5), (top, 8), (3000, 0)] }
+
+const cooling: Points = [(0, 10), (3000, 0)]
+const two_layers: Points = [(0, 10), (500, 5), (600, 8), (800, 5), (900, 8), (3000, 0)]
+
+test "a layer is detected, displaced or missed by how far it has moved" {
+  (shift, verdict) = each(
+    (0, Verdict.detected),
+    (100, Verdict.detected),
+    (-200, Verdict.displaced),
+    (300, Verdict.displaced),
+    (400, Verdict.missed),
+  )
+  found = findings(layer_at(500, 700), layer_at(metres(500 + shift), metres(700 + shift)))
+  expect found.map(finding => finding.verdict) == [verdict]
+  expect found[0].shift() == if verdict == :missed { none } else { metres(shift) }
+}
+
+test "a layer that the instrument overlaps isn't missed, however far off its middle is" {
+  expect verdicts(layer_at(500, 700), layer_at(600, 2000)) == [:displaced]
+}
+
+test "a neighbour's detection doesn't excuse a miss" {
+  expect verdicts(two_layers, layer_at(800, 900)) == [:missed, :detected]
+}
+
+test "a layer that vanishes is too thin, whatever the instrument says" {
+  sliver: Points = [(0, 10), (510, 5), (530, 8), (550, 4), (3000, 0)]
+  expect verdicts(sliver, each(cooling, layer_at(500, 600))) == [:vanished]
+}
+
+test "a sliver inside a missed layer isn't a second miss" {
+  balloon: Points = [(0, 10), (500, 5), (660, 9), (670, 8), (680, 8.6), (690, 8), (3000, 0)]
+  expect verdicts(balloon, cooling) == [:missed, :merged]
+}
+
+test "nothing is called missed or too thin for lack of data" {
+  expect verdicts(layer_at(500, 600), cooling, lacks: each(500, 600)) == [:near_excluded]
+  expect verdicts(layer_at(500, 700), cooling, lacks: each(300, 900)) == [:near_excluded]
+  expect verdicts(layer_at(500, 700), cooling, lacks: each(200, 1000)) == [:missed]
+  expect verdicts(layer_at(2100, 2300), cooling) == [:out_of_range]
+}
+
+test "a layer can be detected beside an excluded height" {
+  expect verdicts(layer_at(500, 900), layer_at(500, 900), lacks: 500) == [:detected]
+}
