@@ -3,15 +3,18 @@ import cli
 import io
 import system
 import ./ascent { GapLimit }
+import ./comparison { compare, tallies }
 import ./input
-import ./pairing { Exclusion, Limits, pair_levels }
+import ./layers { Rise }
+import ./pairing { Exclusion, Limits }
 import ./site { Altitude, Latitude, Longitude, Site }
-import ./tables { Comparison }
+import ./tables
 import ./units { Metres }
+import ./verdicts { Criteria }
 
 type Length = Metres where it >= 0, "can't be negative"
 type Wait = Duration where it >= 0s, "can't be negative"
-type TableName = bias | heights
+type TableName = bias | heights | layers
 
 // Compares weather balloon ascents with a ground instrument's temperature profiles.
 data Options {
@@ -25,8 +28,11 @@ data Options {
   max_distance: Length = 20_000,  // the farthest that the balloon may have drifted
   max_gap: Length = 100,  // the tallest gap in the balloon's record to interpolate across
   max_gap_time: Wait = 60s,  // the longest gap in the balloon's record to interpolate across
+  min_rise: Rise = 0.5,  // the least warming that makes a layer
+  tolerance: Length = 100,  // how far a layer may move and still be detected
+  max_shift: Length = 500,  // how far a layer may move and be displaced, not missed
   csv: TableName = :heights,  // the table to print
-}
+} where tolerance <= max_shift, "--tolerance is more than --max-shift"
 
 Options is cli.Cli {
   balloon as "BALLOON"
@@ -37,6 +43,9 @@ Options is cli.Cli {
   altitude as "--altitude METRES"
   max_distance as "--max-distance METRES"
   max_gap as "--max-gap METRES"
+  min_rise as "--min-rise DEGREES"
+  tolerance as "--tolerance METRES"
+  max_shift as "--max-shift METRES"
   csv as "--csv"
 }
 
@@ -52,17 +61,18 @@ fn Options.limits(self) -> Limits {
   }
 }
 
+fn Options.criteria(self) -> Criteria {
+  Criteria { min_rise: @min_rise, tolerance: @tolerance, max_shift: @max_shift }
+}
+
 fn run(options: Options) -> Text {
   ascents = input.read_ascents(options.balloon.path(), options.site())
   levels = input.read_levels(options.ground.path(), options.weights.path())
-  comparisons = ascents.map(ascent => Comparison {
-    ascent,
-    outcomes: pair_levels(ascent, levels, options.limits()),
-  })
-
+  comparisons = ascents.map(ascent => compare(ascent, levels, options.limits(), options.criteria()))
   match options.csv {
-    :bias => tables.bias_by_height(levels, tables.tallies(levels, comparisons), Exclusion.all).csv()
+    :bias => tables.bias_by_height(levels, tallies(levels, comparisons), Exclusion.all).csv()
     :heights => tables.heights(levels, comparisons).csv()
+    :layers => tables.layer_verdicts(comparisons).csv()
   }
 }
 

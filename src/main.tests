@@ -74,6 +74,24 @@ test "bias by height counts every ascent at every height" with scenarios {
   })
 }
 
+fn layer_rows(options: Str) -> List<Text> {
+  run_command("{inputs} --csv layers {options}").stdout.lines()[1..].map(line => "{line}")
+}
+
+test "layers are listed, and each criterion is an option" with scenarios {
+  with_tool(() => {
+    write_file("g", ground_csv.replace(",100,10", ",100,11"))
+    expect layer_rows("") == ["a,detected,,100,200,6.000,100,200,2.000,0,200,1.250,-50"]
+    expect layer_rows("--tolerance 49")[0].starts_with("a,displaced,")
+    expect layer_rows("--min-rise 1.5")
+      == ["a,not_assessed,nearby heights were excluded,100,200,6.000,100,200,2.000,,,,"]
+    expect layer_rows("--min-rise 1.5 --max-shift 100")[0].starts_with("a,missed,")
+    expect layer_rows("--min-rise 3") == ["a,too_thin,vanishes when blurred,100,200,6.000,,,,,,,"]
+    expect layer_rows("--min-rise 7") == []
+    expect run_command("{inputs} {each("--min-rise 0", "--tolerance 501")}").exit_code == 2
+  })
+}
+
 test "each limit on pairing is an option" with scenarios {
   with_tool(() => {
     expect statuses("--max-time 10s")

@@ -1,14 +1,12 @@
 // The results as tables, which can be written as CSV or lined up for a terminal.
 import csv
-import ./ascent { Ascent }
 import ./bias { Tally }
+import ./comparison { Comparison }
+import ./layers { Layer }
 import ./pairing { Exclusion, Level, Outcome }
 import ./units { Degrees, Metres }
 
 pub data Table { columns: List<Text>, rows: List<List<Text>> = [] }
-
-// An ascent, with an outcome for each level.
-pub data Comparison { ascent: read Ascent, outcomes: List<Outcome> }
 
 // A row that's shorter than the header ends in blanks.
 pub fn Table.csv(self) -> Text {
@@ -23,12 +21,9 @@ pub fn Table.csv(self) -> Text {
 
 pub fn metres(value: Metres) -> Text { value.text().without_trailing_zeros() }
 
-fn optional(value: Degrees?) -> Text { value?.text() else "" }
+pub fn optional_metres(value: Metres?) -> Text { value.map(metres) else "" }
 
-// Returns a tally for each level.
-pub fn tallies(levels: [Level], comparisons: [Comparison]) -> List<Tally> {
-  List.filled_by(levels.size, i => Tally.of(comparisons.map(comparison => comparison.outcomes[i])))
-}
+fn optional(value: Degrees?) -> Text { value?.text() else "" }
 
 // One row for each height, which ends with a count for each of these reasons.
 pub fn bias_by_height(levels: [Level], counted: [Tally], reasons: [Exclusion]) -> Table {
@@ -56,7 +51,7 @@ pub fn bias_by_height(levels: [Level], counted: [Tally], reasons: [Exclusion]) -
 // One row for each height of each ascent.
 pub fn heights(levels: [Level], comparisons: [Comparison]) -> Table {
   var rows = List<List<Text>>()
-  for Comparison { ascent, outcomes } in comparisons {
+  for Comparison { ascent, outcomes, .. } in comparisons {
     for i, outcome in outcomes {
       rows.push([ascent.name, metres(levels[i].height)] + outcome_cells(outcome))
     }
@@ -85,4 +80,30 @@ fn outcome_cells(outcome: Outcome) -> List<Text> {
       "{pair.bias()}",
     ]
   }
+}
+
+// One row for each layer that a balloon found.
+pub fn layer_verdicts(comparisons: [Comparison]) -> Table {
+  var columns: List<Text> = ["ascent", "verdict", "reason"]
+  for view in ["balloon", "blurred", "ground"] {
+    columns += ["{view}_base_m", "{view}_top_m", "{view}_rise_c"]
+  }
+
+  var rows = List<List<Text>>()
+  for Comparison { ascent, findings, .. } in comparisons {
+    for finding in findings {
+      var row: List<Text> = [ascent.name, finding.verdict.word, finding.verdict.reason]
+      row += layer_cells(finding.balloon)
+        + layer_cells(finding.blurred)
+        + layer_cells(finding.ground)
+      rows.push(row + [optional_metres(finding.shift())])
+    }
+  }
+
+  Table { columns: columns + ["shift_m"], rows }
+}
+
+fn layer_cells(layer: Layer?) -> List<Text> {
+  found = layer else return ["", "", ""]
+  [metres(found.base.height), metres(found.top.height), "{found.rise()}"]
 }
