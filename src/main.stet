@@ -7,6 +7,7 @@ import ./comparison { compare, tallies }
 import ./input
 import ./layers { Rise }
 import ./pairing { Exclusion, Limits }
+import ./report
 import ./site { Altitude, Latitude, Longitude, Site }
 import ./tables
 import ./units { Metres }
@@ -31,7 +32,7 @@ data Options {
   min_rise: Rise = 0.5,  // the least warming that makes a layer
   tolerance: Length = 100,  // how far a layer may move and still be detected
   max_shift: Length = 500,  // how far a layer may move and be displaced, not missed
-  csv: TableName = :heights,  // the table to print
+  csv: TableName?,  // print this table as CSV, in place of the report
 } where tolerance <= max_shift, "--tolerance is more than --max-shift"
 
 Options is cli.Cli {
@@ -69,7 +70,9 @@ fn run(options: Options) -> Text {
   ascents = input.read_ascents(options.balloon.path(), options.site())
   levels = input.read_levels(options.ground.path(), options.weights.path())
   comparisons = ascents.map(ascent => compare(ascent, levels, options.limits(), options.criteria()))
-  match options.csv {
+  name =
+    options.csv else return report.write(levels, comparisons, options.limits(), options.criteria())
+  match name {
     :bias => tables.bias_by_height(levels, tallies(levels, comparisons), Exclusion.all).csv()
     :heights => tables.heights(levels, comparisons).csv()
     :layers => tables.layer_verdicts(comparisons).csv()

@@ -41,13 +41,13 @@ fn with_tool(scene: fn()) {
 }
 
 fn statuses(options: Str) -> Text {
-  rows = run_command("{inputs} {options}").stdout.lines()
+  rows = run_command("{inputs} --csv heights {options}").stdout.lines()
   rows[1..].filter_map(row => row.split(',').get(2)).join(" ")
 }
 
 test "every height is listed, with its pair or its reason" with scenarios {
   with_tool(() => {
-    expect run_command(inputs) == CommandResult {
+    expect run_command("{inputs} --csv heights") == CommandResult {
       stdout: """
         ascent,height_m,status,balloon_time,ground_time,distance_m,balloon_c,blurred_c,ground_c,bias_c
         a,0,compared,2026-01-15T12:00:00.000Z,2026-01-15T12:00:30.000Z,0,10.000,10.000,10.500,0.500
@@ -89,6 +89,14 @@ test "layers are listed, and each criterion is an option" with scenarios {
     expect layer_rows("--min-rise 3") == ["a,too_thin,vanishes when blurred,100,200,6.000,,,,,,,"]
     expect layer_rows("--min-rise 7") == []
     expect run_command("{inputs} {each("--min-rise 0", "--tolerance 501")}").exit_code == 2
+  })
+}
+
+test "the report says so when nothing could be compared" with scenarios {
+  with_tool(() => {
+    printed = run_command("{inputs} --max-time 0s --min-rise 7").stdout
+    expect printed.contains("Of 5 heights: 0 compared, 5 excluded.")
+    expect printed.ends_with("0 detected, 0 displaced, 0 missed, 0 too_thin, 0 not_assessed.\n")
   })
 }
 

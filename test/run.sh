@@ -18,7 +18,11 @@ expect_text() {
   grep -qF -- "$2" "$1" || { echo "expected '$2' in $1, but got: $(cat "$1")"; exit 1; }
 }
 
-site='--latitude 50 --longitude 8 --altitude 100'
+example="$(dirname "$0")/../example"
+site='--latitude 52.21 --longitude 14.12 --altitude 110'
+
+expect_exit 0 "$PROGRAM" "$example/balloon.csv" "$example/ground.csv" "$example/weights.csv" $site
+diff "$example/report.txt" out
 
 expect_exit 1 "$PROGRAM" missing missing missing $site
 expect_text err 'no such file or folder'
