@@ -1,6 +1,6 @@
 // Decides which of the balloon's layers survive the blurring. Nothing here looks at a ground
 // temperature, so the instrument's errors can't change what it's expected to see.
-import ./ascent { Ascent, GapLimit }
+import ./ascent { Ascent, GapLimit, Sample }
 import ./blend { Blend }
 import ./layers { Layer, Rise }
 import ./pairing { Level }
@@ -78,19 +78,39 @@ fn measured(ascent: Ascent, height: Height, gap: GapLimit) -> Temperature {
 }
 
 // Returns the ascent with the air outside this layer flattened wherever it warms with height.
+// Colder air above, or warmer air below, is kept only as far as it's sustained. Otherwise a sliver
+// would cancel a deep layer beside it.
 fn without_other_warming(ascent: Ascent, layer: Layer) -> Ascent {
   var samples = ascent.samples
-  for i in 1..samples.size {
-    if samples[i].height > layer.top.height {
-      samples[i].temperature = min(samples[i].temperature, samples[i - 1].temperature)
-    }
+  above = samples.partition_point(sample => sample.height <= layer.top.height)
+  for offset, mean in onward_means(ascent.samples[above..], layer.base.height) {
+    i = above + offset
+    samples[i].temperature = min(max(samples[i].temperature, mean), samples[i - 1].temperature)
   }
 
-  for i in reverse 1..samples.size {
-    if samples[i - 1].height < layer.base.height {
-      samples[i - 1].temperature = max(samples[i - 1].temperature, samples[i].temperature)
-    }
+  base = samples.partition_point(sample => sample.height < layer.base.height)
+  for offset, mean in onward_means(ascent.samples[..base].reversed(), layer.top.height) {
+    i = base - 1 - offset
+    samples[i].temperature = max(min(samples[i].temperature, mean), samples[i + 1].temperature)
   }
 
   Ascent { ..ascent, samples }
+}
+
+// Takes samples that lead away from `origin`. Returns the mean temperature from each one on to
+// twice its distance.
+fn onward_means(samples: [Sample], origin: Height) -> List<Temperature> {
+  var means = List<Temperature>(), end = 0, sum: Degrees = 0
+  for i, sample in samples {
+    reach = (sample.height - origin).abs() * 2
+    while end < samples.size and (samples[end].height - origin).abs() <= reach {
+      sum += samples[end].temperature
+      end += 1
+    }
+
+    means.push(sum.div(end - i, :half_even))
+    sum -= sample.temperature
+  }
+
+  means
 }

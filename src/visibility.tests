@@ -60,6 +60,15 @@ test "a sharp spike doesn't take the credit for the broad layer beside it" {
   expect cold.map(found => (found.0, found.1 is not none)) == [(385, false), (400, true)]
 }
 
+test "a sharp spike doesn't cancel the broad layer above it" {
+  points: List<(Height, Temperature)> = List.filled_by(101, i => {
+    (metres(10 * i), Degrees.units(i.clamp(40, 70) * 200 - i * 60 + if i == 42 { 5000 } else { 0 }))
+  })
+
+  expect forms(points, box()).map(found => (found.0, found.1 is not none))
+    == [(400, false), (430, true)]
+}
+
 test "a ripple that negative weights make out of cooling isn't put down to a distant layer" {
   points: List<(Height, Temperature)> = [(0, 20), (400, 20), (450, 10), (950, 10), (1000, 12)]
   expect forms(points, [(-100, -0.5), (0, 2.0), (100, -0.5)]) == [(950, none)]
