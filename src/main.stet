@@ -10,10 +10,9 @@ import ./pairing { Exclusion, Limits }
 import ./report
 import ./site { Altitude, Latitude, Longitude, Site }
 import ./tables
-import ./units { Metres }
+import ./units { Distance }
 import ./verdicts { Criteria }
 
-type Length = Metres where it >= 0, "can't be negative"
 type Wait = Duration where it >= 0s, "can't be negative"
 type TableName = bias | heights | layers
 
@@ -26,12 +25,12 @@ data Options {
   longitude: Longitude,  // the instrument's longitude, in degrees east
   altitude: Altitude,  // the instrument's altitude above sea level
   max_time: Wait = 10m,  // the longest time between the balloon and a ground reading
-  max_distance: Length = 20_000,  // the farthest that the balloon may have drifted
-  max_gap: Length = 100,  // the tallest gap in the balloon's record to interpolate across
+  max_distance: Distance = 20_000,  // the farthest that the balloon may have drifted
+  max_gap: Distance = 100,  // the tallest gap in the balloon's record to interpolate across
   max_gap_time: Wait = 60s,  // the longest gap in the balloon's record to interpolate across
   min_rise: Rise = 0.5,  // the least warming that makes a layer
-  tolerance: Length = 100,  // how far a layer may move and still be detected
-  max_shift: Length = 500,  // how far a layer may move and be displaced, not missed
+  tolerance: Distance = 100,  // how far a layer may move and still be detected
+  max_shift: Distance = 500,  // how far a layer may move and be displaced, not missed
   csv: TableName?,  // print this table as CSV, in place of the report
 } where tolerance <= max_shift, "--tolerance is more than --max-shift"
 

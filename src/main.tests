@@ -116,6 +116,7 @@ test "each limit on pairing is an option" with scenarios {
 test "bad input exits with 1, and a bad option with 2" with scenarios {
   with_tool(() => {
     expect run_command("{inputs} --max-gap -1").exit_code == 2
+    expect run_command("{inputs} --max-shift 9223372036854775").exit_code == 2
     expect run_command("b g w --latitude 91 --longitude 0 --altitude 0").exit_code == 2
     expect run_command("b g w --latitude 0 --longitude 0").exit_code == 2
 
