@@ -100,6 +100,17 @@ test "the report says so when nothing could be compared" with scenarios {
   })
 }
 
+test "the report counts the layers above the instrument, without listing them" with scenarios {
+  with_tool(() => {
+    write_file("g", "time,height_m,temperature_c\n2026-01-15T12:00:30Z,0,10")
+    write_file("w", "height_m,source_height_m,weight\n0,0,1")
+    expect run_command(inputs).stdout.ends_with(
+      "1 not_assessed.\nAnd 1 above the instrument's highest height, which --csv layers lists.\n"
+    )
+    expect layer_rows("") == ["a,not_assessed,beyond the instrument's heights,100,200,6.000,,,,,,,"]
+  })
+}
+
 test "each limit on pairing is an option" with scenarios {
   with_tool(() => {
     expect statuses("--max-time 10s")

@@ -18,7 +18,7 @@ pub fn write(
     ascents_section(comparisons),
     bias_section(levels, counted, limits),
     exclusions_section(levels, counted),
-    layers_section(comparisons, criteria),
+    layers_section(levels, comparisons, criteria),
   ]
   sections.join("\n")
 }
@@ -75,12 +75,15 @@ fn exclusions_section(levels: [Level], counted: [Tally]) -> Text {
     + lined_up(listing, text_columns: [0, 4])
 }
 
-fn layers_section(comparisons: [Comparison], criteria: Criteria) -> Text {
+// A balloon finds many layers far above the instrument's reach, which are counted but not listed.
+fn layers_section(levels: [Level], comparisons: [Comparison], criteria: Criteria) -> Text {
   var rows = List<List<Text>>(), counts = Map<Text, Int>()
   for verdict in Verdict.all { counts[verdict.word] = 0 }
   for Comparison { ascent, findings, .. } in comparisons {
     for finding in findings {
       counts.increment(finding.verdict.word)
+      is_overhead = levels.all(level => level.height <= finding.balloon.base.height)
+      if finding.verdict == :out_of_range and is_overhead { continue }
       rows.push([
         ascent.name,
         finding.verdict.word,
@@ -93,10 +96,11 @@ fn layers_section(comparisons: [Comparison], criteria: Criteria) -> Text {
     }
   }
 
+  total = counts.values().sum()
   introduction = """
     LAYERS WHERE TEMPERATURE RISES WITH HEIGHT
     A layer warms by {criteria.min_rise} C or more. It's detected within {metres(criteria.tolerance)} m, and displaced within {metres(criteria.max_shift)} m.
-    Of {rows.size.with_noun("layer", "layers")}: {counts.map((word, count) => "{count} {word}").join(", ")}.
+    Of {total.with_noun("layer", "layers")}: {counts.map((word, count) => "{count} {word}").join(", ")}.
 
     """
   listing = Table {
@@ -104,7 +108,13 @@ fn layers_section(comparisons: [Comparison], criteria: Criteria) -> Text {
     rows,
   }
 
-  introduction + lined_up(listing, text_columns: [0, 1, 6])
+  footnote = if total == rows.size {
+    ""
+  } else {
+    "And {total - rows.size} above the instrument's highest height, which --csv layers lists.\n"
+  }
+
+  introduction + lined_up(listing, text_columns: [0, 1, 6]) + footnote
 }
 
 fn describe(layer: Layer?) -> Text {
