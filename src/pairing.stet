@@ -42,6 +42,12 @@ pub fn pair_levels(ascent: Ascent, levels: [Level], limits: Limits) -> List<Outc
     if result[i] is :compared(_) { is_measured(ascent, levels[i], limits.gap) }
   }
 
+  // The outcome holds the pair whenever there is one, so what `pair` claims is true of it.
+  claim every i in 0..levels.size {
+    (result[i] is :compared(_)) == can_compare(ascent, levels[i], limits)
+      and if result[i] is :compared(found) { found == pair(ascent, levels[i], limits) }
+  }
+
   levels.map(level => Outcome.compared(pair(ascent, level, limits)) catch reason {
     :excluded(reason)
   })
@@ -57,13 +63,14 @@ spec fn is_near(balloon: Sample, scan: Scan, limits: Limits) -> Bool {
   balloon.distance <= limits.distance and (scan.time - balloon.time).abs() <= limits.time
 }
 
+spec fn can_compare(ascent: Ascent, level: Level, limits: Limits) -> Bool {
+  is_measured(ascent, level, limits.gap)
+    and level.series.scans.any(scan => is_near(ascent.at(level.height, limits.gap), scan, limits))
+}
+
 fn pair(ascent: Ascent, level: Level, limits: Limits) -> Pair {
   // A height is compared whenever it can be, and only then.
-  claim succeeds
-    == (is_measured(ascent, level, limits.gap)
-      and level.series.scans.any(
-        scan => is_near(ascent.at(level.height, limits.gap), scan, limits)
-      ))
+  claim succeeds == can_compare(ascent, level, limits)
 
   claim if succeeds {
     result.balloon == ascent.at(level.height, limits.gap)
