@@ -21,3 +21,33 @@
    close enough in both time and distance.
 5. An instrument that sees just what its weights say has no bias, and misses no layer.
 6. Damaged input is refused, with the place and the reason. It never turns into a number.
+
+## Other rules
+- The climb is the rows, in order of time, that are at least as high as every earlier row. Of several
+  at one height, the last is used. The launch is the first row, and the burst is the highest.
+- Altitudes aren't screened for glitches, and each ascent name is taken to be one flight. A false
+  high altitude therefore counts as the burst.
+- A step between two readings is a gap if it's too long in either height or time. A dropout just
+  after the launch or just before the burst is a gap too.
+- Time, distance and temperature are interpolated linearly in height. A value that's right on a
+  limit is within it.
+- The limits on time and distance apply to the height being compared, and not to the others in its
+  blend. Distance is measured along the ground.
+- Each height takes its own nearest ground reading, so one profile may draw on several scans. The
+  earlier of two equally near readings wins.
+- Heights are rounded to a millimetre, and temperatures to a thousandth of a degree. A weight of
+  less than half a billionth of its height's sum counts as zero.
+- A height's weights are refused if their sum isn't positive, or is under 1% of the sum of their sizes.
+- Two rows for the same ascent and time, the same ground time and height, or the same pair of
+  heights in the weights are refused. So is a file with no rows.
+- A layer runs from its coldest point to its warmest, and ends when the air has cooled by
+  `--min-rise`, at a gap, or at an excluded height. So nearly even air can lengthen a layer, or join two.
+- The same `--min-rise` applies to the balloon, the blurred balloon and the ground, so a layer that
+  barely survives the blurring can be missed by a hair.
+- A blurred layer stands for the one balloon layer that does most to cause it, which must account
+  for `--min-rise` of it alone. The rest are too thin, even if the instrument reports a layer there.
+- A ground layer that doesn't overlap a blurred one isn't its displaced copy if it overlaps another,
+  or is nearer to another.
+- A miss needs every height compared that's in the blurred layer or within `--max-shift` of its
+  middle. "Too thin" needs every height compared from just below the layer to just above it.
+- A layer that only the instrument reports isn't listed, though it shows in the bias.
