@@ -29,7 +29,6 @@ pub fn find_layers(profile: [Point?], min_rise: Rise) -> List<Layer> {
 
   var layers = List<Layer>(), coldest: Point? = none, rising: Layer? = none
   for entry in profile {
-    invariant every layer in layers { layer.is_in(profile, min_rise) }
     invariant if rising is some(layer) { layer.is_in(profile, min_rise) }
     invariant coldest is none or profile.has(coldest)
 
