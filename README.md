@@ -65,7 +65,7 @@ Proved, for every run that finishes:
 - At each height, the compared and the excluded add up to the number of ascents.
 - A layer is called a miss only if the blurred profile rises by at least `--min-rise` between the two
   compared heights that are reported for it.
-  Deciding which of the balloon's layers caused that rise is only tested.
+  Assembling that profile, and deciding which of the balloon's layers caused the rise, are only tested.
 
 Only tested: reading the files, picking the climb out of a record, distances, the interpolated and
 blurred values, which reason an exclusion gets, the statistics, where layers start and end, the other
