@@ -21,6 +21,7 @@
    close enough in both time and distance.
 5. An instrument that sees just what its weights say has no bias, and misses no layer.
 6. Damaged input is refused, with the place and the reason. It never turns into a number.
+7. A layer that survives the blurring is judged, unless it blurs into one with a layer that is.
 
 ## Other rules
 - The climb is the rows, in order of time, that are at least as high as every earlier row. Of several
@@ -44,8 +45,10 @@
   `--min-rise`, at a gap, or at an excluded height. So nearly even air can lengthen a layer, or join two.
 - The same `--min-rise` applies to the balloon, the blurred balloon and the ground, so a layer that
   barely survives the blurring can be missed by a hair.
-- A blurred layer stands for the one balloon layer that does most to cause it, which must account
-  for `--min-rise` of it alone. The rest are too thin, even if the instrument reports a layer there.
+- A balloon layer survives if the blurred profile rises by `--min-rise` between some two heights of a
+  blurred layer, and would do so without the other layers' warming.
+- A blurred layer stands for the one surviving layer that does most to cause it. The rest are too
+  thin, even if the instrument reports a layer there.
 - A ground layer that doesn't overlap a blurred one isn't its displaced copy if it overlaps another,
   or is nearer to another.
 - A miss needs every height compared that's in the blurred layer or within `--max-shift` of its

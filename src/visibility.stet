@@ -27,12 +27,8 @@ pub fn blurred_forms(
 
   // A layer may cause several, as when an excluded height cuts it in two. It keeps the strongest.
   for blurred in blurred_layers {
-    ends = Ends {
-      base: blend_at(levels, blurred.base.height),
-      top: blend_at(levels, blurred.top.height),
-    }
-
-    effects = fine_layers.map(layer => effect(layer, ends, ascent, gap))
+    blends = blends_in(levels, blurred)
+    effects = fine_layers.map(layer => effect(layer, blends, ascent, gap, min_rise))
     cause = effects.find_max_by(rise => rise) else continue
     if effects[cause] < min_rise { continue }
     if forms[cause] is some(kept) and kept.rise() >= blurred.rise() { continue }
@@ -42,31 +38,43 @@ pub fn blurred_forms(
   forms
 }
 
-// The weights at the two ends of a blurred layer.
-type Ends { base: read Blend, top: read Blend }
-
-fn Ends.rise(self, profile: fn(Height) -> Temperature) -> Degrees {
-  @top.mean(profile) - @base.mean(profile)
+// The weights of each height in a blurred layer, from its base up.
+fn blends_in(levels: [Level], blurred: Layer) -> List<Blend> {
+  levels
+    .filter(level => blurred.base.height <= level.height <= blurred.top.height)
+    .map(level => level.blend else panic("a compared level has weights"))
 }
 
-fn blend_at(levels: [Level], height: Height) -> read Blend {
-  level =
-    levels.first_where(each => each.height == height) else panic("a blurred layer ends at a level")
-  level.blend else panic("a compared level has weights")
+// Returns the most that this layer adds to the blurred profile between any two of these heights, or
+// 0 if that's less than `min_rise`. Trying only the ends isn't enough, since a blurred layer may
+// run on through a small dip, which cancels the rise of a layer on either side of it.
+//
+// It's the smaller of two measures, since each can overstate it. The layer's own warming ignores
+// any cooling that cancels it, as in a spike. And with negative weights, cooling alone can blur
+// into a rise.
+fn effect(layer: Layer, blends: [Blend], ascent: Ascent, gap: GapLimit, min_rise: Rise) -> Degrees {
+  own = blends.map(blend => blend.mean(source => own_temperature(layer, source, ascent, gap)))
+  if own.all(low => own.all(high => high - low < min_rise)) { return 0 }
+
+  isolated = without_other_warming(ascent, layer)
+  alone = blends.map(blend => blend.mean(source => measured(isolated, source, gap)))
+  whole = blends.map(blend => blend.mean(source => measured(ascent, source, gap)))
+  var most: Degrees = 0
+  for high in 0..blends.size {
+    for low in 0..high {
+      rise = min(own[high] - own[low], alone[high] - alone[low])
+      if rise >= min_rise and whole[high] - whole[low] >= min_rise { most = max(most, rise) }
+    }
+  }
+
+  most
 }
 
-// Returns how much of the blurred rise between these ends is this layer's doing. It's the smaller
-// of two measures, since each can overstate it. The layer's own warming ignores any cooling that
-// cancels it, as in a spike. And with negative weights, cooling alone can blur into a rise.
-fn effect(layer: Layer, ends: Ends, ascent: Ascent, gap: GapLimit) -> Degrees {
-  own_warming = ends.rise(source => {
-    measured(ascent, source.clamp(layer.base.height, layer.top.height), gap)
-  })
-
-  if own_warming <= 0 { return own_warming }
-
-  alone = without_other_warming(ascent, layer)
-  min(own_warming, ends.rise(source => measured(alone, source, gap)))
+// The temperature if the air were even below this layer, and even above it.
+fn own_temperature(layer: Layer, height: Height, ascent: Ascent, gap: GapLimit) -> Temperature {
+  if height <= layer.base.height { return layer.base.temperature }
+  if height >= layer.top.height { return layer.top.temperature }
+  measured(ascent, height, gap)
 }
 
 fn measured(ascent: Ascent, height: Height, gap: GapLimit) -> Temperature {

@@ -23,7 +23,7 @@ fn forms(
   profile: List<Point?> = levels.map(level => {
     Point {
       height: level.height,
-      temperature: blend_at(levels, level.height).blur(flight, no_gaps),
+      temperature: (level.blend else panic("it has weights")).blur(flight, no_gaps),
     }
   })
 

@@ -1,0 +1,106 @@
+// Checks which layers are judged, in air that's made from known inversions.
+import random { Rng }
+import ./ascent { Ascent }
+import ./comparison { compare }
+import ./fixtures { ascent_through, blend_of, gap, metres }
+import ./ground { Scan, Series }
+import ./pairing { Level, Limits }
+import ./units { Degrees, Height, Temperature }
+import ./verdicts { Criteria, Finding }
+
+const limits = Limits { time: 1h, distance: 100_000, gap }
+const criteria = Criteria { min_rise: 0.5, tolerance: 100, max_shift: 500 }
+
+// A stretch of air that warms by this many thousandths of a degree, between two heights in metres.
+data Inversion { base: Int, top: Int, warming: Int }
+
+// Readings every 10 m, in air that cools by 6.5 degrees a kilometre outside these inversions.
+fn flight_through(inversions: [Inversion]) -> Ascent {
+  points: List<(Height, Temperature)> = List.filled_by(260, i => {
+    var thousandths = 15_000 - 65 * i
+    for Inversion { base, top, warming } in inversions {
+      climbed = (10 * i).clamp(base, top) - base
+      thousandths += warming * climbed / (top - base) + 65 * climbed / 10
+    }
+
+    (metres(10 * i), Degrees.units(thousandths))
+  })
+
+  ascent_through(points)
+}
+
+// An instrument that reports no layer. It has heights every 100 m, and bell-shaped weights with
+// this standard deviation in metres.
+fn blind_instrument(deviation: Int) -> List<Level> {
+  reach = deviation * 3 / 10
+  List.filled_by(19, i => {
+    height = metres(400 + 100 * i)
+    weights: List<(Height, F64)> = List.filled_by(2 * reach + 1, k => {
+      offset = 10 * (k - reach)
+      (height + metres(offset), (-0.5 * (F64(offset) / F64(deviation)).powi(2)).exp())
+    })
+
+    scan = Scan { time: Moment.epoch(), temperature: 0 }
+    Level { height, blend: blend_of(weights), series: Series([scan]) }
+  })
+}
+
+fn findings(inversions: [Inversion], levels: [Level]) -> List<Finding> {
+  compare(flight_through(inversions), levels, limits, criteria).findings
+}
+
+fn random_inversions(edit rng: Rng) -> List<Inversion> {
+  var inversions = List<Inversion>(), base = 10 * rng.between(60, 80)
+  for _ in 0..rng.between(2, 3) {
+    top = base + 10 * rng.between(1, 30)
+    inversions.push(Inversion { base, top, warming: 100 * rng.between(5, 20) })
+    base = top + 10 * rng.between(8, 25)
+  }
+
+  inversions
+}
+
+test "a second layer nearby doesn't hide a miss" {
+  deep = Inversion { base: 730, top: 1030, warming: 1000 }
+  alone = findings([deep], blind_instrument(30))
+  expect alone.map(finding => finding.verdict) == [:missed]
+  expect (alone[0].blurred?.base.height, alone[0].blurred?.top.height) == (700, 1000)
+
+  // The two blur into one layer, with a dip above 1,000 m that's too small to end it.
+  both = findings([deep, Inversion { base: 1180, top: 1230, warming: 1500 }], blind_instrument(30))
+  expect both.map(finding => finding.verdict) == [:missed, :merged]
+  expect (both[0].blurred?.base.height, both[0].blurred?.top.height) == (700, 1300)
+}
+
+test "a layer that's missed by itself is still part of a miss among others" (seed: u32) {
+  var rng = random.new(seed)
+  for _ in 0..5 {
+    inversions = random_inversions(edit rng)
+    levels = blind_instrument(10 * rng.between(1, 12))
+    misses = findings(inversions, levels)
+      .filter_map(finding => if finding.verdict == :missed { finding.blurred } else { none })
+    for inversion in inversions {
+      alone = findings([inversion], levels)[0].blurred else continue
+
+      // Other layers change how each end is rounded, which can take a thousandth off the rise.
+      if alone.rise() > criteria.min_rise { expect misses.any(miss => miss.overlaps(alone)) }
+    }
+  }
+}
+
+test "a lone layer is missed exactly when the blurred balloon rises" (seed: u32) {
+  var rng = random.new(seed)
+  levels = blind_instrument(10 * rng.between(1, 12))
+  for inversion in random_inversions(edit rng) {
+    flight = flight_through([inversion])
+    comparison = compare(flight, levels, limits, criteria)
+    blurred = comparison.outcomes.map(outcome => {
+      :compared(pair) = outcome else panic("the balloon covers every height")
+      pair.blurred
+    })
+
+    rises = any i in 0..blurred.size { blurred[i..].any(higher => higher - blurred[i] >= 0.5) }
+    expect comparison.findings.map(finding => finding.verdict)
+      == [if rises { :missed } else { :vanished }]
+  }
+}
