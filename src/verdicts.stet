@@ -3,7 +3,7 @@ import ./ascent { Ascent, GapLimit }
 import ./layers { Layer, Point, Rise, balloon_layers, find_layers }
 import ./pairing { Level, Outcome, Pair }
 import ./units { Degrees, Metres }
-import ./visibility { blurred_forms }
+import ./visibility { Fate, fates }
 
 pub data Criteria {
   min_rise: Rise,
@@ -59,8 +59,8 @@ pub fn judge_layers(
   }
 
   fine = balloon_layers(ascent, gap, criteria.min_rise)
-  forms = blurred_forms(ascent, gap, levels, fine, coarse.blurred, criteria.min_rise)
-  List.filled_by(fine.size, i => coarse.judge(fine[i], forms[i], criteria))
+  found = fates(ascent, gap, levels, fine, coarse.blurred, criteria.min_rise)
+  List.filled_by(fine.size, i => coarse.judge(fine[i], found[i], criteria))
 }
 
 fn blurred_profile(levels: [Level], outcomes: [Outcome]) -> List<Point?> {
@@ -75,12 +75,17 @@ fn profile(levels: [Level], outcomes: [Outcome], temperature: fn(Pair) -> Degree
   })
 }
 
-fn Coarse.judge(self, balloon: Layer, form: Layer?, criteria: Criteria) -> Finding {
-  claim result.blurred == form
-  claim if form is none { result.verdict is not (:detected | :displaced | :missed) }
+fn Coarse.judge(self, balloon: Layer, fate: Fate, criteria: Criteria) -> Finding {
+  claim result.blurred == if fate is :becomes(layer) { some(layer) } else { none }
+  claim if fate is not :becomes(_) { result.verdict is not (:detected | :displaced | :missed) }
 
-  blurred = form
-    else return Finding { balloon, blurred: none, ground: none, verdict: @why_unseen(balloon) }
+  :becomes(blurred) = fate else return Finding {
+    balloon,
+    blurred: none,
+    ground: none,
+    verdict: @why_unseen(balloon, fate),
+  }
+
   ground = @counterpart(blurred, criteria.max_shift)
   verdict: Verdict = if ground is some(found) {
     if separation(blurred, found) <= criteria.tolerance { :detected } else { :displaced }
@@ -95,11 +100,15 @@ fn Coarse.judge(self, balloon: Layer, form: Layer?, criteria: Criteria) -> Findi
 }
 
 // A layer is only too thin if the blurred profile is known from below it to above it.
-fn Coarse.why_unseen(self, layer: Layer) -> Verdict {
+fn Coarse.why_unseen(self, layer: Layer, fate: Fate) -> Verdict {
   below = @levels.last_where(level => level.height <= layer.base.height) else return :out_of_range
   above = @levels.first_where(level => level.height >= layer.top.height) else return :out_of_range
   if @has_exclusion(below.height, above.height) { return :near_excluded }
-  if @blurred.any(other => other.overlaps(layer)) { :merged } else { :vanished }
+  if fate == :outweighed or @blurred.any(other => other.overlaps(layer)) {
+    :merged
+  } else {
+    :vanished
+  }
 }
 
 // Returns the instrument's nearest layer that could be this blurred one.

@@ -9,8 +9,14 @@ const criteria = Criteria { min_rise: 0.5, tolerance: 100, max_shift: 300 }
 type Points = List<(Height, Temperature)>
 
 // The instrument reports every 100 m from 0 to 2,000 m, apart from a height that it `lacks`. Its
-// weights don't blur, so only what lies between those heights is lost.
-fn findings(balloon: Points, ground: Points, lacks: Height? = none) -> List<Finding> {
+// weights don't blur, so only what lies between those heights is lost. They may read the air that's
+// some `offset` higher.
+fn findings(
+  balloon: Points,
+  ground: Points,
+  lacks: Height? = none,
+  offset: Height = 0,
+) -> List<Finding> {
   levels = List.filled_by(21, i => {
     height = metres(100 * i)
     scan = Scan {
@@ -20,7 +26,7 @@ fn findings(balloon: Points, ground: Points, lacks: Height? = none) -> List<Find
 
     Level {
       height,
-      blend: blend_of([(height, 1.0)]),
+      blend: blend_of([(height + offset, 1.0)]),
       series: Series(if height == lacks { [] } else { [scan] }),
     }
   })
@@ -78,4 +84,10 @@ test "nothing is called missed or too thin for lack of data" {
 
 test "a layer can be detected beside an excluded height" {
   expect verdicts(layer_at(500, 900), layer_at(500, 900), lacks: 500) == [:detected]
+}
+
+test "a layer that survives isn't said to vanish, even if the weights move it" {
+  balloon: Points = [(0, 10), (700, 5), (820, 8), (840, 7), (900, 9), (3000, 0)]
+  expect findings(balloon, cooling, offset: 400).map(finding => finding.verdict)
+    == [:missed, :merged]
 }

@@ -6,36 +6,49 @@ import ./layers { Layer, Rise }
 import ./pairing { Level }
 import ./units { Degrees, Height, Temperature }
 
-// Returns, for each of the balloon's layers, the blurred layer that it becomes, if there is one.
-// A blurred layer stands for only one of them, the one that does most to cause it. Lying at the
-// same height isn't enough: a sliver inside a broad layer is still invisible, and lopsided weights
-// can move a layer clear of where it was.
-pub fn blurred_forms(
+// What the blurring does to one of the balloon's layers.
+pub type Fate =
+  | washed_out      // it doesn't survive
+  | outweighed      // it survives, but only together with a layer that does more
+  | becomes(Layer)  // this blurred layer stands for it
+
+// Returns the fate of each of the balloon's layers. A blurred layer stands for only one of them,
+// the one that does most to cause it. Lying at the same height isn't enough: a sliver inside a
+// broad layer is still invisible, and lopsided weights can move a layer clear of where it was.
+pub fn fates(
   ascent: Ascent,
   gap: GapLimit,
   levels: [Level],
   fine_layers: [Layer],
   blurred_layers: [Layer],
   min_rise: Rise,
-) -> List<Layer?> {
+) -> List<Fate> {
   claim result.size == fine_layers.size
-  claim every form in result {
-    if form is some(layer) { blurred_layers.has(layer) }
+  claim every fate in result {
+    if fate is :becomes(layer) { blurred_layers.has(layer) }
   }
 
-  var forms: List<Layer?> = List.filled(fine_layers.size, none)
-
-  // A layer may cause several, as when an excluded height cuts it in two. It keeps the strongest.
+  var found = List.filled(fine_layers.size, Fate.washed_out)
   for blurred in blurred_layers {
     blends = blends_in(levels, blurred)
     effects = fine_layers.map(layer => effect(layer, blends, ascent, gap, min_rise))
     cause = effects.find_max_by(rise => rise) else continue
-    if effects[cause] < min_rise { continue }
-    if forms[cause] is some(kept) and kept.rise() >= blurred.rise() { continue }
-    forms[cause] = blurred
+    for i, rise in effects {
+      if rise >= min_rise {
+        found[i] = found[i].surviving_in(blurred, is_cause: i == cause)
+      }
+    }
   }
 
-  forms
+  found
+}
+
+// A layer may cause several, as when an excluded height cuts it in two. It keeps the strongest.
+fn Fate.surviving_in(self, blurred: Layer, is_cause: Bool) -> Fate {
+  match self {
+    :becomes(kept) if not is_cause or kept.rise() >= blurred.rise() => self
+    else => if is_cause { :becomes(blurred) } else { :outweighed }
+  }
 }
 
 // The weights of each height in a blurred layer, from its base up.

@@ -28,9 +28,12 @@ fn forms(
   })
 
   fine = balloon_layers(flight, no_gaps, 0.5)
-  found = blurred_forms(flight, no_gaps, levels, fine, find_layers(profile, 0.5), 0.5)
+  found = fates(flight, no_gaps, levels, fine, find_layers(profile, 0.5), 0.5)
   List.filled_by(fine.size, i => {
-    (fine[i].base.height, found[i].map(form => (form.base.height, form.top.height)))
+    (
+      fine[i].base.height,
+      if found[i] is :becomes(form) { (form.base.height, form.top.height) } else { none },
+    )
   })
 }
 
