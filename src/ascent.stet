@@ -9,7 +9,7 @@ pub data Row { time: Moment, height: Height, reading: Reading? }
 pub data Sample { time: Moment, height: Height, distance: Distance, temperature: Temperature }
 
 pub data Ascent { name: Text, launch: Height, burst: Height, samples: List<Sample> }
-  where is_climb(samples, launch, burst)
+  where launch <= burst and is_climb(samples, launch, burst)
 
 // The longest step between two samples that may be interpolated across.
 pub data GapLimit { height: Metres, time: Duration }
@@ -22,14 +22,59 @@ fn is_climb(samples: [Sample], launch: Height, burst: Height) -> Bool {
     and every i in 1..samples.size { samples[i - 1].height < samples[i].height }
 }
 
+// Whether this row has a reading, and the balloon had never been higher.
+spec fn is_on_the_way_up(rows: [Row], i: Int) -> Bool {
+  0 <= i < rows.size
+    and rows[i].reading is not none
+    and every earlier in 0..i { rows[earlier].height <= rows[i].height }
+}
+
+spec fn Sample.is_from(self, row: Row) -> Bool {
+  row.reading is some(reading)
+    and @time == row.time
+    and @height == row.height
+    and @distance == reading.distance
+    and @temperature == reading.temperature
+}
+
+// Whether one of the samples is from this row's height, and is no older than the row.
+spec fn stands_for(samples: [Sample], row: Row) -> Bool {
+  samples.any(sample => sample.height == row.height and sample.time >= row.time)
+}
+
 // Keeps the readings that were taken on the way up, from rows that are in order of time. That
 // leaves out the fall after the burst, and any dip until the balloon has made up the lost height.
 pub fn Ascent.new(name: Str, rows: [Row]) -> Ascent {
   require not rows.is_empty()
+  proved require every j in 0..rows.size {
+    every i in 0..j { rows[i].time <= rows[j].time }
+  }
+
+  // The launch is the first row, and the burst is the highest.
+  claim result.launch == rows[0].height
+  claim rows.all(row => row.height <= result.burst) and rows.any(row => row.height == result.burst)
+
+  // Every sample is a row of the record, and none is from a dip or from the fall.
+  claim every sample in result.samples {
+    any i in 0..rows.size { is_on_the_way_up(rows, i) and sample.is_from(rows[i]) }
+  }
+
+  // A reading on the way up is only left out for a later one at the same height.
+  claim every i in 0..rows.size {
+    if is_on_the_way_up(rows, i) { stands_for(result.samples, rows[i]) }
+  }
+
+  // Time never runs backwards, which would hide a gap.
+  claim every i in 1..result.samples.size { result.samples[i - 1].time <= result.samples[i].time }
 
   launch = rows[0].height
   var highest = launch, samples = List<Sample>()
-  for row in rows {
+  for at, row in rows {
+    invariant highest == launch or any i in 0..at { rows[i].height == highest }
+    invariant every i in 0..at {
+      if is_on_the_way_up(rows, i) { stands_for(samples, rows[i]) }
+    }
+
     if row.height < highest { continue }
     highest = row.height
     Reading { distance, temperature } = row.reading else continue
@@ -55,10 +100,45 @@ pub spec fn Ascent.covers(self, height: Height, gap: GapLimit) -> Bool {
   }
 }
 
+// Whether `rounded` is a whole number that's as near as can be to `numerator / denominator`.
+pub spec fn is_rounded(rounded: Int, numerator: Int, denominator: Int) -> Bool {
+  -denominator <= 2 * (rounded * denominator - numerator) <= denominator
+}
+
+// Whether this is on the straight line between two samples, to the nearest unit of each quantity.
+spec fn Sample.is_between(self, lower: Sample, upper: Sample) -> Bool {
+  climbed = @height.units - lower.height.units
+  step = upper.height.units - lower.height.units
+  0 < climbed < step
+    and is_rounded(
+      (@time - lower.time).micros(),
+      (upper.time - lower.time).micros() * climbed,
+      step,
+    )
+    and is_rounded(
+      (@distance - lower.distance).units,
+      (upper.distance - lower.distance).units * climbed,
+      step,
+    )
+    and is_rounded(
+      (@temperature - lower.temperature).units,
+      (upper.temperature - lower.temperature).units * climbed,
+      step,
+    )
+}
+
 // Returns when and where the balloon passed this height, and the temperature there.
 pub fn Ascent.at(self, height: Height, gap: GapLimit) -> Sample {
   claim succeeds == @covers(height, gap)
   claim if succeeds { @launch <= height <= @burst and result.height == height }
+  claim (fails Uncovered.below_launch) == (height < @launch)
+  claim (fails Uncovered.above_burst) == (height > @burst)
+
+  // It's the sample at this height, or else it's on the line between those on either side.
+  claim if succeeds {
+    @samples.has(result)
+      or any i in 1..@samples.size { result.is_between(@samples[i - 1], @samples[i]) }
+  }
 
   if height > @burst { fail Uncovered.above_burst }
   if height < @launch { fail Uncovered.below_launch }
@@ -74,6 +154,7 @@ pub fn Ascent.at(self, height: Height, gap: GapLimit) -> Sample {
 
 fn interpolate(lower: Sample, upper: Sample, height: Height) -> Sample {
   require lower.height < height < upper.height
+  claim result.height == height and result.is_between(lower, upper)
   claim min(lower.temperature, upper.temperature)
     <= result.temperature
     <= max(lower.temperature, upper.temperature)
@@ -93,6 +174,7 @@ fn interpolate(lower: Sample, upper: Sample, height: Height) -> Sample {
 fn share(amount: Int, part: Int, whole: Int) -> Int {
   require 0 < part < whole
   claim min(amount, 0) <= result <= max(amount, 0)
+  claim is_rounded(result, amount * part, whole)
 
   amount.mul_div(part, whole, :half_even) else panic("a share is no larger than the amount")
 }

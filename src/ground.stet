@@ -10,6 +10,12 @@ pub data RepeatedTime { time: Moment }
 
 // Takes the scans in any order.
 pub fn Series.new(take scans: List<Scan>) -> Series {
+  // No scan is lost or made up, and only a repeated time is refused.
+  claim if succeeds { is_permutation(result.scans, old scans) }
+  claim succeeds == every j in 0..(old scans).size {
+    every i in 0..j { (old scans)[i].time != (old scans)[j].time }
+  }
+
   scans.sort_by(scan => scan.time)
   for i in 1..scans.size {
     if scans[i - 1].time == scans[i].time { fail RepeatedTime { time: scans[i].time } }
@@ -24,6 +30,12 @@ pub fn Series.nearest(self, time: Moment) -> Scan? {
   claim if result is some(nearest) {
     @scans.has(nearest)
       and every scan in @scans { (nearest.time - time).abs() <= (scan.time - time).abs() }
+  }
+
+  claim if result is some(nearest) {
+    every scan in @scans {
+      if (scan.time - time).abs() == (nearest.time - time).abs() { nearest.time <= scan.time }
+    }
   }
 
   index = @scans.partition_point(scan => scan.time < time)
