@@ -100,6 +100,10 @@ pub spec fn Ascent.covers(self, height: Height, gap: GapLimit) -> Bool {
   }
 }
 
+pub spec fn Ascent.has_gap_at(self, height: Height, gap: GapLimit) -> Bool {
+  @launch <= height <= @burst and not @covers(height, gap)
+}
+
 // Whether `rounded` is a whole number that's as near as can be to `numerator / denominator`.
 pub spec fn is_rounded(rounded: Int, numerator: Int, denominator: Int) -> Bool {
   -denominator <= 2 * (rounded * denominator - numerator) <= denominator

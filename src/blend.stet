@@ -1,5 +1,5 @@
 // How the ground instrument blends many heights into the one that it reports.
-import ./ascent { Ascent, GapLimit }
+import ./ascent { Ascent, GapLimit, Uncovered, is_rounded }
 import ./units { Degrees, Height, Temperature }
 
 // Weights are kept as whole billionths of their sum, so that blending is exact.
@@ -14,6 +14,7 @@ pub data Term { source: Height, billionths: Int }
 
 // The terms are in order of height, and each has some weight.
 pub type Blend { pub readonly terms: List<Term>, total: Int } where total > 0
+  claim @total == @terms.sum(term => term.billionths)
 
 pub type Problem = repeated_source(Height) | no_positive_sum
 
@@ -41,14 +42,39 @@ pub fn Blend.new(weights: [Weight]) -> Blend {
 
 // Returns the weighted mean of a profile, or the profile's failure at the lowest height.
 pub fn Blend.mean<E>(self, profile: fn(Height) -> Temperature fails E) -> Degrees {
+  claim if succeeds {
+    is_rounded(
+      result.units,
+      @terms.sum(term => term.billionths * profile(term.source).units),
+      @total,
+    )
+  }
+
   var sum = 0
   for term in @terms { sum += term.billionths * profile(term.source).units }
   Degrees.units(sum).div(@total, :half_even)
 }
 
+// Whether this is the weighted mean of the balloon's temperatures, to a thousandth of a degree.
+pub spec fn Blend.gives(self, blurred: Degrees, ascent: Ascent, gap: GapLimit) -> Bool {
+  is_rounded(
+    blurred.units,
+    @terms.sum(term => term.billionths * thousandths_at(ascent, term.source, gap)),
+    @terms.sum(term => term.billionths),
+  )
+}
+
+spec fn thousandths_at(ascent: Ascent, height: Height, gap: GapLimit) -> Int {
+  if ascent.at(height, gap) returns sample { sample.temperature.units } else { 0 }
+}
+
 // Returns what the instrument would report if it were looking at the air that the balloon measured.
 pub fn Blend.blur(self, ascent: Ascent, gap: GapLimit) -> Degrees {
   claim succeeds == every term in @terms { ascent.covers(term.source, gap) }
+  claim if succeeds { @gives(result, ascent, gap) }
+  claim if fails Uncovered.below_launch { @terms.any(term => term.source < ascent.launch) }
+  claim if fails Uncovered.above_burst { @terms.any(term => term.source > ascent.burst) }
+  claim if fails Uncovered.in_gap { @terms.any(term => ascent.has_gap_at(term.source, gap)) }
 
   @mean(source => ascent.at(source, gap).temperature)
 }

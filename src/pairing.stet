@@ -48,6 +48,18 @@ pub fn pair_levels(ascent: Ascent, levels: [Level], limits: Limits) -> List<Outc
       and if result[i] is :compared(found) { found == pair(ascent, levels[i], limits) }
   }
 
+  // A pair's blurred value comes from its own level's weights.
+  claim every i in 0..levels.size {
+    if result[i] is :compared(found) {
+      levels[i].blend is some(blend) and blend.gives(found.blurred, ascent, limits.gap)
+    }
+  }
+
+  // The reason that's given for an exclusion is true.
+  claim every i in 0..levels.size {
+    if result[i] is :excluded(reason) { reason.is_true(ascent, levels[i], limits) }
+  }
+
   levels.map(level => Outcome.compared(pair(ascent, level, limits)) catch reason {
     :excluded(reason)
   })
@@ -66,6 +78,23 @@ spec fn is_near(balloon: Sample, scan: Scan, limits: Limits) -> Bool {
 spec fn can_compare(ascent: Ascent, level: Level, limits: Limits) -> Bool {
   is_measured(ascent, level, limits.gap)
     and level.series.scans.any(scan => is_near(ascent.at(level.height, limits.gap), scan, limits))
+}
+
+spec fn Exclusion.is_true(self, ascent: Ascent, level: Level, limits: Limits) -> Bool {
+  blend = level.blend else return self == :no_weights
+  match self {
+    :no_weights => false
+    :below_launch => level.height < ascent.launch
+    :above_burst => level.height > ascent.burst
+    :in_gap => ascent.has_gap_at(level.height, limits.gap)
+    :too_far =>
+      ascent.at(level.height, limits.gap) returns balloon and balloon.distance > limits.distance
+    :no_ground_reading => ascent.at(level.height, limits.gap) returns balloon
+      and level.series.scans.all(scan => (scan.time - balloon.time).abs() > limits.time)
+    :blend_below_launch => blend.terms.any(term => term.source < ascent.launch)
+    :blend_in_gap => blend.terms.any(term => ascent.has_gap_at(term.source, limits.gap))
+    :blend_above_burst => blend.terms.any(term => term.source > ascent.burst)
+  }
 }
 
 fn pair(ascent: Ascent, level: Level, limits: Limits) -> Pair {
