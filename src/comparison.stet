@@ -1,13 +1,14 @@
 // Puts the steps together, for one ascent and for all of them.
 import ./ascent { Ascent }
 import ./bias { Tally }
-import ./pairing { Level, Limits, Outcome, pair_levels }
+import ./pairing { Level, Limits, Outcome, are_ascending, pair_levels }
 import ./verdicts { Criteria, Finding, judge_layers }
 
 // An ascent, with an outcome for each level and a finding for each of its layers.
 pub data Comparison { ascent: read Ascent, outcomes: List<Outcome>, findings: List<Finding> }
 
 pub fn compare(ascent: Ascent, levels: [Level], limits: Limits, criteria: Criteria) -> Comparison {
+  proved require are_ascending(levels)
   claim result.outcomes.size == levels.size
 
   outcomes = pair_levels(ascent, levels, limits)

@@ -2,7 +2,7 @@
 import ./ascent { Ascent, Reading }
 import ./blend { Blend, Weight }
 import ./ground { Scan, Series }
-import ./pairing { Level }
+import ./pairing { Level, are_ascending }
 import ./rows { Row, each_row, file_error }
 import ./site { Altitude, Latitude, Longitude, Site }
 import ./units { Degrees, Height, Metres, Temperature }
@@ -46,18 +46,30 @@ pub fn read_ascents(path: Path, site: Site) -> List<Ascent> {
 
 // Returns a level for each height that either file names, from the lowest up.
 pub fn read_levels(ground_path: Path, weights_path: Path) -> List<Level> {
+  claim if succeeds { are_ascending(result) }
+
   blends = read_blends(weights_path)
   var scans = read_scans(ground_path)
   for height, _ in blends { _ = scans.get_or_insert(height, []) }
 
-  scans.keys().sorted().map(height => {
+  heights = scans.keys().sorted()
+  prove every j in 0..heights.size {
+    every i in 0..j { heights[i] < heights[j] }
+  }
+
+  var levels = List<Level>()
+  for at, height in heights {
+    invariant levels.size == at and every i in 0..at { levels[i].height == heights[i] }
+
     found = scans.swap_remove(height) else panic("that's one of its keys")
     series = Series(found) catch repeated {
       fail file_error(ground_path, "height {height} m has two readings for {repeated.time}")
     }
 
-    Level { height, blend: blends.get(height), series }
-  })
+    levels.push(Level { height, blend: blends.get(height), series })
+  }
+
+  levels
 }
 
 fn read_scans(path: Path) -> Map<Height, List<Scan>> {

@@ -1,4 +1,5 @@
 import ./fixtures { ascent_through, gap, metres }
+import ./units { Temperature }
 
 // The temperatures are one metre apart, so a height is also a position in the list.
 fn spans(temperatures: [Degrees], min_rise: Rise = 0.5) -> List<(Int, Int)> {
@@ -36,11 +37,7 @@ fn is_rising(values: [Small], min_rise: Int) -> Bool {
     and every i in 0..last { values[i..].all(later => values[i] - later < min_rise) }
 }
 
-test "the layers are the rising stretches that aren't part of a larger one" (
-  values: List<Small>,
-  extra: Small,
-) {
-  min_rise = 1 + extra / 2
+fn model_spans(values: [Small], min_rise: Int) -> List<(Int, Int)> {
   var rising = List<(Int, Int)>()
   for base in 0..values.size {
     for top in base + 1..values.size {
@@ -48,8 +45,33 @@ test "the layers are the rising stretches that aren't part of a larger one" (
     }
   }
 
-  largest = rising.filter(
+  rising.filter(
     span => not rising.any(other => other != span and other.0 <= span.0 and span.1 <= other.1)
   )
-  expect spans(values.map(value => Degrees.units(value)), Degrees.units(min_rise)) == largest
+}
+
+test "the layers are the rising stretches that aren't part of a larger one" (
+  values: List<Small>,
+  extra: Small,
+) {
+  min_rise = 1 + extra / 2
+  expect spans(values.map(value => Degrees.units(value)), Degrees.units(min_rise))
+    == model_spans(values, min_rise)
+}
+
+type Run = List<Small> where 1 <= it.size <= 20
+type Runs = List<Run> where 1 <= it.size <= 5
+
+test "each run of readings between gaps has the layers that it would have by itself" (runs: Runs) {
+  var points = List<(Height, Temperature)>(), expected = List<(Height, Height)>()
+  for i, run in runs {
+    start = 200 * i
+    for k, value in run { points.push((metres(start + k), Degrees.units(value))) }
+    for (base, top) in model_spans(run, 2) {
+      expected.push((metres(start + base), metres(start + top)))
+    }
+  }
+
+  found = balloon_layers(ascent_through(points), gap, 0.002)
+  expect found.map(layer => (layer.base.height, layer.top.height)) == expected
 }

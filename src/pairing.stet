@@ -7,6 +7,12 @@ import ./units { Degrees, Height, Metres }
 // One of the instrument's heights. It has no blend if only the ground record names it.
 pub data Level { height: Height, blend: Blend?, series: Series }
 
+pub spec fn are_ascending(levels: [Level]) -> Bool {
+  every j in 0..levels.size {
+    every i in 0..j { levels[i].height < levels[j].height }
+  }
+}
+
 pub data Limits { time: Duration, distance: Metres, gap: GapLimit }
 
 pub data Pair { balloon: Sample, blurred: Degrees, ground: Scan }

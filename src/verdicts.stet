@@ -1,7 +1,7 @@
 // Says what the ground instrument made of each layer that the balloon found.
 import ./ascent { Ascent, GapLimit }
 import ./layers { Layer, Point, Rise, balloon_layers, find_layers }
-import ./pairing { Level, Outcome, Pair }
+import ./pairing { Level, Outcome, Pair, are_ascending }
 import ./units { Degrees, Metres }
 import ./visibility { Fate, fates }
 
@@ -39,23 +39,32 @@ pub fn judge_layers(
   criteria: Criteria,
 ) -> List<Finding> {
   require outcomes.size == levels.size
+  proved require are_ascending(levels)
+
+  // Each layer that's reported is really there, with no gap or excluded height inside it.
+  claim every finding in result { finding.balloon.is_measured(ascent, gap, criteria.min_rise) }
+  claim every finding in result {
+    if finding.blurred is some(layer) {
+      is_shown(layer, :blurred, levels, outcomes, criteria.min_rise)
+    }
+  }
+
+  claim every finding in result {
+    if finding.ground is some(layer) {
+      is_shown(layer, :ground, levels, outcomes, criteria.min_rise)
+    }
+  }
 
   // A miss is always of a layer that's there in the blurred balloon data.
   claim every finding in result {
-    if finding.verdict == :missed {
-      finding.blurred is some(layer)
-        and layer.is_in(blurred_profile(levels, outcomes), criteria.min_rise)
-    }
+    if finding.verdict == :missed { finding.blurred is not none }
   }
 
   coarse = Coarse {
     levels,
     outcomes,
-    blurred: find_layers(blurred_profile(levels, outcomes), criteria.min_rise),
-    ground: find_layers(
-      profile(levels, outcomes, pair => pair.ground.temperature),
-      criteria.min_rise,
-    ),
+    blurred: layers_in(:blurred, levels, outcomes, criteria.min_rise),
+    ground: layers_in(:ground, levels, outcomes, criteria.min_rise),
   }
 
   fine = balloon_layers(ascent, gap, criteria.min_rise)
@@ -63,20 +72,59 @@ pub fn judge_layers(
   List.filled_by(fine.size, i => coarse.judge(fine[i], found[i], criteria))
 }
 
-fn blurred_profile(levels: [Level], outcomes: [Outcome]) -> List<Point?> {
-  profile(levels, outcomes, pair => pair.blurred)
+// The two profiles that there are on the instrument's heights.
+type View = blurred | ground
+
+// Whether both ends of this layer are compared heights with these temperatures, it warms by
+// `min_rise`, and every height inside it was compared too.
+spec fn is_shown(
+  layer: Layer,
+  view: View,
+  levels: [Level],
+  outcomes: [Outcome],
+  min_rise: Rise,
+) -> Bool {
+  outcomes.size == levels.size
+    and layer.base.height < layer.top.height
+    and layer.top.temperature - layer.base.temperature >= min_rise
+    and (any i in 0..levels.size { is_point_of(layer.base, view, levels[i], outcomes[i]) })
+    and (any i in 0..levels.size { is_point_of(layer.top, view, levels[i], outcomes[i]) })
+    and every i in 0..levels.size {
+      if layer.base.height <= levels[i].height <= layer.top.height { outcomes[i] is :compared(_) }
+    }
 }
 
-// The profile breaks at each excluded height.
-fn profile(levels: [Level], outcomes: [Outcome], temperature: fn(Pair) -> Degrees) -> List<Point?> {
-  List.filled_by(levels.size, i => match outcomes[i] {
-    :compared(pair) => Point { height: levels[i].height, temperature: temperature(pair) }
+spec fn is_point_of(point: Point, view: View, level: Level, outcome: Outcome) -> Bool {
+  outcome is :compared(pair)
+    and point.height == level.height
+    and point.temperature == if view == :blurred { pair.blurred } else { pair.ground.temperature }
+}
+
+fn layers_in(view: View, levels: [Level], outcomes: [Outcome], min_rise: Rise) -> List<Layer> {
+  require outcomes.size == levels.size
+  proved require are_ascending(levels)
+  claim every layer in result { is_shown(layer, view, levels, outcomes, min_rise) }
+
+  // The profile breaks at each excluded height.
+  profile: List<Point?> = List.filled_by(levels.size, i => match outcomes[i] {
+    :compared(pair) => Point { height: levels[i].height, temperature: view.temperature(pair) }
     :excluded(_) => none
   })
+
+  find_layers(profile, min_rise)
+}
+
+fn View.temperature(self, pair: Pair) -> Degrees {
+  match self {
+    :blurred => pair.blurred
+    :ground => pair.ground.temperature
+  }
 }
 
 fn Coarse.judge(self, balloon: Layer, fate: Fate, criteria: Criteria) -> Finding {
   claim result.blurred == if fate is :becomes(layer) { some(layer) } else { none }
+  claim result.balloon == balloon
+  claim if result.ground is some(layer) { @ground.has(layer) }
   claim if fate is not :becomes(_) { result.verdict is not (:detected | :displaced | :missed) }
 
   :becomes(blurred) = fate else return Finding {
