@@ -3,7 +3,9 @@ import ./ascent { Ascent, GapLimit, Sample }
 import ./units { Degrees, Height, Metres }
 
 pub data Point { height: Height, temperature: Degrees }
-pub data Layer { base: Point, top: Point }
+
+pub type Layer { pub readonly base: Point, pub readonly top: Point }
+  claim @base.height < @top.height
 
 // The smallest change in temperature that isn't noise.
 pub type Rise = Degrees where it > 0, "must be at least 0.001"
@@ -27,11 +29,9 @@ pub spec fn is_ascending(profile: [Point?]) -> Bool {
 // Whether this is a stretch of the profile with no break in it, which is coldest at its base and
 // warmest at its top, by at least `min_rise`.
 pub spec fn Layer.is_in(self, profile: [Point?], min_rise: Rise) -> Bool {
-  @base.height < @top.height
-    and @top.temperature - @base.temperature >= min_rise
-    and any top in 0..profile.size {
-      any base in 0..top { @spans(profile, base, top) }
-    }
+  @top.temperature - @base.temperature >= min_rise and any top in 0..profile.size {
+    any base in 0..top { @spans(profile, base, top) }
+  }
 }
 
 pub spec fn Layer.spans(self, profile: [Point?], base: Int, top: Int) -> Bool {
@@ -143,8 +143,7 @@ fn is_ended_by(layer: Layer, entry: Point?, min_rise: Rise) -> Bool {
 
 // Whether both ends of this layer are readings, it warms by `min_rise`, and it has no gap in it.
 pub spec fn Layer.is_measured(self, ascent: Ascent, gap: GapLimit, min_rise: Rise) -> Bool {
-  @base.height < @top.height
-    and @top.temperature - @base.temperature >= min_rise
+  @top.temperature - @base.temperature >= min_rise
     and ascent.samples.any(sample => @base.is_from(sample))
     and ascent.samples.any(sample => @top.is_from(sample))
     and every i in 1..ascent.samples.size {

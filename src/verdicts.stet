@@ -85,7 +85,6 @@ spec fn is_shown(
   min_rise: Rise,
 ) -> Bool {
   outcomes.size == levels.size
-    and layer.base.height < layer.top.height
     and layer.top.temperature - layer.base.temperature >= min_rise
     and (any i in 0..levels.size { is_point_of(layer.base, view, levels[i], outcomes[i]) })
     and (any i in 0..levels.size { is_point_of(layer.top, view, levels[i], outcomes[i]) })

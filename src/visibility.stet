@@ -3,7 +3,7 @@
 import ./ascent { Ascent, GapLimit, Sample }
 import ./blend { Blend }
 import ./layers { Layer, Rise }
-import ./pairing { Level }
+import ./pairing { Level, are_ascending }
 import ./units { Degrees, Height, Temperature }
 
 // What the blurring does to one of the balloon's layers.
@@ -11,6 +11,45 @@ pub type Fate =
   | washed_out      // it doesn't survive
   | outweighed      // it survives, but only together with a layer that does more
   | becomes(Layer)  // this blurred layer stands for it
+
+// Whether this layer survives as part of a blurred one, by showing between some two of its heights.
+pub spec fn survives(
+  layer: Layer,
+  blurred: Layer,
+  levels: [Level],
+  ascent: Ascent,
+  gap: GapLimit,
+  min_rise: Rise,
+) -> Bool {
+  any high in 0..levels.size {
+    any low in 0..high {
+      blurred.base.height <= levels[low].height
+        and levels[high].height <= blurred.top.height
+        and levels[low].blend is some(lower)
+        and levels[high].blend is some(upper)
+        and shows_between(layer, lower, upper, ascent, gap, min_rise)
+    }
+  }
+}
+
+// Whether there's a rise from one set of weights to the other, in the air as it was measured, in
+// that air without any other warming, and in the layer's own warming.
+spec fn shows_between(
+  layer: Layer,
+  lower: Blend,
+  upper: Blend,
+  ascent: Ascent,
+  gap: GapLimit,
+  min_rise: Rise,
+) -> Bool {
+  rises(lower, upper, ascent, gap, min_rise)
+    and rises(lower, upper, without_other_warming(ascent, layer), gap, min_rise)
+    and own_mean(layer, upper, ascent, gap) - own_mean(layer, lower, ascent, gap) >= min_rise
+}
+
+spec fn rises(lower: Blend, upper: Blend, air: Ascent, gap: GapLimit, min_rise: Rise) -> Bool {
+  lower.blur(air, gap) returns low and upper.blur(air, gap) returns high and high - low >= min_rise
+}
 
 // Returns the fate of each of the balloon's layers. A blurred layer stands for only one of them,
 // the one that does most to cause it. Lying at the same height isn't enough: a sliver inside a
@@ -23,15 +62,49 @@ pub fn fates(
   blurred_layers: [Layer],
   min_rise: Rise,
 ) -> List<Fate> {
+  proved require are_ascending(levels)
   claim result.size == fine_layers.size
   claim every fate in result {
     if fate is :becomes(layer) { blurred_layers.has(layer) }
   }
 
+  // A layer only becomes a blurred one in which it survives.
+  claim every i, layer in fine_layers {
+    if result[i] is :becomes(blurred) { survives(layer, blurred, levels, ascent, gap, min_rise) }
+  }
+
+  // And it does more there than any layer below it, and no less than any above. So no two share
+  // one.
+  claim every i, layer in fine_layers {
+    if result[i] is :becomes(blurred) {
+      every k, other in fine_layers {
+        lead = effect(layer, blurred, levels, ascent, gap, min_rise)
+          - effect(other, blurred, levels, ascent, gap, min_rise)
+        if k < i { lead > 0 } else { lead >= 0 }
+      }
+    }
+  }
+
+  // Just those that survive nowhere are washed out.
+  claim every i, layer in fine_layers {
+    (result[i] != :washed_out)
+      == any blurred in blurred_layers { survives(layer, blurred, levels, ascent, gap, min_rise) }
+  }
+
+  // Of those that survive together, at least one is followed.
+  claim every blurred in blurred_layers {
+    every layer in fine_layers {
+      if survives(layer, blurred, levels, ascent, gap, min_rise) {
+        any i, other in fine_layers {
+          result[i] is :becomes(_) and survives(other, blurred, levels, ascent, gap, min_rise)
+        }
+      }
+    }
+  }
+
   var found = List.filled(fine_layers.size, Fate.washed_out)
   for blurred in blurred_layers {
-    blends = blends_in(levels, blurred)
-    effects = fine_layers.map(layer => effect(layer, blends, ascent, gap, min_rise))
+    effects = fine_layers.map(layer => effect(layer, blurred, levels, ascent, gap, min_rise))
     cause = effects.find_max_by(rise => rise) else continue
     for i, rise in effects {
       if rise >= min_rise {
@@ -51,13 +124,6 @@ fn Fate.surviving_in(self, blurred: Layer, is_cause: Bool) -> Fate {
   }
 }
 
-// The weights of each height in a blurred layer, from its base up.
-fn blends_in(levels: [Level], blurred: Layer) -> List<Blend> {
-  levels
-    .filter(level => blurred.base.height <= level.height <= blurred.top.height)
-    .map(level => level.blend else panic("a compared level has weights"))
-}
-
 // Returns the most that this layer adds to the blurred profile between any two of these heights, or
 // 0 if that's less than `min_rise`. Trying only the ends isn't enough, since a blurred layer may
 // run on through a small dip, which cancels the rise of a layer on either side of it.
@@ -65,15 +131,41 @@ fn blends_in(levels: [Level], blurred: Layer) -> List<Blend> {
 // It's the smaller of two measures, since each can overstate it. The layer's own warming ignores
 // any cooling that cancels it, as in a spike. And with negative weights, cooling alone can blur
 // into a rise.
-fn effect(layer: Layer, blends: [Blend], ascent: Ascent, gap: GapLimit, min_rise: Rise) -> Degrees {
-  own = blends.map(blend => blend.mean(source => own_temperature(layer, source, ascent, gap)))
+fn effect(
+  layer: Layer,
+  blurred: Layer,
+  levels: [Level],
+  ascent: Ascent,
+  gap: GapLimit,
+  min_rise: Rise,
+) -> Degrees {
+  proved require are_ascending(levels)
+  claim (result >= min_rise) == survives(layer, blurred, levels, ascent, gap, min_rise)
+
+  first = levels.partition_point(level => level.height < blurred.base.height)
+  end = levels.partition_point(level => level.height <= blurred.top.height)
+  inside = levels[first..end]
+  own = inside.map(level => own_mean(layer, weights(level), ascent, gap))
   if own.all(low => own.all(high => high - low < min_rise)) { return 0 }
 
   isolated = without_other_warming(ascent, layer)
-  alone = blends.map(blend => blend.mean(source => measured(isolated, source, gap)))
-  whole = blends.map(blend => blend.mean(source => measured(ascent, source, gap)))
+  alone = inside.map(level => blur(level, isolated, gap))
+  whole = inside.map(level => blur(level, ascent, gap))
+  greatest_rise(own, alone, whole, min_rise)
+}
+
+fn greatest_rise(own: [Degrees], alone: [Degrees], whole: [Degrees], min_rise: Rise) -> Degrees {
+  require own.size == alone.size == whole.size
+  claim (result >= min_rise) == any high in 0..own.size {
+    any low in 0..high {
+      own[high] - own[low] >= min_rise
+        and alone[high] - alone[low] >= min_rise
+        and whole[high] - whole[low] >= min_rise
+    }
+  }
+
   var most: Degrees = 0
-  for high in 0..blends.size {
+  for high in 0..own.size {
     for low in 0..high {
       rise = min(own[high] - own[low], alone[high] - alone[low])
       if rise >= min_rise and whole[high] - whole[low] >= min_rise { most = max(most, rise) }
@@ -83,34 +175,75 @@ fn effect(layer: Layer, blends: [Blend], ascent: Ascent, gap: GapLimit, min_rise
   most
 }
 
-// The temperature if the air were even below this layer, and even above it.
+fn weights(level: Level) -> read Blend { level.blend else panic("a compared level has weights") }
+
+fn blur(level: Level, air: Ascent, gap: GapLimit) -> Degrees {
+  weights(level).blur(air, gap) catch _ { panic("a compared blend has no gap in it") }
+}
+
+// Blurs this layer as if the air were even below it, and even above it.
+fn own_mean(layer: Layer, blend: Blend, ascent: Ascent, gap: GapLimit) -> Degrees {
+  blend.mean(source => own_temperature(layer, source, ascent, gap))
+}
+
 fn own_temperature(layer: Layer, height: Height, ascent: Ascent, gap: GapLimit) -> Temperature {
   if height <= layer.base.height { return layer.base.temperature }
   if height >= layer.top.height { return layer.top.temperature }
-  measured(ascent, height, gap)
+  sample = ascent.at(height, gap) catch _ { panic("a layer has no gap in it") }
+  sample.temperature
 }
 
-fn measured(ascent: Ascent, height: Height, gap: GapLimit) -> Temperature {
-  sample = ascent.at(height, gap) catch _ {
-    panic("no layer and no compared blend has a gap in it")
+spec fn only_warms_in(samples: [Sample], layer: Layer) -> Bool {
+  every i in 1..samples.size {
+    if samples[i - 1].height < layer.base.height or samples[i].height > layer.top.height {
+      samples[i].temperature <= samples[i - 1].temperature
+    }
   }
-
-  sample.temperature
 }
 
 // Returns the ascent with the air outside this layer flattened wherever it warms with height.
 // Colder air above, or warmer air below, is kept only as far as it's sustained. Otherwise a sliver
 // would cancel a deep layer beside it.
 fn without_other_warming(ascent: Ascent, layer: Layer) -> Ascent {
+  claim result.samples.size == ascent.samples.size
+  claim every i, sample in ascent.samples {
+    // Only temperatures change, and none inside the layer.
+    result.samples[i] == Sample { ..sample, temperature: result.samples[i].temperature }
+      and if layer.base.height <= sample.height <= layer.top.height { result.samples[i] == sample }
+  }
+
+  // No other warming is left, for this layer to be credited with.
+  claim only_warms_in(result.samples, layer)
+
+  // If there was none, the air is left as it was, with all of its cooling.
+  claim if only_warms_in(ascent.samples, layer) { result.samples == ascent.samples }
+
   var samples = ascent.samples
   above = samples.partition_point(sample => sample.height <= layer.top.height)
+  prove every k, sample in ascent.samples { (k < above) == (sample.height <= layer.top.height) }
   for offset, mean in onward_means(ascent.samples[above..], layer.base.height) {
+    invariant every k in 0..above { samples[k] == ascent.samples[k] }
+    invariant every k in max(above, 1)..above + offset {
+      samples[k].temperature <= samples[k - 1].temperature
+    }
+
+    invariant if only_warms_in(ascent.samples, layer) { samples == ascent.samples }
+
     i = above + offset
     samples[i].temperature = min(max(samples[i].temperature, mean), samples[i - 1].temperature)
   }
 
-  base = samples.partition_point(sample => sample.height < layer.base.height)
+  spec flattened = samples
+  base = ascent.samples.partition_point(sample => sample.height < layer.base.height)
+  prove every k, sample in ascent.samples { (k < base) == (sample.height < layer.base.height) }
   for offset, mean in onward_means(ascent.samples[..base].reversed(), layer.top.height) {
+    invariant every k in base..samples.size { samples[k] == flattened[k] }
+    invariant every k in base - offset + 1..min(base + 1, samples.size) {
+      samples[k].temperature <= samples[k - 1].temperature
+    }
+
+    invariant if only_warms_in(ascent.samples, layer) { samples == ascent.samples }
+
     i = base - 1 - offset
     samples[i].temperature = max(min(samples[i].temperature, mean), samples[i + 1].temperature)
   }
@@ -118,20 +251,53 @@ fn without_other_warming(ascent: Ascent, layer: Layer) -> Ascent {
   Ascent { ..ascent, samples }
 }
 
+// A mean is on the same side of the first temperature as the rest are, if they're all on one side.
+spec fn is_plausible(mean: Temperature, samples: [Sample]) -> Bool {
+  first = samples.first() else return false
+  (if samples.all(sample => sample.temperature <= first.temperature) { mean <= first.temperature })
+    and if samples.all(sample => sample.temperature >= first.temperature) {
+      mean >= first.temperature
+    }
+}
+
 // Takes samples that lead away from `origin`. Returns the mean temperature from each one on to
 // twice its distance.
 fn onward_means(samples: [Sample], origin: Height) -> List<Temperature> {
+  claim result.size == samples.size
+  claim every i, mean in result { is_plausible(mean, samples[i..]) }
+
   var means = List<Temperature>(), end = 0, sum: Degrees = 0
   for i, sample in samples {
+    invariant i <= end <= samples.size
+      and sum.units == samples[i..end].sum(each => each.temperature.units)
+    invariant means.size == i and every k in 0..i { is_plausible(means[k], samples[k..]) }
+
     reach = (sample.height - origin).abs() * 2
     while end < samples.size and (samples[end].height - origin).abs() <= reach {
+      invariant i <= end <= samples.size
+        and sum.units == samples[i..end].sum(each => each.temperature.units)
+
       sum += samples[end].temperature
       end += 1
     }
 
-    means.push(sum.div(end - i, :half_even))
+    proof sum_is_bounded(samples[i..end], sample.temperature.units)
+    mean = sum.div(end - i, :half_even)
+    prove is_plausible(mean, samples[i..])
+    means.push(mean)
     sum -= sample.temperature
   }
 
   means
+}
+
+proof fn sum_is_bounded(samples: [Sample], bound: Int) {
+  spec total = samples.sum(sample => sample.temperature.units)
+  claim if samples.all(sample => sample.temperature.units <= bound) {
+    total <= bound * samples.size
+  }
+
+  claim if samples.all(sample => sample.temperature.units >= bound) {
+    total >= bound * samples.size
+  }
 }
