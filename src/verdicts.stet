@@ -2,13 +2,13 @@
 import ./ascent { Ascent, GapLimit }
 import ./layers { Layer, Point, Rise, balloon_layers, find_layers }
 import ./pairing { Level, Outcome, Pair, are_ascending }
-import ./units { Degrees, Metres }
-import ./visibility { Fate, fates }
+import ./units { Degrees, Distance, Metres }
+import ./visibility { Fate, fates, survives }
 
 pub data Criteria {
   min_rise: Rise,
-  tolerance: Metres,  // a layer whose middle has moved further than this is displaced
-  max_shift: Metres,  // and beyond this it's another layer, unless the two overlap
+  tolerance: Distance,  // a layer whose middle has moved further than this is displaced
+  max_shift: Distance,  // and beyond this it's another layer, unless the two overlap
 }
 
 pub table Verdict | word: Str      | reason: Str {
@@ -29,6 +29,18 @@ pub fn Finding.shift(self) -> Metres? { (try @ground).middle() - (try @blurred).
 
 // The layers on the instrument's heights, among those that were compared.
 type Coarse { levels: [Level], outcomes: [Outcome], blurred: List<Layer>, ground: List<Layer> }
+
+fn Coarse.new(levels: [Level], outcomes: [Outcome], min_rise: Rise) -> Coarse {
+  require outcomes.size == levels.size
+  proved require are_ascending(levels)
+
+  Coarse {
+    levels,
+    outcomes,
+    blurred: layers_in(:blurred, levels, outcomes, min_rise),
+    ground: layers_in(:ground, levels, outcomes, min_rise),
+  }
+}
 
 // Returns a finding for each of the balloon's layers, from the lowest up.
 pub fn judge_layers(
@@ -55,18 +67,32 @@ pub fn judge_layers(
     }
   }
 
-  // A miss is always of a layer that's there in the blurred balloon data.
+  // Every layer that the balloon found gets one verdict, and has earned it.
+  spec seen = Coarse(levels, outcomes, criteria.min_rise)
+  claim result.map(finding => finding.balloon) == balloon_layers(ascent, gap, criteria.min_rise)
+  claim every finding in result { seen.supports(finding, criteria) }
+
+  // A layer that disappears under the blurring is never detected, displaced or missed.
   claim every finding in result {
-    if finding.verdict == :missed { finding.blurred is not none }
+    if finding.verdict is :detected | :displaced | :missed {
+      finding.blurred is some(blurred)
+        and survives(finding.balloon, blurred, levels, ascent, gap, criteria.min_rise)
+    }
   }
 
-  coarse = Coarse {
-    levels,
-    outcomes,
-    blurred: layers_in(:blurred, levels, outcomes, criteria.min_rise),
-    ground: layers_in(:ground, levels, outcomes, criteria.min_rise),
+  // One that survives isn't said to vanish, and either it's followed or one that it blurs into is.
+  claim every blurred in seen.blurred {
+    every finding in result {
+      if survives(finding.balloon, blurred, levels, ascent, gap, criteria.min_rise) {
+        finding.verdict != :vanished and any other in result {
+          other.blurred is not none
+            and survives(other.balloon, blurred, levels, ascent, gap, criteria.min_rise)
+        }
+      }
+    }
   }
 
+  coarse = Coarse(levels, outcomes, criteria.min_rise)
   fine = balloon_layers(ascent, gap, criteria.min_rise)
   found = fates(ascent, gap, levels, fine, coarse.blurred, criteria.min_rise)
   List.filled_by(fine.size, i => coarse.judge(fine[i], found[i], criteria))
@@ -120,11 +146,67 @@ fn View.temperature(self, pair: Pair) -> Degrees {
   }
 }
 
+// Whether the finding has what its verdict calls for.
+spec fn Coarse.supports(self, finding: Finding, criteria: Criteria) -> Bool {
+  blurred = finding.blurred
+    else return finding.ground is none and match finding.verdict {
+      :detected | :displaced | :missed => false
+      :vanished | :merged => @is_compared_across(finding.balloon)
+      :near_excluded => not @is_compared_across(finding.balloon)
+      :out_of_range => @levels.all(level => level.height > finding.balloon.base.height)
+        or @levels.all(level => level.height < finding.balloon.top.height)
+    }
+
+  if finding.ground is some(ground) {
+    @could_be(ground, blurred, criteria)
+      and (every other in @ground {
+        if @could_be(other, blurred, criteria) {
+          separation(blurred, ground) <= separation(blurred, other)
+        }
+      })
+      and finding.verdict
+        == if separation(blurred, ground) <= criteria.tolerance {
+          Verdict.detected
+        } else {
+          Verdict.displaced
+        }
+  } else {
+    is_known = @is_compared(blurred.base.height, blurred.top.height)
+      and @is_compared(blurred.middle() - criteria.max_shift, blurred.middle() + criteria.max_shift)
+    not @ground.any(ground => @could_be(ground, blurred, criteria))
+      and finding.verdict == if is_known { Verdict.missed } else { Verdict.near_excluded }
+  }
+}
+
+// Whether the instrument's layer overlaps this blurred one, or is near it and belongs to no other.
+spec fn Coarse.could_be(self, ground: Layer, blurred: Layer, criteria: Criteria) -> Bool {
+  ground.overlaps(blurred)
+    or (separation(blurred, ground) <= criteria.max_shift and every other in @blurred {
+      not other.overlaps(ground) and separation(other, ground) >= separation(blurred, ground)
+    })
+}
+
+spec fn Coarse.is_compared(self, low: Metres, high: Metres) -> Bool {
+  every i in 0..@levels.size {
+    if low <= @levels[i].height <= high { @outcomes.get(i) is some(:compared(_)) }
+  }
+}
+
+spec fn Coarse.is_compared_across(self, layer: Layer) -> Bool {
+  any below in @levels {
+    below.height <= layer.base.height and any above in @levels {
+      above.height >= layer.top.height and @is_compared(below.height, above.height)
+    }
+  }
+}
+
 fn Coarse.judge(self, balloon: Layer, fate: Fate, criteria: Criteria) -> Finding {
+  proved require are_ascending(@levels) and @outcomes.size == @levels.size
+  claim @supports(result, criteria)
+  claim if result.verdict == :vanished { fate == :washed_out }
   claim result.blurred == if fate is :becomes(layer) { some(layer) } else { none }
   claim result.balloon == balloon
   claim if result.ground is some(layer) { @ground.has(layer) }
-  claim if fate is not :becomes(_) { result.verdict is not (:detected | :displaced | :missed) }
 
   :becomes(blurred) = fate else return Finding {
     balloon,
