@@ -1,7 +1,8 @@
 // Puts the steps together, for one ascent and for all of them.
 import ./ascent { Ascent }
 import ./bias { Tally }
-import ./pairing { Level, Limits, Outcome, are_ascending, pair_levels }
+import ./layers { Point }
+import ./pairing { Exclusion, Level, Limits, Outcome, are_ascending, pair_levels }
 import ./verdicts { Criteria, Finding, judge_layers }
 
 // An ascent, with an outcome for each level and a finding for each of its layers.
@@ -11,9 +12,31 @@ pub fn compare(ascent: Ascent, levels: [Level], limits: Limits, criteria: Criter
   proved require are_ascending(levels)
   claim result.outcomes.size == levels.size
 
+  // So what's claimed of those two steps is true of the comparison.
+  claim result.outcomes == pair_levels(ascent, levels, limits)
+  claim result.findings == judge_layers(ascent, limits.gap, levels, result.outcomes, criteria)
+
+  // A miss is of a rise that the instrument's own weights make out of the balloon's readings.
+  claim every finding in result.findings {
+    if finding.verdict == :missed {
+      finding.blurred is some(layer)
+        and layer.top.temperature - layer.base.temperature >= criteria.min_rise
+        and is_blurred_from(layer.base, ascent, levels, limits)
+        and is_blurred_from(layer.top, ascent, levels, limits)
+    }
+  }
+
   outcomes = pair_levels(ascent, levels, limits)
   findings = judge_layers(ascent, limits.gap, levels, outcomes, criteria)
   Comparison { ascent, outcomes, findings }
+}
+
+spec fn is_blurred_from(point: Point, ascent: Ascent, levels: [Level], limits: Limits) -> Bool {
+  any level in levels {
+    level.height == point.height
+      and level.blend is some(blend)
+      and blend.gives(point.temperature, ascent, limits.gap)
+  }
 }
 
 // Returns a tally for each level.
@@ -21,6 +44,15 @@ pub fn tallies(levels: [Level], comparisons: [Comparison]) -> List<Tally> {
   // Every height is counted once for every ascent.
   claim result.size == levels.size
   claim every tally in result { tally.pairs.size + tally.exclusions.size == comparisons.size }
+
+  // And it's counted at its own level, under its own reason.
+  claim every i, tally in result {
+    every reason: Exclusion {
+      tally.count(reason) == comparisons.count(
+        comparison => comparison.outcomes.get(i) == some(Outcome.excluded(reason))
+      )
+    }
+  }
 
   List.filled_by(levels.size, i => Tally.of(comparisons.map(comparison => comparison.outcomes[i])))
 }

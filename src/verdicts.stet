@@ -33,6 +33,7 @@ type Coarse { levels: [Level], outcomes: [Outcome], blurred: List<Layer>, ground
 fn Coarse.new(levels: [Level], outcomes: [Outcome], min_rise: Rise) -> Coarse {
   require outcomes.size == levels.size
   proved require are_ascending(levels)
+  claim if is_ideal(outcomes) { result.ground == result.blurred }
 
   Coarse {
     levels,
@@ -69,7 +70,8 @@ pub fn judge_layers(
 
   // Every layer that the balloon found gets one verdict, and has earned it.
   spec seen = Coarse(levels, outcomes, criteria.min_rise)
-  claim result.map(finding => finding.balloon) == balloon_layers(ascent, gap, criteria.min_rise)
+  spec measured = balloon_layers(ascent, gap, criteria.min_rise)
+  claim result.map(finding => finding.balloon) == measured
   claim every finding in result { seen.supports(finding, criteria) }
 
   // A layer that disappears under the blurring is never detected, displaced or missed.
@@ -82,20 +84,45 @@ pub fn judge_layers(
 
   // One that survives isn't said to vanish, and either it's followed or one that it blurs into is.
   claim every blurred in seen.blurred {
-    every finding in result {
-      if survives(finding.balloon, blurred, levels, ascent, gap, criteria.min_rise) {
-        finding.verdict != :vanished and any other in result {
-          other.blurred is not none
-            and survives(other.balloon, blurred, levels, ascent, gap, criteria.min_rise)
+    every i, layer in measured {
+      if survives(layer, blurred, levels, ascent, gap, criteria.min_rise) {
+        result[i].verdict != :vanished and any k, other in measured {
+          result[k].blurred is not none
+            and survives(other, blurred, levels, ascent, gap, criteria.min_rise)
         }
       }
+    }
+  }
+
+  // The instrument is never blamed for a layer in which its own readings rise.
+  claim every finding in result {
+    if finding.verdict == :missed and finding.blurred is some(layer) {
+      every high in 0..levels.size {
+        every low in 0..high {
+          if layer.base.height <= levels[low].height and levels[high].height <= layer.top.height {
+            not rises_between(low, high, :ground, outcomes, criteria.min_rise)
+          }
+        }
+      }
+    }
+  }
+
+  // An instrument with no bias anywhere detects every layer that's followed.
+  claim if is_ideal(outcomes) {
+    every finding in result {
+      (finding.verdict == :detected) == (finding.blurred is not none)
     }
   }
 
   coarse = Coarse(levels, outcomes, criteria.min_rise)
   fine = balloon_layers(ascent, gap, criteria.min_rise)
   found = fates(ascent, gap, levels, fine, coarse.blurred, criteria.min_rise)
-  List.filled_by(fine.size, i => coarse.judge(fine[i], found[i], criteria))
+  findings = List.filled_by(fine.size, i => coarse.judge(fine[i], found[i], criteria))
+  prove every i in 0..fine.size {
+    (findings[i].blurred is not none) == (found[i] is :becomes(_))
+  }
+
+  findings
 }
 
 // The two profiles that there are on the instrument's heights.
@@ -125,18 +152,52 @@ spec fn is_point_of(point: Point, view: View, level: Level, outcome: Outcome) ->
     and point.temperature == if view == :blurred { pair.blurred } else { pair.ground.temperature }
 }
 
+// Whether the profile is unbroken from one position to another, and warms by `min_rise`.
+spec fn rises_between(
+  low: Int,
+  high: Int,
+  view: View,
+  outcomes: [Outcome],
+  min_rise: Rise,
+) -> Bool {
+  0 <= low < high < outcomes.size
+    and outcomes[low] is :compared(lower)
+    and outcomes[high] is :compared(upper)
+    and (every i in low..high { outcomes[i] is :compared(_) })
+    and view.temperature(upper) - view.temperature(lower) >= min_rise
+}
+
+spec fn is_ideal(outcomes: [Outcome]) -> Bool {
+  every outcome in outcomes {
+    if outcome is :compared(pair) { pair.ground.temperature == pair.blurred }
+  }
+}
+
 fn layers_in(view: View, levels: [Level], outcomes: [Outcome], min_rise: Rise) -> List<Layer> {
   require outcomes.size == levels.size
   proved require are_ascending(levels)
   claim every layer in result { is_shown(layer, view, levels, outcomes, min_rise) }
 
-  // The profile breaks at each excluded height.
-  profile: List<Point?> = List.filled_by(levels.size, i => match outcomes[i] {
+  // No rise is overlooked.
+  claim every high in 0..levels.size {
+    every low in 0..high {
+      if rises_between(low, high, view, outcomes, min_rise) {
+        result.any(
+          layer => layer.base.height < levels[high].height and levels[low].height < layer.top.height
+        )
+      }
+    }
+  }
+
+  find_layers(profile(view, levels, outcomes), min_rise)
+}
+
+// The profile breaks at each excluded height.
+fn profile(view: View, levels: [Level], outcomes: [Outcome]) -> List<Point?> {
+  List.filled_by(levels.size, i => match outcomes[i] {
     :compared(pair) => Point { height: levels[i].height, temperature: view.temperature(pair) }
     :excluded(_) => none
   })
-
-  find_layers(profile, min_rise)
 }
 
 fn View.temperature(self, pair: Pair) -> Degrees {
@@ -203,6 +264,7 @@ spec fn Coarse.is_compared_across(self, layer: Layer) -> Bool {
 fn Coarse.judge(self, balloon: Layer, fate: Fate, criteria: Criteria) -> Finding {
   proved require are_ascending(@levels) and @outcomes.size == @levels.size
   claim @supports(result, criteria)
+  claim if fate is :becomes(layer) and @ground.has(layer) { result.verdict == :detected }
   claim if result.verdict == :vanished { fate == :washed_out }
   claim result.blurred == if fate is :becomes(layer) { some(layer) } else { none }
   claim result.balloon == balloon

@@ -21,6 +21,7 @@ pub spec fn survives(
   gap: GapLimit,
   min_rise: Rise,
 ) -> Bool {
+  opaque
   any high in 0..levels.size {
     any low in 0..high {
       blurred.base.height <= levels[low].height
@@ -140,7 +141,9 @@ fn effect(
   min_rise: Rise,
 ) -> Degrees {
   proved require are_ascending(levels)
-  claim (result >= min_rise) == survives(layer, blurred, levels, ascent, gap, min_rise)
+  claim (result >= min_rise) == survives(layer, blurred, levels, ascent, gap, min_rise) by {
+    unfold survives(layer, blurred, levels, ascent, gap, min_rise)
+  }
 
   first = levels.partition_point(level => level.height < blurred.base.height)
   end = levels.partition_point(level => level.height <= blurred.top.height)
