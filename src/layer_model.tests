@@ -1,0 +1,279 @@
+// Compares every layer and verdict with a slow model of the rules in NOTES.md, which shares no code
+// with the program. All heights are on a grid, in metres, and temperatures are in thousandths.
+import random { Rng }
+import ./ascent { GapLimit }
+import ./comparison { compare }
+import ./fixtures { ascent_through, blend_of, metres }
+import ./ground { Scan, Series }
+import ./layers { Layer }
+import ./pairing { Level, Limits }
+import ./units { Degrees }
+import ./verdicts { Criteria, Verdict }
+
+const step = 20  // metres between the balloon's readings, and any longer step is a gap
+const min_rise = 500
+
+// Temperatures by height, from the lowest up. A none is a height with no data.
+type Profile = Map<Int, Int?>
+
+// The weights are tenths, by their offset from each of the instrument's heights.
+data World {
+  air: Profile,
+  ground: Profile,
+  weights: List<(Int, Int)>,
+  tolerance: Int,
+  max_shift: Int,
+}
+
+data Span { base: Int, top: Int, rise: Int }
+data Judged { balloon: Span, blurred: Span?, ground: Span?, verdict: Verdict }
+
+fn at(profile: Profile, height: Int) -> Int? { try profile.get(height) }
+
+fn known(value: Int?) -> Int { value else panic("the model has data there") }
+
+fn divide(sum: Int, count: Int) -> Int { known(sum.mul_div(1, count, :half_even)) }
+
+// The stretches with no break and no large fall, from their one coldest point to their one warmest,
+// that warm enough and aren't part of a larger one.
+fn spans(profile: Profile) -> List<Span> {
+  heights = profile.keys()
+  var rising = List<Span>()
+  for i, base in heights {
+    var values = List<Int>()
+    for top in heights[i..] {
+      value = at(profile, top) else break
+      if values.any(lower => lower - value >= min_rise) { break }
+      if not values.is_empty() and value <= values[0] { break }
+      if not values.is_empty()
+          and value - values[0] >= min_rise
+          and values.all(lower => lower < value) {
+        rising.push(Span { base, top, rise: value - values[0] })
+      }
+
+      values.push(value)
+    }
+  }
+
+  rising.filter(
+    span => rising.count(other => other.base <= span.base and span.top <= other.top) == 1
+  )
+}
+
+fn World.blur(self, height: Int, air: fn(Int) -> Int?) -> Int? {
+  var sum = 0
+  for (offset, tenths) in @weights { sum += tenths * try air(height + offset) }
+  divide(sum, 10)
+}
+
+// The air outside the layer never warms with height, and only keeps the cooling that's sustained
+// out to twice its distance from the layer's far end.
+fn isolate(air: Profile, layer: Span) -> Profile {
+  heights = air.keys().filter(height => at(air, height) is not none)
+  var isolated = air, last = known(at(air, layer.top))
+  for height in heights.filter(each => each > layer.top) {
+    onward = heights.filter(each => height <= each <= 2 * height - layer.base)
+    last = min(last, max(known(at(air, height)), mean(air, onward)))
+    isolated[height] = last
+  }
+
+  last = known(at(air, layer.base))
+  for height in heights.filter(each => each < layer.base).reversed() {
+    onward = heights.filter(each => 2 * height - layer.top <= each <= height)
+    last = max(last, min(known(at(air, height)), mean(air, onward)))
+    isolated[height] = last
+  }
+
+  isolated
+}
+
+fn mean(air: Profile, heights: [Int]) -> Int {
+  divide(heights.sum(height => known(at(air, height))), heights.size)
+}
+
+fn World.rise(self, low: Int, high: Int, air: fn(Int) -> Int?) -> Int {
+  known(@blur(high, air)) - known(@blur(low, air))
+}
+
+// Returns none if the layer doesn't survive in this blurred one.
+fn World.effect(self, layer: Span, isolated: Profile, blurred: Span) -> Int? {
+  heights = @ground.keys().filter(height => blurred.base <= height <= blurred.top)
+  var effects = List<Int>()
+  for i, low in heights {
+    for high in heights[i + 1..] {
+      if @rise(low, high, height => at(@air, height)) < min_rise { continue }
+      effects.push(
+        min(
+          @rise(low, high, height => at(isolated, height)),
+          @rise(low, high, height => at(@air, height.clamp(layer.base, layer.top))),
+        )
+      )
+    }
+  }
+
+  effects.filter(effect => effect >= min_rise).max()
+}
+
+fn Span.middle(self) -> Int { (@base + @top) / 2 }
+
+fn apart(a: Span, b: Span) -> Int { (a.middle() - b.middle()).abs() }
+
+fn share_air(a: Span, b: Span) -> Bool { max(a.base, b.base) < min(a.top, b.top) }
+
+fn model(world: World) -> List<Judged> {
+  var blurred = Profile(), ground = Profile()
+  for height, reading in world.ground {
+    value = world.blur(height, source => at(world.air, source))
+    is_compared = value is not none and reading is not none and at(world.air, height) is not none
+    blurred[height] = if is_compared { value } else { none }
+    ground[height] = if is_compared { reading } else { none }
+  }
+
+  (fine, expected, reported) = (spans(world.air), spans(blurred), spans(ground))
+  excluded = blurred.keys().filter(height => at(blurred, height) is none)
+  effects = fine.map(layer => {
+    isolated = isolate(world.air, layer)
+    expected.map(span => world.effect(layer, isolated, span))
+  })
+
+  List.filled_by(fine.size, i => {
+    balloon = fine[i]
+    var caused = List<Span>()
+    for k, span in expected {
+      effect = effects[i][k] else continue
+      rivals = effects.map(row => row[k] else 0)
+      if rivals[..i].all(rival => rival < effect) and rivals.all(rival => rival <= effect) {
+        caused.push(span)
+      }
+    }
+
+    form = caused.max_by(span => span.rise) else {
+      below = ground.keys().filter(height => height <= balloon.base).max()
+      above = ground.keys().filter(height => height >= balloon.top).min()
+      verdict: Verdict = if below is none or above is none {
+        :out_of_range
+      } else if excluded.any(height => known(below) <= height <= known(above)) {
+        :near_excluded
+      } else if expected.any(span => share_air(span, balloon))
+          or effects[i].any(effect => effect is not none) {
+        :merged
+      } else {
+        :vanished
+      }
+
+      return Judged { balloon, blurred: none, ground: none, verdict }
+    }
+
+    for span in reported.sorted_by(each => apart(each, form)) {
+      is_free = expected.all(
+        other => not share_air(other, span) and apart(other, span) >= apart(form, span)
+      )
+      if share_air(span, form) or (is_free and apart(span, form) <= world.max_shift) {
+        verdict: Verdict = if apart(span, form) <= world.tolerance { :detected } else { :displaced }
+        return Judged { balloon, blurred: form, ground: span, verdict }
+      }
+    }
+
+    is_unsure = excluded.any(
+      height => form.base <= height <= form.top or (height - form.middle()).abs() <= world.max_shift
+    )
+    Judged {
+      balloon,
+      blurred: form,
+      ground: none,
+      verdict: if is_unsure { :near_excluded } else { :missed },
+    }
+  })
+}
+
+fn span_of(layer: Layer) -> Span {
+  Span {
+    base: layer.base.height.to_int(:down),
+    top: layer.top.height.to_int(:down),
+    rise: layer.top.temperature.units - layer.base.temperature.units,
+  }
+}
+
+fn program(world: World) -> List<Judged> {
+  flight = ascent_through(
+    world.air.filter_map((height, value) => (metres(height), Degrees.units(try value)))
+  )
+  levels = world.ground.map((height, value) => Level {
+    height: metres(height),
+    blend: blend_of(
+      world.weights.map(((offset, tenths)) => (metres(height + offset), F64(tenths)))
+    ),
+    series: Series(
+      if value is some(found) {
+        [Scan { time: Moment.epoch(), temperature: Degrees.units(found) }]
+      } else {
+        []
+      }
+    ),
+  })
+
+  limits = Limits { time: 1h, distance: 100_000, gap: GapLimit { height: metres(step), time: 1h } }
+  criteria = Criteria {
+    min_rise: Degrees.units(min_rise),
+    tolerance: metres(world.tolerance),
+    max_shift: metres(world.max_shift),
+  }
+
+  compare(flight, levels, limits, criteria).findings.map(finding => Judged {
+    balloon: span_of(finding.balloon),
+    blurred: finding.blurred.map(span_of),
+    ground: finding.ground.map(span_of),
+    verdict: finding.verdict,
+  })
+}
+
+// A walk that keeps a slope for a while, with spikes and dropouts. Round numbers make ties common.
+fn random_profile(edit rng: Rng, first: Int, spacing: Int, count: Int) -> Profile {
+  var profile = Profile(), value = 0, slope = 0
+  for i in 0..count {
+    if rng.chance(0.4) { slope = 100 * rng.between(-5, 5) }
+    value += slope
+    spike = if rng.chance(0.08) { 500 * rng.between(-4, 4) } else { 0 }
+    profile[first + i * spacing] = if rng.chance(0.02) { none } else { value + spike }
+  }
+
+  profile
+}
+
+// The weights may be narrow, broad, lopsided or partly negative.
+fn random_world(seed: u32) -> World {
+  var rng = random.new(seed)
+  shapes: List<List<Int>> = [
+    [10],
+    [1, 2, 4, 2, 1],
+    [1, 1, 1, 1, 1, 1, 1, 1, 1, 1],
+    [-1, 3, 6, 3, -1],
+  ]
+  shape = shapes[rng.below(shapes.size)]
+  first = rng.between(-6, 2)
+  tolerance = 30 * rng.between(0, 3)
+  World {
+    air: random_profile(edit rng, 0, step, 70),
+    ground: random_profile(edit rng, 120, 3 * step, 18),
+    weights: List.filled_by(shape.size, i => ((first + i) * step, shape[i])),
+    tolerance,
+    max_shift: tolerance + 30 * rng.between(0, 6),
+  }
+}
+
+test "every layer has the verdict that a slow model gives it" (seed: u32) {
+  world = random_world(seed)
+  expect program(world) == model(world)
+}
+
+test "the random worlds have every verdict in them" {
+  var seen = Set<Verdict>()
+  for seed in 0..60 {
+    world = random_world(u32(seed))
+    found = program(world)
+    expect found == model(world)
+    seen.extend(found.map(judged => judged.verdict))
+  }
+
+  expect Verdict.all.all(verdict => seen.has(verdict))
+}
