@@ -25,7 +25,8 @@
 
 ## Other rules
 - The climb is the rows, in order of time, that are at least as high as every earlier row. Of several
-  at one height, the last is used. The launch is the first row, and the burst is the highest.
+  at one height, the last with a reading is used. The launch is the first row with an altitude, and
+  the burst is the highest.
 - Altitudes aren't screened for glitches, and each ascent name is taken to be one flight. A false
   high altitude therefore counts as the burst.
 - A step between two readings is a gap if it's too long in either height or time. A dropout just
@@ -40,7 +41,7 @@
   less than half a billionth of its height's sum counts as zero.
 - A height's weights are refused if their sum isn't positive, or is under 1% of the sum of their sizes.
 - Two rows for the same ascent and time, the same ground time and height, or the same pair of
-  heights in the weights are refused. So is a file with no rows.
+  heights in the weights are refused, even if a measurement is missing. So is a file with no rows.
 - A layer runs from its coldest point to its warmest, and ends when the air has cooled by
   `--min-rise`, at a gap, or at an excluded height. So nearly even air can lengthen a layer, or join two.
 - The same `--min-rise` applies to the balloon, the blurred balloon and the ground, so a layer that

@@ -3,7 +3,7 @@ import ./ascent { Ascent, Reading }
 import ./blend { Blend, Weight }
 import ./ground { Scan, Series }
 import ./pairing { Level, are_ascending }
-import ./rows { Row, each_row, file_error }
+import ./rows { InputError, Row, each_row, file_error }
 import ./site { Altitude, Latitude, Longitude, Site }
 import ./units { Degrees, Height, Metres, Temperature }
 
@@ -16,7 +16,7 @@ const weights_columns: [Str] = ["height_m", "source_height_m", "weight"]
 
 // Returns the ascents in the order that the file first names them.
 pub fn read_ascents(path: Path, site: Site) -> List<Ascent> {
-  var flights = Map<Text, List<ascent.Row>>()
+  var flights = Map<Text, List<ascent.Row>>(), blank_times = Map<Text, List<Moment>>()
   each_row(path, balloon_columns, row => {
     name = row.text("ascent")
     if name.is_empty() { fail row.error("ascent", "is missing") }
@@ -25,6 +25,8 @@ pub fn read_ascents(path: Path, site: Site) -> List<Ascent> {
     reading = balloon_reading(row, site)
     if altitude(row) is some(found) {
       flight.push(ascent.Row { time, height: found - site.altitude, reading })
+    } else {
+      blank_times.get_or_insert(name, []).push(time)
     }
   })
 
@@ -33,14 +35,11 @@ pub fn read_ascents(path: Path, site: Site) -> List<Ascent> {
       fail file_error(path, "ascent {name} has no row with an altitude")
     }
 
-    sorted = flight.sorted_by(row => row.time)
-    for i in 1..sorted.size {
-      if sorted[i - 1].time == sorted[i].time {
-        fail file_error(path, "ascent {name} has two rows for {sorted[i].time}")
-      }
+    if first_repeat(flight.map(row => row.time) + (blank_times.get(name) else [])) is some(time) {
+      fail file_error(path, "ascent {name} has two rows for {time}")
     }
 
-    Ascent(name, sorted)
+    Ascent(name, flight.sorted_by(row => row.time))
   })
 }
 
@@ -62,9 +61,7 @@ pub fn read_levels(ground_path: Path, weights_path: Path) -> List<Level> {
     invariant levels.size == at and every i in 0..at { levels[i].height == heights[i] }
 
     found = scans.swap_remove(height) else panic("that's one of its keys")
-    series = Series(found) catch repeated {
-      fail file_error(ground_path, "height {height} m has two readings for {repeated.time}")
-    }
+    series = Series(found) catch repeated { fail repeated_scan(ground_path, height, repeated.time) }
 
     levels.push(Level { height, blend: blends.get(height), series })
   }
@@ -73,14 +70,40 @@ pub fn read_levels(ground_path: Path, weights_path: Path) -> List<Level> {
 }
 
 fn read_scans(path: Path) -> Map<Height, List<Scan>> {
-  var scans = Map<Height, List<Scan>>()
+  var scans = Map<Height, List<Scan>>(), blank_times = Map<Height, List<Moment>>()
   each_row(path, ground_columns, row => {
     time = row.time("time")
-    edit level = scans.get_or_insert(height(row, "height_m"), [])
-    if temperature(row) is some(found) { level.push(Scan { time, temperature: found }) }
+    level = height(row, "height_m")
+    edit level_scans = scans.get_or_insert(level, [])
+    if temperature(row) is some(found) {
+      level_scans.push(Scan { time, temperature: found })
+    } else {
+      blank_times.get_or_insert(level, []).push(time)
+    }
   })
 
+  // A Series refuses a repeated time too, but it never sees a row with no temperature.
+  for level, level_scans in scans {
+    blanks = blank_times.get(level) else continue
+    if first_repeat(level_scans.map(scan => scan.time) + blanks) is some(time) {
+      fail repeated_scan(path, level, time)
+    }
+  }
+
   scans
+}
+
+fn repeated_scan(path: Path, level: Height, time: Moment) -> InputError {
+  file_error(path, "height {level} m has two readings for {time}")
+}
+
+fn first_repeat(take times: List<Moment>) -> Moment? {
+  times.sort()
+  for i in 1..times.size {
+    if times[i - 1] == times[i] { return times[i] }
+  }
+
+  none
 }
 
 fn read_blends(path: Path) -> Map<Height, Blend> {

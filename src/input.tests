@@ -1,5 +1,4 @@
 import system { FakeDisk }
-import ./rows { InputError }
 
 with Fs, Disk, FileInfo, FileControl = FakeDisk.new()
 
@@ -109,4 +108,14 @@ test "a missing column or file is refused" {
   put("g.csv", ["time,height_m,temperature_k", "{noon},0,280"])
   expect refusal(() => _ = read_scans("g.csv")) == "g.csv: there's no column called temperature_c"
   expect refusal(() => _ = read_scans("x.csv")) == "x.csv: no such file or folder"
+}
+
+test "a repeated row is refused even if one of the two, or both, lacks its measurement" {
+  (first, second) = each(("100", ""), ("", "100"), ("", ""))
+  later = "a,2026-01-15T12:00:02Z,110,50,8,3"
+  expect refusal(() => _ =
+      ascents_of(["a,{noon},{first},50,8,3", later, "a,{noon},{second},50,8,3"]))
+    == "b.csv: ascent a has two rows for 2026-01-15T12:00:00.000Z"
+  expect refusal(() => _ = levels_of("{noon},0,{first}\n{noon},10,1\n{noon},0,{second}", "0,0,1"))
+    == "g.csv: height 0.000 m has two readings for 2026-01-15T12:00:00.000Z"
 }
