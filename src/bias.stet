@@ -1,4 +1,5 @@
 // Adds up one height's outcomes over all the ascents.
+import ./ascent { is_rounded }
 import ./pairing { Exclusion, Outcome, Pair }
 import ./units { Degrees }
 
@@ -19,6 +20,9 @@ pub fn Tally.of(outcomes: [Outcome]) -> Tally {
     result.count(reason) == outcomes.count(outcome => outcome == :excluded(reason))
   }
 
+  claim result.pairs
+    == outcomes.filter_map(outcome => if outcome is :compared(pair) { some(pair) } else { none })
+
   var pairs = List<Pair>(), exclusions = List<Exclusion>()
   for outcome in outcomes {
     match outcome {
@@ -34,6 +38,23 @@ pub fn Tally.count(self, reason: Exclusion) -> Int { @exclusions.count(each => e
 
 // Returns none if nothing was compared.
 pub fn Tally.statistics(self) -> Statistics? {
+  claim (result is none) == @pairs.is_empty()
+
+  // Each bias is the mean over all the pairs, to a thousandth of a degree, and the columns add up.
+  claim if result is some(found) {
+    is_rounded(
+      found.bias.units,
+      @pairs.sum(pair => pair.ground.temperature.units - pair.blurred.units),
+      @pairs.size,
+    )
+      and is_rounded(
+        found.raw_bias.units,
+        @pairs.sum(pair => pair.ground.temperature.units - pair.balloon.temperature.units),
+        @pairs.size,
+      )
+      and found.raw_bias == found.bias + found.unseen
+  }
+
   if @pairs.is_empty() { return none }
 
   biases = @pairs.map(pair => pair.bias())

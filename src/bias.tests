@@ -1,4 +1,5 @@
 import ./fixtures { compared }
+import ./units { Temperature }
 
 test "bias is split from the detail that the instrument can't see" {
   tally = Tally.of([
@@ -16,4 +17,14 @@ test "one pair has no spread, and no pairs have no bias" {
   expect Tally.of([compared(balloon: 1, blurred: 1, ground: 0)]).statistics()
     == Statistics { bias: -1, spread: none, unseen: 0, raw_bias: -1 }
   expect Tally.of([:excluded(:above_burst)]).statistics() is none
+}
+
+type Readings = List<Temperature> where 2 <= it.size <= 50
+
+test "the spread is the one that the differences between all the pairs give" (readings: Readings) {
+  tally = Tally.of(readings.map(ground => compared(balloon: 0, blurred: 1, ground)))
+  squares = readings.sum(a => readings.sum(b => (a.units - b.units).pow(2)))
+  expected = (F64(squares) / F64(2 * readings.size * (readings.size - 1))).sqrt()
+  spread = tally.statistics()?.spread else panic("there are two pairs")
+  expect (F64(spread.units) - expected).abs() <= 0.500001
 }

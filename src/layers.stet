@@ -12,7 +12,11 @@ pub type Rise = Degrees where it > 0, "must be at least 0.001"
 
 pub fn Layer.rise(self) -> Degrees { @top.temperature - @base.temperature }
 
-pub fn Layer.middle(self) -> Metres { (@base.height + @top.height).div(2, :floor) }
+pub fn Layer.middle(self) -> Metres {
+  claim 0 <= @base.height.units + @top.height.units - 2 * result.units <= 1
+
+  (@base.height + @top.height).div(2, :floor)
+}
 
 pub fn Layer.overlaps(self, other: Layer) -> Bool {
   @base.height < other.top.height and other.base.height < @top.height

@@ -1,4 +1,5 @@
 // These tests run the real main on a simulated machine.
+import random
 import tasks
 import server/scenarios { CommandResult, run_command, start_command, write_file }
 
@@ -136,6 +137,22 @@ test "bad input exits with 1, and a bad option with 2" with scenarios {
       exit_code: 1,
       stderr: "profile-match: g: line 2: temperature_c must be a number\n",
     }
+  })
+}
+
+test "the order of the rows and the columns makes no difference" (seed: u32) with scenarios {
+  with_tool(() => {
+    var rng = random.new(seed)
+    expected = run_command(inputs)
+    for (name, text) in [("b", balloon_csv), ("g", ground_csv), ("w", weights_csv)] {
+      var rows = text.lines().map(line => line.split(',').list())
+      var order = List.filled_by(rows[0].size, i => i)
+      rng.shuffle(edit rows[1..])
+      rng.shuffle(edit order)
+      write_file(name, rows.map(row => order.map(i => row[i]).join(",")).join("\n"))
+    }
+
+    expect expected.exit_code == 0 and run_command(inputs) == expected
   })
 }
 
