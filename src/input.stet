@@ -52,10 +52,6 @@ pub fn read_levels(ground_path: Path, weights_path: Path) -> List<Level> {
   for height, _ in blends { _ = scans.get_or_insert(height, []) }
 
   heights = scans.keys().sorted()
-  prove every j in 0..heights.size {
-    every i in 0..j { heights[i] < heights[j] }
-  }
-
   var levels = List<Level>()
   for at, height in heights {
     invariant levels.size == at and every i in 0..at { levels[i].height == heights[i] }

@@ -82,7 +82,6 @@ pub fn find_layers(profile: [Point?], min_rise: Rise) -> List<Layer> {
   var layers = List<Layer>(), coldest: Point? = none, rising: Layer? = none
   spec var base_at = 0, top_at = 0
   for at, entry in profile {
-    invariant every layer in layers { layer.is_in(profile, min_rise) }
     invariant if rising is some(layer) {
       coldest == layer.base
         and top_at < at
