@@ -26,6 +26,11 @@ test "weights that can't be divided by their sum are refused" {
   expect blend_of([(0, 1e308), (10, 1e308)]) fails :no_positive_sum
 }
 
+test "weights are refused just when their sum is under 1% of their sizes" {
+  expect blend_of([(0, 101.0), (10, -99.0)]) succeeds
+  expect blend_of([(0, 101.5), (10, -99.5)]) fails :no_positive_sum
+}
+
 test "a source can't be given twice" {
   expect blend_of([(10, 1.0), (0, 1.0), (10, 2.0)]) fails :repeated_source(10)
 }

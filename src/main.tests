@@ -112,6 +112,31 @@ test "the report counts the layers above the instrument, without listing them" w
   })
 }
 
+test "the report lists a layer that starts below the instrument's highest height" with scenarios {
+  with_tool(() => {
+    write_file("g", "time,height_m,temperature_c\n2026-01-15T12:00:30Z,150,10")
+    write_file("w", "height_m,source_height_m,weight\n150,150,1")
+    expect run_command(inputs).stdout.ends_with("  beyond the instrument's heights\n")
+  })
+}
+
+test "a sliver inside a missed layer is printed as too thin" with scenarios {
+  with_tool(() => {
+    sliver = """
+      a,2026-01-15T12:00:42Z,260,-34,151,13
+      a,2026-01-15T12:00:44Z,270,-34,151,13.6
+      a,2026-01-15T12:00:46Z,280,-34,151,13
+      """
+    write_file("b", "{balloon_csv}\n{sliver}")
+    write_file("g", ground_csv.replace(",200,11.75", ",200,9").replace(",300,11", ",300,9"))
+    write_file("w", "height_m,source_height_m,weight\n100,100,1\n200,150,1\n300,300,1")
+    expect layer_rows("--max-shift 100") == [
+      "a,missed,,100,200,6.000,100,300,4.000,,,,",
+      "a,too_thin,blurs into other layers,210,220,0.600,,,,,,,",
+    ]
+  })
+}
+
 test "each limit on pairing is an option" with scenarios {
   with_tool(() => {
     expect statuses("--max-time 10s")

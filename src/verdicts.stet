@@ -21,6 +21,14 @@ pub table Verdict | word: Str      | reason: Str {
   near_excluded   | "not_assessed" | "nearby heights were excluded"
 }
 
+// What's claimed of a verdict below is true of the word that's printed for it.
+claim every verdict: Verdict {
+  (verdict.word == "missed") == (verdict == :missed)
+    and (verdict.word == "detected") == (verdict == :detected)
+    and (verdict.word == "displaced") == (verdict == :displaced)
+    and (verdict.word == "too_thin") == (verdict is :vanished | :merged)
+}
+
 // A layer as the balloon measured it, as it looks when blurred, and as the instrument reported it.
 pub data Finding { balloon: Layer, blurred: Layer?, ground: Layer?, verdict: Verdict }
 

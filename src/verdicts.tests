@@ -91,3 +91,11 @@ test "a layer that survives isn't said to vanish, even if the weights move it" {
   expect findings(balloon, cooling, offset: 400).map(finding => finding.verdict)
     == [:missed, :merged]
 }
+
+test "a layer that an excluded height cuts in two is judged by its stronger part, or the lower" {
+  (lacks, base, top) = each((700, 800, 1500), (1300, 500, 1200), (1000, 500, 900))
+  found = findings(layer_at(500, 1500), layer_at(500, 1500), lacks: metres(lacks))
+  expect found.map(finding => finding.verdict) == [:detected]
+  expect (found[0].blurred?.base.height, found[0].blurred?.top.height)
+    == (metres(base), metres(top))
+}
