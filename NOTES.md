@@ -9,6 +9,13 @@
   therefore exclude many heights, unless the researcher trims them.
 - **What is a layer called where heights were excluded?** None of the spec's four verdicts would be
   honest, so there's a fifth, "not assessed", which comes with its reason.
+- **Should two layers that blur into one both be judged?** We say no. If the dip between them is
+  under `--min-rise`, only the one that does more is judged, and the other is too thin even though it
+  survives. So one blurred layer is never two misses.
+- **Does a layer "disappear" if it only shows with a neighbour's help?** We try it with the other
+  layers flattened to even air, since nobody knows what the air would have been without them. So a
+  layer that would vanish in steadily cooling air can be a miss beside another. And if neither of two
+  survives that test, the blurred layer that they make together isn't judged at all.
 - **What is too late, too far, a long gap, a layer, or displaced?** The spec gives no numbers, so
   each is an option, and the report repeats the values that it used.
 
@@ -21,7 +28,8 @@
    close enough in both time and distance.
 5. An instrument that sees just what its weights say has no bias, and misses no layer.
 6. Damaged input is refused, with the place and the reason. It never turns into a number.
-7. A layer that survives the blurring is judged, unless it blurs into one with a layer that is.
+7. A layer that survives the blurring is judged, unless another that it blurs into is, or excluded
+   heights prevent that.
 
 ## Other rules
 - The climb is the rows, in order of time, that are at least as high as every earlier row. Of several

@@ -57,17 +57,49 @@ weight lies where the balloon has no data, so trim any tails that you consider n
 [NOTES.md](NOTES.md) has the open questions and the finer rules.
 
 ## What's proved, and what's tested
-Proved, for every run that finishes:
-- A height is compared only if the climb has readings at it, or within the gap limits on both sides
-  of it, and the same goes for each height in its blend. None of those is above the burst.
-- Such a height is compared exactly when the balloon's distance and a ground reading's time are within
-  the limits, and the reading that's used is the nearest in time.
-- At each height, the compared and the excluded add up to the number of ascents.
-- A layer is called a miss only if the blurred profile rises by at least `--min-rise` between the two
-  compared heights that are reported for it.
-  Assembling that profile, and deciding which of the balloon's layers caused the rise, are only tested.
+The proofs start from the rows as they were read, and end at the results before they're laid out.
+They hold for every run that finishes. That a run doesn't crash is only tested.
 
-Only tested: reading the files, picking the climb out of a record, distances, the interpolated and
-blurred values, which reason an exclusion gets, the statistics, where layers start and end, the other
-verdicts, and the output. Pairing and layer finding are compared with slow models on random input, and
-an ideal instrument is tested to have no bias and no misses. Ranges are checked as the input is read.
+**The climb and the pairs.** Proved:
+- The launch is an ascent's first row, and the burst is its highest. The readings that are used are
+  just those on the way up, and of several at one height, the last.
+- A height is compared only if the climb has readings at it, or within the gap limits on both sides
+  of it, and the same goes for each height in its blend. None of those is above the burst. A value
+  between two readings is on the line between them.
+- Such a height is compared exactly when the balloon's distance and a ground reading's time are within
+  the limits. The reading that's used is the nearest in time, or the earlier of two.
+- A blurred value is the mean of the balloon's temperatures by that height's own weights. Scaling the
+  weights in the file is only tested.
+- At each height, the compared and the excluded add up to the number of ascents. The reason for an
+  exclusion is true, but which of several true ones is given is only tested.
+- A height's bias and raw bias are the means over the pairs that were counted for it.
+
+**Layers.** Proved:
+- Every layer's top is above its base, and at least `--min-rise` warmer. A balloon layer runs between
+  two readings and crosses no gap. A blurred or ground layer runs between two compared heights, has
+  their temperatures, and crosses no excluded height.
+- Wherever the blurred or the ground profile rises by `--min-rise` with no excluded height between,
+  a layer is found. That the balloon's layers are all found, and just where a layer ends, are only tested.
+
+**Verdicts.** A layer *survives* if the weights turn the balloon's readings into a rise of
+`--min-rise` between two heights of a blurred layer, and still do with all other warming flattened
+out, and from the layer's own warming alone. Proved:
+- A layer is only detected, displaced or missed if it survives.
+- A layer that survives is never said to vanish. It's matched with a blurred layer, or another that
+  survives in the same one is. A matched layer is detected, displaced or missed, unless the
+  instrument has no such layer and nearby heights were excluded.
+- No two layers share a blurred one, and it goes to none but the one with the largest share.
+- Detected, displaced and missed follow the table above, by the nearest ground layer that qualifies.
+  A miss or a "too thin" has every height around it compared, and the ground readings never rise by
+  `--min-rise` inside a missed blurred layer.
+- If there's no bias in any of an ascent's pairs, none of its layers is missed or displaced.
+- Flattening leaves the layer as it is and no warming outside it, and changes nothing if there was
+  none. How much cooling it keeps beside other layers is only tested. So are the blurring of a
+  layer's own warming, the size of its share, and whether two layers overlap and how far apart they are.
+
+**Only tested,** besides: reading the files, distances, the spread, and the output. Pairing, layer
+finding and every verdict are compared with slow models on random input. In air that's made from known
+inversions, a layer that's missed by itself is tested to be part of a miss among others.
+
+**Checked as it runs:** the ranges of the input, and that a climb's heights and a height's ground
+readings are in order.

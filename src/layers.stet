@@ -80,8 +80,11 @@ pub fn find_layers(profile: [Point?], min_rise: Rise) -> List<Layer> {
   claim has_every_rise(result, profile, profile.size, min_rise)
 
   var layers = List<Layer>(), coldest: Point? = none, rising: Layer? = none
+
+  // Where the coldest point is, and where the latest layer's top is.
   spec var base_at = 0, top_at = 0
   for at, entry in profile {
+    // A layer that's begun is a real one, and so is any that starts from the coldest point.
     invariant if rising is some(layer) {
       coldest == layer.base
         and top_at < at
@@ -101,6 +104,7 @@ pub fn find_layers(profile: [Point?], min_rise: Rise) -> List<Layer> {
       }
     }
 
+    // A rise that starts below the latest top overlaps that layer. Any other will move the top.
     invariant has_every_rise(so_far(layers, rising), profile, at, min_rise)
     invariant 0 <= top_at and (top_at == 0 or top_at < at)
     invariant top_at == 0

@@ -90,7 +90,7 @@ pub fn judge_layers(
     }
   }
 
-  // One that survives isn't said to vanish, and either it's followed or one that it blurs into is.
+  // One that survives isn't said to vanish, and either it or one that it blurs into is matched.
   claim every blurred in seen.blurred {
     every i, layer in measured {
       if survives(layer, blurred, levels, ascent, gap, criteria.min_rise) {
@@ -115,7 +115,7 @@ pub fn judge_layers(
     }
   }
 
-  // An instrument with no bias anywhere detects every layer that's followed.
+  // An instrument with no bias anywhere detects every layer that's matched with a blurred one.
   claim if is_ideal(outcomes) {
     every finding in result {
       (finding.verdict == :detected) == (finding.blurred is not none)

@@ -74,8 +74,7 @@ pub fn fates(
     if result[i] is :becomes(blurred) { survives(layer, blurred, levels, ascent, gap, min_rise) }
   }
 
-  // And it does more there than any layer below it, and no less than any above. So no two share
-  // one.
+  // It does more there than any layer below it, and no less than any above, so no two share one.
   claim every i, layer in fine_layers {
     if result[i] is :becomes(blurred) {
       every k, other in fine_layers {
@@ -92,7 +91,7 @@ pub fn fates(
       == any blurred in blurred_layers { survives(layer, blurred, levels, ascent, gap, min_rise) }
   }
 
-  // Of those that survive together, at least one is followed.
+  // Of those that survive together, at least one becomes a blurred layer.
   claim every blurred in blurred_layers {
     every layer in fine_layers {
       if survives(layer, blurred, levels, ascent, gap, min_rise) {
