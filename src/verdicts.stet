@@ -82,6 +82,11 @@ pub fn judge_layers(
   claim result.map(finding => finding.balloon) == measured
   claim every finding in result { seen.supports(finding, criteria) }
 
+  // Each has the blurred layer that `fates` gives it, so no two share one.
+  claim every i, fate in fates(ascent, gap, levels, measured, seen.blurred, criteria.min_rise) {
+    result[i].blurred == if fate is :becomes(layer) { some(layer) } else { none }
+  }
+
   // A layer that disappears under the blurring is never detected, displaced or missed.
   claim every finding in result {
     if finding.verdict is :detected | :displaced | :missed {
