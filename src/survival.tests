@@ -104,3 +104,32 @@ test "a lone layer is missed exactly when the blurred balloon rises" (seed: u32)
       == [if rises { :missed } else { :vanished }]
   }
 }
+
+// The instrument has no reading at these heights.
+fn lacking(levels: [Level], heights: [Height]) -> List<Level> {
+  levels.map(level => if heights.has(level.height) {
+    Level { ..level, series: Series([]) }
+  } else {
+    level
+  })
+}
+
+// The balloon has no reading above one height and below another.
+fn with_dropout(flight: Ascent, low: Height, high: Height) -> Ascent {
+  kept = flight.samples.filter(sample => not (low < sample.height < high))
+  ascent_through(kept.map(sample => (sample.height, sample.temperature)))
+}
+
+test "a layer isn't too thin because a height where it shows was excluded" {
+  flight = flight_through([Inversion { base: 1030, top: 1070, warming: 3300 }])
+  levels = blind_instrument(130)
+  missed = compare(flight, levels, limits, criteria).findings[0]
+  expect missed.verdict == :missed
+  expect (missed.blurred?.base.height, missed.blurred?.top.height) == (900, 1200)
+
+  // Either way, 1,000 m and 1,100 m are still compared, and 900 m and 1,200 m aren't.
+  patchy = with_dropout(with_dropout(flight, 400, 600), 1500, 3000)
+  (flown, seen) = each((flight, lacking(levels, [900, 1200])), (patchy, levels))
+  expect compare(flown, seen, limits, criteria).findings.map(finding => finding.verdict)
+    == [:near_excluded]
+}
