@@ -277,3 +277,21 @@ test "the random worlds have every verdict in them" {
 
   expect Verdict.all.all(verdict => seen.has(verdict))
 }
+
+// Returns the program's verdicts in a random world, and again after it loses some ground readings.
+fn before_and_after_outages(seed: u32) -> (List<Judged>, List<Judged>) {
+  var world = random_world(seed), rng = random.new(~seed)
+  before = program(world)
+  for height in world.ground.keys() {
+    if rng.chance(0.15) { world.ground[height] = none }
+  }
+
+  (before, program(world))
+}
+
+test "losing ground readings never makes a layer too thin that was judged" (seed: u32) {
+  (before, after) = before_and_after_outages(seed)
+  for i, judged in after {
+    if judged.verdict.word == "too_thin" { expect before[i].blurred is none }
+  }
+}

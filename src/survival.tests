@@ -133,3 +133,30 @@ test "a layer isn't too thin because a height where it shows was excluded" {
   expect compare(flown, seen, limits, criteria).findings.map(finding => finding.verdict)
     == [:near_excluded]
 }
+
+// Loses a few ground readings, a stretch of the balloon's record, or the rest of its climb.
+fn with_less_data(edit rng: Rng, flight: Ascent, levels: [Level]) -> (Ascent, List<Level>) {
+  start = metres(10 * rng.between(0, 200))
+  match rng.below(3) {
+    0 => (flight, lacking(levels, levels.map(level => level.height).filter(_ => rng.chance(0.2))))
+    1 => (with_dropout(flight, start, start + 150), copy levels)
+    else => (with_dropout(flight, start, 3000), copy levels)
+  }
+}
+
+test "a layer that's missed with all the data is never too thin with less" (seed: u32) {
+  var rng = random.new(seed)
+  levels = blind_instrument(10 * rng.between(8, 13))
+  base = 10 * rng.between(80, 120)
+  top = base + 10 * rng.between(1, 20)
+  flight = flight_through([Inversion { base, top, warming: 100 * rng.between(15, 35) }])
+  whole = compare(flight, levels, limits, criteria).findings[0]
+  for _ in 0..20 {
+    (flown, seen) = with_less_data(edit rng, flight, levels)
+    for finding in compare(flown, seen, limits, criteria).findings {
+      if finding.balloon == whole.balloon and finding.verdict.word == "too_thin" {
+        expect whole.verdict.word == "too_thin"
+      }
+    }
+  }
+}

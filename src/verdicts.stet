@@ -3,7 +3,7 @@ import ./ascent { Ascent, GapLimit }
 import ./layers { Layer, Point, Rise, balloon_layers, find_layers }
 import ./pairing { Level, Outcome, Pair, are_ascending }
 import ./units { Degrees, Distance, Metres }
-import ./visibility { Fate, fates, survives }
+import ./visibility { Fate, fates, shows_across_exclusion, survives }
 
 pub data Criteria {
   min_rise: Rise,
@@ -104,6 +104,14 @@ pub fn judge_layers(
             and survives(other, blurred, levels, ascent, gap, criteria.min_rise)
         }
       }
+    }
+  }
+
+  // An excluded height never makes a layer too thin. If one that's too thin shows between two
+  // heights, then they and all those between them were compared.
+  claim every finding in result {
+    if finding.verdict is :vanished | :merged {
+      not shows_across_exclusion(finding.balloon, levels, outcomes, ascent, gap, criteria.min_rise)
     }
   }
 

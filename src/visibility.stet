@@ -3,7 +3,7 @@
 import ./ascent { Ascent, GapLimit, Sample }
 import ./blend { Blend }
 import ./layers { Layer, Rise }
-import ./pairing { Level, are_ascending }
+import ./pairing { Level, Outcome, are_ascending }
 import ./units { Degrees, Height, Temperature }
 
 // What the blurring does to one of the balloon's layers.
@@ -29,6 +29,27 @@ pub spec fn survives(
         and levels[low].blend is some(lower)
         and levels[high].blend is some(upper)
         and shows_between(layer, lower, upper, ascent, gap, min_rise)
+    }
+  }
+}
+
+// Whether this layer shows between two heights that no blurred layer can join, because one of them
+// or a height between them was excluded.
+pub spec fn shows_across_exclusion(
+  layer: Layer,
+  levels: [Level],
+  outcomes: [Outcome],
+  ascent: Ascent,
+  gap: GapLimit,
+  min_rise: Rise,
+) -> Bool {
+  opaque
+  any high in 0..levels.size {
+    any low in 0..high {
+      levels[low].blend is some(lower)
+        and levels[high].blend is some(upper)
+        and shows_between(layer, lower, upper, ascent, gap, min_rise)
+        and any i in low..high + 1 { outcomes.get(i) is some(:excluded(_)) }
     }
   }
 }
