@@ -88,6 +88,8 @@ out, and from the layer's own warming alone. Proved:
 - A layer that survives is never said to vanish. It's matched with a blurred layer, or another that
   survives in the same one is. A matched layer is detected, displaced or missed, unless the
   instrument has no such layer and nearby heights were excluded.
+- A layer that's too thin doesn't show between two heights with an exclusion at or between them,
+  where the balloon measured all that their weights reach. Where it didn't, that's only tested.
 - No two layers share a blurred one, and it goes to none but the one with the largest share.
 - Detected, displaced and missed follow the table above, by the nearest ground layer that qualifies.
   A miss or a "too thin" has every height around it compared, and the ground readings never rise by

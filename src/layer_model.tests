@@ -114,6 +114,31 @@ fn World.effect(self, layer: Span, isolated: Profile, blurred: Span) -> Int? {
   effects.filter(effect => effect >= min_rise).max()
 }
 
+// A height with no data has the temperature of the next one towards the layer that has some.
+fn at_best(air: Profile, height: Int, layer: Span) -> Int {
+  at(air, height) else at_best(air, height + step * (layer.base - height).sign(), layer)
+}
+
+// Whether the layer could show between two heights that reach an excluded one, or reach a blurred
+// layer that would have run through it.
+fn World.is_obscured(self, layer: Span, excluded: [Int]) -> Bool {
+  isolated = isolate(@air, layer)
+  heights = @ground.keys()
+  uncut =
+    spans(Map.of(heights, height => (height, @blur(height, each => at_best(@air, each, layer)))))
+  any low in heights {
+    any high in heights.filter(height => height > low) {
+      excluded.any(
+        height => low <= height <= high
+          or uncut.any(span => span.base <= min(height, high) and max(height, low) <= span.top)
+      )
+        and @rise(low, high, height => at(@air, height.clamp(layer.base, layer.top))) >= min_rise
+        and @rise(low, high, height => at_best(isolated, height, layer)) >= min_rise
+        and @rise(low, high, height => at_best(@air, height, layer)) >= min_rise
+    }
+  }
+}
+
 fn Span.middle(self) -> Int { (@base + @top) / 2 }
 
 fn apart(a: Span, b: Span) -> Int { (a.middle() - b.middle()).abs() }
@@ -152,7 +177,8 @@ fn model(world: World) -> List<Judged> {
       above = ground.keys().filter(height => height >= balloon.top).min()
       verdict: Verdict = if below is none or above is none {
         :out_of_range
-      } else if excluded.any(height => known(below) <= height <= known(above)) {
+      } else if excluded.any(height => known(below) <= height <= known(above))
+          or world.is_obscured(balloon, excluded) {
         :near_excluded
       } else if expected.any(span => share_air(span, balloon))
           or effects[i].any(effect => effect is not none) {
@@ -294,4 +320,10 @@ test "losing ground readings never makes a layer too thin that was judged" (seed
   for i, judged in after {
     if judged.verdict.word == "too_thin" { expect before[i].blurred is none }
   }
+}
+
+test "nor does an exclusion that ends a blurred layer just short of where a layer shows" {
+  (before, after) = before_and_after_outages(1_044_331_817)
+  expect before[3].balloon == Span { base: 600, top: 700, rise: 2000 }
+  expect (before[3].verdict, after[3].verdict) == (:displaced, :near_excluded)
 }

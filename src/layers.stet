@@ -18,6 +18,8 @@ pub fn Layer.middle(self) -> Metres {
   (@base.height + @top.height).div(2, :floor)
 }
 
+pub fn Layer.contains(self, height: Height) -> Bool { @base.height <= height <= @top.height }
+
 pub fn Layer.overlaps(self, other: Layer) -> Bool {
   @base.height < other.top.height and other.base.height < @top.height
 }

@@ -3,7 +3,7 @@ import ./ascent { Ascent, GapLimit }
 import ./layers { Layer, Point, Rise, balloon_layers, find_layers }
 import ./pairing { Level, Outcome, Pair, are_ascending }
 import ./units { Degrees, Distance, Metres }
-import ./visibility { Fate, fates, shows_across_exclusion, survives }
+import ./visibility { Fate, fates, may_be_obscured, shows_across_exclusion, survives }
 
 pub data Criteria {
   min_rise: Rise,
@@ -80,7 +80,7 @@ pub fn judge_layers(
   spec seen = Coarse(levels, outcomes, criteria.min_rise)
   spec measured = balloon_layers(ascent, gap, criteria.min_rise)
   claim result.map(finding => finding.balloon) == measured
-  claim every finding in result { seen.supports(finding, criteria) }
+  claim every finding in result { seen.supports(finding, ascent, gap, criteria) }
 
   // Each has the blurred layer that `fates` gives it, so no two share one.
   claim every i, fate in fates(ascent, gap, levels, measured, seen.blurred, criteria.min_rise) {
@@ -138,7 +138,7 @@ pub fn judge_layers(
   coarse = Coarse(levels, outcomes, criteria.min_rise)
   fine = balloon_layers(ascent, gap, criteria.min_rise)
   found = fates(ascent, gap, levels, fine, coarse.blurred, criteria.min_rise)
-  findings = List.filled_by(fine.size, i => coarse.judge(fine[i], found[i], criteria))
+  findings = List.filled_by(fine.size, i => coarse.judge(fine[i], found[i], ascent, gap, criteria))
   prove every i in 0..fine.size {
     (findings[i].blurred is not none) == (found[i] is :becomes(_))
   }
@@ -229,12 +229,19 @@ fn View.temperature(self, pair: Pair) -> Degrees {
 }
 
 // Whether the finding has what its verdict calls for.
-spec fn Coarse.supports(self, finding: Finding, criteria: Criteria) -> Bool {
+spec fn Coarse.supports(
+  self,
+  finding: Finding,
+  ascent: Ascent,
+  gap: GapLimit,
+  criteria: Criteria,
+) -> Bool {
   blurred = finding.blurred
     else return finding.ground is none and match finding.verdict {
       :detected | :displaced | :missed => false
       :vanished | :merged => @is_compared_across(finding.balloon)
       :near_excluded => not @is_compared_across(finding.balloon)
+        or may_be_obscured(finding.balloon, @levels, @outcomes, ascent, gap, criteria.min_rise)
       :out_of_range => @levels.all(level => level.height > finding.balloon.base.height)
         or @levels.all(level => level.height < finding.balloon.top.height)
     }
@@ -282,11 +289,22 @@ spec fn Coarse.is_compared_across(self, layer: Layer) -> Bool {
   }
 }
 
-fn Coarse.judge(self, balloon: Layer, fate: Fate, criteria: Criteria) -> Finding {
+fn Coarse.judge(
+  self,
+  balloon: Layer,
+  fate: Fate,
+  ascent: Ascent,
+  gap: GapLimit,
+  criteria: Criteria,
+) -> Finding {
   proved require are_ascending(@levels) and @outcomes.size == @levels.size
-  claim @supports(result, criteria)
+  claim @supports(result, ascent, gap, criteria)
   claim if fate is :becomes(layer) and @ground.has(layer) { result.verdict == :detected }
   claim if result.verdict == :vanished { fate == :washed_out }
+  claim if result.verdict is :vanished | :merged {
+    not shows_across_exclusion(balloon, @levels, @outcomes, ascent, gap, criteria.min_rise)
+  }
+
   claim result.blurred == if fate is :becomes(layer) { some(layer) } else { none }
   claim result.balloon == balloon
   claim if result.ground is some(layer) { @ground.has(layer) }
@@ -295,7 +313,7 @@ fn Coarse.judge(self, balloon: Layer, fate: Fate, criteria: Criteria) -> Finding
     balloon,
     blurred: none,
     ground: none,
-    verdict: @why_unseen(balloon, fate),
+    verdict: @why_unseen(balloon, fate, ascent, gap, criteria.min_rise),
   }
 
   ground = @counterpart(blurred, criteria.max_shift)
@@ -311,11 +329,22 @@ fn Coarse.judge(self, balloon: Layer, fate: Fate, criteria: Criteria) -> Finding
   Finding { balloon, blurred, ground, verdict }
 }
 
-// A layer is only too thin if the blurred profile is known from below it to above it.
-fn Coarse.why_unseen(self, layer: Layer, fate: Fate) -> Verdict {
+// A layer is only too thin if the blurred profile is known from below it to above it, and wherever
+// else it could show.
+fn Coarse.why_unseen(
+  self,
+  layer: Layer,
+  fate: Fate,
+  ascent: Ascent,
+  gap: GapLimit,
+  min_rise: Rise,
+) -> Verdict {
+  proved require are_ascending(@levels)
+
   below = @levels.last_where(level => level.height <= layer.base.height) else return :out_of_range
   above = @levels.first_where(level => level.height >= layer.top.height) else return :out_of_range
   if @has_exclusion(below.height, above.height) { return :near_excluded }
+  if may_be_obscured(layer, @levels, @outcomes, ascent, gap, min_rise) { return :near_excluded }
   if fate == :outweighed or @blurred.any(other => other.overlaps(layer)) {
     :merged
   } else {

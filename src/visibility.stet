@@ -2,7 +2,7 @@
 // temperature, so the instrument's errors can't change what it's expected to see.
 import ./ascent { Ascent, GapLimit, Sample }
 import ./blend { Blend }
-import ./layers { Layer, Rise }
+import ./layers { Layer, Point, Rise, find_layers }
 import ./pairing { Level, Outcome, are_ascending }
 import ./units { Degrees, Height, Temperature }
 
@@ -196,6 +196,116 @@ fn greatest_rise(own: [Degrees], alone: [Degrees], whole: [Degrees], min_rise: R
   }
 
   most
+}
+
+// What one level's weights make of a layer's own warming, of the air without any other warming,
+// and of the air as it was measured.
+data Blurs { own: Degrees, alone: Degrees, whole: Degrees }
+
+// Whether this layer may show where heights were excluded, so that it can't be called too thin.
+// The weights spread a layer well beyond its own heights, so any of the levels may matter.
+pub fn may_be_obscured(
+  layer: Layer,
+  levels: [Level],
+  outcomes: [Outcome],
+  ascent: Ascent,
+  gap: GapLimit,
+  min_rise: Rise,
+) -> Bool {
+  proved require are_ascending(levels)
+  claim if shows_across_exclusion(layer, levels, outcomes, ascent, gap, min_rise) { result } by {
+    unfold shows_across_exclusion(layer, levels, outcomes, ascent, gap, min_rise)
+  }
+
+  if not outcomes.any(outcome => outcome is :excluded(_)) { return false }
+
+  isolated = without_other_warming(ascent, layer)
+  blurs = levels.map(level => blurs_at(level, layer, isolated, ascent, gap))
+  prove every high in 0..levels.size {
+    every low in 0..high {
+      if levels[low].blend is some(lower)
+          and levels[high].blend is some(upper)
+          and shows_between(layer, lower, upper, ascent, gap, min_rise) {
+        all_rise(blurs[low], blurs[high], min_rise)
+      }
+    }
+  }
+
+  doubts = in_doubt(levels, outcomes, blurs, min_rise)
+  var last_doubt = -1
+  for high in 0..levels.size {
+    invariant every i in last_doubt + 1..high { not doubts[i] }
+    invariant every upper in 0..high {
+      every i in 0..upper + 1 {
+        if doubts[i] {
+          every lower in 0..min(i + 1, upper) { not all_rise(blurs[lower], blurs[upper], min_rise) }
+        }
+      }
+    }
+
+    if doubts[high] { last_doubt = high }
+    for low in 0..min(high, last_doubt + 1) {
+      if all_rise(blurs[low], blurs[high], min_rise) { return true }
+    }
+  }
+
+  false
+}
+
+// Returns whether each level was excluded, or is in a blurred layer that an exclusion cut short.
+fn in_doubt(levels: [Level], outcomes: [Outcome], blurs: [Blurs?], min_rise: Rise) -> List<Bool> {
+  proved require are_ascending(levels)
+  claim result.size == levels.size
+  claim every i in 0..levels.size {
+    if outcomes.get(i) is some(:excluded(_)) { result[i] }
+  }
+
+  uncut: List<Point?> = List.filled_by(levels.size, i => {
+    Point { height: levels[i].height, temperature: (try blurs[i]).whole }
+  })
+
+  cut = find_layers(uncut, min_rise).filter(layer => any i in 0..levels.size {
+    layer.contains(levels[i].height) and outcomes[i] is :excluded(_)
+  })
+
+  List.filled_by(levels.size, i => {
+    outcomes[i] is :excluded(_) or cut.any(layer => layer.contains(levels[i].height))
+  })
+}
+
+fn all_rise(low: Blurs?, high: Blurs?, min_rise: Rise) -> Bool {
+  low is some(lower)
+    and high is some(upper)
+    and upper.own - lower.own >= min_rise
+    and upper.alone - lower.alone >= min_rise
+    and upper.whole - lower.whole >= min_rise
+}
+
+fn blurs_at(level: Level, layer: Layer, isolated: Ascent, ascent: Ascent, gap: GapLimit) -> Blurs? {
+  claim if level.blend is some(blend) {
+    result is some(found)
+      and found.own == own_mean(layer, blend, ascent, gap)
+      and (if blend.blur(isolated, gap) returns alone { found.alone == alone })
+      and if blend.blur(ascent, gap) returns whole { found.whole == whole }
+  }
+
+  blend = try level.blend
+  Blurs {
+    own: own_mean(layer, blend, ascent, gap),
+    alone: blur_at_best(blend, isolated, gap, layer),
+    whole: blur_at_best(blend, ascent, gap, layer),
+  }
+}
+
+// Where the balloon has no data, this supposes that the air stays even as it leads away from the
+// layer, and so does nothing to hide it. That's a guess, which may only withhold a verdict.
+fn blur_at_best(blend: Blend, air: Ascent, gap: GapLimit, layer: Layer) -> Degrees {
+  blend.blur(air, gap) catch _ {
+    blend.mean(source => air.at(source, gap).temperature catch _ {
+      above = air.samples.partition_point(sample => sample.height < source)
+      air.samples[if source > layer.top.height { above - 1 } else { above }].temperature
+    })
+  }
 }
 
 fn weights(level: Level) -> read Blend { level.blend else panic("a compared level has weights") }
