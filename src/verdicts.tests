@@ -99,3 +99,14 @@ test "a layer that an excluded height cuts in two is judged by its stronger part
   expect (found[0].blurred?.base.height, found[0].blurred?.top.height)
     == (metres(base), metres(top))
 }
+
+test "a displaced layer isn't missed because an excluded height cuts the instrument's short" {
+  gentle: Points = [(0, 10), (700, 5), (1100, 5.8), (3000, 0)]
+  expect verdicts(layer_at(500, 700), gentle) == [:displaced]
+  expect verdicts(layer_at(500, 700), gentle, lacks: 1000) == [:near_excluded]
+}
+
+test "nor because it cuts the blurred one short" {
+  expect verdicts(layer_at(200, 1800), layer_at(1500, 1800)) == [:displaced]
+  expect verdicts(layer_at(200, 1800), layer_at(1500, 1800), lacks: 1400) == [:near_excluded]
+}
