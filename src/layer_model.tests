@@ -327,3 +327,15 @@ test "nor does an exclusion that ends a blurred layer just short of where a laye
   expect before[3].balloon == Span { base: 600, top: 700, rise: 2000 }
   expect (before[3].verdict, after[3].verdict) == (:displaced, :near_excluded)
 }
+
+test "losing ground readings never makes a miss of a layer that the instrument has" (seed: u32) {
+  (before, after) = before_and_after_outages(seed)
+  for judged in after.filter(each => each.verdict == :missed) {
+    miss = judged.blurred else panic("a miss has a blurred layer")
+    for earlier in before {
+      if earlier.blurred is some(span) and share_air(span, miss) {
+        expect earlier.verdict == :missed
+      }
+    }
+  }
+}
