@@ -30,7 +30,7 @@
 6. Damaged input is refused, with the place and the reason. It never turns into a number.
 7. A layer that survives the blurring is judged, unless another that it blurs into is, or excluded
    heights prevent that.
-8. An excluded height never makes a layer too thin.
+8. An excluded height never makes a layer too thin, or a miss of one that the instrument has.
 
 ## Other rules
 - The climb is the rows, in order of time, that are at least as high as every earlier row. Of several
@@ -62,7 +62,8 @@
 - A ground layer that doesn't overlap a blurred one isn't its displaced copy if it overlaps another,
   or is nearer to another.
 - A miss needs every height compared that's in the blurred layer or within `--max-shift` of its
-  middle.
+  middle. Nor may the blurred layer be able to run on into an excluded height, or a ground layer that
+  did so be able to match it.
 - "Too thin" needs every height compared from just below the layer to just above it. Nor may the layer
   show across an excluded height, or in a blurred layer that one cuts short. For that test alone, air
   that the balloon didn't measure is taken to be even, which can only withhold a verdict.

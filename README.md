@@ -93,7 +93,8 @@ out, and from the layer's own warming alone. Proved:
 - No two layers share a blurred one, and it goes to none but the one with the largest share.
 - Detected, displaced and missed follow the table above, by the nearest ground layer that qualifies.
   A miss or a "too thin" has every height around it compared, and the ground readings never rise by
-  `--min-rise` inside a missed blurred layer.
+  `--min-rise` inside a missed blurred layer. That a miss is withheld just when an exclusion further
+  off could hide its match is only tested.
 - If there's no bias in any of an ascent's pairs, none of its layers is missed or displaced.
 - Flattening leaves the layer as it is and no warming outside it, and changes nothing if there was
   none. How much cooling it keeps beside other layers is only tested. So are the blurring of a

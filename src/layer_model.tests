@@ -145,6 +145,20 @@ fn apart(a: Span, b: Span) -> Int { (a.middle() - b.middle()).abs() }
 
 fn share_air(a: Span, b: Span) -> Bool { max(a.base, b.base) < min(a.top, b.top) }
 
+// The spans that there would be if the air with no data were very cold below this one, and very
+// warm above it.
+fn stretched(profile: Profile, around: Span) -> List<Span> {
+  spans(Map.of(profile.keys(), height => {
+    (height, some(at(profile, height) else (height - around.base).sign() * 1_000_000))
+  }))
+}
+
+fn World.could_be(self, span: Span, form: Span, rivals: [Span]) -> Bool {
+  is_free =
+    rivals.all(other => not share_air(other, span) and apart(other, span) >= apart(form, span))
+  share_air(span, form) or (is_free and apart(span, form) <= @max_shift)
+}
+
 fn model(world: World) -> List<Judged> {
   var blurred = Profile(), ground = Profile()
   for height, reading in world.ground {
@@ -191,18 +205,20 @@ fn model(world: World) -> List<Judged> {
     }
 
     for span in reported.sorted_by(each => apart(each, form)) {
-      is_free = expected.all(
-        other => not share_air(other, span) and apart(other, span) >= apart(form, span)
-      )
-      if share_air(span, form) or (is_free and apart(span, form) <= world.max_shift) {
+      if world.could_be(span, form, expected) {
         verdict: Verdict = if apart(span, form) <= world.tolerance { :detected } else { :displaced }
         return Judged { balloon, blurred: form, ground: span, verdict }
       }
     }
 
-    is_unsure = excluded.any(
-      height => form.base <= height <= form.top or (height - form.middle()).abs() <= world.max_shift
-    )
+    whole = stretched(blurred, form).filter(span => expected.has(span))
+    is_cut_off = not whole.has(form)
+      or (reported + stretched(ground, form)).any(span => world.could_be(span, form, whole))
+    is_unsure = is_cut_off
+      or excluded.any(
+        height => form.base <= height <= form.top
+          or (height - form.middle()).abs() <= world.max_shift
+      )
     Judged {
       balloon,
       blurred: form,
@@ -338,4 +354,10 @@ test "losing ground readings never makes a miss of a layer that the instrument h
       }
     }
   }
+}
+
+test "nor does cutting a neighbour short, so that it seems nearer to the instrument's layer" {
+  (before, after) = before_and_after_outages(400_608_907)
+  expect before[1].balloon == Span { base: 300, top: 340, rise: 3000 }
+  expect (before[1].verdict, after[1].verdict) == (:displaced, :near_excluded)
 }

@@ -86,10 +86,15 @@ test "layers are listed, and each criterion is an option" with scenarios {
     expect layer_rows("--tolerance 49")[0].starts_with("a,displaced,")
     expect layer_rows("--min-rise 1.5")
       == ["a,not_assessed,nearby heights were excluded,100,200,6.000,100,200,2.000,,,,"]
-    expect layer_rows("--min-rise 1.5 --max-shift 100")[0].starts_with("a,missed,")
     expect layer_rows("--min-rise 3") == ["a,too_thin,vanishes when blurred,100,200,6.000,,,,,,,"]
     expect layer_rows("--min-rise 7") == []
     expect run_command("{inputs} {each("--min-rise 0", "--tolerance 501")}").exit_code == 2
+
+    // A miss needs both profiles to be seen to cool again, below the excluded height.
+    write_file("g", ground_csv.replace(",100,10", ",100,11").replace(",300,11", ",300,9"))
+    write_file("w", weights_csv.replace("300,400,1", "300,100,1"))
+    expect layer_rows("--min-rise 1.5")[0].starts_with("a,not_assessed,")
+    expect layer_rows("--min-rise 1.5 --max-shift 100")[0].starts_with("a,missed,")
   })
 }
 
@@ -128,7 +133,8 @@ test "a sliver inside a missed layer is printed as too thin" with scenarios {
       a,2026-01-15T12:00:46Z,280,-34,151,13
       """
     write_file("b", "{balloon_csv}\n{sliver}")
-    write_file("g", ground_csv.replace(",200,11.75", ",200,9").replace(",300,11", ",300,9"))
+    time = "2026-01-15T12:00:30Z"
+    write_file("g", "time,height_m,temperature_c\n{time},100,10\n{time},200,9\n{time},300,9")
     write_file("w", "height_m,source_height_m,weight\n100,100,1\n200,150,1\n300,300,1")
     expect layer_rows("--max-shift 100") == [
       "a,missed,,100,200,6.000,100,300,4.000,,,,",

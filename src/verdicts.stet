@@ -5,6 +5,9 @@ import ./pairing { Level, Outcome, Pair, are_ascending }
 import ./units { Degrees, Distance, Metres }
 import ./visibility { Fate, fates, may_be_obscured, shows_across_exclusion, survives }
 
+// Far beyond any temperature, even one that negative weights have magnified.
+const extreme: Degrees = 1_000_000
+
 pub data Criteria {
   min_rise: Rise,
   tolerance: Distance,  // a layer whose middle has moved further than this is displaced
@@ -262,6 +265,7 @@ spec fn Coarse.supports(
   } else {
     is_known = @is_compared(blurred.base.height, blurred.top.height)
       and @is_compared(blurred.middle() - criteria.max_shift, blurred.middle() + criteria.max_shift)
+      and not @may_be_cut_off(blurred, criteria)
     not @ground.any(ground => @could_be(ground, blurred, criteria))
       and finding.verdict == if is_known { Verdict.missed } else { Verdict.near_excluded }
   }
@@ -323,7 +327,8 @@ fn Coarse.judge(
     // The instrument may have put the layer at heights that we couldn't compare.
     low = min(blurred.base.height, blurred.middle() - criteria.max_shift)
     high = max(blurred.top.height, blurred.middle() + criteria.max_shift)
-    if @has_exclusion(low, high) { :near_excluded } else { :missed }
+    is_unsure = @has_exclusion(low, high) or @may_be_cut_off(blurred, criteria)
+    if is_unsure { :near_excluded } else { :missed }
   }
 
   Finding { balloon, blurred, ground, verdict }
@@ -362,6 +367,38 @@ fn Coarse.counterpart(self, blurred: Layer, max_shift: Metres) -> Layer? {
   })
 
   candidates.min_by(ground => separation(blurred, ground))
+}
+
+// Whether this blurred layer could run on into an excluded height, or a ground layer that did so
+// could be its counterpart. Another blurred layer that's cut short may really be further from a
+// ground layer than it seems, so it has no claim on one here.
+fn Coarse.may_be_cut_off(self, blurred: Layer, criteria: Criteria) -> Bool {
+  proved require are_ascending(@levels)
+
+  longest = @stretched(:blurred, blurred, criteria.min_rise)
+  possible = Coarse {
+    ..self,
+    blurred: @blurred.filter(layer => longest.has(layer)),
+    ground: @ground + @stretched(:ground, blurred, criteria.min_rise),
+  }
+
+  not longest.has(blurred) or possible.counterpart(blurred, criteria.max_shift) is not none
+}
+
+// Returns the layers that there would be if every excluded height below this layer were colder than
+// any other, and every one above it warmer. So each layer that could reach such a height does.
+fn Coarse.stretched(self, view: View, around: Layer, min_rise: Rise) -> List<Layer> {
+  proved require are_ascending(@levels)
+
+  filled: List<Point?> = List.filled_by(@levels.size, i => Point {
+    height: @levels[i].height,
+    temperature: match @outcomes[i] {
+      :compared(pair) => view.temperature(pair)
+      :excluded(_) => if @levels[i].height < around.base.height { -extreme } else { extreme }
+    },
+  })
+
+  find_layers(filled, min_rise)
 }
 
 fn Coarse.has_exclusion(self, low: Metres, high: Metres) -> Bool {
