@@ -160,3 +160,14 @@ test "a layer that's missed with all the data is never too thin with less" (seed
     }
   }
 }
+
+test "a deep inversion isn't lost because small dips cut it into steps" {
+  // Each step warms by 0.9 degrees, and the air cools by 0.52 before the next.
+  steps = List.filled_by(9, i => Inversion { base: 800 + 90 * i, top: 810 + 90 * i, warming: 900 })
+  found = findings(steps, blind_instrument(130))
+  expect found.count(finding => finding.verdict.word == "too_thin") == steps.size
+
+  missed = found.filter(finding => finding.verdict == :missed)
+  expect missed.map(miss => (miss.balloon.base.height, miss.balloon.top.height)) == [(800, 1530)]
+  expect missed.all(miss => miss.blurred is some(layer) and layer.rise() > 2)
+}
