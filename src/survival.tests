@@ -1,7 +1,7 @@
 // Checks which layers are judged, in air that's made from known inversions.
 import random { Rng }
 import ./ascent { Ascent }
-import ./comparison { compare }
+import ./comparison { Comparison, compare }
 import ./fixtures { ascent_through, blend_of, gap, metres }
 import ./ground { Scan, Series }
 import ./pairing { Level, Limits }
@@ -49,6 +49,13 @@ fn findings(inversions: [Inversion], levels: [Level]) -> List<Finding> {
   compare(flight_through(inversions), levels, limits, criteria).findings
 }
 
+fn blurred_profile(comparison: Comparison) -> List<Degrees> {
+  comparison.outcomes.map(outcome => {
+    :compared(pair) = outcome else panic("the balloon covers every height")
+    pair.blurred
+  })
+}
+
 fn random_inversions(edit rng: Rng) -> List<Inversion> {
   var inversions = List<Inversion>(), base = 10 * rng.between(60, 80)
   for _ in 0..rng.between(2, 3) {
@@ -94,11 +101,7 @@ test "a lone layer is missed exactly when the blurred balloon rises" (seed: u32)
   for inversion in random_inversions(edit rng) {
     flight = flight_through([inversion])
     comparison = compare(flight, levels, limits, criteria)
-    blurred = comparison.outcomes.map(outcome => {
-      :compared(pair) = outcome else panic("the balloon covers every height")
-      pair.blurred
-    })
-
+    blurred = blurred_profile(comparison)
     rises = any i in 0..blurred.size { blurred[i..].any(higher => higher - blurred[i] >= 0.5) }
     expect comparison.findings.map(finding => finding.verdict)
       == [if rises { :missed } else { :vanished }]
@@ -170,4 +173,33 @@ test "a deep inversion isn't lost because small dips cut it into steps" {
   missed = found.filter(finding => finding.verdict == :missed)
   expect missed.map(miss => (miss.balloon.base.height, miss.balloon.top.height)) == [(800, 1530)]
   expect missed.all(miss => miss.blurred is some(layer) and layer.rise() > 2)
+}
+
+// A rise that only just reaches `min_rise` may be no layer's doing, so this asks for twice that.
+test "a clear rise that the instrument lacks is a miss, however ragged the air is" (seed: u32) {
+  var rng = random.new(seed)
+  levels = blind_instrument(10 * rng.between(1, 13))
+  base = 10 * rng.between(50, 100)
+  deep = Inversion { base, top: base + 10 * rng.between(20, 100), warming: rng.between(1000, 5000) }
+  noise = rng.between(0, 800)
+  flight = ascent_through(flight_through([deep]).samples.map(sample => {
+    (sample.height, sample.temperature + Degrees.units(rng.between(-noise, noise)))
+  }))
+
+  comparison = compare(flight, levels, limits, criteria)
+  blurred = blurred_profile(comparison)
+  misses = comparison.findings.filter_map(finding => if finding.verdict == :missed {
+    finding.blurred
+  } else {
+    none
+  })
+
+  for high in 0..levels.size {
+    for low in 0..high {
+      if blurred[high] - blurred[low] < criteria.min_rise * 2 { continue }
+      expect misses.any(miss => {
+        miss.base.height < levels[high].height and levels[low].height < miss.top.height
+      })
+    }
+  }
 }
