@@ -14,8 +14,7 @@
   survives. So one blurred layer is never two misses.
 - **Does a layer "disappear" if it only shows with a neighbour's help?** We try it with the other
   layers flattened to even air, since nobody knows what the air would have been without them. So a
-  layer that would vanish in steadily cooling air can be a miss beside another. And if neither of two
-  survives that test, the blurred layer that they make together isn't judged at all.
+  layer that would vanish in steadily cooling air can be a miss beside another.
 - **What is too late, too far, a long gap, a layer, or displaced?** The spec gives no numbers, so
   each is an option, and the report repeats the values that it used.
 
@@ -59,6 +58,10 @@
   blurred layer, and would do so without the other layers' warming.
 - A blurred layer stands for the one surviving layer that does most to cause it. The rest are too
   thin, even if the instrument reports a layer there.
+- If no layer survives in a blurred one, the neighbours that add most to it are tried as one layer,
+  from the lowest's base to the highest's top, and then with one more at each end until they survive.
+  They may not cross a gap, and their own warming has to add `--min-rise`. The joined layer is listed
+  and counted as well as its parts, after the ascent's other layers.
 - A ground layer that doesn't overlap a blurred one isn't its displaced copy if it overlaps another,
   or is nearer to another.
 - A miss needs every height compared that's in the blurred layer or within `--max-shift` of its
@@ -67,4 +70,5 @@
 - "Too thin" needs every height compared from just below the layer to just above it. Nor may the layer
   show across an excluded height, or in a blurred layer that one cuts short. For that test alone, air
   that the balloon didn't measure is taken to be even, which can only withhold a verdict.
-- A layer that only the instrument reports isn't listed, though it shows in the bias.
+- A layer that only the instrument reports isn't listed, though it shows in the bias. Nor is a blurred
+  layer in which nothing survives, such as a ripple that negative weights make out of cooling.

@@ -54,6 +54,9 @@ weight lies where the balloon has no data, so trim any tails that you consider n
 | `too_thin` | vanishes when blurred, or can't be told apart from other layers |
 | `not_assessed` | can't be judged, because it's beyond the instrument's heights or near excluded ones |
 
+Noise or small dips can cut a deep inversion into layers that are each too thin. If they survive
+together, they get one more row, whose reason is `joins several thin layers`.
+
 [NOTES.md](NOTES.md) has the open questions and the finer rules.
 
 ## What's proved, and what's tested
@@ -91,6 +94,8 @@ out, and from the layer's own warming alone. Proved:
 - A layer that's too thin doesn't show between two heights with an exclusion at or between them,
   where the balloon measured all that their weights reach. Where it didn't, that's only tested.
 - No two layers share a blurred one, and it goes to none but the one with the largest share.
+- A joined layer has a blurred one to itself, in which no single layer survives. Choosing which
+  layers to join, and that a clear rise in ragged air is always judged, are only tested.
 - Detected, displaced and missed follow the table above, by the nearest ground layer that qualifies.
   A miss or a "too thin" has every height around it compared, and the ground readings never rise by
   `--min-rise` inside a missed blurred layer. That a miss is withheld just when an exclusion further

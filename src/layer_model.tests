@@ -168,14 +168,14 @@ fn model(world: World) -> List<Judged> {
     ground[height] = if is_compared { reading } else { none }
   }
 
-  (fine, expected, reported) = (spans(world.air), spans(blurred), spans(ground))
+  (fine, expected) = (spans(world.air), spans(blurred))
   excluded = blurred.keys().filter(height => at(blurred, height) is none)
   effects = fine.map(layer => {
     isolated = isolate(world.air, layer)
     expected.map(span => world.effect(layer, isolated, span))
   })
 
-  List.filled_by(fine.size, i => {
+  var judged = List.filled_by(fine.size, i => {
     balloon = fine[i]
     var caused = List<Span>()
     for k, span in expected {
@@ -204,28 +204,79 @@ fn model(world: World) -> List<Judged> {
       return Judged { balloon, blurred: none, ground: none, verdict }
     }
 
-    for span in reported.sorted_by(each => apart(each, form)) {
-      if world.could_be(span, form, expected) {
-        verdict: Verdict = if apart(span, form) <= world.tolerance { :detected } else { :displaced }
-        return Judged { balloon, blurred: form, ground: span, verdict }
-      }
-    }
-
-    whole = stretched(blurred, form).filter(span => expected.has(span))
-    is_cut_off = not whole.has(form)
-      or (reported + stretched(ground, form)).any(span => world.could_be(span, form, whole))
-    is_unsure = is_cut_off
-      or excluded.any(
-        height => form.base <= height <= form.top
-          or (height - form.middle()).abs() <= world.max_shift
-      )
-    Judged {
-      balloon,
-      blurred: form,
-      ground: none,
-      verdict: if is_unsure { :near_excluded } else { :missed },
-    }
+    world.judge(balloon, form, blurred, ground)
   })
+
+  for k, form in expected {
+    if effects.any(row => row[k] is not none) { continue }
+    joined = world.runs_to_try(fine, form).first_where(run => {
+      parts = fine.filter(part => share_air(part, run))
+      run.rise >= min_rise
+        and parts.sum(part => world.share(part, form)) >= min_rise
+        and world.effect(run, isolate(world.air, run), form) is not none
+    }) else continue
+
+    judged.push(world.judge(joined, form, blurred, ground))
+  }
+
+  judged
+}
+
+fn World.share(self, layer: Span, form: Span) -> Int {
+  @rise(form.base, form.top, height => at(@air, height.clamp(layer.base, layer.top)))
+}
+
+// A run goes from one layer's base to a higher one's top, with no gap. The first to try is the one
+// whose own air adds most to the blurred layer, and each later one is a layer wider at each end.
+fn World.runs_to_try(self, fine: [Span], form: Span) -> List<Span> {
+  var runs = Map<(Int, Int), Span>()
+  for first, lowest in fine {
+    for last in first + 1..fine.size {
+      (base, top) = (lowest.base, fine[last].top)
+      if @air.any((height, value) => base < height < top and value is none) { continue }
+      runs[(first, last)] = Span { base, top, rise: known(at(@air, top)) - known(at(@air, base)) }
+    }
+  }
+
+  strongest = runs.entry_list().max_by(entry => {
+    run = entry.value
+    (@share(run, form), run.base, -run.top)
+  }) else return []
+
+  (first, last) = strongest.key
+  List.filled_by(fine.size, extra => {
+    around = runs.entry_list().filter(entry => {
+      first - extra <= entry.key.0 <= first and last <= entry.key.1 <= last + extra
+    })
+
+    (around.max_by(entry => entry.key.1 - entry.key.0) else panic("it has the strongest")).value
+  })
+}
+
+// Judges a layer that has this blurred form.
+fn World.judge(self, balloon: Span, form: Span, blurred: Profile, ground: Profile) -> Judged {
+  (expected, reported) = (spans(blurred), spans(ground))
+  excluded = blurred.keys().filter(height => at(blurred, height) is none)
+  for span in reported.sorted_by(each => apart(each, form)) {
+    if @could_be(span, form, expected) {
+      verdict: Verdict = if apart(span, form) <= @tolerance { :detected } else { :displaced }
+      return Judged { balloon, blurred: form, ground: span, verdict }
+    }
+  }
+
+  whole = stretched(blurred, form).filter(span => expected.has(span))
+  is_cut_off = not whole.has(form)
+    or (reported + stretched(ground, form)).any(span => @could_be(span, form, whole))
+  is_unsure = is_cut_off
+    or excluded.any(
+      height => form.base <= height <= form.top or (height - form.middle()).abs() <= @max_shift
+    )
+  Judged {
+    balloon,
+    blurred: form,
+    ground: none,
+    verdict: if is_unsure { :near_excluded } else { :missed },
+  }
 }
 
 fn span_of(layer: Layer) -> Span {
@@ -308,16 +359,17 @@ test "every layer has the verdict that a slow model gives it" (seed: u32) {
   expect program(world) == model(world)
 }
 
-test "the random worlds have every verdict in them" {
-  var seen = Set<Verdict>()
+test "the random worlds have every verdict in them, and a joined layer" {
+  var seen = Set<Verdict>(), has_joined = false
   for seed in 0..60 {
     world = random_world(u32(seed))
     found = program(world)
     expect found == model(world)
     seen.extend(found.map(judged => judged.verdict))
+    if found.size > spans(world.air).size { has_joined = true }
   }
 
-  expect Verdict.all.all(verdict => seen.has(verdict))
+  expect Verdict.all.all(verdict => seen.has(verdict)) and has_joined
 }
 
 // Returns the program's verdicts in a random world, and again after it loses some ground readings.

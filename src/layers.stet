@@ -67,6 +67,13 @@ spec fn has_every_rise(layers: [Layer], profile: [Point?], end: Int, min_rise: R
   }
 }
 
+// Whether each layer is wholly above those before it.
+pub spec fn are_apart(layers: [Layer]) -> Bool {
+  every j in 0..layers.size {
+    every i in 0..j { layers[i].top.height < layers[j].base.height }
+  }
+}
+
 spec fn so_far(layers: [Layer], rising: Layer?) -> [Layer] {
   if rising is some(layer) { layers + [layer] } else { layers }
 }
@@ -77,6 +84,7 @@ spec fn so_far(layers: [Layer], rising: Layer?) -> [Layer] {
 pub fn find_layers(profile: [Point?], min_rise: Rise) -> List<Layer> {
   proved require is_ascending(profile)
   claim every layer in result { layer.is_in(profile, min_rise) }
+  claim are_apart(result)
 
   // No rise is overlooked.
   claim has_every_rise(result, profile, profile.size, min_rise)
@@ -104,6 +112,14 @@ pub fn find_layers(profile: [Point?], min_rise: Rise) -> List<Layer> {
             point.temperature - base.temperature < min_rise
           }
       }
+    }
+
+    // The layers that have ended are below any that's still to come.
+    invariant are_apart(layers) and every layer in layers {
+      (if coldest is some(base) { layer.top.height < base.height })
+        and every i in at..profile.size {
+          if profile[i] is some(point) { layer.top.height < point.height }
+        }
     }
 
     // A rise that starts below the latest top overlaps that layer. Any other will move the top.
@@ -155,12 +171,32 @@ pub spec fn Layer.is_measured(self, ascent: Ascent, gap: GapLimit, min_rise: Ris
   @top.temperature - @base.temperature >= min_rise
     and ascent.samples.any(sample => @base.is_from(sample))
     and ascent.samples.any(sample => @top.is_from(sample))
-    and every i in 1..ascent.samples.size {
-      if @base.height < ascent.samples[i].height <= @top.height {
-        ascent.samples[i].height - ascent.samples[i - 1].height <= gap.height
-          and ascent.samples[i].time - ascent.samples[i - 1].time <= gap.time
-      }
+    and @has_no_gap(ascent, gap)
+}
+
+spec fn Layer.has_no_gap(self, ascent: Ascent, gap: GapLimit) -> Bool {
+  every i in 1..ascent.samples.size {
+    if @base.height < ascent.samples[i].height <= @top.height {
+      ascent.samples[i].height - ascent.samples[i - 1].height <= gap.height
+        and ascent.samples[i].time - ascent.samples[i - 1].time <= gap.time
     }
+  }
+}
+
+// Returns the air from this layer's base to a higher layer's top, unless there's a gap in it.
+pub fn Layer.join(self, higher: Layer, ascent: Ascent, gap: GapLimit) -> Layer? {
+  require @base.height < higher.top.height
+  claim if result is some(joined) {
+    joined.base == @base and joined.top == higher.top and joined.has_no_gap(ascent, gap)
+  }
+
+  start = ascent.samples.partition_point(sample => sample.height <= @base.height)
+  end = ascent.samples.partition_point(sample => sample.height <= higher.top.height)
+  for i in max(start, 1)..end {
+    if gap.is_exceeded(ascent.samples[i - 1], ascent.samples[i]) { return none }
+  }
+
+  Layer { base: @base, top: higher.top }
 }
 
 spec fn Point.is_from(self, sample: Sample) -> Bool {

@@ -143,6 +143,27 @@ test "a sliver inside a missed layer is printed as too thin" with scenarios {
   })
 }
 
+test "layers that only survive together are listed again, as one" with scenarios {
+  with_tool(() => {
+    // The air warms by 1.8 degrees and cools by 1, in turn. Each blend covers 110 m of that.
+    var steps = balloon_csv.lines()[0] + "\n", blends = weights_csv.lines()[0] + "\n"
+    for i in 0..16 {
+      tenths = 4 * i + 14 * (i % 2)
+      steps += "a,2026-01-15T12:00:{10 + i}Z,{50 + 10 * i},-34,151,{tenths}e-1\n"
+      if i < 12 { blends += "0,{10 * i},1\n100,{40 + 10 * i},1\n" }
+    }
+
+    time = "2026-01-15T12:00:30Z"
+    write_file("b", steps)
+    write_file("g", "time,height_m,temperature_c\n{time},0,4\n{time},100,3")
+    write_file("w", blends)
+    rows = layer_rows("--min-rise 1")
+    expect rows.count(row => row.starts_with("a,too_thin,")) == 5
+    expect rows[8..] == ["a,missed,joins several thin layers,20,130,5.800,0,100,1.600,,,,"]
+    expect run_command("{inputs} --min-rise 1").stdout.contains("  joins several thin layers\n")
+  })
+}
+
 test "each limit on pairing is an option" with scenarios {
   with_tool(() => {
     expect statuses("--max-time 10s")

@@ -91,7 +91,7 @@ fn layers_section(levels: [Level], comparisons: [Comparison], criteria: Criteria
         describe(finding.blurred),
         describe(finding.ground),
         optional_metres(finding.shift()),
-        finding.verdict.reason,
+        finding.reason(),
       ])
     }
   }

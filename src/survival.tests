@@ -176,7 +176,7 @@ test "a deep inversion isn't lost because small dips cut it into steps" {
 }
 
 // A rise that only just reaches `min_rise` may be no layer's doing, so this asks for twice that.
-test "a clear rise that the instrument lacks is a miss, however ragged the air is" (seed: u32) {
+fn expect_clear_rises_are_missed(seed: u32) {
   var rng = random.new(seed)
   levels = blind_instrument(10 * rng.between(1, 13))
   base = 10 * rng.between(50, 100)
@@ -202,4 +202,32 @@ test "a clear rise that the instrument lacks is a miss, however ragged the air i
       })
     }
   }
+}
+
+test "a clear rise that the instrument lacks is a miss, however ragged the air is" (seed: u32) {
+  expect_clear_rises_are_missed(seed)
+}
+
+test "even if the steps that add most to it don't survive without their neighbours" {
+  expect_clear_rises_are_missed(52_420_864)
+}
+
+test "a ripple that negative weights make out of cooling doesn't join the layers on either side" {
+  points: List<(Height, Temperature)> = List.filled_by(151, i => {
+    degrees = if i < 5 { 19 } else if i < 65 { 20 } else if i < 145 { 10 } else { 22 }
+    (metres(10 * i), Degrees.units(1000 * degrees))
+  })
+
+  levels = List.filled_by(8, i => {
+    height = metres(300 + 100 * i)
+    Level {
+      height,
+      blend: blend_of([(height - 100, -0.5), (height, 2.0), (height + 100, -0.5)]),
+      series: Series([Scan { time: Moment.epoch(), temperature: 0 }]),
+    }
+  })
+
+  expect compare(ascent_through(points), levels, limits, criteria).findings
+      .map(each => each.verdict)
+    == [:out_of_range, :out_of_range]
 }

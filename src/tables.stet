@@ -92,7 +92,7 @@ pub fn layer_verdicts(comparisons: [Comparison]) -> Table {
   var rows = List<List<Text>>()
   for Comparison { ascent, findings, .. } in comparisons {
     for finding in findings {
-      var row: List<Text> = [ascent.name, finding.verdict.word, finding.verdict.reason]
+      var row: List<Text> = [ascent.name, finding.verdict.word, finding.reason()]
       row += layer_cells(finding.balloon)
         + layer_cells(finding.blurred)
         + layer_cells(finding.ground)

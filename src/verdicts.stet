@@ -1,6 +1,7 @@
 // Says what the ground instrument made of each layer that the balloon found.
 import ./ascent { Ascent, GapLimit }
-import ./layers { Layer, Point, Rise, balloon_layers, find_layers }
+import ./joining { joint_cause }
+import ./layers { Layer, Point, Rise, are_apart, balloon_layers, find_layers }
 import ./pairing { Level, Outcome, Pair, are_ascending }
 import ./units { Degrees, Distance, Metres }
 import ./visibility { Fate, fates, may_be_obscured, shows_across_exclusion, survives }
@@ -33,7 +34,21 @@ claim every verdict: Verdict {
 }
 
 // A layer as the balloon measured it, as it looks when blurred, and as the instrument reported it.
-pub data Finding { balloon: Layer, blurred: Layer?, ground: Layer?, verdict: Verdict }
+pub data Finding {
+  balloon: Layer,
+  blurred: Layer?,
+  ground: Layer?,
+  verdict: Verdict,
+  is_joined: Bool = false,  // it's several of the balloon's layers, which only survive together
+}
+
+pub fn Finding.reason(self) -> Str {
+  if @is_joined and @verdict.reason.is_empty() {
+    "joins several thin layers"
+  } else {
+    @verdict.reason
+  }
+}
 
 // How far above its expected height the instrument put the layer.
 pub fn Finding.shift(self) -> Metres? { (try @ground).middle() - (try @blurred).middle() }
@@ -54,7 +69,8 @@ fn Coarse.new(levels: [Level], outcomes: [Outcome], min_rise: Rise) -> Coarse {
   }
 }
 
-// Returns a finding for each of the balloon's layers, from the lowest up.
+// Returns a finding for each of the balloon's layers, from the lowest up, and then for any that are
+// joined.
 pub fn judge_layers(
   ascent: Ascent,
   gap: GapLimit,
@@ -82,12 +98,21 @@ pub fn judge_layers(
   // Every layer that the balloon found gets one verdict, and has earned it.
   spec seen = Coarse(levels, outcomes, criteria.min_rise)
   spec measured = balloon_layers(ascent, gap, criteria.min_rise)
-  claim result.map(finding => finding.balloon) == measured
+  claim result.size >= measured.size and every i, layer in measured { result[i].balloon == layer }
   claim every finding in result { seen.supports(finding, ascent, gap, criteria) }
 
   // Each has the blurred layer that `fates` gives it, so no two share one.
   claim every i, fate in fates(ascent, gap, levels, measured, seen.blurred, criteria.min_rise) {
     result[i].blurred == if fate is :becomes(layer) { some(layer) } else { none }
+  }
+
+  // Any other finding has a blurred layer to itself, in which none of those survives.
+  claim every i in measured.size..result.size {
+    result[i].blurred is some(blurred)
+      and (every k in measured.size..i { result[k].blurred != blurred })
+      and every layer in measured {
+        not survives(layer, blurred, levels, ascent, gap, criteria.min_rise)
+      }
   }
 
   // A layer that disappears under the blurring is never detected, displaced or missed.
@@ -141,9 +166,25 @@ pub fn judge_layers(
   coarse = Coarse(levels, outcomes, criteria.min_rise)
   fine = balloon_layers(ascent, gap, criteria.min_rise)
   found = fates(ascent, gap, levels, fine, coarse.blurred, criteria.min_rise)
-  findings = List.filled_by(fine.size, i => coarse.judge(fine[i], found[i], ascent, gap, criteria))
+  var findings =
+    List.filled_by(fine.size, i => coarse.judge(fine[i], found[i], ascent, gap, criteria))
   prove every i in 0..fine.size {
     (findings[i].blurred is not none) == (found[i] is :becomes(_))
+  }
+
+  for at, blurred in coarse.blurred {
+    invariant every i in fine.size..findings.size {
+      findings[i].blurred is some(taken)
+        and (every later in at..coarse.blurred.size { taken != coarse.blurred[later] })
+        and (every k in fine.size..i { findings[k].blurred != taken })
+        and every layer in fine {
+          not survives(layer, taken, levels, ascent, gap, criteria.min_rise)
+        }
+    }
+
+    joined = joint_cause(blurred, fine, levels, ascent, gap, criteria.min_rise) else continue
+    finding = coarse.judge(joined, :becomes(blurred), ascent, gap, criteria)
+    findings.push(Finding { ..finding, is_joined: true })
   }
 
   findings
@@ -201,6 +242,7 @@ fn layers_in(view: View, levels: [Level], outcomes: [Outcome], min_rise: Rise) -
   require outcomes.size == levels.size
   proved require are_ascending(levels)
   claim every layer in result { is_shown(layer, view, levels, outcomes, min_rise) }
+  claim are_apart(result)
 
   // No rise is overlooked.
   claim every high in 0..levels.size {

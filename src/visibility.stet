@@ -152,7 +152,7 @@ fn Fate.surviving_in(self, blurred: Layer, is_cause: Bool) -> Fate {
 // It's the smaller of two measures, since each can overstate it. The layer's own warming ignores
 // any cooling that cancels it, as in a spike. And with negative weights, cooling alone can blur
 // into a rise.
-fn effect(
+pub fn effect(
   layer: Layer,
   blurred: Layer,
   levels: [Level],
@@ -312,6 +312,19 @@ fn weights(level: Level) -> read Blend { level.blend else panic("a compared leve
 
 fn blur(level: Level, air: Ascent, gap: GapLimit) -> Degrees {
   weights(level).blur(air, gap) catch _ { panic("a compared blend has no gap in it") }
+}
+
+// Returns how much this layer's own warming adds between the two ends of a blurred layer.
+pub fn own_rise(
+  layer: Layer,
+  blurred: Layer,
+  levels: [Level],
+  ascent: Ascent,
+  gap: GapLimit,
+) -> Degrees {
+  base = levels[levels.partition_point(level => level.height < blurred.base.height)]
+  top = levels[levels.partition_point(level => level.height < blurred.top.height)]
+  own_mean(layer, weights(top), ascent, gap) - own_mean(layer, weights(base), ascent, gap)
 }
 
 // Blurs this layer as if the air were even below it, and even above it.

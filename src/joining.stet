@@ -1,0 +1,81 @@
+// Puts a deep inversion back together, when small dips have cut it into layers that are each too
+// thin. Otherwise nothing would be judged, however large the rise that they make between them.
+import ./ascent { Ascent, GapLimit }
+import ./layers { Layer, Rise }
+import ./pairing { Level, are_ascending }
+import ./units { Degrees }
+import ./visibility { effect, own_rise, survives }
+
+// The positions of the lowest and the highest of some neighbouring layers.
+data Run { first: Size, last: Size } where first < last
+
+// Returns neighbouring layers, joined into one, that survive in this blurred layer if none does
+// by itself.
+pub fn joint_cause(
+  blurred: Layer,
+  fine_layers: [Layer],
+  levels: [Level],
+  ascent: Ascent,
+  gap: GapLimit,
+  min_rise: Rise,
+) -> Layer? {
+  proved require are_ascending(levels)
+  proved require every layer in fine_layers { layer.is_measured(ascent, gap, min_rise) }
+  claim if result is some(joined) {
+    joined.is_measured(ascent, gap, min_rise)
+      and survives(joined, blurred, levels, ascent, gap, min_rise)
+      and every layer in fine_layers { not survives(layer, blurred, levels, ascent, gap, min_rise) }
+  }
+
+  if fine_layers.any(layer => effect(layer, blurred, levels, ascent, gap, min_rise) >= min_rise) {
+    return none
+  }
+
+  // What each layer adds to the blurred one, and what the dip above it and the next layer add.
+  shares = fine_layers.map(layer => own_rise(layer, blurred, levels, ascent, gap))
+  gains: List<Degrees?> = List.filled_by(fine_layers.size, i => {
+    both = try fine_layers[i].join(try fine_layers.get(i + 1), ascent, gap)
+    own_rise(both, blurred, levels, ascent, gap) - shares[i]
+  })
+
+  // Ragged air just outside the strongest run can count against it, so wider ones are tried too.
+  var run = try strongest_run(shares, gains)
+  loop {
+    joined = fine_layers[run.first].join(fine_layers[run.last], ascent, gap)
+      else panic("a run has no gap in it")
+
+    // With negative weights, a dip can blur into a rise. It's the layers that have to make it.
+    if joined.rise() >= min_rise
+        and shares[run.first..run.last + 1].sum() >= min_rise
+        and effect(joined, blurred, levels, ascent, gap, min_rise) >= min_rise {
+      return joined
+    }
+
+    run = try run.widened(gains)
+  }
+}
+
+// Returns the run that adds most. Of equals, it's the one that starts highest and ends lowest. A
+// gain is none where a layer can't be joined to the next.
+fn strongest_run(shares: [Degrees], gains: [Degrees?]) -> Run? {
+  var strongest: Run? = none, most: Degrees = 0
+  for first in reverse 0..shares.size {
+    var share = shares[first]
+    for last in first + 1..shares.size {
+      share += gains[last - 1] else break
+      if strongest is none or share > most { (strongest, most) = (Run { first, last }, share) }
+    }
+  }
+
+  strongest
+}
+
+// Takes in one more layer at each end that has one. Returns none if neither has.
+fn Run.widened(self, gains: [Degrees?]) -> Run? {
+  wider = Run {
+    first: if @first > 0 and gains[@first - 1] is not none { @first - 1 } else { @first },
+    last: if gains[@last] is not none { @last + 1 } else { @last },
+  }
+
+  if wider == self { none } else { wider }
+}
