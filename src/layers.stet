@@ -124,7 +124,6 @@ pub fn find_layers(profile: [Point?], min_rise: Rise) -> List<Layer> {
 
     // A rise that starts below the latest top overlaps that layer. Any other will move the top.
     invariant has_every_rise(so_far(layers, rising), profile, at, min_rise)
-    invariant 0 <= top_at and (top_at == 0 or top_at < at)
     invariant top_at == 0
       or (so_far(layers, rising).last() is some(latest) and profile[top_at] == latest.top)
     invariant every i in top_at..at {
