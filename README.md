@@ -75,7 +75,8 @@ They hold for every run that finishes. That a run doesn't crash is only tested.
   weights in the file is only tested.
 - At each height, the compared and the excluded add up to the number of ascents. The reason for an
   exclusion is true, but which of several true ones is given is only tested.
-- A height's bias and raw bias are the means over the pairs that were counted for it.
+- A height's bias and raw bias are the means over the pairs that were counted for it, and each
+  ascent's pair at that height is among those.
 
 **Layers.** Proved:
 - Every layer's top is above its base, and at least `--min-rise` warmer. A balloon layer runs between
@@ -90,7 +91,7 @@ out, and from the layer's own warming alone. Proved:
 - A layer is only detected, displaced or missed if it survives.
 - A layer that survives is never said to vanish. It's matched with a blurred layer, or another that
   survives in the same one is. A matched layer is detected, displaced or missed, unless the
-  instrument has no such layer and nearby heights were excluded.
+  instrument has no such layer and some height was excluded.
 - A layer that's too thin doesn't show between two heights with an exclusion at or between them,
   where the balloon measured all that their weights reach. Where it didn't, that's only tested.
 - No two layers share a blurred one, and it goes to none but the one with the largest share.
@@ -98,8 +99,10 @@ out, and from the layer's own warming alone. Proved:
   layers to join, and that a clear rise in ragged air is always judged, are only tested.
 - Detected, displaced and missed follow the table above, by the nearest ground layer that qualifies.
   A miss or a "too thin" has every height around it compared, and the ground readings never rise by
-  `--min-rise` inside a missed blurred layer. That a miss is withheld just when an exclusion further
-  off could hide its match is only tested.
+  `--min-rise` inside a missed blurred layer.
+- No verdict is withheld for excluded heights in an ascent that has none. Beyond the heights right
+  around a layer, which exclusions withhold a miss, and that no verdict is withheld needlessly,
+  are only tested.
 - If there's no bias in any of an ascent's pairs, none of its layers is missed or displaced.
 - Flattening leaves the layer as it is and no warming outside it, and changes nothing if there was
   none. How much cooling it keeps beside other layers is only tested. So are the blurring of a
@@ -107,7 +110,9 @@ out, and from the layer's own warming alone. Proved:
 
 **Only tested,** besides: reading the files, distances, the spread, and the output. Pairing, layer
 finding and every verdict are compared with slow models on random input. In air that's made from known
-inversions, a layer that's missed by itself is tested to be part of a miss among others.
+inversions, a layer that's missed by itself is tested to be part of a miss among others. Random
+flights are judged again with data taken away, which must not turn a judged layer into a "too thin",
+or one that the instrument has into a miss.
 
 **Checked as it runs:** the ranges of the input, and that a climb's heights and a height's ground
 readings are in order.

@@ -54,5 +54,12 @@ pub fn tallies(levels: [Level], comparisons: [Comparison]) -> List<Tally> {
     }
   }
 
+  // So the bias at a level is of that level's pairs.
+  claim every i, tally in result {
+    every comparison in comparisons {
+      if comparison.outcomes.get(i) is some(:compared(pair)) { tally.pairs.has(pair) }
+    }
+  }
+
   List.filled_by(levels.size, i => Tally.of(comparisons.map(comparison => comparison.outcomes[i])))
 }

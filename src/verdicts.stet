@@ -143,6 +143,11 @@ pub fn judge_layers(
     }
   }
 
+  // A verdict is only withheld for excluded heights if there are some.
+  claim every finding in result {
+    if finding.verdict == :near_excluded { outcomes.any(outcome => outcome is :excluded(_)) }
+  }
+
   // The instrument is never blamed for a layer in which its own readings rise.
   claim every finding in result {
     if finding.verdict == :missed and finding.blurred is some(layer) {
@@ -346,6 +351,7 @@ fn Coarse.judge(
   proved require are_ascending(@levels) and @outcomes.size == @levels.size
   claim @supports(result, ascent, gap, criteria)
   claim if fate is :becomes(layer) and @ground.has(layer) { result.verdict == :detected }
+  claim if result.verdict == :near_excluded { @outcomes.any(outcome => outcome is :excluded(_)) }
   claim if result.verdict == :vanished { fate == :washed_out }
   claim if result.verdict is :vanished | :merged {
     not shows_across_exclusion(balloon, @levels, @outcomes, ascent, gap, criteria.min_rise)
@@ -416,6 +422,9 @@ fn Coarse.counterpart(self, blurred: Layer, max_shift: Metres) -> Layer? {
 // ground layer than it seems, so it has no claim on one here.
 fn Coarse.may_be_cut_off(self, blurred: Layer, criteria: Criteria) -> Bool {
   proved require are_ascending(@levels)
+  claim if result { @outcomes.any(outcome => outcome is :excluded(_)) }
+
+  if not @outcomes.any(outcome => outcome is :excluded(_)) { return false }
 
   longest = @stretched(:blurred, blurred, criteria.min_rise)
   possible = Coarse {

@@ -217,6 +217,8 @@ pub fn may_be_obscured(
     unfold shows_across_exclusion(layer, levels, outcomes, ascent, gap, min_rise)
   }
 
+  claim if result { outcomes.any(outcome => outcome is :excluded(_)) }
+
   if not outcomes.any(outcome => outcome is :excluded(_)) { return false }
 
   isolated = without_other_warming(ascent, layer)
