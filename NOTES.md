@@ -14,7 +14,23 @@
   survives. So one blurred layer is never two misses.
 - **Does a layer "disappear" if it only shows with a neighbour's help?** We try it with the other
   layers flattened to even air, since nobody knows what the air would have been without them. So a
-  layer that would vanish in steadily cooling air can be a miss beside another.
+  layer that would vanish in steadily cooling air can be a miss beside another. Two layers of 2 C, at
+  1,000-1,100 m and 1,180-1,230 m, blur into a rise of 1.8 C. The first is the miss, though by itself
+  it would blur to 0.3 C. The miss could go to the two joined instead.
+- **Should a layer be looked for in one scan?** Each height takes its own nearest ground reading, so
+  a profile may draw on two scans. If both show a rise of 0.84 C, and the later reads 0.4 C colder
+  throughout, the layer can be missed. Using the scan nearest to the layer's middle would avoid that,
+  but its heights wouldn't all be paired by time.
+- **Do the weights stand for points, or for slabs of air?** We read the balloon at just the source
+  heights. So with sources 50 m apart, a spike of 3 C in one reading is missed if it's on a source,
+  and too thin if it's 20 m higher. A gap between two sources doesn't exclude the height, either.
+- **Is a layer's middle the right measure of where it is?** Its ends are its coldest and warmest
+  points, so in even air an error of 0.01 C can move its middle by 450 m, and make it displaced. And a
+  layer that an excluded height cuts short is detected or displaced by the part that's left.
+- **Should records that are well formed but implausible be refused?** None is. A temperature of -99.9
+  is used, and so is a last row that's cut off inside its number. One false high altitude puts the
+  climb below it in a gap. A second flight under the same name is dropped up to the first one's burst,
+  and above that it can be blended with the first.
 - **What is too late, too far, a long gap, a layer, or displaced?** The spec gives no numbers, so
   each is an option, and the report repeats the values that it used.
 
@@ -26,7 +42,8 @@
 4. A height is compared only with the ground reading nearest in time, and only if the balloon was
    close enough in both time and distance.
 5. An instrument that sees just what its weights say has no bias, and misses no layer.
-6. Damaged input is refused, with the place and the reason. It never turns into a number.
+6. Input that's malformed or out of range is refused, with the place and the reason. It never turns
+   into a number.
 7. A layer that survives the blurring is judged, unless another that it blurs into is, or excluded
    heights prevent that.
 8. An excluded height never makes a layer too thin, or a miss of one that the instrument has.
@@ -35,21 +52,19 @@
 - The climb is the rows, in order of time, that are at least as high as every earlier row. Of several
   at one height, the last with a reading is used. The launch is the first row with an altitude, and
   the burst is the highest.
-- Altitudes aren't screened for glitches, and each ascent name is taken to be one flight. A false
-  high altitude therefore counts as the burst.
 - A step between two readings is a gap if it's too long in either height or time. A dropout just
-  after the launch or just before the burst is a gap too.
+  after the launch or just before the burst is a gap too, and so is a long dip or pause in the climb.
 - Time, distance and temperature are interpolated linearly in height. A value that's right on a
   limit is within it.
 - The limits on time and distance apply to the height being compared, and not to the others in its
   blend. Distance is measured along the ground.
-- Each height takes its own nearest ground reading, so one profile may draw on several scans. The
-  earlier of two equally near readings wins.
+- The earlier of two equally near ground readings wins.
 - Heights are rounded to a millimetre, and temperatures to a thousandth of a degree. A weight of
   less than half a billionth of its height's sum counts as zero.
 - A height's weights are refused if their sum isn't positive, or is under 1% of the sum of their sizes.
 - Two rows for the same ascent and time, the same ground time and height, or the same pair of
-  heights in the weights are refused, even if a measurement is missing. So is a file with no rows.
+  heights in the weights are refused, even if a measurement is missing. So is a file with no rows,
+  or with two columns of the same name.
 - A layer runs from its coldest point to its warmest, and ends when the air has cooled by
   `--min-rise`, at a gap, or at an excluded height. So nearly even air can lengthen a layer, or join two.
 - The same `--min-rise` applies to the balloon, the blurred balloon and the ground, so a layer that
@@ -61,7 +76,8 @@
 - If no layer survives in a blurred one, the neighbours that add most to it are tried as one layer,
   from the lowest's base to the highest's top, and then with one more at each end until they survive.
   They may not cross a gap, and their own warming has to add `--min-rise`. The joined layer is listed
-  and counted as well as its parts, after the ascent's other layers.
+  and counted as well as its parts, after the ascent's other layers. It isn't listed if excluded
+  heights hide its blurred rise.
 - A ground layer that doesn't overlap a blurred one isn't its displaced copy if it overlaps another,
   or is nearer to another.
 - A miss needs every height compared that's in the blurred layer or within `--max-shift` of its
