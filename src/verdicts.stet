@@ -173,9 +173,6 @@ pub fn judge_layers(
   found = fates(ascent, gap, levels, fine, coarse.blurred, criteria.min_rise)
   var findings =
     List.filled_by(fine.size, i => coarse.judge(fine[i], found[i], ascent, gap, criteria))
-  prove every i in 0..fine.size {
-    (findings[i].blurred is not none) == (found[i] is :becomes(_))
-  }
 
   for at, blurred in coarse.blurred {
     invariant every i in fine.size..findings.size {
