@@ -242,3 +242,73 @@ test "a reader that goes away ends the tool with 141" with scenarios {
     expect process.wait_for_exit(1m) == 141
   })
 }
+
+// The tests below are of an instrument at sea level, and a balloon that goes straight up from it.
+const overhead = "b g w --latitude 50 --longitude 8 --altitude 0"
+
+fn after_midnight(seconds: Int) -> Moment { Moment.from_seconds(1_767_225_600 + seconds) }
+
+// A row every 20 s at these altitudes, in air that cools by 0.5 degrees in every 100 m.
+fn flight_rows(launch: Int, altitudes: [Int], ground_c: Int) -> List<Text> {
+  List.filled_by(altitudes.size, i => {
+    thousandths = 1000 * ground_c - 5 * min(altitudes[i], 11_000)
+    "a,{after_midnight(launch + 20 * i)},{altitudes[i]},50,8,{thousandths}e-3"
+  })
+}
+
+fn climb(low: Int, high: Int) -> List<Int> {
+  List.filled_by((high - low) / 100 + 1, i => low + 100 * i)
+}
+
+// A perfect instrument sees air that's 10 degrees at the ground at midnight, and 18 at noon.
+fn compare_flights(rows: [Text]) -> CommandResult {
+  var readings = ground_csv.lines()[0] + "\n", blends = weights_csv.lines()[0] + "\n"
+  for height in [1000, 1500, 2000] {
+    readings += "2026-01-01T00:05:00Z,{height},{10_000 - 5 * height}e-3\n"
+    readings += "2026-01-01T12:05:00Z,{height},{18_000 - 5 * height}e-3\n"
+    for source in climb(height - 100, height + 100) { blends += "{height},{source},1\n" }
+  }
+
+  write_file("b", "{balloon_csv.lines()[0]}\n{rows.join("\n")}")
+  write_file("g", readings)
+  write_file("w", blends)
+  run_command("{overhead} --csv heights")
+}
+
+fn climbs_again_after(time: Str) -> CommandResult {
+  CommandResult {
+    exit_code: 1,
+    stderr: "profile-match: b: ascent a falls more than 1000 m from its height at {time}, and climbs again\n",
+  }
+}
+
+test "two flights under one name are refused" with scenarios {
+  with_tool(() => {
+    rows = flight_rows(0, climb(0, 1500), 10) + flight_rows(43_200, climb(0, 2500), 18)
+    expect compare_flights(each(rows, rows.reversed()))
+      == climbs_again_after("2026-01-01T00:05:00.000Z")
+  })
+}
+
+test "a false high altitude is refused, even in a row with no temperature" with scenarios {
+  with_tool(() => {
+    var rows = flight_rows(0, climb(0, 2100), 10)
+    rows[5] = "a,2026-01-01T00:01:40Z,30000,50,8,{each("7.5", "")}"
+    expect compare_flights(rows) == climbs_again_after("2026-01-01T00:01:40.000Z")
+  })
+}
+
+test "a false low altitude, a dip of 1,000 m and the final fall are harmless" with scenarios {
+  with_tool(() => {
+    altitudes = climb(0, 1200) + [0, 1300, 1400, 1500, 1000, 500, 1000] + climb(1600, 2100)
+    expect compare_flights(flight_rows(0, altitudes + [1200, 300, 0], 10)) == CommandResult {
+      stdout: """
+        ascent,height_m,status,balloon_time,ground_time,distance_m,balloon_c,blurred_c,ground_c,bias_c
+        a,1000,compared,2026-01-01T00:03:20.000Z,2026-01-01T00:05:00.000Z,0,5.000,5.000,5.000,0.000
+        a,1500,compared,2026-01-01T00:05:20.000Z,2026-01-01T00:05:00.000Z,0,2.500,2.500,2.500,0.000
+        a,2000,compared,2026-01-01T00:08:00.000Z,2026-01-01T00:05:00.000Z,0,0.000,0.000,0.000,0.000
+
+        """,
+    }
+  })
+}
