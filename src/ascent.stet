@@ -42,6 +42,18 @@ spec fn stands_for(samples: [Sample], row: Row) -> Bool {
   samples.any(sample => sample.height == row.height and sample.time >= row.time)
 }
 
+spec fn is_far_below(rows: [Row], i: Int, other: Int) -> Bool {
+  0 <= i < rows.size and 0 <= other < rows.size and rows[other].height - rows[i].height > 1000
+}
+
+// Whether the balloon fell far to this row, and climbed far from it. A glitch in one row isn't
+// that.
+spec fn climbs_again_from(rows: [Row], i: Int) -> Bool {
+  not (is_far_below(rows, i, i - 1) and is_far_below(rows, i, i + 1))
+    and (any earlier in 0..i { is_far_below(rows, i, earlier) })
+    and any later in i + 1..rows.size { is_far_below(rows, i, later) }
+}
+
 // Keeps the readings that were taken on the way up, from rows that are in order of time. That
 // leaves out the fall after the burst, and any dip until the balloon has made up the lost height.
 pub fn Ascent.new(name: Str, rows: [Row]) -> Ascent {
@@ -49,6 +61,9 @@ pub fn Ascent.new(name: Str, rows: [Row]) -> Ascent {
   proved require every j in 0..rows.size {
     every i in 0..j { rows[i].time <= rows[j].time }
   }
+
+  // Rows that fall and climb again never become an ascent, and all others do.
+  claim succeeds == every i in 0..rows.size { not climbs_again_from(rows, i) }
 
   // The launch is the first row, and the burst is the highest.
   claim result.launch == rows[0].height

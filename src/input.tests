@@ -1,3 +1,4 @@
+import random
 import system { FakeDisk }
 
 with Fs, Disk, FileInfo, FileControl = FakeDisk.new()
@@ -118,4 +119,56 @@ test "a repeated row is refused even if one of the two, or both, lacks its measu
     == "b.csv: ascent a has two rows for 2026-01-15T12:00:00.000Z"
   expect refusal(() => _ = levels_of("{noon},0,{first}\n{noon},10,1\n{noon},0,{second}", "0,0,1"))
     == "g.csv: height 0.000 m has two readings for 2026-01-15T12:00:00.000Z"
+}
+
+// One row a second, at these altitudes.
+fn flight_at(altitudes: [Int]) -> Text {
+  List.filled_by(altitudes.size, i => "a,{Moment.from_seconds(i)},{altitudes[i]},50,8,3").join("\n")
+}
+
+// The ticket's rule, word for word. Returns the position of the row that a refusal names.
+fn model_peak(altitudes: [Int]) -> Int? {
+  remaining = List.filled_by(altitudes.size, i => i).filter(i => {
+    i == 0
+      or i == altitudes.size - 1
+      or min(altitudes[i - 1], altitudes[i + 1]) - altitudes[i] <= 1000
+  })
+
+  low = try remaining.first_where(i => {
+    above = remaining.filter(other => altitudes[other] - altitudes[i] > 1000)
+    above.any(other => other < i) and above.any(other => other > i)
+  })
+
+  remaining.filter(i => i < low).max_by(i => altitudes[i])
+}
+
+// Steps of 500 m, give or take a metre, make ties and falls that are right on the limit common.
+test "an ascent is refused exactly when it falls and climbs again" (seed: u32) {
+  var rng = random.new(seed)
+  for _ in 0..20 {
+    altitudes = List.filled_by(rng.between(1, 10), _ => 500 * rng.below(7) + rng.below(2))
+    expect refusal(() => _ = ascents_of([flight_at(altitudes)]))
+      == if model_peak(altitudes) is some(peak) {
+        "b.csv: ascent a falls more than 1000 m from its height at {Moment.from_seconds(peak)}, and climbs again"
+      } else {
+        "accepted"
+      }
+  }
+}
+
+test "no two flights of 1,500 m or more are taken for one" (seed: u32) {
+  var rng = random.new(seed), altitudes = List<Int>()
+  for _ in 0..2 {
+    var altitude = rng.between(0, 200)
+    burst = rng.between(1500, 5000)
+    while altitude < burst {
+      altitudes.push(altitude)
+      altitude += rng.between(-20, 100)
+    }
+
+    // Some of the fall may be recorded too.
+    for i in 0..rng.below(15) { altitudes.push(burst - i * burst / 14) }
+  }
+
+  expect refusal(() => _ = ascents_of([flight_at(altitudes)])).ends_with("climbs again")
 }
