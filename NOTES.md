@@ -27,10 +27,8 @@
 - **Is a layer's middle the right measure of where it is?** Its ends are its coldest and warmest
   points, so in even air an error of 0.01 C can move its middle by 450 m, and make it displaced. And a
   layer that an excluded height cuts short is detected or displaced by the part that's left.
-- **Should records that are well formed but implausible be refused?** None is. A temperature of -99.9
-  is used, and so is a last row that's cut off inside its number. One false high altitude puts the
-  climb below it in a gap. A second flight under the same name is dropped up to the first one's burst,
-  and above that it can be blended with the first.
+- **Should records that are well formed but implausible be refused?** A temperature of -99.9
+  is used, and so is a last row that's cut off inside its number.
 - **What is too late, too far, a long gap, a layer, or displaced?** The spec gives no numbers, so
   each is an option, and the report repeats the values that it used.
 
@@ -47,8 +45,12 @@
 7. A layer that survives the blurring is judged, unless another that it blurs into is, or excluded
    heights prevent that.
 8. An excluded height never makes a layer too thin, or a miss of one that the instrument has.
+9. No result comes from an ascent that falls more than 1,000 m and climbs more than 1,000 m again.
+   One row that's so far below both of its neighbours is a glitch, and doesn't count as a fall.
 
 ## Other rules
+- An ascent that climbs again is refused with the time of the highest row before its fall, or the
+  first of several at that height. Every row with an altitude counts, even if it has no reading.
 - The climb is the rows, in order of time, that are at least as high as every earlier row. Of several
   at one height, the last with a reading is used. The launch is the first row with an altitude, and
   the burst is the highest.

@@ -37,6 +37,10 @@ Times look like `2026-01-15T11:00:00Z`, or have an offset. A blank or `NaN` is a
 | ground | `time`, `height_m` (above the instrument), `temperature_c` |
 | weights | `height_m`, `source_height_m` (both above the instrument), `weight` |
 
+Each flight needs its own name. The file is refused if an ascent falls more than 1,000 m and then
+climbs more than 1,000 m again, which two flights or a false high altitude would make it do. A single
+row that's over 1,000 m below both of its neighbours is passed over.
+
 A row of weights says how much the air at `source_height_m` counts in the reading at `height_m`.
 Weights may be negative, and each height's are divided by their sum. The balloon is read at just
 those source heights, so space them as finely as you know them. A height is excluded if any of its
@@ -64,6 +68,8 @@ The proofs start from the rows as they were read, and end at the results before 
 They hold for every run that finishes. That a run doesn't crash is only tested.
 
 **The climb and the pairs.** Proved:
+- An ascent that falls and climbs again gives no result, and no other is refused for that. The time
+  in the message is only tested.
 - The launch is an ascent's first row, and the burst is its highest. The readings that are used are
   just those on the way up, and of several at one height, the last.
 - A height is compared only if the climb has readings at it, or within the gap limits on both sides

@@ -1,6 +1,9 @@
 // One balloon's climb, and what it can tell us about a height.
 import ./units { Degrees, Distance, Height, Metres, Temperature }
 
+// A balloon that has fallen further than this isn't expected to climb as far again.
+pub const max_dip: Metres = 1000
+
 pub data Reading { distance: Distance, temperature: Temperature }
 
 // A row of the balloon's record. It has no reading if the temperature or the position dropped out.
@@ -16,6 +19,9 @@ pub data GapLimit { height: Metres, time: Duration }
 
 // Why an ascent has nothing to say about a height.
 pub type Uncovered = below_launch | above_burst | in_gap
+
+// The rows aren't one flight, or an altitude is false. This is the time of the top of the fall.
+pub data ClimbsAgain { peak: Moment }
 
 fn is_climb(samples: [Sample], launch: Height, burst: Height) -> Bool {
   samples.all(sample => launch <= sample.height <= burst)
@@ -46,12 +52,52 @@ spec fn is_far_below(rows: [Row], i: Int, other: Int) -> Bool {
   0 <= i < rows.size and 0 <= other < rows.size and rows[other].height - rows[i].height > 1000
 }
 
-// Whether the balloon fell far to this row, and climbed far from it. A glitch in one row isn't
-// that.
-spec fn climbs_again_from(rows: [Row], i: Int) -> Bool {
+// Whether the balloon fell far to this row. A glitch in one row isn't a fall.
+spec fn has_fallen_to(rows: [Row], i: Int) -> Bool {
   not (is_far_below(rows, i, i - 1) and is_far_below(rows, i, i + 1))
-    and (any earlier in 0..i { is_far_below(rows, i, earlier) })
-    and any later in i + 1..rows.size { is_far_below(rows, i, later) }
+    and any earlier in 0..i { is_far_below(rows, i, earlier) }
+}
+
+spec fn climbs_again_from(rows: [Row], i: Int) -> Bool {
+  has_fallen_to(rows, i) and any later in i + 1..rows.size { is_far_below(rows, i, later) }
+}
+
+// Returns the highest row before the balloon first falls far and then climbs again, if it does.
+fn peak_before_second_climb(rows: [Row]) -> Row? {
+  require not rows.is_empty()
+  claim (result is none) == every i in 0..rows.size { not climbs_again_from(rows, i) }
+
+  var peak = rows[0], lowest: Height? = none
+  for at, row in rows {
+    invariant every i in 0..at { rows[i].height <= peak.height }
+    invariant peak == rows[0] or any i in 0..at { rows[i] == peak }
+
+    // `lowest` is the lowest that the balloon has fallen to, and it hasn't yet climbed again.
+    invariant if lowest is some(low) {
+      any i in 0..at { has_fallen_to(rows, i) and rows[i].height == low }
+    }
+
+    invariant every i in 0..at {
+      if has_fallen_to(rows, i) {
+        lowest is some(low)
+          and low <= rows[i].height
+          and every later in i + 1..at { not is_far_below(rows, i, later) }
+      }
+    }
+
+    if lowest is some(low) and row.height - low > max_dip { return peak }
+    if row.height > peak.height { peak = row }
+    if peak.height - row.height > max_dip and not is_glitch(rows, at) {
+      lowest = min(lowest else row.height, row.height)
+    }
+  }
+
+  none
+}
+
+fn is_glitch(rows: [Row], at: Int) -> Bool {
+  0 < at < rows.size - 1
+    and min(rows[at - 1].height, rows[at + 1].height) - rows[at].height > max_dip
 }
 
 // Keeps the readings that were taken on the way up, from rows that are in order of time. That
@@ -66,21 +112,31 @@ pub fn Ascent.new(name: Str, rows: [Row]) -> Ascent {
   claim succeeds == every i in 0..rows.size { not climbs_again_from(rows, i) }
 
   // The launch is the first row, and the burst is the highest.
-  claim result.launch == rows[0].height
-  claim rows.all(row => row.height <= result.burst) and rows.any(row => row.height == result.burst)
+  claim if succeeds { result.launch == rows[0].height }
+  claim if succeeds {
+    rows.all(row => row.height <= result.burst) and rows.any(row => row.height == result.burst)
+  }
 
   // Every sample is a row of the record, and none is from a dip or from the fall.
-  claim every sample in result.samples {
-    any i in 0..rows.size { is_on_the_way_up(rows, i) and sample.is_from(rows[i]) }
+  claim if succeeds {
+    every sample in result.samples {
+      any i in 0..rows.size { is_on_the_way_up(rows, i) and sample.is_from(rows[i]) }
+    }
   }
 
   // A reading on the way up is only left out for a later one at the same height.
-  claim every i in 0..rows.size {
-    if is_on_the_way_up(rows, i) { stands_for(result.samples, rows[i]) }
+  claim if succeeds {
+    every i in 0..rows.size {
+      if is_on_the_way_up(rows, i) { stands_for(result.samples, rows[i]) }
+    }
   }
 
   // Time never runs backwards, which would hide a gap.
-  claim every i in 1..result.samples.size { result.samples[i - 1].time <= result.samples[i].time }
+  claim if succeeds {
+    every i in 1..result.samples.size { result.samples[i - 1].time <= result.samples[i].time }
+  }
+
+  if peak_before_second_climb(rows) is some(peak) { fail ClimbsAgain { peak: peak.time } }
 
   launch = rows[0].height
   var highest = launch, samples = List<Sample>()

@@ -1,5 +1,5 @@
 // Turns the researcher's three files into ascents and levels.
-import ./ascent { Ascent, Reading }
+import ./ascent { Ascent, Reading, max_dip }
 import ./blend { Blend, Weight }
 import ./ground { Scan, Series }
 import ./pairing { Level, are_ascending }
@@ -39,7 +39,10 @@ pub fn read_ascents(path: Path, site: Site) -> List<Ascent> {
       fail file_error(path, "ascent {name} has two rows for {time}")
     }
 
-    Ascent(name, flight.sorted_by(row => row.time))
+    Ascent(name, flight.sorted_by(row => row.time)) catch again {
+      fall = "falls more than {max_dip.to_int(:down)} m from its height at {again.peak}"
+      fail file_error(path, "ascent {name} {fall}, and climbs again")
+    }
   })
 }
 
