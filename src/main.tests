@@ -312,3 +312,33 @@ test "a false low altitude, a dip of 1,000 m and the final fall are harmless" wi
     }
   })
 }
+
+// Returns the lines of a scan at these seconds after midnight, with a reading every 100 m.
+fn scan_rows(seconds: Int, temperatures: Str) -> Text {
+  cells = temperatures.split(',').list()
+  List.filled_by(cells.size, i => "{after_midnight(seconds)},{100 * i},{cells[i]}").join("\n")
+}
+
+// The balloon has a reading every 100 m and 20 s from midnight, and the weights don't blur.
+fn compare_profiles(balloon: Str, scans: [Text], options: Str) -> CommandResult {
+  var flight = balloon_csv.lines()[0] + "\n", blends = weights_csv.lines()[0] + "\n"
+  for i, temperature in balloon.split(',').list() {
+    flight += "a,{after_midnight(20 * i)},{100 * i},50,8,{temperature}\n"
+    blends += "{100 * i},{100 * i},1\n"
+  }
+
+  write_file("b", flight)
+  write_file("g", "{ground_csv.lines()[0]}\n{scans.join("\n")}")
+  write_file("w", blends)
+  run_command("{overhead} {options}")
+}
+
+test "a fill value of -99.9 is refused" with scenarios {
+  with_tool(() => {
+    expect compare_profiles("10,9,8,7,6,5,4", [scan_rows(0, "10,9,8,-99.9,6,5,4")], "--csv bias")
+      == CommandResult {
+        exit_code: 1,
+        stderr: "profile-match: g: line 5: temperature_c must be above -99 and below 99, or blank if it's missing\n",
+      }
+  })
+}
