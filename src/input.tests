@@ -172,3 +172,17 @@ test "no two flights of 1,500 m or more are taken for one" (seed: u32) {
 
   expect refusal(() => _ = ascents_of([flight_at(altitudes)])).ends_with("climbs again")
 }
+
+test "a temperature in either record is used just when it's above -99 and below 99" (drawn: i16) {
+  thousandths = each(-1, 1) * each(98_999, 99_000, 99_900, 99_990, 100_000, 5 * Int(drawn))
+  cell = "{thousandths}e-3"
+  if thousandths.abs() < 99_000 {
+    expect ascents_of(["a,{noon},100,50,8,{cell}"])[0].samples[0].temperature.units == thousandths
+    expect levels_of("{noon},0,{cell}", "0,0,1")[0].series.scans[0].temperature.units == thousandths
+  } else {
+    problem = "line 2: temperature_c must be above -99 and below 99, or blank if it's missing"
+    expect refusal(() => _ = ascents_of(["a,{noon},100,50,8,{cell}"])) == "b.csv: {problem}"
+    expect refusal(() => _ = ascents_of(["a,{noon},,,,{cell}"])) == "b.csv: {problem}"
+    expect refusal(() => _ = levels_of("{noon},0,{cell}", "0,0,1")) == "g.csv: {problem}"
+  }
+}
