@@ -27,8 +27,8 @@
 - **Is a layer's middle the right measure of where it is?** Its ends are its coldest and warmest
   points, so in even air an error of 0.01 C can move its middle by 450 m, and make it displaced. And a
   layer that an excluded height cuts short is detected or displaced by the part that's left.
-- **Should records that are well formed but implausible be refused?** A temperature of -99.9
-  is used, and so is a last row that's cut off inside its number.
+- **Should records that are well formed but implausible be refused?** A last row that's cut off
+  inside its number is used.
 - **What is too late, too far, a long gap, a layer, or displaced?** The spec gives no numbers, so
   each is an option, and the report repeats the values that it used.
 
@@ -61,8 +61,8 @@
 - The limits on time and distance apply to the height being compared, and not to the others in its
   blend. Distance is measured along the ground.
 - The earlier of two equally near ground readings wins.
-- Heights are rounded to a millimetre, and temperatures to a thousandth of a degree. A weight of
-  less than half a billionth of its height's sum counts as zero.
+- Heights are rounded to a millimetre, and temperatures to a thousandth of a degree, before their
+  range is checked. A weight of less than half a billionth of its height's sum counts as zero.
 - A height's weights are refused if their sum isn't positive, or is under 1% of the sum of their sizes.
 - Two rows for the same ascent and time, the same ground time and height, or the same pair of
   heights in the weights are refused, even if a measurement is missing. So is a file with no rows,

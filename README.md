@@ -30,6 +30,7 @@ lost. A year of data (730 ascents and 15 million ground readings) takes a few se
 ## The three files
 Each is CSV with a header. Rows and columns may be in any order, and other columns are ignored.
 Times look like `2026-01-15T11:00:00Z`, or have an offset. A blank or `NaN` is a missing measurement.
+A temperature of -99 or less, or 99 or more, is refused, since it's likely to be a fill value.
 
 | File | Columns |
 |-|-|

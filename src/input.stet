@@ -149,7 +149,7 @@ fn temperature(row: Row) -> Temperature? {
     return valid
   }
 
-  fail row.error("temperature_c", "must be from -150 to 100, or blank if it's missing")
+  fail row.error("temperature_c", "must be above -99 and below 99, or blank if it's missing")
 }
 
 fn altitude(row: Row) -> Altitude? {

@@ -72,7 +72,7 @@ test "a damaged balloon record is refused" {
     ("a,{noon},100,,-181,3", "line 2: longitude must be from -180 to 360"),
     (
       "a,{noon},100,50,8,276.15",
-      "line 2: temperature_c must be from -150 to 100, or blank if it's missing",
+      "line 2: temperature_c must be above -99 and below 99, or blank if it's missing",
     ),
     ("a,{noon},100,50,8,inf", "line 2: temperature_c must be a number"),
     ("a,{noon},,50,8,3", "ascent a has no row with an altitude"),
@@ -112,7 +112,7 @@ test "a missing column or file is refused" {
 }
 
 test "a repeated row is refused even if one of the two, or both, lacks its measurement" {
-  (first, second) = each(("100", ""), ("", "100"), ("", ""))
+  (first, second) = each(("90", ""), ("", "90"), ("", ""))
   later = "a,2026-01-15T12:00:02Z,110,50,8,3"
   expect refusal(() => _ =
       ascents_of(["a,{noon},{first},50,8,3", later, "a,{noon},{second},50,8,3"]))

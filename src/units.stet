@@ -10,5 +10,5 @@ pub type Height = Metres where -100_000 <= it <= 100_000
 // Metres along the ground from the instrument, which can be half of the way around the Earth.
 pub type Distance = Metres where 0 <= it <= 20_100_000
 
-// Degrees Celsius. The range keeps out kelvins, and fill values such as -9999 and 999.9.
-pub type Temperature = Degrees where -150 <= it <= 100
+// Degrees Celsius. The range keeps out kelvins, and fill values such as -99.9 and 999.
+pub type Temperature = Degrees where -99 < it < 99
