@@ -161,6 +161,15 @@ test "layers that only survive together are listed again, as one" with scenarios
     expect rows.count(row => row.starts_with("a,too_thin,")) == 5
     expect rows[8..] == ["a,missed,joins several thin layers,20,130,5.800,0,100,1.600,,,,"]
     expect run_command("{inputs} --min-rise 1").stdout.contains("  joins several thin layers\n")
+
+    // Each height now has its own scan, and both scans warm with height.
+    (first, second) = ("2026-01-15T12:00:10Z", "2026-01-15T12:00:20Z")
+    write_file(
+      "g",
+      "time,height_m,temperature_c\n{first},0,4\n{first},100,6\n{second},0,1\n{second},100,3",
+    )
+    expect layer_rows("--min-rise 1")[8..]
+      == ["a,not_assessed,paired with more than one scan,20,130,5.800,0,100,1.600,,,,"]
   })
 }
 
@@ -340,5 +349,45 @@ test "a fill value of -99.9 is refused" with scenarios {
         exit_code: 1,
         stderr: "profile-match: g: line 5: temperature_c must be above -99 and below 99, or blank if it's missing\n",
       }
+  })
+}
+
+fn profile_verdicts(balloon: Str, scans: [Text], options: Str = "") -> List<Text> {
+  run = compare_profiles(balloon, scans, "--csv layers {options}")
+  run.stdout.lines()[1..].map(line => "{line}")
+}
+
+// The heights up to 300 m are paired with a scan at -80 s, and the rest with one at 220 s.
+const gentle_layer = "10,9,8,8.4,8.8,8,7"
+
+test "a layer that both scans have isn't missed because the later is colder" with scenarios {
+  with_tool(() => {
+    scans = [scan_rows(-80, gentle_layer), scan_rows(220, "9.6,8.6,7.6,8,8.4,7.6,6.6")]
+    expect profile_verdicts(gentle_layer, scans)
+      == ["a,not_assessed,paired with more than one scan,200,400,0.800,200,400,0.800,,,,"]
+  })
+}
+
+test "a scan that's paired with none of a layer's heights doesn't excuse a miss" with scenarios {
+  with_tool(() => {
+    scans = [
+      scan_rows(-80, "10,9.5,9,8.5,8,7.5,7"),
+      scan_rows(220, "9.6,9.1,8.6,8.1,7.6,7.1,6.6"),
+      scan_rows(520, gentle_layer),
+    ]
+    expect profile_verdicts(gentle_layer, scans) == ["a,missed,,200,400,0.800,200,400,0.800,,,,"]
+  })
+}
+
+test "one scan is enough, even if it has the layer elsewhere, but not across a blank"
+    with scenarios {
+  with_tool(() => {
+    (later, verdict) = each(
+      ("9,8,7,7.4,7.8,7,6", "not_assessed,paired with more than one scan"),
+      ("8,9,8.5,8,7.5,7,6", "not_assessed,paired with more than one scan"),
+      ("9,8,7,,7.8,7,6", "missed,"),
+    )
+    scans = [scan_rows(-80, "10,9.5,9,8.5,8,7.5,7"), scan_rows(220, later)]
+    expect profile_verdicts(gentle_layer, scans) == ["a,{verdict},200,400,0.800,200,400,0.800,,,,"]
   })
 }
