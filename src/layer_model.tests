@@ -16,10 +16,12 @@ const min_rise = 500
 // Temperatures by height, from the lowest up. A none is a height with no data.
 type Profile = Map<Int, Int?>
 
-// The weights are tenths, by their offset from each of the instrument's heights.
+// The weights are tenths, by their offset from each of the instrument's heights. The scans are in
+// order of their time in seconds, and the balloon climbs at 5 m/s from 0.
 data World {
   air: Profile,
-  ground: Profile,
+  heights: List<Int>,
+  scans: Map<Int, Profile>,
   weights: List<(Int, Int)>,
   tolerance: Int,
   max_shift: Int,
@@ -97,7 +99,7 @@ fn World.rise(self, low: Int, high: Int, air: fn(Int) -> Int?) -> Int {
 
 // Returns none if the layer doesn't survive in this blurred one.
 fn World.effect(self, layer: Span, isolated: Profile, blurred: Span) -> Int? {
-  heights = @ground.keys().filter(height => blurred.base <= height <= blurred.top)
+  heights = @heights.filter(height => blurred.base <= height <= blurred.top)
   var effects = List<Int>()
   for i, low in heights {
     for high in heights[i + 1..] {
@@ -123,7 +125,7 @@ fn at_best(air: Profile, height: Int, layer: Span) -> Int {
 // layer that would have run through it.
 fn World.is_obscured(self, layer: Span, excluded: [Int]) -> Bool {
   isolated = isolate(@air, layer)
-  heights = @ground.keys()
+  heights = @heights
   uncut =
     spans(Map.of(heights, height => (height, @blur(height, each => at_best(@air, each, layer)))))
   any low in heights {
@@ -159,9 +161,17 @@ fn World.could_be(self, span: Span, form: Span, rivals: [Span]) -> Bool {
   share_air(span, form) or (is_free and apart(span, form) <= @max_shift)
 }
 
+// Returns the time of the scan that this height is paired with, and its reading.
+fn World.nearest(self, height: Int) -> (Int, Int)? {
+  @scans
+    .filter_map((time, scan) => (time, try at(scan, height)))
+    .min_by(((time, _)) => (5 * time - height).abs())
+}
+
 fn model(world: World) -> List<Judged> {
   var blurred = Profile(), ground = Profile()
-  for height, reading in world.ground {
+  for height in world.heights {
+    reading = world.nearest(height)?.1
     value = world.blur(height, source => at(world.air, source))
     is_compared = value is not none and reading is not none and at(world.air, height) is not none
     blurred[height] = if is_compared { value } else { none }
@@ -291,18 +301,15 @@ fn program(world: World) -> List<Judged> {
   flight = ascent_through(
     world.air.filter_map((height, value) => (metres(height), Degrees.units(try value)))
   )
-  levels = world.ground.map((height, value) => Level {
+  levels = world.heights.map(height => Level {
     height: metres(height),
     blend: blend_of(
       world.weights.map(((offset, tenths)) => (metres(height + offset), F64(tenths)))
     ),
-    series: Series(
-      if value is some(found) {
-        [Scan { time: Moment.epoch(), temperature: Degrees.units(found) }]
-      } else {
-        []
-      }
-    ),
+    series: Series(world.scans.filter_map((time, scan) => Scan {
+      time: Moment.from_seconds(time),
+      temperature: Degrees.units(try at(scan, height)),
+    })),
   })
 
   limits = Limits { time: 1h, distance: 100_000, gap: GapLimit { height: metres(step), time: 1h } }
@@ -345,13 +352,40 @@ fn random_world(seed: u32) -> World {
   shape = shapes[rng.below(shapes.size)]
   first = rng.between(-6, 2)
   tolerance = 30 * rng.between(0, 3)
+  air = random_profile(edit rng, 0, step, 70)
+  scan = random_profile(edit rng, 120, 3 * step, 18)
   World {
-    air: random_profile(edit rng, 0, step, 70),
-    ground: random_profile(edit rng, 120, 3 * step, 18),
+    air,
+    heights: scan.keys(),
+    scans: Map.of_pairs([(0, scan)]),
     weights: List.filled_by(shape.size, i => ((first + i) * step, shape[i])),
     tolerance,
     max_shift: tolerance + 30 * rng.between(0, 6),
   }
+}
+
+// Adds scans during the climb. Each is the first one made warmer or colder, or else is unrelated to
+// it. They lack the heights that the first does, and others by this chance.
+fn world_with_scans(seed: u32, blank_chance: F64) -> World {
+  var world = random_world(seed), rng = random.new(~seed), time = 0
+  first = world.scans.values()[0]
+  for _ in 0..rng.between(1, 5) {
+    time += 12 * rng.between(1, 8)
+    other = if rng.chance(0.3) { random_profile(edit rng, 120, 3 * step, 18) } else { first }
+    error = 200 * rng.between(-10, 10)
+    var scan = Profile()
+    for height, reading in first {
+      scan[height] = if rng.chance(blank_chance) {
+        none
+      } else {
+        reading.map(value => (at(other, height) else value) + error)
+      }
+    }
+
+    world.scans[time] = scan
+  }
+
+  world
 }
 
 test "every layer has the verdict that a slow model gives it" (seed: u32) {
@@ -376,8 +410,9 @@ test "the random worlds have every verdict in them, and a joined layer" {
 fn before_and_after_outages(seed: u32) -> (List<Judged>, List<Judged>) {
   var world = random_world(seed), rng = random.new(~seed)
   before = program(world)
-  for height in world.ground.keys() {
-    if rng.chance(0.15) { world.ground[height] = none }
+  for height in copy world.heights {
+    if not rng.chance(0.15) { continue }
+    for _, edit scan in world.scans { scan[height] = none }
   }
 
   (before, program(world))
@@ -412,4 +447,21 @@ test "nor does cutting a neighbour short, so that it seems nearer to the instrum
   (before, after) = before_and_after_outages(400_608_907)
   expect before[1].balloon == Span { base: 300, top: 340, rise: 3000 }
   expect (before[1].verdict, after[1].verdict) == (:displaced, :near_excluded)
+}
+
+test "no layer is missed that the instrument has in a record of just one paired scan" (seed: u32) {
+  world = world_with_scans(seed, blank_chance: 0.0)
+  together = program(world)
+  for time, scan in world.scans {
+    alone = program(World { ..world, scans: Map.of_pairs([(time, scan)]) })
+    for i, judged in together {
+      if judged.verdict == :missed and judged.blurred is some(span) {
+        is_paired = world.heights.any(height => {
+          span.base <= height <= span.top and world.nearest(height)?.0 == time
+        })
+
+        expect not is_paired or alone[i].ground is none
+      }
+    }
+  }
 }

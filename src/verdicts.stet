@@ -161,6 +161,17 @@ pub fn judge_layers(
     }
   }
 
+  // Nor for one in which the readings of a single scan rise, if that's paired with any of it.
+  claim every finding in result {
+    if finding.verdict == :missed and finding.blurred is some(layer) {
+      every i in 0..levels.size {
+        if layer.contains(levels[i].height) and outcomes[i] is :compared(pair) {
+          not scan_rises_in(layer, pair.ground.time, levels, criteria.min_rise)
+        }
+      }
+    }
+  }
+
   // An instrument with no bias anywhere detects every layer that's matched with a blurred one.
   claim if is_ideal(outcomes) {
     every finding in result {
@@ -232,6 +243,24 @@ spec fn rises_between(
     and outcomes[high] is :compared(upper)
     and (every i in low..high { outcomes[i] is :compared(_) })
     and view.temperature(upper) - view.temperature(lower) >= min_rise
+}
+
+// Whether the readings of this time warm by `min_rise` inside the layer, with none missing between.
+spec fn scan_rises_in(layer: Layer, time: Moment, levels: [Level], min_rise: Rise) -> Bool {
+  any high in 0..levels.size {
+    any low in 0..high {
+      layer.base.height <= levels[low].height
+        and levels[high].height <= layer.top.height
+        and (every i in low..high { levels[i].series.scans.any(scan => scan.time == time) })
+        and any lower in levels[low].series.scans {
+          any upper in levels[high].series.scans {
+            lower.time == time
+              and upper.time == time
+              and upper.temperature - lower.temperature >= min_rise
+          }
+        }
+    }
+  }
 }
 
 spec fn is_ideal(outcomes: [Outcome]) -> Bool {
