@@ -1,6 +1,10 @@
 # Notes
 
 ## Open questions
+- **Should a miss be withheld if an exclusion may have cut a single scan's layer short?** We say no,
+  since only a scan that would make the layer detected or displaced counts. Say that the blurred layer
+  is at 200-400 m, and one of two paired scans warms by 0.8 C from 600 to 1,000 m. That's not assessed,
+  but it's a miss if 900 m is excluded. Rule 8 only covers a layer that the paired readings have.
 - **Are the weights a plain blend, or an averaging kernel with a prior?** The spec names no prior, so
   each height's weights are divided by their sum. A retrieval that leans on its prior will show that
   pull as bias.
@@ -17,10 +21,6 @@
   layer that would vanish in steadily cooling air can be a miss beside another. Two layers of 2 C, at
   1,000-1,100 m and 1,180-1,230 m, blur into a rise of 1.8 C. The first is the miss, though by itself
   it would blur to 0.3 C. The miss could go to the two joined instead.
-- **Should a layer be looked for in one scan?** Each height takes its own nearest ground reading, so
-  a profile may draw on two scans. If both show a rise of 0.84 C, and the later reads 0.4 C colder
-  throughout, the layer can be missed. Using the scan nearest to the layer's middle would avoid that,
-  but its heights wouldn't all be paired by time.
 - **Do the weights stand for points, or for slabs of air?** We read the balloon at just the source
   heights. So with sources 50 m apart, a spike of 3 C in one reading is missed if it's on a source,
   and too thin if it's 20 m higher. A gap between two sources doesn't exclude the height, either.
@@ -47,6 +47,7 @@
 8. An excluded height never makes a layer too thin, or a miss of one that the instrument has.
 9. No result comes from an ascent that falls more than 1,000 m and climbs more than 1,000 m again.
    One row that's so far below both of its neighbours is a glitch, and doesn't count as a fall.
+10. A layer is never missed if a scan that's paired with it, taken alone, has it.
 
 ## Other rules
 - An ascent that climbs again is refused with the time of the highest row before its fall, or the
@@ -85,6 +86,9 @@
 - A miss needs every height compared that's in the blurred layer or within `--max-shift` of its
   middle. Nor may the blurred layer be able to run on into an excluded height, or a ground layer that
   did so be able to match it.
+- Only a layer that would otherwise be missed is tried in single scans. Each is read at all of the
+  ascent's compared heights, however far they are from it in time, and a missing reading ends a layer.
+  A joined layer that's withheld for this has that reason, in place of "joins several thin layers".
 - "Too thin" needs every height compared from just below the layer to just above it. Nor may the layer
   show across an excluded height, or in a blurred layer that one cuts short. For that test alone, air
   that the balloon didn't measure is taken to be even, which can only withhold a verdict.

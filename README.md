@@ -57,7 +57,11 @@ weight lies where the balloon has no data, so trim any tails that you consider n
 | `displaced` | survives, and the instrument has it further off, but overlapping or within `--max-shift` |
 | `missed` | survives, and the instrument doesn't have it |
 | `too_thin` | vanishes when blurred, or can't be told apart from other layers |
-| `not_assessed` | can't be judged, because it's beyond the instrument's heights or near excluded ones |
+| `not_assessed` | can't be judged, because it's beyond the instrument's heights, near excluded ones, or paired with more than one scan |
+
+A scan is the ground readings of one time. Each height takes its own nearest reading, so a step in the
+instrument's error between two scans can hide a layer. If any scan that's paired with the blurred layer
+has it when taken alone, the verdict is `not_assessed` in place of `missed`.
 
 Noise or small dips can cut a deep inversion into layers that are each too thin. If they survive
 together, they get one more row, whose reason is `joins several thin layers`.
@@ -98,7 +102,7 @@ out, and from the layer's own warming alone. Proved:
 - A layer is only detected, displaced or missed if it survives.
 - A layer that survives is never said to vanish. It's matched with a blurred layer, or another that
   survives in the same one is. A matched layer is detected, displaced or missed, unless the
-  instrument has no such layer and some height was excluded.
+  paired readings have no such layer, and either some height was excluded or a paired scan has it.
 - A layer that's too thin doesn't show between two heights with an exclusion at or between them,
   where the balloon measured all that their weights reach. Where it didn't, that's only tested.
 - No two layers share a blurred one, and it goes to none but the one with the largest share.
@@ -107,6 +111,8 @@ out, and from the layer's own warming alone. Proved:
 - Detected, displaced and missed follow the table above, by the nearest ground layer that qualifies.
   A miss or a "too thin" has every height around it compared, and the ground readings never rise by
   `--min-rise` inside a missed blurred layer.
+- A layer is never missed if a scan that's paired with it, taken alone, has a layer that qualifies, or
+  rises by `--min-rise` inside it. Only such a scan gives the reason "paired with more than one scan".
 - No verdict is withheld for excluded heights in an ascent that has none. Beyond the heights right
   around a layer, which exclusions withhold a miss, and that no verdict is withheld needlessly,
   are only tested.
@@ -119,7 +125,7 @@ out, and from the layer's own warming alone. Proved:
 finding and every verdict are compared with slow models on random input. In air that's made from known
 inversions, a layer that's missed by itself is tested to be part of a miss among others. Random
 flights are judged again with data taken away, which must not turn a judged layer into a "too thin",
-or one that the instrument has into a miss.
+or one that was detected or displaced into a miss. They're also judged again from each scan alone.
 
 **Checked as it runs:** the ranges of the input, and that a climb's heights and a height's ground
 readings are in order.

@@ -43,3 +43,14 @@ pub fn Series.nearest(self, time: Moment) -> Scan? {
   after = @scans.get(index) else return before
   if time - before.time <= after.time - time { before } else { after }
 }
+
+// Returns the reading of exactly this time.
+pub fn Series.at(self, time: Moment) -> Temperature? {
+  claim (result is not none) == @scans.any(scan => scan.time == time)
+  claim every scan in @scans {
+    if scan.time == time { result == scan.temperature }
+  }
+
+  scan = try @nearest(time)
+  if scan.time == time { scan.temperature } else { none }
+}

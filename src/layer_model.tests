@@ -281,11 +281,20 @@ fn World.judge(self, balloon: Span, form: Span, blurred: Profile, ground: Profil
     or excluded.any(
       height => form.base <= height <= form.top or (height - form.middle()).abs() <= @max_shift
     )
+  is_in_a_scan = @scans.any((time, scan) => {
+    alone = Map.of(
+      @heights,
+      height => (height, if excluded.has(height) { none } else { at(scan, height) }),
+    )
+    @heights.any(height => form.base <= height <= form.top and @nearest(height)?.0 == time)
+      and spans(alone).any(span => @could_be(span, form, expected))
+  })
+
   Judged {
     balloon,
     blurred: form,
     ground: none,
-    verdict: if is_unsure { :near_excluded } else { :missed },
+    verdict: if is_unsure { :near_excluded } else if is_in_a_scan { :mixed_scans } else { :missed },
   }
 }
 
@@ -389,18 +398,19 @@ fn world_with_scans(seed: u32, blank_chance: F64) -> World {
 }
 
 test "every layer has the verdict that a slow model gives it" (seed: u32) {
-  world = random_world(seed)
+  world = each(random_world(seed), world_with_scans(seed, blank_chance: 0.1))
   expect program(world) == model(world)
 }
 
 test "the random worlds have every verdict in them, and a joined layer" {
   var seen = Set<Verdict>(), has_joined = false
   for seed in 0..60 {
-    world = random_world(u32(seed))
-    found = program(world)
-    expect found == model(world)
-    seen.extend(found.map(judged => judged.verdict))
-    if found.size > spans(world.air).size { has_joined = true }
+    for world in [random_world(u32(seed)), world_with_scans(u32(seed), blank_chance: 0.1)] {
+      found = program(world)
+      expect found == model(world)
+      seen.extend(found.map(judged => judged.verdict))
+      if found.size > spans(world.air).size { has_joined = true }
+    }
   }
 
   expect Verdict.all.all(verdict => seen.has(verdict)) and has_joined
@@ -408,7 +418,11 @@ test "the random worlds have every verdict in them, and a joined layer" {
 
 // Returns the program's verdicts in a random world, and again after it loses some ground readings.
 fn before_and_after_outages(seed: u32) -> (List<Judged>, List<Judged>) {
-  var world = random_world(seed), rng = random.new(~seed)
+  with_outages(random_world(seed), ~seed)
+}
+
+fn with_outages(take world: World, seed: u32) -> (List<Judged>, List<Judged>) {
+  var rng = random.new(seed)
   before = program(world)
   for height in copy world.heights {
     if not rng.chance(0.15) { continue }
@@ -439,6 +453,16 @@ test "losing ground readings never makes a miss of a layer that the instrument h
       if earlier.blurred is some(span) and share_air(span, miss) {
         expect earlier.verdict == :missed
       }
+    }
+  }
+}
+
+test "nor of one that was detected or displaced across several scans" (seed: u32) {
+  (before, after) = with_outages(world_with_scans(seed, blank_chance: 0.1), seed)
+  for judged in after.filter(each => each.verdict == :missed) {
+    miss = judged.blurred else panic("a miss has a blurred layer")
+    for earlier in before {
+      if earlier.blurred is some(span) and share_air(span, miss) { expect earlier.ground is none }
     }
   }
 }

@@ -391,3 +391,17 @@ test "one scan is enough, even if it has the layer elsewhere, but not across a b
     expect profile_verdicts(gentle_layer, scans) == ["a,{verdict},200,400,0.800,200,400,0.800,,,,"]
   })
 }
+
+// NOTES.md asks the owner about this.
+test "a scan's layer ends at an excluded height, so what's left may be too little" with scenarios {
+  with_tool(() => {
+    balloon = "{gentle_layer},6,5,4,3,2"
+    (earlier, later, verdict) =
+      each(("4.6", "1", "not_assessed,paired with more than one scan"), ("", "", "missed,"))
+    scans = [
+      scan_rows(-80, "10,9,8,7,6,5,4,4.2,4.4,{earlier},4.8,3"),
+      scan_rows(220, "10,9,8,7,6,5,4,3,2,{later},0,-1"),
+    ]
+    expect profile_verdicts(balloon, scans) == ["a,{verdict},200,400,0.800,200,400,0.800,,,,"]
+  })
+}

@@ -2,7 +2,7 @@
 import ./ascent { Ascent, GapLimit }
 import ./joining { joint_cause }
 import ./layers { Layer, Point, Rise, are_apart, balloon_layers, find_layers }
-import ./pairing { Level, Outcome, Pair, are_ascending }
+import ./pairing { Level, Outcome, are_ascending }
 import ./units { Degrees, Distance, Metres }
 import ./visibility { Fate, fates, may_be_obscured, shows_across_exclusion, survives }
 
@@ -23,6 +23,7 @@ pub table Verdict | word: Str      | reason: Str {
   merged          | "too_thin"     | "blurs into other layers"
   out_of_range    | "not_assessed" | "beyond the instrument's heights"
   near_excluded   | "not_assessed" | "nearby heights were excluded"
+  mixed_scans     | "not_assessed" | "paired with more than one scan"
 }
 
 // What's claimed of a verdict below is true of the word that's printed for it.
@@ -154,7 +155,7 @@ pub fn judge_layers(
       every high in 0..levels.size {
         every low in 0..high {
           if layer.base.height <= levels[low].height and levels[high].height <= layer.top.height {
-            not rises_between(low, high, :ground, outcomes, criteria.min_rise)
+            not rises_between(low, high, :ground, levels, outcomes, criteria.min_rise)
           }
         }
       }
@@ -164,11 +165,7 @@ pub fn judge_layers(
   // Nor for one in which the readings of a single scan rise, if that's paired with any of it.
   claim every finding in result {
     if finding.verdict == :missed and finding.blurred is some(layer) {
-      every i in 0..levels.size {
-        if layer.contains(levels[i].height) and outcomes[i] is :compared(pair) {
-          not scan_rises_in(layer, pair.ground.time, levels, criteria.min_rise)
-        }
-      }
+      not paired_scan_rises_in(layer, levels, outcomes, criteria.min_rise)
     }
   }
 
@@ -203,8 +200,11 @@ pub fn judge_layers(
   findings
 }
 
-// The two profiles that there are on the instrument's heights.
-type View = blurred | ground
+// The profiles that there are on the instrument's heights.
+type View =
+  | blurred
+  | ground        // the readings that were paired, which may be from several scans
+  | scan(Moment)  // the readings of one time
 
 // Whether both ends of this layer are compared heights with these temperatures, it warms by
 // `min_rise`, and every height inside it was compared too.
@@ -225,9 +225,11 @@ spec fn is_shown(
 }
 
 spec fn is_point_of(point: Point, view: View, level: Level, outcome: Outcome) -> Bool {
-  outcome is :compared(pair)
-    and point.height == level.height
-    and point.temperature == if view == :blurred { pair.blurred } else { pair.ground.temperature }
+  outcome is :compared(pair) and point.height == level.height and match view {
+    :blurred => point.temperature == pair.blurred
+    :ground => point.temperature == pair.ground.temperature
+    :scan(time) => level.series.at(time) == point.temperature
+  }
 }
 
 // Whether the profile is unbroken from one position to another, and warms by `min_rise`.
@@ -235,14 +237,29 @@ spec fn rises_between(
   low: Int,
   high: Int,
   view: View,
+  levels: [Level],
   outcomes: [Outcome],
   min_rise: Rise,
 ) -> Bool {
-  0 <= low < high < outcomes.size
-    and outcomes[low] is :compared(lower)
-    and outcomes[high] is :compared(upper)
-    and (every i in low..high { outcomes[i] is :compared(_) })
-    and view.temperature(upper) - view.temperature(lower) >= min_rise
+  0 <= low < high < outcomes.size == levels.size
+    and view.temperature(levels[low], outcomes[low]) is some(lower)
+    and view.temperature(levels[high], outcomes[high]) is some(upper)
+    and (every i in low..high { view.temperature(levels[i], outcomes[i]) is not none })
+    and upper - lower >= min_rise
+}
+
+spec fn paired_scan_rises_in(
+  layer: Layer,
+  levels: [Level],
+  outcomes: [Outcome],
+  min_rise: Rise,
+) -> Bool {
+  opaque
+  any i in 0..levels.size {
+    layer.contains(levels[i].height)
+      and outcomes.get(i) is some(:compared(pair))
+      and scan_rises_in(layer, pair.ground.time, levels, min_rise)
+  }
 }
 
 // Whether the readings of this time warm by `min_rise` inside the layer, with none missing between.
@@ -278,7 +295,7 @@ fn layers_in(view: View, levels: [Level], outcomes: [Outcome], min_rise: Rise) -
   // No rise is overlooked.
   claim every high in 0..levels.size {
     every low in 0..high {
-      if rises_between(low, high, view, outcomes, min_rise) {
+      if rises_between(low, high, view, levels, outcomes, min_rise) {
         result.any(
           layer => layer.base.height < levels[high].height and levels[low].height < layer.top.height
         )
@@ -289,18 +306,19 @@ fn layers_in(view: View, levels: [Level], outcomes: [Outcome], min_rise: Rise) -
   find_layers(profile(view, levels, outcomes), min_rise)
 }
 
-// The profile breaks at each excluded height.
+// The profile breaks at each excluded height, and wherever a scan has no reading.
 fn profile(view: View, levels: [Level], outcomes: [Outcome]) -> List<Point?> {
-  List.filled_by(levels.size, i => match outcomes[i] {
-    :compared(pair) => Point { height: levels[i].height, temperature: view.temperature(pair) }
-    :excluded(_) => none
+  List.filled_by(levels.size, i => {
+    Point { height: levels[i].height, temperature: try view.temperature(levels[i], outcomes[i]) }
   })
 }
 
-fn View.temperature(self, pair: Pair) -> Degrees {
+fn View.temperature(self, level: Level, outcome: Outcome) -> Degrees? {
+  :compared(pair) = outcome else return none
   match self {
     :blurred => pair.blurred
     :ground => pair.ground.temperature
+    :scan(time) => try level.series.at(time)
   }
 }
 
@@ -314,7 +332,7 @@ spec fn Coarse.supports(
 ) -> Bool {
   blurred = finding.blurred
     else return finding.ground is none and match finding.verdict {
-      :detected | :displaced | :missed => false
+      :detected | :displaced | :missed | :mixed_scans => false
       :vanished | :merged => @is_compared_across(finding.balloon)
       :near_excluded => not @is_compared_across(finding.balloon)
         or may_be_obscured(finding.balloon, @levels, @outcomes, ascent, gap, criteria.min_rise)
@@ -340,7 +358,23 @@ spec fn Coarse.supports(
       and @is_compared(blurred.middle() - criteria.max_shift, blurred.middle() + criteria.max_shift)
       and not @may_be_cut_off(blurred, criteria)
     not @ground.any(ground => @could_be(ground, blurred, criteria))
-      and finding.verdict == if is_known { Verdict.missed } else { Verdict.near_excluded }
+      and finding.verdict
+        == if not is_known {
+          Verdict.near_excluded
+        } else if @any_paired_scan_has(blurred, criteria) {
+          Verdict.mixed_scans
+        } else {
+          Verdict.missed
+        }
+  }
+}
+
+// Whether a scan that's paired with a height of this blurred layer has one that could be it.
+spec fn Coarse.any_paired_scan_has(self, blurred: Layer, criteria: Criteria) -> Bool {
+  any i in 0..@levels.size {
+    blurred.contains(@levels[i].height)
+      and @outcomes[i] is :compared(pair)
+      and @scan_has(pair.ground.time, blurred, criteria)
   }
 }
 
@@ -378,6 +412,10 @@ fn Coarse.judge(
   claim @supports(result, ascent, gap, criteria)
   claim if fate is :becomes(layer) and @ground.has(layer) { result.verdict == :detected }
   claim if result.verdict == :near_excluded { @outcomes.any(outcome => outcome is :excluded(_)) }
+  claim if result.verdict == :missed and fate is :becomes(layer) {
+    not paired_scan_rises_in(layer, @levels, @outcomes, criteria.min_rise)
+  }
+
   claim if result.verdict == :vanished { fate == :washed_out }
   claim if result.verdict is :vanished | :merged {
     not shows_across_exclusion(balloon, @levels, @outcomes, ascent, gap, criteria.min_rise)
@@ -402,7 +440,13 @@ fn Coarse.judge(
     low = min(blurred.base.height, blurred.middle() - criteria.max_shift)
     high = max(blurred.top.height, blurred.middle() + criteria.max_shift)
     is_unsure = @has_exclusion(low, high) or @may_be_cut_off(blurred, criteria)
-    if is_unsure { :near_excluded } else { :missed }
+    if is_unsure {
+      :near_excluded
+    } else if @shows_in_one_scan(blurred, criteria) {
+      :mixed_scans
+    } else {
+      :missed
+    }
   }
 
   Finding { balloon, blurred, ground, verdict }
@@ -433,14 +477,63 @@ fn Coarse.why_unseen(
 
 // Returns the instrument's nearest layer that could be this blurred one.
 fn Coarse.counterpart(self, blurred: Layer, max_shift: Metres) -> Layer? {
-  candidates = @ground.filter(ground => {
-    apart = separation(blurred, ground)
-    is_spoken_for =
-      @blurred.any(other => other.overlaps(ground) or separation(other, ground) < apart)
-    ground.overlaps(blurred) or (apart <= max_shift and not is_spoken_for)
-  })
-
+  candidates = @ground.filter(ground => @is_candidate(ground, blurred, max_shift))
   candidates.min_by(ground => separation(blurred, ground))
+}
+
+fn Coarse.is_candidate(self, ground: Layer, blurred: Layer, max_shift: Metres) -> Bool {
+  apart = separation(blurred, ground)
+  is_spoken_for = @blurred.any(other => other.overlaps(ground) or separation(other, ground) < apart)
+  ground.overlaps(blurred) or (apart <= max_shift and not is_spoken_for)
+}
+
+// The instrument's error may change from one scan to the next, and that step can cancel a layer in
+// the paired readings. So this tries alone each scan that's paired with a height of the layer.
+fn Coarse.shows_in_one_scan(self, blurred: Layer, criteria: Criteria) -> Bool {
+  proved require are_ascending(@levels) and @outcomes.size == @levels.size
+  claim result == @any_paired_scan_has(blurred, criteria)
+  claim if @is_compared(blurred.base.height, blurred.top.height) and not result {
+    not paired_scan_rises_in(blurred, @levels, @outcomes, criteria.min_rise)
+  } by {
+    unfold paired_scan_rises_in(blurred, @levels, @outcomes, criteria.min_rise)
+  }
+
+  var times = List<Moment>()
+  for at, level in @levels {
+    invariant every time in times {
+      any i in 0..at {
+        blurred.contains(@levels[i].height)
+          and @outcomes[i] is :compared(pair)
+          and pair.ground.time == time
+      }
+    }
+
+    invariant every i in 0..at {
+      if blurred.contains(@levels[i].height) and @outcomes[i] is :compared(pair) {
+        times.has(pair.ground.time)
+      }
+    }
+
+    if blurred.contains(level.height) and @outcomes[at] is :compared(pair) {
+      times.push_unique(pair.ground.time)
+    }
+  }
+
+  times.any(time => @scan_has(time, blurred, criteria))
+}
+
+// Whether the readings of this time would make the layer detected or displaced.
+fn Coarse.scan_has(self, time: Moment, blurred: Layer, criteria: Criteria) -> Bool {
+  proved require are_ascending(@levels) and @outcomes.size == @levels.size
+  claim result == layers_in(:scan(time), @levels, @outcomes, criteria.min_rise)
+    .any(ground => @could_be(ground, blurred, criteria))
+  claim if @is_compared(blurred.base.height, blurred.top.height)
+      and scan_rises_in(blurred, time, @levels, criteria.min_rise) {
+    result
+  }
+
+  layers_in(:scan(time), @levels, @outcomes, criteria.min_rise)
+    .any(ground => @is_candidate(ground, blurred, criteria.max_shift))
 }
 
 // Whether this blurred layer could run on into an excluded height, or a ground layer that did so
@@ -469,10 +562,8 @@ fn Coarse.stretched(self, view: View, around: Layer, min_rise: Rise) -> List<Lay
 
   filled: List<Point?> = List.filled_by(@levels.size, i => Point {
     height: @levels[i].height,
-    temperature: match @outcomes[i] {
-      :compared(pair) => view.temperature(pair)
-      :excluded(_) => if @levels[i].height < around.base.height { -extreme } else { extreme }
-    },
+    temperature: view.temperature(@levels[i], @outcomes[i])
+      else if @levels[i].height < around.base.height { -extreme } else { extreme },
   })
 
   find_layers(filled, min_rise)
