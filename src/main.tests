@@ -405,3 +405,32 @@ test "a scan's layer ends at an excluded height, so what's left may be too littl
     expect profile_verdicts(balloon, scans) == ["a,{verdict},200,400,0.800,200,400,0.800,,,,"]
   })
 }
+
+test "an error of 0.01 degrees in the even air over a layer doesn't displace it" with scenarios {
+  with_tool(() => {
+    (options, verdict) =
+      each(("", "detected"), ("--tolerance 1.661", "detected"), ("--tolerance 1.66", "displaced"))
+    scan = scan_rows(0, "10,9,12,12,12,12,12,12.01,11,10")
+    expect profile_verdicts("10,9,12,12,12,12,12,12,11,10", [scan], options)
+      == ["a,{verdict},,100,200,3.000,100,200,3.000,100,700,3.010,1.661"]
+  })
+}
+
+test "a layer with the same ends is displaced if its warming is elsewhere" with scenarios {
+  with_tool(() => {
+    expect profile_verdicts("10,9,12,12.2,12.4,13,12", [scan_rows(0, "10,9,9.2,9.4,10,13,12")])
+      == ["a,displaced,,100,500,4.000,100,500,4.000,100,500,4.000,200"]
+  })
+}
+
+test "a centre counts cooling against it, and is rounded to an even millimetre" with scenarios {
+  with_tool(() => {
+    (readings, shift) = each(
+      ("0,1,0.6,2,0", "120"),
+      ("0,63.999,64,0,0", "0.002"),
+      ("0,7.999,8,0,0", "0.012"),
+      ("0,7.997,8,0,0", "0.038"),
+    )
+    expect profile_verdicts("0,8,0,0,0", [scan_rows(0, readings)])[0].ends_with(",{shift}")
+  })
+}
