@@ -124,6 +124,14 @@ pub fn judge_layers(
     }
   }
 
+  // A matched layer is detected exactly when the size of its shift is within the tolerance.
+  claim every finding in result {
+    (finding.shift() is not none) == (finding.verdict is :detected | :displaced)
+      and if finding.shift() is some(shift) {
+        (finding.verdict == :detected) == (-criteria.tolerance <= shift <= criteria.tolerance)
+      }
+  }
+
   // One that survives isn't said to vanish, and either it or one that it blurs into is matched.
   claim every blurred in seen.blurred {
     every i, layer in measured {

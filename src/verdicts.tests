@@ -1,3 +1,4 @@
+import random
 import ./fixtures { ascent_through, blend_of, metres }
 import ./ground { Scan, Series }
 import ./pairing { Limits, pair_levels }
@@ -109,4 +110,23 @@ test "a displaced layer isn't missed because an excluded height cuts the instrum
 test "nor because it cuts the blurred one short" {
   expect verdicts(layer_at(200, 1800), layer_at(1500, 1800)) == [:displaced]
   expect verdicts(layer_at(200, 1800), layer_at(1500, 1800), lacks: 1400) == [:near_excluded]
+}
+
+// The air is even around a layer of 2 degrees or more, and each record is out by up to 0.005.
+test "the shift is how far the warming moved, whatever small errors do to its ends" (seed: u32) {
+  var rng = random.new(seed)
+  (base, depth, warming) = (rng.between(5, 10), rng.between(3, 5), rng.between(2000, 8000))
+  moved = rng.between(-2, 2)
+  var balloon = Points(), ground = Points()
+  for i in 0..=20 {
+    air = warming * (i - base).clamp(0, depth) / depth
+    reading = warming * (i - base - moved).clamp(0, depth) / depth
+    balloon.push((metres(100 * i), Degrees.units(air + rng.between(-5, 5))))
+    ground.push((metres(100 * i), Degrees.units(reading + rng.between(-5, 5))))
+  }
+
+  [found] = findings(balloon, ground) else panic("there's one layer")
+  expect found.shift() is some(shift) and (shift - metres(100 * moved)).abs() <= 20
+  if moved == 0 { expect found.verdict == :detected }
+  if moved.abs() == 2 { expect found.verdict == :displaced }
 }
