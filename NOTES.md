@@ -24,9 +24,8 @@
 - **Do the weights stand for points, or for slabs of air?** We read the balloon at just the source
   heights. So with sources 50 m apart, a spike of 3 C in one reading is missed if it's on a source,
   and too thin if it's 20 m higher. A gap between two sources doesn't exclude the height, either.
-- **Is a layer's middle the right measure of where it is?** Its ends are its coldest and warmest
-  points, so in even air an error of 0.01 C can move its middle by 450 m, and make it displaced. And a
-  layer that an excluded height cuts short is detected or displaced by the part that's left.
+- **How is a layer judged that an excluded height cuts short?** It's detected or displaced by the part
+  that's left.
 - **Should records that are well formed but implausible be refused?** A last row that's cut off
   inside its number is used.
 - **What is too late, too far, a long gap, a layer, or displaced?** The spec gives no numbers, so
@@ -48,6 +47,7 @@
 9. No result comes from an ascent that falls more than 1,000 m and climbs more than 1,000 m again.
    One row that's so far below both of its neighbours is a glitch, and doesn't count as a fall.
 10. A layer is never missed if a scan that's paired with it, taken alone, has it.
+11. A matched layer is detected exactly when the size of its printed shift is within the tolerance.
 
 ## Other rules
 - An ascent that climbs again is refused with the time of the highest row before its fall, or the
@@ -81,6 +81,8 @@
   They may not cross a gap, and their own warming has to add `--min-rise`. The joined layer is listed
   and counted as well as its parts, after the ascent's other layers. It isn't listed if excluded
   heights hide its blurred rise.
+- Each centre is rounded to a millimetre, with ties to even, before the shift is worked out.
+- Middles, and not centres, decide which ground layer is matched and which exclusions withhold a miss.
 - A ground layer that doesn't overlap a blurred one isn't its displaced copy if it overlaps another,
   or is nearer to another.
 - A miss needs every height compared that's in the blurred layer or within `--max-shift` of its

@@ -21,8 +21,8 @@ has a row for every height of every ascent, with its pair or the reason it was e
 | `--max-distance` | 20000 | farthest that the balloon may have drifted, in metres |
 | `--max-gap`, `--max-gap-time` | 100, 60s | largest step between balloon readings to interpolate across |
 | `--min-rise` | 0.5 | least warming that makes a layer, in °C |
-| `--tolerance` | 100 | how far a layer's middle may move and be detected, in metres |
-| `--max-shift` | 500 | how far it may move and be displaced, in metres |
+| `--tolerance` | 100 | how far a layer's centre may move and be detected, in metres |
+| `--max-shift` | 500 | how far its middle may move and be displaced, in metres |
 
 It exits with 1 for a file that's unreadable or damaged, 2 for a wrong option, and 3 if output was
 lost. A year of data (730 ascents and 15 million ground readings) takes a few seconds and 600 MB.
@@ -58,6 +58,11 @@ weight lies where the balloon has no data, so trim any tails that you consider n
 | `missed` | survives, and the instrument doesn't have it |
 | `too_thin` | vanishes when blurred, or can't be told apart from other layers |
 | `not_assessed` | can't be judged, because it's beyond the instrument's heights, near excluded ones, or paired with more than one scan |
+
+`shift_m` is the ground layer's centre minus the blurred one's, and `--tolerance` applies to its size.
+A layer's centre is where it does its warming: the mean of the middles of its steps from one height to
+the next, weighted by each step's warming, with cooling counted as negative. Its middle, halfway from
+base to top, decides which ground layer is matched.
 
 A scan is the ground readings of one time. Each height takes its own nearest reading, so a step in the
 instrument's error between two scans can hide a layer. If any scan that's paired with the blurred layer
@@ -95,6 +100,7 @@ They hold for every run that finishes. That a run doesn't crash is only tested.
   their temperatures, and crosses no excluded height.
 - Wherever the blurred or the ground profile rises by `--min-rise` with no excluded height between,
   a layer is found. That the balloon's layers are all found, and just where a layer ends, are only tested.
+- A layer's centre is never outside it.
 
 **Verdicts.** A layer *survives* if the weights turn the balloon's readings into a rise of
 `--min-rise` between two heights of a blurred layer, and still do with all other warming flattened
@@ -111,6 +117,8 @@ out, and from the layer's own warming alone. Proved:
 - Detected, displaced and missed follow the table above, by the nearest ground layer that qualifies.
   A miss or a "too thin" has every height around it compared, and the ground readings never rise by
   `--min-rise` inside a missed blurred layer.
+- A matched layer is detected exactly when the size of its shift is within `--tolerance`. The shift is
+  the difference of the two centres. The arithmetic of a centre, and printing the shift, are only tested.
 - A layer is never missed if a scan that's paired with it, taken alone, has a layer that qualifies, or
   rises by `--min-rise` inside it. Only such a scan gives the reason "paired with more than one scan".
 - No verdict is withheld for excluded heights in an ascent that has none. Beyond the heights right

@@ -33,7 +33,7 @@ LAYERS WHERE TEMPERATURE RISES WITH HEIGHT
 A layer warms by 0.500 C or more. It's detected within 100 m, and displaced within 500 m.
 Of 4 layers: 1 detected, 1 displaced, 1 missed, 1 too_thin, 0 not_assessed.
 ascent  verdict                balloon              blurred               ground  shift_m  reason
-night   detected       0..250 m +5.000      0..400 m +3.100      0..400 m +3.040        0
+night   detected       0..250 m +5.000      0..400 m +3.100      0..400 m +3.040   -3.077
 night   too_thin     900..950 m +1.200                                                     vanishes when blurred
-night   displaced  1500..1700 m +4.000  1400..1800 m +2.537  1600..2000 m +1.870      200
+night   displaced  1500..1700 m +4.000  1400..1800 m +2.537  1600..2000 m +1.870  260.343
 noon    missed       500..700 m +3.500    400..800 m +1.756

@@ -28,7 +28,14 @@ data World {
 }
 
 data Span { base: Int, top: Int, rise: Int }
-data Judged { balloon: Span, blurred: Span?, ground: Span?, verdict: Verdict }
+
+data Judged {
+  balloon: Span,
+  blurred: Span?,
+  ground: Span?,
+  verdict: Verdict,
+  shift_mm: Int? = none,
+}
 
 fn at(profile: Profile, height: Int) -> Int? { try profile.get(height) }
 
@@ -142,6 +149,17 @@ fn World.is_obscured(self, layer: Span, excluded: [Int]) -> Bool {
 }
 
 fn Span.middle(self) -> Int { (@base + @top) / 2 }
+
+// In millimetres.
+fn Span.centre(self, profile: Profile) -> Int {
+  heights = profile.keys().filter(height => @base <= height <= @top)
+  steps = List.filled_by(heights.size - 1, i => {
+    (low, high) = (heights[i], heights[i + 1])
+    (500 * (low + high), known(at(profile, high)) - known(at(profile, low)))
+  })
+
+  divide(steps.sum(((middle, warming)) => middle * warming), steps.sum(((_, warming)) => warming))
+}
 
 fn apart(a: Span, b: Span) -> Int { (a.middle() - b.middle()).abs() }
 
@@ -269,8 +287,9 @@ fn World.judge(self, balloon: Span, form: Span, blurred: Profile, ground: Profil
   excluded = blurred.keys().filter(height => at(blurred, height) is none)
   for span in reported.sorted_by(each => apart(each, form)) {
     if @could_be(span, form, expected) {
-      verdict: Verdict = if apart(span, form) <= @tolerance { :detected } else { :displaced }
-      return Judged { balloon, blurred: form, ground: span, verdict }
+      shift_mm = span.centre(ground) - form.centre(blurred)
+      verdict: Verdict = if shift_mm.abs() <= 1000 * @tolerance { :detected } else { :displaced }
+      return Judged { balloon, blurred: form, ground: span, verdict, shift_mm }
     }
   }
 
@@ -333,6 +352,7 @@ fn program(world: World) -> List<Judged> {
     blurred: finding.blurred.map(span_of),
     ground: finding.ground.map(span_of),
     verdict: finding.verdict,
+    shift_mm: finding.shift?.units,
   })
 }
 

@@ -18,6 +18,39 @@ pub fn Layer.middle(self) -> Metres {
   (@base.height + @top.height).div(2, :floor)
 }
 
+// Where this layer of the profile does its warming: the mean of the middles of its steps, weighted
+// by how much each one warms. A small error in even air can move the layer's ends far, but not
+// this.
+pub fn Layer.centre(self, profile: [Point?]) -> Metres {
+  // Though cooling counts as negative, it never puts the centre outside the layer.
+  claim if is_ascending(profile) and @is_in(profile, 0.001) { @contains(result) }
+
+  var sum = 0
+  for i in 1..profile.size {
+    invariant every top in 0..profile.size {
+      every base in 0..top {
+        if is_ascending(profile) and @spans(profile, base, top) {
+          profile[(i - 1).clamp(base, top)] is some(point) and @bounds_sum(sum, point)
+        }
+      }
+    }
+
+    (some(lower), some(upper)) = (profile[i - 1], profile[i]) else continue
+    if @contains(lower.height) and @contains(upper.height) {
+      sum += (lower.height + upper.height).units * (upper.temperature - lower.temperature).units
+    }
+  }
+
+  Metres.units(sum).div(2 * @rise().units, :half_even)
+}
+
+// Whether a sum is within what the steps from the base up to this point can come to.
+spec fn Layer.bounds_sum(self, sum: Int, point: Point) -> Bool {
+  sum <= 2 * point.height.units * (point.temperature.units - @base.temperature.units)
+    and sum + 2 * point.height.units * (@top.temperature.units - point.temperature.units)
+      >= 2 * @base.height.units * (@top.temperature.units - @base.temperature.units)
+}
+
 pub fn Layer.contains(self, height: Height) -> Bool { @base.height <= height <= @top.height }
 
 pub fn Layer.overlaps(self, other: Layer) -> Bool {

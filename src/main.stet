@@ -29,8 +29,8 @@ data Options {
   max_gap: Distance = 100,  // the tallest gap in the balloon's record to interpolate across
   max_gap_time: Wait = 60s,  // the longest gap in the balloon's record to interpolate across
   min_rise: Rise = 0.5,  // the least warming that makes a layer
-  tolerance: Distance = 100,  // how far a layer may move and still be detected
-  max_shift: Distance = 500,  // how far a layer may move and be displaced, not missed
+  tolerance: Distance = 100,  // how far a layer's centre may move and still be detected
+  max_shift: Distance = 500,  // how far its middle may move and be displaced, not missed
   csv: TableName?,  // print this table as CSV, in place of the report
 } where tolerance <= max_shift, "--tolerance is more than --max-shift"
 

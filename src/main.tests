@@ -82,8 +82,8 @@ fn layer_rows(options: Str) -> List<Text> {
 test "layers are listed, and each criterion is an option" with scenarios {
   with_tool(() => {
     write_file("g", ground_csv.replace(",100,10", ",100,11"))
-    expect layer_rows("") == ["a,detected,,100,200,6.000,100,200,2.000,0,200,1.250,-50"]
-    expect layer_rows("--tolerance 49")[0].starts_with("a,displaced,")
+    expect layer_rows("") == ["a,detected,,100,200,6.000,100,200,2.000,0,200,1.250,-40"]
+    expect layer_rows("--tolerance 39")[0].starts_with("a,displaced,")
     expect layer_rows("--min-rise 1.5")
       == ["a,not_assessed,nearby heights were excluded,100,200,6.000,100,200,2.000,,,,"]
     expect layer_rows("--min-rise 3") == ["a,too_thin,vanishes when blurred,100,200,6.000,,,,,,,"]

@@ -90,7 +90,7 @@ fn layers_section(levels: [Level], comparisons: [Comparison], criteria: Criteria
         describe(finding.balloon),
         describe(finding.blurred),
         describe(finding.ground),
-        optional_metres(finding.shift()),
+        optional_metres(finding.shift),
         finding.reason(),
       ])
     }

@@ -96,7 +96,7 @@ pub fn layer_verdicts(comparisons: [Comparison]) -> Table {
       row += layer_cells(finding.balloon)
         + layer_cells(finding.blurred)
         + layer_cells(finding.ground)
-      rows.push(row + [optional_metres(finding.shift())])
+      rows.push(row + [optional_metres(finding.shift)])
     }
   }
 

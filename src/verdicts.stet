@@ -11,8 +11,8 @@ const extreme: Degrees = 1_000_000
 
 pub data Criteria {
   min_rise: Rise,
-  tolerance: Distance,  // a layer whose middle has moved further than this is displaced
-  max_shift: Distance,  // and beyond this it's another layer, unless the two overlap
+  tolerance: Distance,  // a layer whose centre has moved further than this is displaced
+  max_shift: Distance,  // if its middle is beyond this it's another layer, unless the two overlap
 }
 
 pub table Verdict | word: Str      | reason: Str {
@@ -39,6 +39,7 @@ pub data Finding {
   balloon: Layer,
   blurred: Layer?,
   ground: Layer?,
+  shift: Metres?,  // how far the ground layer's centre is above the blurred one's
   verdict: Verdict,
   is_joined: Bool = false,  // it's several of the balloon's layers, which only survive together
 }
@@ -50,9 +51,6 @@ pub fn Finding.reason(self) -> Str {
     @verdict.reason
   }
 }
-
-// How far above its expected height the instrument put the layer.
-pub fn Finding.shift(self) -> Metres? { (try @ground).middle() - (try @blurred).middle() }
 
 // The layers on the instrument's heights, among those that were compared.
 type Coarse { levels: [Level], outcomes: [Outcome], blurred: List<Layer>, ground: List<Layer> }
@@ -126,8 +124,8 @@ pub fn judge_layers(
 
   // A matched layer is detected exactly when the size of its shift is within the tolerance.
   claim every finding in result {
-    (finding.shift() is not none) == (finding.verdict is :detected | :displaced)
-      and if finding.shift() is some(shift) {
+    (finding.shift is not none) == (finding.verdict is :detected | :displaced)
+      and if finding.shift is some(shift) {
         (finding.verdict == :detected) == (-criteria.tolerance <= shift <= criteria.tolerance)
       }
   }
@@ -339,7 +337,7 @@ spec fn Coarse.supports(
   criteria: Criteria,
 ) -> Bool {
   blurred = finding.blurred
-    else return finding.ground is none and match finding.verdict {
+    else return finding.ground is none and finding.shift is none and match finding.verdict {
       :detected | :displaced | :missed | :mixed_scans => false
       :vanished | :merged => @is_compared_across(finding.balloon)
       :near_excluded => not @is_compared_across(finding.balloon)
@@ -355,17 +353,16 @@ spec fn Coarse.supports(
           separation(blurred, ground) <= separation(blurred, other)
         }
       })
+      and finding.shift is some(shift)
+      and shift == @shift(ground, blurred)
       and finding.verdict
-        == if separation(blurred, ground) <= criteria.tolerance {
-          Verdict.detected
-        } else {
-          Verdict.displaced
-        }
+        == if shift.abs() <= criteria.tolerance { Verdict.detected } else { Verdict.displaced }
   } else {
     is_known = @is_compared(blurred.base.height, blurred.top.height)
       and @is_compared(blurred.middle() - criteria.max_shift, blurred.middle() + criteria.max_shift)
       and not @may_be_cut_off(blurred, criteria)
     not @ground.any(ground => @could_be(ground, blurred, criteria))
+      and finding.shift is none
       and finding.verdict
         == if not is_known {
           Verdict.near_excluded
@@ -418,7 +415,13 @@ fn Coarse.judge(
 ) -> Finding {
   proved require are_ascending(@levels) and @outcomes.size == @levels.size
   claim @supports(result, ascent, gap, criteria)
-  claim if fate is :becomes(layer) and @ground.has(layer) { result.verdict == :detected }
+  claim if fate is :becomes(layer)
+      and @ground.has(layer)
+      and are_apart(@ground)
+      and is_ideal(@outcomes) {
+    result.verdict == :detected
+  }
+
   claim if result.verdict == :near_excluded { @outcomes.any(outcome => outcome is :excluded(_)) }
   claim if result.verdict == :missed and fate is :becomes(layer) {
     not paired_scan_rises_in(layer, @levels, @outcomes, criteria.min_rise)
@@ -437,12 +440,14 @@ fn Coarse.judge(
     balloon,
     blurred: none,
     ground: none,
+    shift: none,
     verdict: @why_unseen(balloon, fate, ascent, gap, criteria.min_rise),
   }
 
   ground = @counterpart(blurred, criteria.max_shift)
-  verdict: Verdict = if ground is some(found) {
-    if separation(blurred, found) <= criteria.tolerance { :detected } else { :displaced }
+  shift = ground.map(found => @shift(found, blurred))
+  verdict: Verdict = if shift is some(moved) {
+    if moved.abs() <= criteria.tolerance { :detected } else { :displaced }
   } else {
     // The instrument may have put the layer at heights that we couldn't compare.
     low = min(blurred.base.height, blurred.middle() - criteria.max_shift)
@@ -457,7 +462,16 @@ fn Coarse.judge(
     }
   }
 
-  Finding { balloon, blurred, ground, verdict }
+  Finding { balloon, blurred, ground, shift, verdict }
+}
+
+fn Coarse.shift(self, ground: Layer, blurred: Layer) -> Metres {
+  claim if is_ideal(@outcomes) and ground == blurred { result == 0 }
+
+  reported = profile(:ground, @levels, @outcomes)
+  expected = profile(:blurred, @levels, @outcomes)
+  prove if is_ideal(@outcomes) { reported == expected }
+  ground.centre(reported) - blurred.centre(expected)
 }
 
 // A layer is only too thin if the blurred profile is known from below it to above it, and wherever
@@ -485,6 +499,8 @@ fn Coarse.why_unseen(
 
 // Returns the instrument's nearest layer that could be this blurred one.
 fn Coarse.counterpart(self, blurred: Layer, max_shift: Metres) -> Layer? {
+  claim if are_apart(@ground) and @ground.has(blurred) { result == blurred }
+
   candidates = @ground.filter(ground => @is_candidate(ground, blurred, max_shift))
   candidates.min_by(ground => separation(blurred, ground))
 }
@@ -583,4 +599,5 @@ fn Coarse.has_exclusion(self, low: Metres, high: Metres) -> Bool {
   }
 }
 
+// Layers are matched by their middles, and only then placed by their centres.
 fn separation(a: Layer, b: Layer) -> Metres { (a.middle() - b.middle()).abs() }

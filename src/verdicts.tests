@@ -55,7 +55,7 @@ test "a layer is detected, displaced or missed by how far it has moved" {
   )
   found = findings(layer_at(500, 700), layer_at(metres(500 + shift), metres(700 + shift)))
   expect found.map(finding => finding.verdict) == [verdict]
-  expect found[0].shift() == if verdict == :missed { none } else { metres(shift) }
+  expect found[0].shift == if verdict == :missed { none } else { metres(shift) }
 }
 
 test "a layer that the instrument overlaps isn't missed, however far off its middle is" {
@@ -126,7 +126,7 @@ test "the shift is how far the warming moved, whatever small errors do to its en
   }
 
   [found] = findings(balloon, ground) else panic("there's one layer")
-  expect found.shift() is some(shift) and (shift - metres(100 * moved)).abs() <= 20
+  expect found.shift is some(shift) and (shift - metres(100 * moved)).abs() <= 20
   if moved == 0 { expect found.verdict == :detected }
   if moved.abs() == 2 { expect found.verdict == :displaced }
 }
