@@ -11,25 +11,6 @@
 - **May a height be compared if only a little of its weight lies where the balloon has no data?** We
   say no, since leaving that weight out is a guess about the missing air. Weights with long tails
   therefore exclude many heights, unless the researcher trims them.
-- **What is a layer called where heights were excluded?** None of the spec's four verdicts would be
-  honest, so there's a fifth, "not assessed", which comes with its reason.
-- **Should two layers that blur into one both be judged?** We say no. If the dip between them is
-  under `--min-rise`, only the one that does more is judged, and the other is too thin even though it
-  survives. So one blurred layer is never two misses.
-- **Does a layer "disappear" if it only shows with a neighbour's help?** We try it with the other
-  layers flattened to even air, since nobody knows what the air would have been without them. So a
-  layer that would vanish in steadily cooling air can be a miss beside another. Two layers of 2 C, at
-  1,000-1,100 m and 1,180-1,230 m, blur into a rise of 1.8 C. The first is the miss, though by itself
-  it would blur to 0.3 C. The miss could go to the two joined instead.
-- **Do the weights stand for points, or for slabs of air?** We read the balloon at just the source
-  heights. So with sources 50 m apart, a spike of 3 C in one reading is missed if it's on a source,
-  and too thin if it's 20 m higher. A gap between two sources doesn't exclude the height, either.
-- **How is a layer judged that an excluded height cuts short?** It's detected or displaced by the part
-  that's left.
-- **Should records that are well formed but implausible be refused?** A last row that's cut off
-  inside its number is used.
-- **What is too late, too far, a long gap, a layer, or displaced?** The spec gives no numbers, so
-  each is an option, and the report repeats the values that it used.
 
 ## Rules that must always hold
 1. Nothing is extrapolated above a burst balloon, below its launch or across a long data gap, not
@@ -73,7 +54,7 @@
 - The same `--min-rise` applies to the balloon, the blurred balloon and the ground, so a layer that
   barely survives the blurring can be missed by a hair.
 - A balloon layer survives if the blurred profile rises by `--min-rise` between some two heights of a
-  blurred layer, and would do so without the other layers' warming.
+  blurred layer, and would do so with the other layers flattened to even air.
 - A blurred layer stands for the one surviving layer that does most to cause it. The rest are too
   thin, even if the instrument reports a layer there.
 - If no layer survives in a blurred one, the neighbours that add most to it are tried as one layer,

@@ -71,6 +71,25 @@ has it when taken alone, the verdict is `not_assessed` in place of `missed`.
 Noise or small dips can cut a deep inversion into layers that are each too thin. If they survive
 together, they get one more row, whose reason is `joins several thin layers`.
 
+## Limits
+- **A layer that only shows with a neighbour's help can be a miss.** Two layers of 2 C, at 1,000-1,100 m
+  and 1,180-1,230 m, can blur into a rise of 1.8 C. The first is the miss, though by itself in cooling
+  air it would blur to 0.3 C.
+- **Weights are points, not slabs of air.** With sources 50 m apart, a spike of 3 C in one reading can be
+  missed if it's on a source, and too thin if it's 20 m higher. A gap between two sources doesn't
+  exclude the height.
+- **A layer that an excluded height cuts short is judged by what's left,** so an exclusion can turn
+  displaced into detected, or the reverse.
+- **Other implausible records are used,** such as a fill value of -88.8 or 0, or a last row that's cut
+  off inside its number.
+- **Some real records are refused:** a balloon that sinks over 1,000 m and recovers, two or more false
+  low altitudes in a row, and air that really is -99 C or colder. One such ascent or reading refuses the
+  whole file, so remove those rows or blank their values.
+- **Some false climbs aren't refused.** Two flights under one name pass if the fall between them, or the
+  second climb, is 1,000 m or less, or if just one row shows that fall and it's taken for a glitch. A false
+  high altitude passes if it's out by about 1,000 m or less, or if the balloon climbs no more than
+  1,000 m after it. The climb is then lost up to that altitude.
+
 [NOTES.md](NOTES.md) has the open questions and the finer rules.
 
 ## What's proved, and what's tested
