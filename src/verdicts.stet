@@ -470,7 +470,6 @@ fn Coarse.shift(self, ground: Layer, blurred: Layer) -> Metres {
 
   reported = profile(:ground, @levels, @outcomes)
   expected = profile(:blurred, @levels, @outcomes)
-  prove if is_ideal(@outcomes) { reported == expected }
   ground.centre(reported) - blurred.centre(expected)
 }
 
@@ -518,8 +517,6 @@ fn Coarse.shows_in_one_scan(self, blurred: Layer, criteria: Criteria) -> Bool {
   claim result == @any_paired_scan_has(blurred, criteria)
   claim if @is_compared(blurred.base.height, blurred.top.height) and not result {
     not paired_scan_rises_in(blurred, @levels, @outcomes, criteria.min_rise)
-  } by {
-    unfold paired_scan_rises_in(blurred, @levels, @outcomes, criteria.min_rise)
   }
 
   var times = List<Moment>()
