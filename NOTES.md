@@ -4,7 +4,7 @@
 - **Should a miss be withheld if an exclusion may have cut a single scan's layer short?** We say no,
   since only a scan that would make the layer detected or displaced counts. Say that the blurred layer
   is at 200-400 m, and one of two paired scans warms by 0.8 C from 600 to 1,000 m. That's not assessed,
-  but it's a miss if 900 m is excluded. Rule 8 only covers a layer that the paired readings have.
+  but it's a miss if 900 m is excluded. We take rule 8 to cover just what the paired readings have.
 - **Are the weights a plain blend, or an averaging kernel with a prior?** The spec names no prior, so
   each height's weights are divided by their sum. A retrieval that leans on its prior will show that
   pull as bias.
@@ -22,8 +22,8 @@
 5. An instrument that sees just what its weights say has no bias, and misses no layer.
 6. Input that's malformed or out of range is refused, with the place and the reason. It never turns
    into a number.
-7. A layer that survives the blurring is judged, unless another that it blurs into is, or excluded
-   heights prevent that.
+7. A layer that survives the blurring is judged, unless another that it blurs into is, excluded
+   heights prevent that, or rule 10 does.
 8. An excluded height never makes a layer too thin, or a miss of one that the instrument has.
 9. No result comes from an ascent that falls more than 1,000 m and climbs more than 1,000 m again.
    One row that's so far below both of its neighbours is a glitch, and doesn't count as a fall.

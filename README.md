@@ -119,7 +119,7 @@ They hold for every run that finishes. That a run doesn't crash is only tested.
   their temperatures, and crosses no excluded height.
 - Wherever the blurred or the ground profile rises by `--min-rise` with no excluded height between,
   a layer is found. That the balloon's layers are all found, and just where a layer ends, are only tested.
-- A layer's centre is never outside it.
+- A layer's centre in its own profile is never outside it.
 
 **Verdicts.** A layer *survives* if the weights turn the balloon's readings into a rise of
 `--min-rise` between two heights of a blurred layer, and still do with all other warming flattened
@@ -136,8 +136,8 @@ out, and from the layer's own warming alone. Proved:
 - Detected, displaced and missed follow the table above, by the nearest ground layer that qualifies.
   A miss or a "too thin" has every height around it compared, and the ground readings never rise by
   `--min-rise` inside a missed blurred layer.
-- A matched layer is detected exactly when the size of its shift is within `--tolerance`. The shift is
-  the difference of the two centres. The arithmetic of a centre, and printing the shift, are only tested.
+- A matched layer is detected exactly when the size of its shift is within `--tolerance`. Working out
+  the two centres and the shift between them is only tested.
 - A layer is never missed if a scan that's paired with it, taken alone, has a layer that qualifies, or
   rises by `--min-rise` inside it. Only such a scan gives the reason "paired with more than one scan".
 - No verdict is withheld for excluded heights in an ascent that has none. Beyond the heights right
