@@ -1,34 +1,32 @@
 # Notes
 
 ## Open questions
-- **Should a miss be withheld if an exclusion may have cut a single scan's layer short?** We say no,
-  since only a scan that would make the layer detected or displaced counts. Say that the blurred layer
-  is at 200-400 m, and one of two paired scans warms by 0.8 C from 600 to 1,000 m. That's not assessed,
-  but it's a miss if 900 m is excluded. We take rule 8 to cover just what the paired readings have.
-- **Are the weights a plain blend, or an averaging kernel with a prior?** The spec names no prior, so
-  each height's weights are divided by their sum. A retrieval that leans on its prior will show that
-  pull as bias.
-- **May a height be compared if only a little of its weight lies where the balloon has no data?** We
-  say no, since leaving that weight out is a guess about the missing air. Weights with long tails
-  therefore exclude many heights, unless the researcher trims them.
+- **Should an instrument that only repeats its prior get credit, if the prior has the real layer?** We
+  say yes. The layer survives without the prior's help, and the ticket leaves matching as it was. Say
+  that the balloon and the prior both warm by 4 C from 200 to 300 m. A perfect instrument then reports
+  its prior, just as a blind one does, and both have the layer detected.
+- **Does the real prior count in whether exclusions may hide a layer?** We use it for the air as it was
+  measured, and even priors for the other two tests, just as in survival. Where the real prior doesn't
+  span a height's weights, that first test is taken to pass, so that rule 8 holds whatever the prior is there.
 
 ## Rules that must always hold
-1. Nothing is extrapolated above a burst balloon, below its launch or across a long data gap, not
-   even as a small part of a blend.
+1. Nothing is extrapolated above a burst balloon, across a long data gap, beyond the prior, or further
+   below the launch than `--launch-reach`, not even as a small part of a blend.
 2. Every height of every ascent is counted once, as compared or as excluded for one stated reason.
 3. A layer that disappears under the supplied blurring is never called a miss.
 4. A height is compared only with the ground reading nearest in time, and only if the balloon was
    close enough in both time and distance.
-5. An instrument that sees just what its weights say has no bias, and misses no layer.
+5. An instrument that reports just what its weights and any prior say has no bias, and misses no layer.
 6. Input that's malformed or out of range is refused, with the place and the reason. It never turns
    into a number.
 7. A layer that survives the blurring is judged, unless another that it blurs into is, excluded
    heights prevent that, or rule 10 does.
-8. An excluded height never makes a layer too thin, or a miss of one that the instrument has.
+8. An excluded height never makes a layer too thin, or a miss of one that the paired readings have.
 9. No result comes from an ascent that falls more than 1,000 m and climbs more than 1,000 m again.
    One row that's so far below both of its neighbours is a glitch, and doesn't count as a fall.
 10. A layer is never missed if a scan that's paired with it, taken alone, has it.
 11. A matched layer is detected exactly when the size of its printed shift is within the tolerance.
+12. A layer is never detected, displaced or missed on a rise that only the prior makes.
 
 ## Other rules
 - An ascent that climbs again is refused with the time of the highest row before its fall, or the
@@ -40,14 +38,25 @@
   after the launch or just before the burst is a gap too, and so is a long dip or pause in the climb.
 - Time, distance and temperature are interpolated linearly in height. A value that's right on a
   limit is within it.
+- A height or source within `--launch-reach` below the launch takes the time, distance and temperature
+  of the reading at the launch height. If there's none, it's below the launch like any other.
+- An ascent uses the latest prior at or before its first row with an altitude, even if that row has no
+  reading. A prior whose temperatures are all missing is still the latest, and spans no height.
+- A prior is interpolated as the balloon is, to a thousandth of a degree, but across any distance.
+- With a prior, a height is excluded for `no_weights`, `no_prior` or `weak_response`, in that order,
+  before any other reason. The response is compared with its limit before it's rounded for printing.
 - The limits on time and distance apply to the height being compared, and not to the others in its
   blend. Distance is measured along the ground.
 - The earlier of two equally near ground readings wins.
 - Heights are rounded to a millimetre, and temperatures to a thousandth of a degree, before their
-  range is checked. A weight of less than half a billionth of its height's sum counts as zero.
-- A height's weights are refused if their sum isn't positive, or is under 1% of the sum of their sizes.
-- Two rows for the same ascent and time, the same ground time and height, or the same pair of
-  heights in the weights are refused, even if a measurement is missing. So is a file with no rows,
+  range is checked. A weight of less than half a billionth counts as zero. Without a prior, that's a
+  billionth of its height's sum.
+- Without a prior, a height's weights are refused if their sum isn't positive, or is under 1% of the sum
+  of their sizes. With one, they're refused if their sizes, each rounded to a billionth, add to over 100.
+- With a prior, the sum of weight × (balloon − prior) is rounded to a thousandth, with ties to even,
+  before the prior at that height is added. A height whose weights are all zero blurs to its prior.
+- Two rows for the same ascent and time, the same ground or prior time and height, or the same pair
+  of heights in the weights are refused, even if a measurement is missing. So is a file with no rows,
   or with two columns of the same name.
 - A layer runs from its coldest point to its warmest, and ends when the air has cooled by
   `--min-rise`, at a gap, or at an excluded height. So nearly even air can lengthen a layer, or join two.
@@ -55,6 +64,9 @@
   barely survives the blurring can be missed by a hair.
 - A balloon layer survives if the blurred profile rises by `--min-rise` between some two heights of a
   blurred layer, and would do so with the other layers flattened to even air.
+- Only the blurred profile uses the real prior. The flattened air and a layer's own warming are each
+  blurred twice, with an even prior at the temperature of the layer's base and of its top, and the
+  smaller rise counts. That goes for a layer's share, for joined layers, and for what exclusions may hide.
 - A blurred layer stands for the one surviving layer that does most to cause it. The rest are too
   thin, even if the instrument reports a layer there.
 - If no layer survives in a blurred one, the neighbours that add most to it are tried as one layer,
@@ -76,4 +88,5 @@
   show across an excluded height, or in a blurred layer that one cuts short. For that test alone, air
   that the balloon didn't measure is taken to be even, which can only withhold a verdict.
 - A layer that only the instrument reports isn't listed, though it shows in the bias. Nor is a blurred
-  layer in which nothing survives, such as a ripple that negative weights make out of cooling.
+  layer in which nothing survives, such as a ripple that negative weights make out of cooling, or a
+  rise that only the prior makes.
