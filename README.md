@@ -20,6 +20,7 @@ has a row for every height of every ascent, with its pair or the reason it was e
 | `--max-time` | 10m | longest time between the balloon passing a height and the ground reading |
 | `--max-distance` | 20000 | farthest that the balloon may have drifted, in metres |
 | `--max-gap`, `--max-gap-time` | 100, 60s | largest step between balloon readings to interpolate across |
+| `--launch-reach` | 0 | how far below the launch its reading may stand in for the air, up to 30 metres |
 | `--min-rise` | 0.5 | least warming that makes a layer, in °C |
 | `--tolerance` | 100 | how far a layer's centre may move and be detected, in metres |
 | `--max-shift` | 500 | how far its middle may move and be displaced, in metres |

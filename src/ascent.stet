@@ -14,8 +14,12 @@ pub data Sample { time: Moment, height: Height, distance: Distance, temperature:
 pub data Ascent { name: Text, launch: Height, burst: Height, samples: List<Sample> }
   where launch <= burst and is_climb(samples, launch, burst)
 
-// The longest step between two samples that may be interpolated across.
-pub data GapLimit { height: Metres, time: Duration }
+// How far below the launch its reading may stand in for the air.
+pub type Reach = Metres where 0 <= it <= 30
+
+// The longest step between two samples that may be interpolated across, and the gap that's allowed
+// below the launch.
+pub data GapLimit { height: Metres, time: Duration, launch_reach: Reach = 0 }
 
 // Why an ascent has nothing to say about a height.
 pub type Uncovered = below_launch | above_burst | in_gap
@@ -162,13 +166,25 @@ pub fn GapLimit.is_exceeded(self, lower: Sample, upper: Sample) -> Bool {
   upper.height - lower.height > @height or upper.time - lower.time > @time
 }
 
-// Whether the balloon measured at this height, or closely enough on both sides of it.
+// Whether this height is within reach below the launch, and the launch has a reading.
+pub spec fn Ascent.reaches_down_to(self, height: Height, gap: GapLimit) -> Bool {
+  0 < @launch - height <= gap.launch_reach and @samples.any(sample => sample.height == @launch)
+}
+
+// Whether the balloon measured at this height, closely enough on both sides of it, or at a launch
+// just above it.
 pub spec fn Ascent.covers(self, height: Height, gap: GapLimit) -> Bool {
-  (any i in 0..@samples.size { @samples[i].height == height }) or any i in 1..@samples.size {
-    @samples[i - 1].height < height < @samples[i].height
-      and @samples[i].height - @samples[i - 1].height <= gap.height
-      and @samples[i].time - @samples[i - 1].time <= gap.time
-  }
+  @reaches_down_to(height, gap)
+    or (any i in 0..@samples.size { @samples[i].height == height })
+    or any i in 1..@samples.size {
+      @samples[i - 1].height < height < @samples[i].height
+        and @samples[i].height - @samples[i - 1].height <= gap.height
+        and @samples[i].time - @samples[i - 1].time <= gap.time
+    }
+}
+
+pub spec fn Ascent.starts_above(self, height: Height, gap: GapLimit) -> Bool {
+  height < @launch and not @reaches_down_to(height, gap)
 }
 
 pub spec fn Ascent.has_gap_at(self, height: Height, gap: GapLimit) -> Bool {
@@ -205,18 +221,31 @@ spec fn Sample.is_between(self, lower: Sample, upper: Sample) -> Bool {
 // Returns when and where the balloon passed this height, and the temperature there.
 pub fn Ascent.at(self, height: Height, gap: GapLimit) -> Sample {
   claim succeeds == @covers(height, gap)
-  claim if succeeds { @launch <= height <= @burst and result.height == height }
-  claim (fails Uncovered.below_launch) == (height < @launch)
+  claim if succeeds {
+    @launch - gap.launch_reach <= height <= @burst and result.height == height
+  }
+
+  claim (fails Uncovered.below_launch) == @starts_above(height, gap)
   claim (fails Uncovered.above_burst) == (height > @burst)
 
   // It's the sample at this height, or else it's on the line between those on either side.
-  claim if succeeds {
+  claim if succeeds and height >= @launch {
     @samples.has(result)
       or any i in 1..@samples.size { result.is_between(@samples[i - 1], @samples[i]) }
   }
 
+  // Below the launch, it has the time, the distance and the temperature of the sample there.
+  claim if succeeds and height < @launch { @samples.has(Sample { ..result, height: @launch }) }
+
   if height > @burst { fail Uncovered.above_burst }
-  if height < @launch { fail Uncovered.below_launch }
+  if height < @launch {
+    first = @samples.first() else fail Uncovered.below_launch
+    if first.height != @launch or @launch - height > gap.launch_reach {
+      fail Uncovered.below_launch
+    }
+
+    return Sample { ..first, height }
+  }
 
   index = @samples.partition_point(sample => sample.height < height)
   upper = @samples.get(index) else fail Uncovered.in_gap

@@ -53,3 +53,20 @@ test "a wait on the ground isn't a gap" {
 test "an ascent with no readings is one long gap" {
   expect Ascent("a", [row(0, 0, none), row(10, 50, none)]).at(each(0, 25, 50), gap) fails :in_gap
 }
+
+const reaching = GapLimit { ..gap, launch_reach: 5 }
+
+test "a height within reach below the launch takes the last reading there" {
+  ascent = Ascent("a", [row(0, 10, 15), row(7, 10, 10), row(20, 100, 8)])
+  height: Height = each(5, 9.999)
+  expect ascent.at(height, reaching)
+    == Sample { time: Moment.from_seconds(7), height, distance: 70, temperature: 10 }
+  expect ascent.at(4.999, reaching) fails :below_launch
+  expect ascent.at(100.001, reaching) fails :above_burst
+}
+
+test "the reach is no help if the launch has no reading, however near the next one is" {
+  ascent = Ascent("a", [row(0, 10, none), row(1, 11, each(some(8), none))])
+  expect ascent.at(9, reaching) fails :below_launch
+  expect ascent.at(10, reaching) fails :in_gap
+}

@@ -72,7 +72,10 @@ spec fn thousandths_at(ascent: Ascent, height: Height, gap: GapLimit) -> Int {
 pub fn Blend.blur(self, ascent: Ascent, gap: GapLimit) -> Degrees {
   claim succeeds == every term in @terms { ascent.covers(term.source, gap) }
   claim if succeeds { @gives(result, ascent, gap) }
-  claim if fails Uncovered.below_launch { @terms.any(term => term.source < ascent.launch) }
+  claim if fails Uncovered.below_launch {
+    @terms.any(term => ascent.starts_above(term.source, gap))
+  }
+
   claim if fails Uncovered.above_burst { @terms.any(term => term.source > ascent.burst) }
   claim if fails Uncovered.in_gap { @terms.any(term => ascent.has_gap_at(term.source, gap)) }
 

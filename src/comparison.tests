@@ -1,6 +1,6 @@
 // Tries the rules in NOTES.md on random flights and instruments.
 import random { Rng }
-import ./ascent { GapLimit, Reading, Row }
+import ./ascent { GapLimit, Reach, Reading, Row }
 import ./blend { Blend, Weight }
 import ./fixtures { metres }
 import ./ground { Scan, Series }
@@ -65,10 +65,10 @@ fn float<D: Decimal>(value: D) -> F64 { F64(value.units) / 1000.0 }
 // A slow model in floating point, which shares no code with the program.
 data Air { seconds: F64, distance: F64, temperature: F64 }
 
-fn model_air(rows: [Row], height: Height, reasons: [Exclusion; 3]) -> Air {
+fn model_air(rows: [Row], height: Height, reach: Reach, reasons: [Exclusion; 3]) -> Air {
   [below_launch, in_gap, above_burst] = reasons
   if rows.all(row => row.height < height) { fail above_burst }
-  if height < rows[0].height { fail below_launch }
+  if height < rows[0].height - reach { fail below_launch }
 
   var climb = Map<Height, Air>()
   for i, row in rows {
@@ -80,6 +80,8 @@ fn model_air(rows: [Row], height: Height, reasons: [Exclusion; 3]) -> Air {
       }
     }
   }
+
+  if height < rows[0].height { return climb.get(rows[0].height) else fail below_launch }
 
   low = climb.keys().filter(each => each <= height).max() else fail in_gap
   high = climb.keys().filter(each => each >= height).min() else fail in_gap
@@ -96,9 +98,9 @@ fn model_air(rows: [Row], height: Height, reasons: [Exclusion; 3]) -> Air {
 }
 
 // Returns the bias and the raw bias.
-fn model_pair(rows: [Row], channel: Channel) -> (F64, F64) {
+fn model_pair(rows: [Row], channel: Channel, reach: Reach) -> (F64, F64) {
   if channel.weights.is_empty() { fail Exclusion.no_weights }
-  air = model_air(rows, channel.height, [:below_launch, :in_gap, :above_burst])
+  air = model_air(rows, channel.height, reach, [:below_launch, :in_gap, :above_burst])
   if air.distance > 1500.0 { fail Exclusion.too_far }
 
   lags = channel.scans.map(scan => ((F64(scan.time.seconds()) - air.seconds).abs(), scan))
@@ -108,7 +110,7 @@ fn model_pair(rows: [Row], channel: Channel) -> (F64, F64) {
   var sum = 0.0, total = 0.0
   for Weight { source, weight } in channel.weights.filter(given => given.weight != 0.0) {
     sum += weight
-      * model_air(rows, source, [
+      * model_air(rows, source, reach, [
         :blend_below_launch,
         :blend_in_gap,
         :blend_above_burst,
@@ -124,8 +126,10 @@ test "every height has the outcome that a slow model gives it" (seed: u32) {
   rows = random_flight(edit rng)
   channels = random_channels(edit rng, lowest_weight: -1)
   flight = Ascent("a", rows)
-  for i, outcome in compare(flight, levels_of(channels), limits, criteria).outcomes {
-    (bias, raw_bias) = model_pair(rows, channels[i]) catch reason {
+  reach: Reach = each(0, 9.999, 10)
+  allowed = Limits { ..limits, gap: GapLimit { ..limits.gap, launch_reach: reach } }
+  for i, outcome in compare(flight, levels_of(channels), allowed, criteria).outcomes {
+    (bias, raw_bias) = model_pair(rows, channels[i], reach) catch reason {
       expect outcome == :excluded(reason)
       continue
     }

@@ -2,7 +2,7 @@
 import cli
 import io
 import system
-import ./ascent { GapLimit }
+import ./ascent { GapLimit, Reach }
 import ./comparison { compare, tallies }
 import ./input
 import ./layers { Rise }
@@ -28,6 +28,7 @@ data Options {
   max_distance: Distance = 20_000,  // the farthest that the balloon may have drifted
   max_gap: Distance = 100,  // the tallest gap in the balloon's record to interpolate across
   max_gap_time: Wait = 60s,  // the longest gap in the balloon's record to interpolate across
+  launch_reach: Reach = 0,  // how far below the launch its reading may be used, up to 30
   min_rise: Rise = 0.5,  // the least warming that makes a layer
   tolerance: Distance = 100,  // how far a layer's centre may move and still be detected
   max_shift: Distance = 500,  // how far its middle may move and be displaced, not missed
@@ -43,6 +44,7 @@ Options is cli.Cli {
   altitude as "--altitude METRES"
   max_distance as "--max-distance METRES"
   max_gap as "--max-gap METRES"
+  launch_reach as "--launch-reach METRES"
   min_rise as "--min-rise DEGREES"
   tolerance as "--tolerance METRES"
   max_shift as "--max-shift METRES"
@@ -57,7 +59,7 @@ fn Options.limits(self) -> Limits {
   Limits {
     time: @max_time,
     distance: @max_distance,
-    gap: GapLimit { height: @max_gap, time: @max_gap_time },
+    gap: GapLimit { height: @max_gap, time: @max_gap_time, launch_reach: @launch_reach },
   }
 }
 

@@ -434,3 +434,68 @@ test "a centre counts cooling against it, and is rounded to an even millimetre" 
     expect profile_verdicts("0,8,0,0,0", [scan_rows(0, readings)])[0].ends_with(",{shift}")
   })
 }
+
+// Returns the rows of an ascent that starts so many seconds after midnight. Each point has its
+// seconds from then, its altitude and its temperature, as in "0,5,4 10,50,6".
+fn ascent_rows(name: Str, start: Int, points: Str) -> Text {
+  var rows = ""
+  for point in points.words() {
+    cells = point.split(',').list()
+    seconds = cells[0].to_int() else panic("that's a number")
+    rows += "{name},{after_midnight(start + seconds)},{cells[1]},50,8,{cells[2]}\n"
+  }
+
+  rows
+}
+
+// The weights are rows with spaces between them.
+fn write_records(ascents: [Text], scans: [Text], weights: Str) {
+  write_file("b", "{balloon_csv.lines()[0]}\n{ascents.join("")}")
+  write_file("g", "{ground_csv.lines()[0]}\n{scans.join("\n")}")
+  write_file("w", "{weights_csv.lines()[0]}\n{weights.replace(" ", "\n")}")
+}
+
+const day = 86_400
+
+test "the launch's reading is used as far below it as the reach, if it has one" with scenarios {
+  with_tool(() => {
+    above = "10,50,6 20,100,8 40,200,7"
+    write_records(
+      [
+        ascent_rows("on_the_limit", 0, "0,5,4 {above}"),
+        ascent_rows("too_high", day, "0,5.001,4 {above}"),
+        ascent_rows("no_reading", 2 * day, "0,2, {above}"),
+      ],
+      List.filled_by(3, i => scan_rows(i * day, "7,7,7")),
+      "0,0,1 0,100,1 100,0,1 100,100,2 100,200,1 200,200,1",
+    )
+    expect run_command("{overhead} --launch-reach 5 --csv heights") == CommandResult {
+      stdout: """
+        ascent,height_m,status,balloon_time,ground_time,distance_m,balloon_c,blurred_c,ground_c,bias_c
+        on_the_limit,0,compared,2026-01-01T00:00:00.000Z,2026-01-01T00:00:00.000Z,0,4.000,6.000,7.000,1.000
+        on_the_limit,100,compared,2026-01-01T00:00:20.000Z,2026-01-01T00:00:00.000Z,0,8.000,6.750,7.000,0.250
+        on_the_limit,200,compared,2026-01-01T00:00:40.000Z,2026-01-01T00:00:00.000Z,0,7.000,7.000,7.000,0.000
+        too_high,0,below_launch,,,,,,,
+        too_high,100,blend_below_launch,,,,,,,
+        too_high,200,compared,2026-01-02T00:00:40.000Z,2026-01-02T00:00:00.000Z,0,7.000,7.000,7.000,0.000
+        no_reading,0,below_launch,,,,,,,
+        no_reading,100,blend_below_launch,,,,,,,
+        no_reading,200,compared,2026-01-03T00:00:40.000Z,2026-01-03T00:00:00.000Z,0,7.000,7.000,7.000,0.000
+
+        """,
+    }
+
+    // The launch, the count of readings and the balloon's layers are as they were.
+    printed = run_command("{overhead} --launch-reach 5").stdout
+    expect printed.lines()[2].words().list() == ["on_the_limit", "4", "5", "200", "3", "0"]
+    expect printed.contains("5..100 m +4.000")
+  })
+}
+
+test "the reach is from 0 to 30 m, and the report states any that was allowed" with scenarios {
+  with_tool(() => {
+    expect run_command("{inputs} --launch-reach 0") == run_command(inputs)
+    expect run_command("{inputs} --launch-reach 30").stdout.contains("A launch reach of 30 m ")
+    expect run_command("{inputs} --launch-reach {each("-0.001", "30.001")}").exit_code == 2
+  })
+}

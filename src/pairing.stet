@@ -72,9 +72,10 @@ pub fn pair_levels(ascent: Ascent, levels: [Level], limits: Limits) -> List<Outc
 }
 
 spec fn is_measured(ascent: Ascent, level: Level, gap: GapLimit) -> Bool {
-  level.blend is some(blend)
-    and ascent.covers(level.height, gap)
-    and blend.terms.all(term => term.source <= ascent.burst and ascent.covers(term.source, gap))
+  level.blend is some(blend) and ascent.covers(level.height, gap) and blend.terms.all(term => {
+    ascent.launch - gap.launch_reach <= term.source <= ascent.burst
+      and ascent.covers(term.source, gap)
+  })
 }
 
 spec fn is_near(balloon: Sample, scan: Scan, limits: Limits) -> Bool {
@@ -90,14 +91,14 @@ spec fn Exclusion.is_true(self, ascent: Ascent, level: Level, limits: Limits) ->
   blend = level.blend else return self == :no_weights
   match self {
     :no_weights => false
-    :below_launch => level.height < ascent.launch
+    :below_launch => ascent.starts_above(level.height, limits.gap)
     :above_burst => level.height > ascent.burst
     :in_gap => ascent.has_gap_at(level.height, limits.gap)
     :too_far =>
       ascent.at(level.height, limits.gap) returns balloon and balloon.distance > limits.distance
     :no_ground_reading => ascent.at(level.height, limits.gap) returns balloon
       and level.series.scans.all(scan => (scan.time - balloon.time).abs() > limits.time)
-    :blend_below_launch => blend.terms.any(term => term.source < ascent.launch)
+    :blend_below_launch => blend.terms.any(term => ascent.starts_above(term.source, limits.gap))
     :blend_in_gap => blend.terms.any(term => ascent.has_gap_at(term.source, limits.gap))
     :blend_above_burst => blend.terms.any(term => term.source > ascent.burst)
   }

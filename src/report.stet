@@ -44,12 +44,17 @@ fn ascents_section(comparisons: [Comparison]) -> Text {
 }
 
 fn bias_section(levels: [Level], counted: [Tally], limits: Limits) -> Text {
-  introduction = """
+  var introduction = """
     BIAS BY HEIGHT
     Paired within {limits.time} and {metres(limits.distance)} m, across gaps of at most {metres(limits.gap.height)} m and {limits.gap.time}.
-    Bias is ground minus blurred balloon. Raw bias adds the detail that's unseen when blurred.
 
     """
+  if limits.gap.launch_reach > 0 {
+    reach = metres(limits.gap.launch_reach)
+    introduction += "A launch reach of {reach} m lets the reading at the launch stand for the air that far below it.\n"
+  }
+
+  introduction += "Bias is ground minus blurred balloon. Raw bias adds the detail that's unseen when blurred.\n"
   introduction + lined_up(tables.bias_by_height(levels, counted, []), text_columns: [])
 }
 
