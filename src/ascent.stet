@@ -1,4 +1,5 @@
 // One balloon's climb, and what it can tell us about a height.
+import ./prior { Prior, Priors }
 import ./units { Degrees, Distance, Height, Metres, Temperature }
 
 // A balloon that has fallen further than this isn't expected to climb as far again.
@@ -11,7 +12,7 @@ pub data Row { time: Moment, height: Height, reading: Reading? }
 
 pub data Sample { time: Moment, height: Height, distance: Distance, temperature: Temperature }
 
-pub data Ascent { name: Text, launch: Height, burst: Height, samples: List<Sample> }
+pub data Ascent { name: Text, launch: Height, burst: Height, samples: List<Sample>, prior: Prior }
   where launch <= burst and is_climb(samples, launch, burst)
 
 // How far below the launch its reading may stand in for the air.
@@ -106,7 +107,7 @@ fn is_glitch(rows: [Row], at: Int) -> Bool {
 
 // Keeps the readings that were taken on the way up, from rows that are in order of time. That
 // leaves out the fall after the burst, and any dip until the balloon has made up the lost height.
-pub fn Ascent.new(name: Str, rows: [Row]) -> Ascent {
+pub fn Ascent.new(name: Str, rows: [Row], priors: Priors = Priors {}) -> Ascent {
   require not rows.is_empty()
   proved require every j in 0..rows.size {
     every i in 0..j { rows[i].time <= rows[j].time }
@@ -120,6 +121,9 @@ pub fn Ascent.new(name: Str, rows: [Row]) -> Ascent {
   claim if succeeds {
     rows.all(row => row.height <= result.burst) and rows.any(row => row.height == result.burst)
   }
+
+  // The prior goes by the first row, even if that has no reading.
+  claim if succeeds { priors.is_latest(result.prior, rows[0].time) }
 
   // Every sample is a row of the record, and none is from a dip or from the fall.
   claim if succeeds {
@@ -159,7 +163,7 @@ pub fn Ascent.new(name: Str, rows: [Row]) -> Ascent {
     samples.push(Sample { time: row.time, height: row.height, distance, temperature })
   }
 
-  Ascent { name, launch, burst: highest, samples }
+  Ascent { name, launch, burst: highest, samples, prior: priors.latest(rows[0].time) }
 }
 
 pub fn GapLimit.is_exceeded(self, lower: Sample, upper: Sample) -> Bool {
@@ -275,7 +279,7 @@ fn interpolate(lower: Sample, upper: Sample, height: Height) -> Sample {
   }
 }
 
-fn share(amount: Int, part: Int, whole: Int) -> Int {
+pub fn share(amount: Int, part: Int, whole: Int) -> Int {
   require 0 < part < whole
   claim min(amount, 0) <= result <= max(amount, 0)
   claim is_rounded(result, amount * part, whole)

@@ -3,6 +3,7 @@ import ./ascent { Ascent, GapLimit, Reading, Row, Sample }
 import ./blend { Blend, Weight }
 import ./ground { Scan }
 import ./pairing { Outcome, Pair }
+import ./prior { Node, Prior }
 import ./units { Height, Metres, Temperature }
 
 pub const gap = GapLimit { height: 100, time: 60s }
@@ -14,6 +15,10 @@ pub fn ascent_through(points: [(Height, Temperature)]) -> Ascent {
     height,
     reading: Reading { distance: height * 2, temperature },
   }))
+}
+
+pub fn prior_through(points: [(Height, Temperature)]) -> Prior {
+  Prior { nodes: points.map(((height, temperature)) => Node { height, temperature }) }
 }
 
 pub fn blend_of(weights: [(Height, F64)]) -> Blend {

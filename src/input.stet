@@ -1,8 +1,9 @@
-// Turns the researcher's three files into ascents and levels.
+// Turns the researcher's files into ascents and levels.
 import ./ascent { Ascent, Reading, max_dip }
 import ./blend { Blend, Weight }
 import ./ground { Scan, Series }
 import ./pairing { Level, are_ascending }
+import ./prior { DatedPrior, Node, Prior, Priors }
 import ./rows { InputError, Row, each_row, file_error }
 import ./site { Altitude, Latitude, Longitude, Site }
 import ./units { Degrees, Height, Metres, Temperature }
@@ -15,7 +16,7 @@ const ground_columns: [Str] = ["time", "height_m", "temperature_c"]
 const weights_columns: [Str] = ["height_m", "source_height_m", "weight"]
 
 // Returns the ascents in the order that the file first names them.
-pub fn read_ascents(path: Path, site: Site) -> List<Ascent> {
+pub fn read_ascents(path: Path, site: Site, priors: Priors) -> List<Ascent> {
   var flights = Map<Text, List<ascent.Row>>(), blank_times = Map<Text, List<Moment>>()
   each_row(path, balloon_columns, row => {
     name = row.text("ascent")
@@ -39,7 +40,7 @@ pub fn read_ascents(path: Path, site: Site) -> List<Ascent> {
       fail file_error(path, "ascent {name} has two rows for {time}")
     }
 
-    Ascent(name, flight.sorted_by(row => row.time)) catch again {
+    Ascent(name, flight.sorted_by(row => row.time), priors) catch again {
       fall = "falls more than {max_dip.to_int(:down)} m from its height at {again.peak}"
       fail file_error(path, "ascent {name} {fall}, and climbs again")
     }
@@ -90,6 +91,30 @@ fn read_scans(path: Path) -> Map<Height, List<Scan>> {
   }
 
   scans
+}
+
+// A time whose temperatures are all missing is still a prior, so an older one doesn't take its
+// place.
+pub fn read_priors(path: Path) -> Priors {
+  var profiles = Map<Moment, List<(Height, Temperature?)>>()
+  each_row(path, ground_columns, row => {
+    edit profile = profiles.get_or_insert(row.time("time"), [])
+    profile.push((height(row, "height_m"), temperature(row)))
+  })
+
+  var dated = List<DatedPrior>()
+  for time in profiles.keys().sorted() {
+    var profile = profiles.swap_remove(time) else panic("that's one of its keys")
+    profile.sort_by(((level, _)) => level)
+    for i in 1..profile.size {
+      if profile[i - 1].0 == profile[i].0 { fail repeated_scan(path, profile[i].0, time) }
+    }
+
+    nodes = profile.filter_map(((level, found)) => Node { height: level, temperature: try found })
+    dated.push(DatedPrior { time, prior: Prior { nodes } })
+  }
+
+  Priors { dated }
 }
 
 fn repeated_scan(path: Path, level: Height, time: Moment) -> InputError {

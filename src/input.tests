@@ -8,9 +8,14 @@ const noon = "2026-01-15T12:00:00Z"
 
 fn put(name: Str, lines: [Str]) { Fs.files[name] = concat([lines.join("\n"), "\n"]) }
 
-fn ascents_of(lines: [Str]) -> List<Ascent> {
+fn ascents_of(lines: [Str], priors: Priors = Priors {}) -> List<Ascent> {
   put("b.csv", [balloon_columns.join(","), lines.join("\n")])
-  read_ascents("b.csv", station)
+  read_ascents("b.csv", station, priors)
+}
+
+fn priors_of(lines: Str) -> Priors {
+  put("p.csv", [ground_columns.join(","), lines])
+  read_priors("p.csv")
 }
 
 fn levels_of(ground_lines: Str, weight_lines: Str) -> List<Level> {
@@ -185,4 +190,38 @@ test "a temperature in either record is used just when it's above -99 and below 
     expect refusal(() => _ = ascents_of(["a,{noon},,,,{cell}"])) == "b.csv: {problem}"
     expect refusal(() => _ = levels_of("{noon},0,{cell}", "0,0,1")) == "g.csv: {problem}"
   }
+}
+
+test "an ascent takes the latest prior at or before its first row with an altitude" {
+  rows = ["20,100,2", "40,0,", "10,0,1", "20,50,NaN", "30,0,3", "20,0,4"].map(row => {
+    "1970-01-01T00:00:{row[..2]}Z{row[2..]}"
+  })
+
+  (launch, expected) = each((9, ""), (10, "1"), (19, "1"), (20, "4 2"), (39, "3"), (40, ""))
+
+  // The first row has no altitude, and the second has no reading.
+  flight = [
+    "a,{Moment.from_seconds(launch - 5)},,50,8,3",
+    "a,{Moment.from_seconds(launch)},100,50,8,",
+    "a,{Moment.from_seconds(launch + 5)},110,50,8,3",
+  ]
+  nodes = ascents_of([flight.join("\n")], priors_of(rows.join("\n")))[0].prior.nodes
+  expect nodes.map(node => "{node.temperature.to_int(:down)}").join(" ") == expected
+}
+
+test "a prior is refused for whatever a ground record is" {
+  lines = each(
+    "",
+    "2026-01-15,0,1",
+    "{noon},,1",
+    "{noon},-1,1",
+    "{noon},0,-99",
+    "{noon},0,warm",
+    "{noon},0",
+    "{noon},0,1\n{noon},10,1\n{noon},0.0001,2",
+    "{noon},0,\n2026-01-15T13:00:00+01:00,0,",
+  )
+  message = refusal(() => _ = priors_of(lines))
+  expect message.starts_with("p.csv: ")
+  expect message.replace("p.csv", "g.csv") == refusal(() => _ = levels_of(lines, "0,0,1"))
 }

@@ -7,6 +7,7 @@ import ./comparison { compare, tallies }
 import ./input
 import ./layers { Rise }
 import ./pairing { Exclusion, Limits }
+import ./prior { Priors }
 import ./report
 import ./site { Altitude, Latitude, Longitude, Site }
 import ./tables
@@ -68,7 +69,7 @@ fn Options.criteria(self) -> Criteria {
 }
 
 fn run(options: Options) -> Text {
-  ascents = input.read_ascents(options.balloon.path(), options.site())
+  ascents = input.read_ascents(options.balloon.path(), options.site(), Priors {})
   levels = input.read_levels(options.ground.path(), options.weights.path())
   comparisons = ascents.map(ascent => compare(ascent, levels, options.limits(), options.criteria()))
   name =
