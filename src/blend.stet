@@ -1,9 +1,16 @@
 // How the ground instrument blends many heights into the one that it reports.
 import ./ascent { Ascent, GapLimit, Uncovered, is_rounded }
+import ./prior { Prior }
 import ./units { Degrees, Height, Temperature }
 
-// Weights are kept as whole billionths of their sum, so that blending is exact.
-const billion = 1e9
+// Weights are kept as whole billionths, so that blending is exact.
+const billion = 1_000_000_000
+
+// One of a kernel's weights, or their sum.
+pub type Response = Decimal(9)
+
+// The most that the sizes of a kernel's weights may add up to.
+pub const max_size: Response = 100
 
 // Weights may be negative. But if their sizes come to more than this many times their sum, then
 // dividing by the sum would mostly magnify noise.
@@ -12,18 +19,28 @@ const max_gain = 100.0
 pub data Weight { source: Height, weight: F64 }
 pub data Term { source: Height, billionths: Int }
 
-// The terms are in order of height, and each has some weight.
-pub type Blend { pub readonly terms: List<Term>, total: Int } where total > 0
+// The terms are in order of height, and each has some weight. A plain blend is a weighted mean. A
+// kernel's weights needn't sum to 1, since they only move the prior at its height towards the air.
+pub type Blend { pub readonly terms: List<Term>, total: Int, pub readonly kernel_height: Height? }
+  where total > 0 or kernel_height is not none
   claim @total == @terms.sum(term => term.billionths)
 
-pub type Problem = repeated_source(Height) | no_positive_sum
+pub type Problem = repeated_source(Height) | no_positive_sum | too_large
 
-// Takes weights on any scale, and in any order.
-pub fn Blend.new(weights: [Weight]) -> Blend {
+fn by_source(weights: [Weight]) -> List<Weight> {
   sorted = weights.sorted_by(weight => weight.source)
+  for i in 1..sorted.size {
+    if sorted[i - 1].source == sorted[i].source { fail Problem.repeated_source(sorted[i].source) }
+  }
+
+  sorted
+}
+
+// Makes a plain blend. Takes weights on any scale, and in any order.
+pub fn Blend.new(weights: [Weight]) -> Blend {
+  sorted = by_source(weights)
   var sum = 0.0, size = 0.0
-  for i, Weight { source, weight } in sorted {
-    if i > 0 and sorted[i - 1].source == source { fail Problem.repeated_source(source) }
+  for Weight { weight, .. } in sorted {
     sum += weight
     size += weight.abs()
   }
@@ -32,37 +49,82 @@ pub fn Blend.new(weights: [Weight]) -> Blend {
 
   var terms = List<Term>()
   for Weight { source, weight } in sorted {
-    billionths = (weight / sum * billion).round().to_int() else panic("the gain is limited")
+    billionths = (weight / sum * F64(billion)).round().to_int() else panic("the gain is limited")
     if billionths != 0 { terms.push(Term { source, billionths }) }
   }
 
   total = terms.sum(term => term.billionths)
-  Blend { terms, total }
+  Blend { terms, total, kernel_height: none }
 }
 
-// Returns the weighted mean of a profile, or the profile's failure at the lowest height.
-pub fn Blend.mean<E>(self, profile: fn(Height) -> Temperature fails E) -> Degrees {
+// Makes the kernel for this height. Takes weights in any order, and uses them as they're given.
+pub fn Blend.kernel(height: Height, weights: [Weight]) -> Blend {
+  var terms = List<Term>(), size: Response = 0
+  for Weight { source, weight } in by_source(weights) {
+    rounded = Response.from_float(weight, :half_even) else fail Problem.too_large
+    if not (size - max_size <= rounded <= max_size - size) { fail Problem.too_large }
+    size += rounded.abs()
+    if rounded != 0 { terms.push(Term { source, billionths: rounded.units }) }
+  }
+
+  total = terms.sum(term => term.billionths)
+  Blend { terms, total, kernel_height: height }
+}
+
+pub fn Blend.response(self) -> Response {
+  claim result.units == @terms.sum(term => term.billionths)
+
+  Response.units(@total)
+}
+
+// Whether the prior has all that these weights need of it. A plain blend needs nothing.
+pub fn Blend.is_spanned_by(self, prior: Prior) -> Bool {
+  height = @kernel_height else return true
+  prior.spans(height) and @terms.all(term => prior.spans(term.source))
+}
+
+// Returns the sum of the weights in billionths times a profile in thousandths, or the profile's
+// failure at the lowest height.
+pub fn Blend.weigh<E>(self, profile: fn(Height) -> Temperature fails E) -> Int {
   claim if succeeds {
-    is_rounded(
-      result.units,
-      @terms.sum(term => term.billionths * profile(term.source).units),
-      @total,
-    )
+    result == @terms.sum(term => term.billionths * profile(term.source).units)
   }
 
   var sum = 0
   for term in @terms { sum += term.billionths * profile(term.source).units }
-  Degrees.units(sum).div(@total, :half_even)
+  sum
 }
 
-// Whether this is the weighted mean of the balloon's temperatures, to a thousandth of a degree.
+// Returns what the instrument would report of air that `weigh` gave this sum for.
+pub fn Blend.with_prior(self, sum: Int, prior: Prior) -> Degrees {
+  height = @kernel_height else return Degrees.units(sum).div(@total, :half_even)
+  departure = sum - @weigh(source => spanned(prior, source))
+  spanned(prior, height) + Degrees.units(departure).div(billion, :half_even)
+}
+
+fn spanned(prior: Prior, height: Height) -> Temperature {
+  prior.at(height) else panic("the prior spans the kernel")
+}
+
+// Returns the weighted mean of a profile, or the profile's failure at the lowest height.
+pub fn Blend.mean<E>(self, profile: fn(Height) -> Temperature fails E) -> Degrees {
+  Degrees.units(@weigh(profile)).div(@total, :half_even)
+}
+
+// Whether this is what the weights make of the balloon's temperatures, to a thousandth of a degree.
+// That's their weighted mean, or the prior plus the sum of weight × (balloon − prior).
 pub spec fn Blend.gives(self, blurred: Degrees, ascent: Ascent, gap: GapLimit) -> Bool {
+  air = @terms.sum(term => term.billionths * thousandths_at(ascent, term.source, gap))
+  height =
+    @kernel_height else return is_rounded(blurred.units, air, @terms.sum(term => term.billionths))
   is_rounded(
-    blurred.units,
-    @terms.sum(term => term.billionths * thousandths_at(ascent, term.source, gap)),
-    @terms.sum(term => term.billionths),
+    blurred.units - prior_thousandths_at(ascent.prior, height),
+    air - @terms.sum(term => term.billionths * prior_thousandths_at(ascent.prior, term.source)),
+    1_000_000_000,
   )
 }
+
+spec fn prior_thousandths_at(prior: Prior, height: Height) -> Int { prior.at(height)?.units else 0 }
 
 spec fn thousandths_at(ascent: Ascent, height: Height, gap: GapLimit) -> Int {
   if ascent.at(height, gap) returns sample { sample.temperature.units } else { 0 }
@@ -79,5 +141,5 @@ pub fn Blend.blur(self, ascent: Ascent, gap: GapLimit) -> Degrees {
   claim if fails Uncovered.above_burst { @terms.any(term => term.source > ascent.burst) }
   claim if fails Uncovered.in_gap { @terms.any(term => ascent.has_gap_at(term.source, gap)) }
 
-  @mean(source => ascent.at(source, gap).temperature)
+  @with_prior(@weigh(source => ascent.at(source, gap).temperature), ascent.prior)
 }

@@ -1,10 +1,11 @@
 // Tries the rules in NOTES.md on random flights and instruments.
 import random { Rng }
 import ./ascent { GapLimit, Reach, Reading, Row }
-import ./blend { Blend, Weight }
+import ./blend { Blend, Response, Weight }
 import ./fixtures { metres }
 import ./ground { Scan, Series }
 import ./pairing { Exclusion }
+import ./prior { DatedPrior, Node, Prior, Priors }
 import ./units { Degrees, Height }
 
 const limits = Limits { time: 60s, distance: 1500, gap: GapLimit { height: 100, time: 30s } }
@@ -60,6 +61,42 @@ fn levels_of(channels: [Channel]) -> List<Level> {
   })
 }
 
+// The weights are taken as tenths, so a response is from 0.1 to 2.1. Some are made negative.
+fn as_kernels(edit rng: Rng, channels: [Channel]) -> List<Channel> {
+  channels.map(channel => {
+    scale = if rng.chance(0.1) { -10.0 } else { 10.0 }
+    weights = channel.weights.map(given => Weight { ..given, weight: given.weight / scale })
+    Channel { ..channel, weights }
+  })
+}
+
+fn kernel_levels_of(channels: [Channel]) -> List<Level> {
+  channels.map(Channel { height, weights, scans } => Level {
+    height,
+    blend: if weights.is_empty() { none } else { Blend.kernel(height, weights) },
+    series: Series(scans),
+  })
+}
+
+// Priors from just before to just after the launch, which may not span all the heights.
+fn random_priors(edit rng: Rng) -> Priors {
+  var dated = List<DatedPrior>()
+  for seconds in -2..=1 {
+    var nodes = List<Node>(), height = max(rng.between(-8, 4), 0) * 25
+    for _ in 0..rng.between(0, 12) {
+      temperature = Degrees.units(rng.between(-9000, 9000))
+      nodes.push(Node { height: metres(height), temperature })
+      height += rng.between(1, 20) * 25
+    }
+
+    if rng.chance(0.6) {
+      dated.push(DatedPrior { time: Moment.from_seconds(seconds), prior: Prior { nodes } })
+    }
+  }
+
+  Priors { dated }
+}
+
 fn float<D: Decimal>(value: D) -> F64 { F64(value.units) / 1000.0 }
 
 // A slow model in floating point, which shares no code with the program.
@@ -97,9 +134,38 @@ fn model_air(rows: [Row], height: Height, reach: Reach, reasons: [Exclusion; 3])
   }
 }
 
+// How the weights are used, if there's a prior.
+data Retrieval { priors: Priors, min_tenths: Int? }
+
+fn model_prior(rows: [Row], retrieval: Retrieval, height: Height) -> F64 {
+  earlier = retrieval.priors.dated.filter(entry => entry.time <= rows[0].time)
+  nodes = earlier.max_by(entry => entry.time)?.prior.nodes else fail Exclusion.no_prior
+  low = nodes.last_where(node => node.height <= height) else fail Exclusion.no_prior
+  high = nodes.first_where(node => node.height >= height) else fail Exclusion.no_prior
+  if low == high { return float(low.temperature) }
+
+  part = float(height - low.height) / float(high.height - low.height)
+  float(low.temperature) + part * float(high.temperature - low.temperature)
+}
+
 // Returns the bias and the raw bias.
-fn model_pair(rows: [Row], channel: Channel, reach: Reach) -> (F64, F64) {
+fn model_pair(rows: [Row], channel: Channel, reach: Reach, retrieval: Retrieval?) -> (F64, F64) {
   if channel.weights.is_empty() { fail Exclusion.no_weights }
+  weights = channel.weights.filter(given => given.weight != 0.0)
+  var total = 0.0, pull: F64? = none
+  for given in weights { total += given.weight }
+  if retrieval is some(leaning) {
+    var sum = model_prior(rows, leaning, channel.height)
+    for given in weights {
+      sum -= given.weight * model_prior(rows, leaning, given.source)
+    }
+
+    pull = sum
+    if leaning.min_tenths is some(least) and (10.0 * total).round() < F64(least) {
+      fail Exclusion.weak_response
+    }
+  }
+
   air = model_air(rows, channel.height, reach, [:below_launch, :in_gap, :above_burst])
   if air.distance > 1500.0 { fail Exclusion.too_far }
 
@@ -107,29 +173,37 @@ fn model_pair(rows: [Row], channel: Channel, reach: Reach) -> (F64, F64) {
   (_, ground) = lags.filter(lag => lag.0 <= 60.0).min_by(lag => (lag.0, lag.1.time))
     else fail Exclusion.no_ground_reading
 
-  var sum = 0.0, total = 0.0
-  for Weight { source, weight } in channel.weights.filter(given => given.weight != 0.0) {
+  var sum = 0.0
+  for Weight { source, weight } in weights {
     sum += weight
       * model_air(rows, source, reach, [
         :blend_below_launch,
         :blend_in_gap,
         :blend_above_burst,
       ]).temperature
-    total += weight
   }
 
-  (float(ground.temperature) - sum / total, float(ground.temperature) - air.temperature)
+  blurred = if pull is some(prior) { prior + sum } else { sum / total }
+  (float(ground.temperature) - blurred, float(ground.temperature) - air.temperature)
 }
 
-test "every height has the outcome that a slow model gives it" (seed: u32) {
-  var rng = random.new(seed)
-  rows = random_flight(edit rng)
-  channels = random_channels(edit rng, lowest_weight: -1)
-  flight = Ascent("a", rows)
-  reach: Reach = each(0, 9.999, 10)
-  allowed = Limits { ..limits, gap: GapLimit { ..limits.gap, launch_reach: reach } }
-  for i, outcome in compare(flight, levels_of(channels), allowed, criteria).outcomes {
-    (bias, raw_bias) = model_pair(rows, channels[i], reach) catch reason {
+fn expect_outcomes_of_model(rows: [Row], channels: [Channel], reach: Reach, retrieval: Retrieval?) {
+  flight = Ascent("a", rows, retrieval?.priors else Priors {})
+  levels = if retrieval is none { levels_of(channels) } else { kernel_levels_of(channels) }
+  allowed = Limits {
+    ..limits,
+    gap: GapLimit { ..limits.gap, launch_reach: reach },
+    min_response: retrieval?.min_tenths.map(tenths => Response.units(tenths * 100_000_000)),
+  }
+
+  outcomes = if retrieval is none {
+    compare(flight, levels, allowed, criteria).outcomes
+  } else {
+    pair_levels(flight, levels, allowed)
+  }
+
+  for i, outcome in outcomes {
+    (bias, raw_bias) = model_pair(rows, channels[i], reach, retrieval) catch reason {
       expect outcome == :excluded(reason)
       continue
     }
@@ -140,6 +214,22 @@ test "every height has the outcome that a slow model gives it" (seed: u32) {
     expect (float(pair.bias()) - bias).abs() <= 0.005
     expect (float(pair.raw_bias()) - raw_bias).abs() <= 0.000501
   }
+}
+
+test "every height has the outcome that a slow model gives it" (seed: u32) {
+  var rng = random.new(seed)
+  rows = random_flight(edit rng)
+  channels = random_channels(edit rng, lowest_weight: -1)
+  expect_outcomes_of_model(rows, channels, each(0, 9.999, 10), none)
+}
+
+test "and so it has with kernels and a prior" (seed: u32) {
+  var rng = random.new(seed)
+  rows = random_flight(edit rng)
+  channels = as_kernels(edit rng, random_channels(edit rng, lowest_weight: -1))
+  min_tenths = if rng.chance(0.5) { some(rng.between(0, 10)) } else { none }
+  retrieval = Retrieval { priors: random_priors(edit rng), min_tenths }
+  expect_outcomes_of_model(rows, channels, each(0, 10), retrieval)
 }
 
 test "an instrument that sees just what its weights say has no bias and no misses" (seed: u32) {

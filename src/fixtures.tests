@@ -25,6 +25,10 @@ pub fn blend_of(weights: [(Height, F64)]) -> Blend {
   Blend(weights.map(((source, weight)) => Weight { source, weight }))
 }
 
+pub fn kernel_of(height: Height, weights: [(Height, F64)]) -> Blend {
+  Blend.kernel(height, weights.map(((source, weight)) => Weight { source, weight }))
+}
+
 pub fn metres(count: Int) -> Metres { Metres.units(count * 1000) }
 
 pub fn compared(balloon: Temperature, blurred: Temperature, ground: Temperature) -> Outcome {

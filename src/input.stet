@@ -1,6 +1,6 @@
 // Turns the researcher's files into ascents and levels.
 import ./ascent { Ascent, Reading, max_dip }
-import ./blend { Blend, Weight }
+import ./blend { Blend, Weight, max_size }
 import ./ground { Scan, Series }
 import ./pairing { Level, are_ascending }
 import ./prior { DatedPrior, Node, Prior, Priors }
@@ -144,6 +144,8 @@ fn read_blends(path: Path) -> Map<Height, Blend> {
         :repeated_source(source) => "height {level} m has two weights for {source} m"
         :no_positive_sum =>
           "the weights for height {level} m must have a positive sum, and not nearly cancel"
+        :too_large =>
+          "the sizes of the weights for height {level} m add to over {max_size.to_int(:down)}"
       })
     }
   }

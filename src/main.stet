@@ -75,7 +75,10 @@ fn run(options: Options) -> Text {
   name =
     options.csv else return report.write(levels, comparisons, options.limits(), options.criteria())
   match name {
-    :bias => tables.bias_by_height(levels, tallies(levels, comparisons), Exclusion.all).csv()
+    :bias => {
+      reasons = Exclusion.all.filter(reason => not reason.needs_prior())
+      tables.bias_by_height(levels, tallies(levels, comparisons), reasons).csv()
+    }
     :heights => tables.heights(levels, comparisons).csv()
     :layers => tables.layer_verdicts(comparisons).csv()
   }

@@ -1,6 +1,6 @@
 // Decides, for each of the instrument's heights, whether an ascent can be compared there.
 import ./ascent { Ascent, GapLimit, Sample }
-import ./blend { Blend }
+import ./blend { Blend, Response }
 import ./ground { Scan, Series }
 import ./units { Degrees, Height, Metres }
 
@@ -13,7 +13,7 @@ pub spec fn are_ascending(levels: [Level]) -> Bool {
   }
 }
 
-pub data Limits { time: Duration, distance: Metres, gap: GapLimit }
+pub data Limits { time: Duration, distance: Metres, gap: GapLimit, min_response: Response? = none }
 
 pub data Pair { balloon: Sample, blurred: Degrees, ground: Scan }
 
@@ -21,6 +21,8 @@ pub data Pair { balloon: Sample, blurred: Degrees, ground: Scan }
 // several heights, the lowest of them decides which of the last three it is.
 pub table Exclusion  | meaning: Str {
   no_weights         | "no weights were given for this height"
+  no_prior           | "no prior spans this height and its weights"
+  weak_response      | "the weights sum to less than the least response"
   below_launch       | "the balloon's record starts above this height"
   above_burst        | "the balloon never reached this height"
   in_gap             | "this height is in a gap in the balloon's record"
@@ -30,6 +32,8 @@ pub table Exclusion  | meaning: Str {
   blend_in_gap       | "the weights reach into a gap in the balloon's record"
   blend_above_burst  | "the weights reach above the balloon's highest point"
 }
+
+pub fn Exclusion.needs_prior(self) -> Bool { self is :no_prior | :weak_response }
 
 pub type Outcome = compared(Pair) | excluded(Exclusion)
 
@@ -72,10 +76,24 @@ pub fn pair_levels(ascent: Ascent, levels: [Level], limits: Limits) -> List<Outc
 }
 
 spec fn is_measured(ascent: Ascent, level: Level, gap: GapLimit) -> Bool {
-  level.blend is some(blend) and ascent.covers(level.height, gap) and blend.terms.all(term => {
-    ascent.launch - gap.launch_reach <= term.source <= ascent.burst
-      and ascent.covers(term.source, gap)
-  })
+  level.blend is some(blend)
+    and has_prior(ascent, blend)
+    and ascent.covers(level.height, gap)
+    and blend.terms.all(term => {
+      ascent.launch - gap.launch_reach <= term.source <= ascent.burst
+        and ascent.covers(term.source, gap)
+    })
+}
+
+// Whether the ascent's prior spans a kernel's height and each of its sources.
+spec fn has_prior(ascent: Ascent, blend: Blend) -> Bool {
+  if blend.kernel_height is some(height) {
+    ascent.prior.spans(height) and every term in blend.terms { ascent.prior.spans(term.source) }
+  }
+}
+
+spec fn is_weak(blend: Blend, limits: Limits) -> Bool {
+  limits.min_response is some(least) and blend.terms.sum(term => term.billionths) < least.units
 }
 
 spec fn is_near(balloon: Sample, scan: Scan, limits: Limits) -> Bool {
@@ -84,6 +102,8 @@ spec fn is_near(balloon: Sample, scan: Scan, limits: Limits) -> Bool {
 
 spec fn can_compare(ascent: Ascent, level: Level, limits: Limits) -> Bool {
   is_measured(ascent, level, limits.gap)
+    and level.blend is some(blend)
+    and not is_weak(blend, limits)
     and level.series.scans.any(scan => is_near(ascent.at(level.height, limits.gap), scan, limits))
 }
 
@@ -91,6 +111,8 @@ spec fn Exclusion.is_true(self, ascent: Ascent, level: Level, limits: Limits) ->
   blend = level.blend else return self == :no_weights
   match self {
     :no_weights => false
+    :no_prior => not has_prior(ascent, blend)
+    :weak_response => is_weak(blend, limits)
     :below_launch => ascent.starts_above(level.height, limits.gap)
     :above_burst => level.height > ascent.burst
     :in_gap => ascent.has_gap_at(level.height, limits.gap)
@@ -115,6 +137,11 @@ fn pair(ascent: Ascent, level: Level, limits: Limits) -> Pair {
   }
 
   blend = level.blend else fail Exclusion.no_weights
+  if not blend.is_spanned_by(ascent.prior) { fail Exclusion.no_prior }
+  if limits.min_response is some(least) and blend.response() < least {
+    fail Exclusion.weak_response
+  }
+
   balloon = ascent.at(level.height, limits.gap) catch uncovered {
     fail match uncovered {
       :below_launch => Exclusion.below_launch

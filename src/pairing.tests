@@ -1,4 +1,4 @@
-import ./fixtures { ascent_through, blend_of, gap }
+import ./fixtures { ascent_through, blend_of, gap, kernel_of, prior_through }
 import ./units { Temperature }
 
 const limits = Limits { time: 60s, distance: 1000, gap }
@@ -37,6 +37,8 @@ test "a value that's right on a limit is compared" {
 test "each excluded height has its reason" {
   levels = [
     level(700, []),
+    Level { ..level(700, []), blend: kernel_of(700, [(701, 0.1)]) },
+    Level { ..level(700, []), blend: kernel_of(700, [(700, 0.1)]) },
     level(-1, [0]),
     level(601, [600]),
     level(300, [200]),
@@ -46,7 +48,8 @@ test "each excluded height has its reason" {
     level(200, [200, 300]),
     level(500, [500, 601]),
   ]
-  expect pair_levels(flight(), levels, limits)
+  flown = Ascent { ..flight(), prior: prior_through([(0, 10), (700, 0)]) }
+  expect pair_levels(flown, levels, Limits { ..limits, min_response: 0.5 })
     == Exclusion.all.map(reason => Outcome.excluded(reason))
 }
 
