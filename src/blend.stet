@@ -102,13 +102,21 @@ pub fn Blend.with_prior(self, sum: Int, prior: Prior) -> Degrees {
   spanned(prior, height) + Degrees.units(departure).div(billion, :half_even)
 }
 
-fn spanned(prior: Prior, height: Height) -> Temperature {
-  prior.at(height) else panic("the prior spans the kernel")
+// The same, but with a prior that has this temperature at every height.
+pub fn Blend.with_even_prior(self, sum: Int, even: Degrees) -> Degrees {
+  spec total = @terms.sum(term => term.billionths)
+  claim if @kernel_height is none {
+    is_rounded(result.units, sum, total)
+  } else {
+    is_rounded(result.units - even.units, sum - even.units * total, 1_000_000_000)
+  }
+
+  if @kernel_height is none { return Degrees.units(sum).div(@total, :half_even) }
+  even + Degrees.units(sum - even.units * @total).div(billion, :half_even)
 }
 
-// Returns the weighted mean of a profile, or the profile's failure at the lowest height.
-pub fn Blend.mean<E>(self, profile: fn(Height) -> Temperature fails E) -> Degrees {
-  Degrees.units(@weigh(profile)).div(@total, :half_even)
+fn spanned(prior: Prior, height: Height) -> Temperature {
+  prior.at(height) else panic("the prior spans the kernel")
 }
 
 // Whether this is what the weights make of the balloon's temperatures, to a thousandth of a degree.
@@ -130,6 +138,15 @@ spec fn thousandths_at(ascent: Ascent, height: Height, gap: GapLimit) -> Int {
   if ascent.at(height, gap) returns sample { sample.temperature.units } else { 0 }
 }
 
+pub fn Blend.weigh_air(self, air: Ascent, gap: GapLimit) -> Int {
+  claim succeeds == every term in @terms { air.covers(term.source, gap) }
+  claim if succeeds {
+    result == @terms.sum(term => term.billionths * thousandths_at(air, term.source, gap))
+  }
+
+  @weigh(source => air.at(source, gap).temperature)
+}
+
 // Returns what the instrument would report if it were looking at the air that the balloon measured.
 pub fn Blend.blur(self, ascent: Ascent, gap: GapLimit) -> Degrees {
   claim succeeds == every term in @terms { ascent.covers(term.source, gap) }
@@ -141,5 +158,5 @@ pub fn Blend.blur(self, ascent: Ascent, gap: GapLimit) -> Degrees {
   claim if fails Uncovered.above_burst { @terms.any(term => term.source > ascent.burst) }
   claim if fails Uncovered.in_gap { @terms.any(term => ascent.has_gap_at(term.source, gap)) }
 
-  @with_prior(@weigh(source => ascent.at(source, gap).temperature), ascent.prior)
+  @with_prior(@weigh_air(ascent, gap), ascent.prior)
 }

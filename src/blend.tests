@@ -41,7 +41,7 @@ test "any weights leave an even temperature as it is" (
 ) {
   pairs = List.filled_by(weights.size, i => Weight { source: metres(i), weight: weights[i] })
   blend = Blend(pairs) catch _ { return }
-  expect blend.mean(_ => temperature) == temperature
+  expect blend.with_prior(blend.weigh(_ => temperature), Prior {}) == temperature
 }
 
 // The balloon is 2, 7 and 0 degrees warmer than this prior at 0, 100 and 200 m.

@@ -196,13 +196,7 @@ fn expect_outcomes_of_model(rows: [Row], channels: [Channel], reach: Reach, retr
     min_response: retrieval?.min_tenths.map(tenths => Response.units(tenths * 100_000_000)),
   }
 
-  outcomes = if retrieval is none {
-    compare(flight, levels, allowed, criteria).outcomes
-  } else {
-    pair_levels(flight, levels, allowed)
-  }
-
-  for i, outcome in outcomes {
+  for i, outcome in compare(flight, levels, allowed, criteria).outcomes {
     (bias, raw_bias) = model_pair(rows, channels[i], reach, retrieval) catch reason {
       expect outcome == :excluded(reason)
       continue

@@ -4,7 +4,7 @@ import ./ascent { Ascent, GapLimit }
 import ./layers { Layer, Rise }
 import ./pairing { Level, are_ascending }
 import ./units { Degrees }
-import ./visibility { effect, own_rise, survives }
+import ./visibility { Evens, effect, own_rise, survives }
 
 // The positions of the lowest and the highest of some neighbouring layers.
 data Run { first: Size, last: Size } where first < last
@@ -32,10 +32,12 @@ pub fn joint_cause(
   }
 
   // What each layer adds to the blurred one, and what the dip above it and the next layer add.
+  // These add up for each even prior, but the smaller of the two doesn't, so that's only taken of a
+  // total.
   shares = fine_layers.map(layer => own_rise(layer, blurred, levels, ascent, gap))
-  gains: List<Degrees?> = List.filled_by(fine_layers.size, i => {
+  gains: List<Evens?> = List.filled_by(fine_layers.size, i => {
     both = try fine_layers[i].join(try fine_layers.get(i + 1), ascent, gap)
-    own_rise(both, blurred, levels, ascent, gap) - shares[i]
+    own_rise(both, blurred, levels, ascent, gap).minus(shares[i])
   })
 
   // Ragged air just outside the strongest run can count against it, so wider ones are tried too.
@@ -46,7 +48,7 @@ pub fn joint_cause(
 
     // With negative weights, a dip can blur into a rise. It's the layers that have to make it.
     if joined.rise() >= min_rise
-        and shares[run.first..run.last + 1].sum() >= min_rise
+        and shares[run.first..run.last + 1].map(share => share.smaller()).sum() >= min_rise
         and effect(joined, blurred, levels, ascent, gap, min_rise) >= min_rise {
       return joined
     }
@@ -57,13 +59,16 @@ pub fn joint_cause(
 
 // Returns the run that adds most. Of equals, it's the one that starts highest and ends lowest. A
 // gain is none where a layer can't be joined to the next.
-fn strongest_run(shares: [Degrees], gains: [Degrees?]) -> Run? {
+fn strongest_run(shares: [Evens], gains: [Evens?]) -> Run? {
   var strongest: Run? = none, most: Degrees = 0
   for first in reverse 0..shares.size {
     var share = shares[first]
     for last in first + 1..shares.size {
-      share += gains[last - 1] else break
-      if strongest is none or share > most { (strongest, most) = (Run { first, last }, share) }
+      gain = gains[last - 1] else break
+      share = share.plus(gain)
+      if strongest is none or share.smaller() > most {
+        (strongest, most) = (Run { first, last }, share.smaller())
+      }
     }
   }
 
@@ -71,7 +76,7 @@ fn strongest_run(shares: [Degrees], gains: [Degrees?]) -> Run? {
 }
 
 // Takes in one more layer at each end that has one. Returns none if neither has.
-fn Run.widened(self, gains: [Degrees?]) -> Run? {
+fn Run.widened(self, gains: [Evens?]) -> Run? {
   wider = Run {
     first: if @first > 0 and gains[@first - 1] is not none { @first - 1 } else { @first },
     last: if gains[@last] is not none { @last + 1 } else { @last },

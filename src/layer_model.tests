@@ -1,9 +1,10 @@
 // Compares every layer and verdict with a slow model of the rules in NOTES.md, which shares no code
 // with the program. All heights are on a grid, in metres, and temperatures are in thousandths.
 import random { Rng }
-import ./ascent { GapLimit }
+import ./ascent { Ascent, GapLimit }
+import ./blend { Response }
 import ./comparison { compare }
-import ./fixtures { ascent_through, blend_of, metres }
+import ./fixtures { ascent_through, blend_of, kernel_of, metres, prior_through }
 import ./ground { Scan, Series }
 import ./layers { Layer }
 import ./pairing { Level, Limits }
@@ -25,7 +26,12 @@ data World {
   weights: List<(Int, Int)>,
   tolerance: Int,
   max_shift: Int,
+  retrieval: Retrieval? = none,
 }
+
+// Each height's weights are scaled so that they sum to its response, which is in tenths. The prior
+// has a temperature at every step of its span.
+data Retrieval { prior: Profile, responses: Map<Int, Int>, min_response: Int? }
 
 data Span { base: Int, top: Int, rise: Int }
 
@@ -69,10 +75,27 @@ fn spans(profile: Profile) -> List<Span> {
   )
 }
 
-fn World.blur(self, height: Int, air: fn(Int) -> Int?) -> Int? {
+// An even prior takes the place of the real one.
+fn World.blur(self, height: Int, air: fn(Int) -> Int?, even: Int? = none) -> Int? {
   var sum = 0
-  for (offset, tenths) in @weights { sum += tenths * try air(height + offset) }
-  divide(sum, 10)
+  Retrieval { prior, responses, .. } = @retrieval else {
+    for (offset, tenths) in @weights { sum += tenths * try air(height + offset) }
+    return divide(sum, 10)
+  }
+
+  for (offset, tenths) in @weights {
+    (source, hundredths) = (height + offset, tenths * known(responses.get(height)))
+    if hundredths == 0 { continue }
+    sum += hundredths * ((try air(source)) - (try (even else at(prior, source))))
+  }
+
+  (try (even else at(prior, height))) + divide(sum, 100)
+}
+
+fn World.is_weak(self, height: Int) -> Bool {
+  @retrieval is some(retrieval)
+    and retrieval.min_response is some(least)
+    and known(retrieval.responses.get(height)) < least
 }
 
 // The air outside the layer never warms with height, and only keeps the cooling that's sustained
@@ -100,8 +123,18 @@ fn mean(air: Profile, heights: [Int]) -> Int {
   divide(heights.sum(height => known(at(air, height))), heights.size)
 }
 
-fn World.rise(self, low: Int, high: Int, air: fn(Int) -> Int?) -> Int {
-  known(@blur(high, air)) - known(@blur(low, air))
+// Returns none if there's no prior for one of the heights.
+fn World.rise(self, low: Int, high: Int, air: fn(Int) -> Int?, even: Int? = none) -> Int? {
+  (try @blur(high, air, even)) - (try @blur(low, air, even))
+}
+
+// The smaller of the rises with an even prior at the temperature of the layer's base, and its top.
+fn World.even_rise(self, layer: Span, low: Int, high: Int, air: fn(Int) -> Int?) -> Int {
+  known([layer.base, layer.top].map(end => known(@rise(low, high, air, at(@air, end)))).min())
+}
+
+fn World.own_rise(self, layer: Span, low: Int, high: Int) -> Int {
+  @even_rise(layer, low, high, height => at(@air, height.clamp(layer.base, layer.top)))
 }
 
 // Returns none if the layer doesn't survive in this blurred one.
@@ -110,11 +143,11 @@ fn World.effect(self, layer: Span, isolated: Profile, blurred: Span) -> Int? {
   var effects = List<Int>()
   for i, low in heights {
     for high in heights[i + 1..] {
-      if @rise(low, high, height => at(@air, height)) < min_rise { continue }
+      if known(@rise(low, high, height => at(@air, height))) < min_rise { continue }
       effects.push(
         min(
-          @rise(low, high, height => at(isolated, height)),
-          @rise(low, high, height => at(@air, height.clamp(layer.base, layer.top))),
+          @even_rise(layer, low, high, height => at(isolated, height)),
+          @own_rise(layer, low, high),
         )
       )
     }
@@ -129,21 +162,23 @@ fn at_best(air: Profile, height: Int, layer: Span) -> Int {
 }
 
 // Whether the layer could show between two heights that reach an excluded one, or reach a blurred
-// layer that would have run through it.
+// layer that would have run through it. A height with no prior could have any blurred temperature.
 fn World.is_obscured(self, layer: Span, excluded: [Int]) -> Bool {
   isolated = isolate(@air, layer)
   heights = @heights
-  uncut =
-    spans(Map.of(heights, height => (height, @blur(height, each => at_best(@air, each, layer)))))
+  uncut = [-1_000_000, 1_000_000].flat_map(unknown => spans(Map.of(heights, height => {
+    (height, some(@blur(height, each => at_best(@air, each, layer)) else unknown))
+  })))
+
   any low in heights {
     any high in heights.filter(height => height > low) {
       excluded.any(
         height => low <= height <= high
           or uncut.any(span => span.base <= min(height, high) and max(height, low) <= span.top)
       )
-        and @rise(low, high, height => at(@air, height.clamp(layer.base, layer.top))) >= min_rise
-        and @rise(low, high, height => at_best(isolated, height, layer)) >= min_rise
-        and @rise(low, high, height => at_best(@air, height, layer)) >= min_rise
+        and @own_rise(layer, low, high) >= min_rise
+        and @even_rise(layer, low, high, height => at_best(isolated, height, layer)) >= min_rise
+        and (@rise(low, high, height => at_best(@air, height, layer)) else min_rise) >= min_rise
     }
   }
 }
@@ -191,7 +226,10 @@ fn model(world: World) -> List<Judged> {
   for height in world.heights {
     reading = world.nearest(height)?.1
     value = world.blur(height, source => at(world.air, source))
-    is_compared = value is not none and reading is not none and at(world.air, height) is not none
+    is_compared = value is not none
+      and reading is not none
+      and at(world.air, height) is not none
+      and not world.is_weak(height)
     blurred[height] = if is_compared { value } else { none }
     ground[height] = if is_compared { reading } else { none }
   }
@@ -250,9 +288,7 @@ fn model(world: World) -> List<Judged> {
   judged
 }
 
-fn World.share(self, layer: Span, form: Span) -> Int {
-  @rise(form.base, form.top, height => at(@air, height.clamp(layer.base, layer.top)))
-}
+fn World.share(self, layer: Span, form: Span) -> Int { @own_rise(layer, form.base, form.top) }
 
 // A run goes from one layer's base to a higher one's top, with no gap. The first to try is the one
 // whose own air adds most to the blurred layer, and each later one is a layer wider at each end.
@@ -326,21 +362,40 @@ fn span_of(layer: Layer) -> Span {
 }
 
 fn program(world: World) -> List<Judged> {
-  flight = ascent_through(
-    world.air.filter_map((height, value) => (metres(height), Degrees.units(try value)))
-  )
+  prior = world.retrieval?.prior else Profile()
+  flight = Ascent {
+    ..ascent_through(
+      world.air.filter_map((height, value) => (metres(height), Degrees.units(try value)))
+    ),
+    prior: prior_through(
+      prior.filter_map((height, value) => (metres(height), Degrees.units(try value)))
+    ),
+  }
+
   levels = world.heights.map(height => Level {
     height: metres(height),
-    blend: blend_of(
-      world.weights.map(((offset, tenths)) => (metres(height + offset), F64(tenths)))
-    ),
+    blend: if world.retrieval is some(retrieval) {
+      scale = F64(known(retrieval.responses.get(height))) / 100.0
+      kernel_of(
+        metres(height),
+        world.weights.map(((offset, tenths)) => (metres(height + offset), F64(tenths) * scale)),
+      )
+    } else {
+      blend_of(world.weights.map(((offset, tenths)) => (metres(height + offset), F64(tenths))))
+    },
     series: Series(world.scans.filter_map((time, scan) => Scan {
       time: Moment.from_seconds(time),
       temperature: Degrees.units(try at(scan, height)),
     })),
   })
 
-  limits = Limits { time: 1h, distance: 100_000, gap: GapLimit { height: metres(step), time: 1h } }
+  limits = Limits {
+    time: 1h,
+    distance: 100_000,
+    gap: GapLimit { height: metres(step), time: 1h },
+    min_response: world.retrieval?.min_response.map(tenths => Response.units(tenths * 100_000_000)),
+  }
+
   criteria = Criteria {
     min_rise: Degrees.units(min_rise),
     tolerance: metres(world.tolerance),
@@ -415,6 +470,33 @@ fn world_with_scans(seed: u32, blank_chance: F64) -> World {
   }
 
   world
+}
+
+// Adds a prior with layers of its own, which may be short of either end of the heights. The
+// response wanders, and may be zero or negative.
+fn world_with_prior(seed: u32) -> World {
+  var rng = random.new(seed ^ 0x5555_5555), responses = Map<Int, Int>(), response = 10
+  world = random_world(seed)
+  for height in world.heights {
+    response = if rng.chance(0.1) {
+      rng.between(-2, 12)
+    } else {
+      max(response + rng.between(-1, 1), 0)
+    }
+
+    responses[height] = response
+  }
+
+  (first, last) = if rng.chance(0.3) { (rng.between(0, 30), rng.between(40, 70)) } else { (0, 70) }
+  var prior = random_profile(edit rng, first * step, step, last - first + 1)
+  for _, edit value in prior { value = value else 0 }
+  min_response = if rng.chance(0.3) { some(rng.between(0, 6)) } else { none }
+  World { ..world, retrieval: Retrieval { prior, responses, min_response } }
+}
+
+test "with a prior, every layer has the verdict that a slow model gives it" (seed: u32) {
+  world = world_with_prior(seed)
+  expect program(world) == model(world)
 }
 
 test "every layer has the verdict that a slow model gives it" (seed: u32) {

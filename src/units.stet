@@ -12,3 +12,6 @@ pub type Distance = Metres where 0 <= it <= 20_100_000
 
 // Degrees Celsius. The range keeps out kelvins, and fill values such as -99.9 and 999.
 pub type Temperature = Degrees where -99 < it < 99
+
+// Far beyond any temperature, even one that negative weights have magnified.
+pub const extreme: Degrees = 1_000_000

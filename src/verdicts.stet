@@ -3,11 +3,8 @@ import ./ascent { Ascent, GapLimit }
 import ./joining { joint_cause }
 import ./layers { Layer, Point, Rise, are_apart, balloon_layers, find_layers }
 import ./pairing { Level, Outcome, are_ascending }
-import ./units { Degrees, Distance, Metres }
+import ./units { Degrees, Distance, Metres, extreme }
 import ./visibility { Fate, fates, may_be_obscured, shows_across_exclusion, survives }
-
-// Far beyond any temperature, even one that negative weights have magnified.
-const extreme: Degrees = 1_000_000
 
 pub data Criteria {
   min_rise: Rise,

@@ -4,13 +4,37 @@ import ./ascent { Ascent, GapLimit, Sample }
 import ./blend { Blend }
 import ./layers { Layer, Point, Rise, find_layers }
 import ./pairing { Level, Outcome, are_ascending }
-import ./units { Degrees, Height, Temperature }
+import ./units { Degrees, Height, Temperature, extreme }
 
 // What the blurring does to one of the balloon's layers.
 pub type Fate =
   | washed_out      // it doesn't survive
   | outweighed      // it survives, but only together with a layer that does more
   | becomes(Layer)  // this blurred layer stands for it
+
+// A result with an even prior at the temperature of a layer's base, and with one at its top's. The
+// real prior would credit a layer with a rise of its own. So could either of these alone, since
+// weights with different sums are pulled towards it by different amounts.
+pub data Evens { at_base: Degrees, at_top: Degrees }
+
+pub fn Evens.plus(self, other: Evens) -> Evens {
+  Evens { at_base: @at_base + other.at_base, at_top: @at_top + other.at_top }
+}
+
+pub fn Evens.minus(self, other: Evens) -> Evens {
+  Evens { at_base: @at_base - other.at_base, at_top: @at_top - other.at_top }
+}
+
+pub fn Evens.smaller(self) -> Degrees { min(@at_base, @at_top) }
+
+fn Evens.rise_to(self, upper: Evens) -> Degrees { upper.minus(self).smaller() }
+
+fn Evens.of(sum: Int, blend: Blend, layer: Layer) -> Evens {
+  Evens {
+    at_base: blend.with_even_prior(sum, layer.base.temperature),
+    at_top: blend.with_even_prior(sum, layer.top.temperature),
+  }
+}
 
 // Whether this layer survives as part of a blurred one, by showing between some two of its heights.
 pub spec fn survives(
@@ -33,8 +57,8 @@ pub spec fn survives(
   }
 }
 
-// Whether this layer shows between two heights that no blurred layer can join, because one of them
-// or a height between them was excluded.
+// Whether this layer may show between two heights that no blurred layer can join, because one of
+// them or a height between them was excluded.
 pub spec fn shows_across_exclusion(
   layer: Layer,
   levels: [Level],
@@ -48,14 +72,14 @@ pub spec fn shows_across_exclusion(
     any low in 0..high {
       levels[low].blend is some(lower)
         and levels[high].blend is some(upper)
-        and shows_between(layer, lower, upper, ascent, gap, min_rise)
+        and may_show_between(layer, lower, upper, ascent, gap, min_rise)
         and any i in low..high + 1 { outcomes.get(i) is some(:excluded(_)) }
     }
   }
 }
 
-// Whether there's a rise from one set of weights to the other, in the air as it was measured, in
-// that air without any other warming, and in the layer's own warming.
+// Whether there's a rise from one set of weights to the other in the air as it was measured, and
+// the layer makes one by itself.
 spec fn shows_between(
   layer: Layer,
   lower: Blend,
@@ -65,8 +89,52 @@ spec fn shows_between(
   min_rise: Rise,
 ) -> Bool {
   rises(lower, upper, ascent, gap, min_rise)
-    and rises(lower, upper, without_other_warming(ascent, layer), gap, min_rise)
-    and own_mean(layer, upper, ascent, gap) - own_mean(layer, lower, ascent, gap) >= min_rise
+    and shows_by_itself(layer, lower, upper, ascent, gap, min_rise)
+}
+
+// Where the prior isn't known, it could make the air as it was measured rise.
+spec fn may_show_between(
+  layer: Layer,
+  lower: Blend,
+  upper: Blend,
+  ascent: Ascent,
+  gap: GapLimit,
+  min_rise: Rise,
+) -> Bool {
+  is_known = lower.is_spanned_by(ascent.prior) and upper.is_spanned_by(ascent.prior)
+  (not is_known or rises(lower, upper, ascent, gap, min_rise))
+    and shows_by_itself(layer, lower, upper, ascent, gap, min_rise)
+}
+
+// Whether there's a rise in the air without any other warming, and in the layer's own warming, with
+// each of the two even priors.
+spec fn shows_by_itself(
+  layer: Layer,
+  lower: Blend,
+  upper: Blend,
+  ascent: Ascent,
+  gap: GapLimit,
+  min_rise: Rise,
+) -> Bool {
+  isolated = without_other_warming(ascent, layer)
+  (own_low, own_high) = (own_sum(layer, lower, ascent, gap), own_sum(layer, upper, ascent, gap))
+  lower.weigh_air(isolated, gap) returns low
+    and upper.weigh_air(isolated, gap) returns high
+    and rises_with(layer.base.temperature, lower, low, upper, high, min_rise)
+    and rises_with(layer.top.temperature, lower, low, upper, high, min_rise)
+    and rises_with(layer.base.temperature, lower, own_low, upper, own_high, min_rise)
+    and rises_with(layer.top.temperature, lower, own_low, upper, own_high, min_rise)
+}
+
+spec fn rises_with(
+  even: Degrees,
+  lower: Blend,
+  low: Int,
+  upper: Blend,
+  high: Int,
+  min_rise: Rise,
+) -> Bool {
+  upper.with_even_prior(high, even) - lower.with_even_prior(low, even) >= min_rise
 }
 
 spec fn rises(lower: Blend, upper: Blend, air: Ascent, gap: GapLimit, min_rise: Rise) -> Bool {
@@ -169,20 +237,20 @@ pub fn effect(
   end = levels.partition_point(level => level.height <= blurred.top.height)
   inside = levels[first..end]
   own = inside.map(level => own_mean(layer, weights(level), ascent, gap))
-  if own.all(low => own.all(high => high - low < min_rise)) { return 0 }
+  if own.all(low => own.all(high => low.rise_to(high) < min_rise)) { return 0 }
 
   isolated = without_other_warming(ascent, layer)
-  alone = inside.map(level => blur(level, isolated, gap))
-  whole = inside.map(level => blur(level, ascent, gap))
+  alone = inside.map(level => Evens.of(weigh(level, isolated, gap), weights(level), layer))
+  whole = inside.map(level => weights(level).with_prior(weigh(level, ascent, gap), ascent.prior))
   greatest_rise(own, alone, whole, min_rise)
 }
 
-fn greatest_rise(own: [Degrees], alone: [Degrees], whole: [Degrees], min_rise: Rise) -> Degrees {
+fn greatest_rise(own: [Evens], alone: [Evens], whole: [Degrees], min_rise: Rise) -> Degrees {
   require own.size == alone.size == whole.size
   claim (result >= min_rise) == any high in 0..own.size {
     any low in 0..high {
-      own[high] - own[low] >= min_rise
-        and alone[high] - alone[low] >= min_rise
+      own[low].rise_to(own[high]) >= min_rise
+        and alone[low].rise_to(alone[high]) >= min_rise
         and whole[high] - whole[low] >= min_rise
     }
   }
@@ -190,7 +258,7 @@ fn greatest_rise(own: [Degrees], alone: [Degrees], whole: [Degrees], min_rise: R
   var most: Degrees = 0
   for high in 0..own.size {
     for low in 0..high {
-      rise = min(own[high] - own[low], alone[high] - alone[low])
+      rise = min(own[low].rise_to(own[high]), alone[low].rise_to(alone[high]))
       if rise >= min_rise and whole[high] - whole[low] >= min_rise { most = max(most, rise) }
     }
   }
@@ -199,8 +267,8 @@ fn greatest_rise(own: [Degrees], alone: [Degrees], whole: [Degrees], min_rise: R
 }
 
 // What one level's weights make of a layer's own warming, of the air without any other warming,
-// and of the air as it was measured.
-data Blurs { own: Degrees, alone: Degrees, whole: Degrees }
+// and of the air as it was measured. The last is none if the prior doesn't span the weights.
+data Blurs { own: Evens, alone: Evens, whole: Degrees? }
 
 // Whether this layer may show where heights were excluded, so that it can't be called too thin.
 // The weights spread a layer well beyond its own heights, so any of the levels may matter.
@@ -227,7 +295,7 @@ pub fn may_be_obscured(
     every low in 0..high {
       if levels[low].blend is some(lower)
           and levels[high].blend is some(upper)
-          and shows_between(layer, lower, upper, ascent, gap, min_rise) {
+          and may_show_between(layer, lower, upper, ascent, gap, min_rise) {
         all_rise(blurs[low], blurs[high], min_rise)
       }
     }
@@ -262,11 +330,10 @@ fn in_doubt(levels: [Level], outcomes: [Outcome], blurs: [Blurs?], min_rise: Ris
     if outcomes.get(i) is some(:excluded(_)) { result[i] }
   }
 
-  uncut: List<Point?> = List.filled_by(levels.size, i => {
-    Point { height: levels[i].height, temperature: (try blurs[i]).whole }
-  })
-
-  cut = find_layers(uncut, min_rise).filter(layer => any i in 0..levels.size {
+  // Where there's no prior, a blurred layer could start or end.
+  uncut =
+    uncut_layers(levels, blurs, -extreme, min_rise) + uncut_layers(levels, blurs, extreme, min_rise)
+  cut = uncut.filter(layer => any i in 0..levels.size {
     layer.contains(levels[i].height) and outcomes[i] is :excluded(_)
   })
 
@@ -275,35 +342,61 @@ fn in_doubt(levels: [Level], outcomes: [Outcome], blurs: [Blurs?], min_rise: Ris
   })
 }
 
+// Returns the blurred layers that there would be with no exclusions, and this temperature wherever
+// there's no prior.
+fn uncut_layers(levels: [Level], blurs: [Blurs?], unknown: Degrees, min_rise: Rise) -> List<Layer> {
+  proved require are_ascending(levels)
+
+  profile: List<Point?> = List.filled_by(levels.size, i => {
+    Point { height: levels[i].height, temperature: (try blurs[i]).whole else unknown }
+  })
+
+  find_layers(profile, min_rise)
+}
+
 fn all_rise(low: Blurs?, high: Blurs?, min_rise: Rise) -> Bool {
   low is some(lower)
     and high is some(upper)
-    and upper.own - lower.own >= min_rise
-    and upper.alone - lower.alone >= min_rise
-    and upper.whole - lower.whole >= min_rise
+    and lower.own.rise_to(upper.own) >= min_rise
+    and lower.alone.rise_to(upper.alone) >= min_rise
+    and if lower.whole is some(from) and upper.whole is some(to) {
+      to - from >= min_rise
+    } else {
+      true
+    }
 }
 
 fn blurs_at(level: Level, layer: Layer, isolated: Ascent, ascent: Ascent, gap: GapLimit) -> Blurs? {
   claim if level.blend is some(blend) {
     result is some(found)
       and found.own == own_mean(layer, blend, ascent, gap)
-      and (if blend.blur(isolated, gap) returns alone { found.alone == alone })
-      and if blend.blur(ascent, gap) returns whole { found.whole == whole }
+      and (if blend.weigh_air(isolated, gap) returns sum {
+        found.alone == Evens.of(sum, blend, layer)
+      })
+      and if blend.is_spanned_by(ascent.prior) {
+        if blend.blur(ascent, gap) returns whole { found.whole == whole }
+      } else {
+        found.whole is none
+      }
   }
 
   blend = try level.blend
   Blurs {
     own: own_mean(layer, blend, ascent, gap),
-    alone: blur_at_best(blend, isolated, gap, layer),
-    whole: blur_at_best(blend, ascent, gap, layer),
+    alone: Evens.of(weigh_at_best(blend, isolated, gap, layer), blend, layer),
+    whole: if blend.is_spanned_by(ascent.prior) {
+      blend.with_prior(weigh_at_best(blend, ascent, gap, layer), ascent.prior)
+    } else {
+      none
+    },
   }
 }
 
 // Where the balloon has no data, this supposes that the air stays even as it leads away from the
 // layer, and so does nothing to hide it. That's a guess, which may only withhold a verdict.
-fn blur_at_best(blend: Blend, air: Ascent, gap: GapLimit, layer: Layer) -> Degrees {
-  blend.blur(air, gap) catch _ {
-    blend.mean(source => air.at(source, gap).temperature catch _ {
+fn weigh_at_best(blend: Blend, air: Ascent, gap: GapLimit, layer: Layer) -> Int {
+  blend.weigh_air(air, gap) catch _ {
+    blend.weigh(source => air.at(source, gap).temperature catch _ {
       above = air.samples.partition_point(sample => sample.height < source)
       air.samples[if source > layer.top.height { above - 1 } else { above }].temperature
     })
@@ -312,8 +405,8 @@ fn blur_at_best(blend: Blend, air: Ascent, gap: GapLimit, layer: Layer) -> Degre
 
 fn weights(level: Level) -> read Blend { level.blend else panic("a compared level has weights") }
 
-fn blur(level: Level, air: Ascent, gap: GapLimit) -> Degrees {
-  weights(level).blur(air, gap) catch _ { panic("a compared blend has no gap in it") }
+fn weigh(level: Level, air: Ascent, gap: GapLimit) -> Int {
+  weights(level).weigh_air(air, gap) catch _ { panic("a compared blend has no gap in it") }
 }
 
 // Returns how much this layer's own warming adds between the two ends of a blurred layer.
@@ -323,15 +416,19 @@ pub fn own_rise(
   levels: [Level],
   ascent: Ascent,
   gap: GapLimit,
-) -> Degrees {
+) -> Evens {
   base = levels[levels.partition_point(level => level.height < blurred.base.height)]
   top = levels[levels.partition_point(level => level.height < blurred.top.height)]
-  own_mean(layer, weights(top), ascent, gap) - own_mean(layer, weights(base), ascent, gap)
+  own_mean(layer, weights(top), ascent, gap).minus(own_mean(layer, weights(base), ascent, gap))
 }
 
 // Blurs this layer as if the air were even below it, and even above it.
-fn own_mean(layer: Layer, blend: Blend, ascent: Ascent, gap: GapLimit) -> Degrees {
-  blend.mean(source => own_temperature(layer, source, ascent, gap))
+fn own_mean(layer: Layer, blend: Blend, ascent: Ascent, gap: GapLimit) -> Evens {
+  Evens.of(own_sum(layer, blend, ascent, gap), blend, layer)
+}
+
+fn own_sum(layer: Layer, blend: Blend, ascent: Ascent, gap: GapLimit) -> Int {
+  blend.weigh(source => own_temperature(layer, source, ascent, gap))
 }
 
 fn own_temperature(layer: Layer, height: Height, ascent: Ascent, gap: GapLimit) -> Temperature {
