@@ -591,3 +591,70 @@ test "no layer is missed that the instrument has in a record of just one paired 
     }
   }
 }
+
+test "the random retrievals have every verdict of one scan in them, and joined layers" {
+  var seen = Set<Verdict>(), joined = 0
+  for seed in 0..200 {
+    world = world_with_prior(u32(seed))
+    found = program(world)
+    seen.extend(found.map(judged => judged.verdict))
+    if found.size > spans(world.air).size {
+      expect found == model(world)
+      joined += 1
+    }
+  }
+
+  expect Verdict.all.all(verdict => verdict == :mixed_scans or seen.has(verdict)) and joined >= 5
+}
+
+test "a retrieval that reports what its kernels and prior say has every layer" (seed: u32) {
+  var world = world_with_prior(seed)
+  world.scans[0] =
+    Map.of(world.heights, height => (height, world.blur(height, source => at(world.air, source))))
+  for judged in program(world) {
+    expect judged.ground == judged.blurred
+    expect (judged.verdict == :detected) == (judged.blurred is not none)
+  }
+}
+
+// Returns the verdicts with a whole prior, and again with a shorter one or a limit on the response.
+fn with_less_of_a_retrieval(seed: u32) -> (List<Judged>, List<Judged>) {
+  var world = world_with_prior(seed), rng = random.new(~seed)
+  var retrieval = world.retrieval else panic("it has a prior")
+  retrieval.min_response = none
+  world.retrieval = retrieval
+  before = program(world)
+
+  cut = step * rng.between(10, 60)
+  match rng.below(3) {
+    0 => retrieval.prior.retain((height, _) => height <= cut)
+    1 => retrieval.prior.retain((height, _) => height >= cut)
+    else => retrieval.min_response = rng.between(0, 10)
+  }
+
+  world.retrieval = retrieval
+  (before, program(world))
+}
+
+test "a short prior or a weak response never makes a judged layer too thin or missed" (seed: u32) {
+  (before, after) = with_less_of_a_retrieval(seed)
+  for i, judged in after {
+    if judged.verdict.word == "too_thin" { expect before[i].blurred is none }
+    if judged.verdict == :missed and judged.blurred is some(miss) {
+      expect before.all(
+        earlier => earlier.ground is none
+          or not (earlier.blurred is some(span) and share_air(span, miss))
+      )
+    }
+  }
+}
+
+test "even if the layer only shows at a height that the prior stops short of" {
+  (before, after) = with_less_of_a_retrieval(136)
+  expect before[4].blurred is not none and after[4].verdict == :near_excluded
+}
+
+test "a blurred layer may run on into a height with no prior" {
+  world = world_with_prior(each(169, 255, 708))
+  expect program(world) == model(world)
+}

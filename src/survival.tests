@@ -2,7 +2,7 @@
 import random { Rng }
 import ./ascent { Ascent }
 import ./comparison { Comparison, compare }
-import ./fixtures { ascent_through, blend_of, gap, metres }
+import ./fixtures { ascent_through, blend_of, gap, kernel_of, metres, prior_through }
 import ./ground { Scan, Series }
 import ./pairing { Level, Limits }
 import ./units { Degrees, Height, Temperature }
@@ -230,4 +230,67 @@ test "a ripple that negative weights make out of cooling doesn't join the layers
   expect compare(ascent_through(points), levels, limits, criteria).findings
       .map(each => each.verdict)
     == [:out_of_range, :out_of_range]
+}
+
+// A retrieval with heights every 100 m, whose weights are 50 m above and below each, and sum to
+// these responses. It reports its prior, or else no layer.
+fn retrieval(responses: [F64], prior: Ascent, repeats_prior: Bool) -> List<Level> {
+  List.filled_by(responses.size, i => {
+    height = metres(400 + 100 * i)
+    temperature = if repeats_prior { prior.at(height, gap).temperature } else { 0 }
+    Level {
+      height,
+      blend: kernel_of(
+        height,
+        [height - 50, height + 50].map(source => (source, responses[i] / 2.0)),
+      ),
+      series: Series([Scan { time: Moment.epoch(), temperature }]),
+    }
+  })
+}
+
+fn with_prior(flight: Ascent, prior: Ascent) -> Ascent {
+  Ascent {
+    ..flight,
+    prior: prior_through(prior.samples.map(each => (each.height, each.temperature))),
+  }
+}
+
+test "a spike that no weight is on is never judged, whatever layers the prior has" (seed: u32) {
+  var rng = random.new(seed)
+  spike = metres(100 * rng.between(6, 16))
+  warming = Degrees.units(rng.between(600, 20_000))
+  flight = ascent_through(flight_through([]).samples.map(sample => {
+    (sample.height, sample.temperature + if sample.height == spike { warming } else { 0 })
+  }))
+
+  prior = flight_through(random_inversions(edit rng)
+    .map(each => Inversion { ..each, warming: 4 * each.warming }))
+  responses = List.filled_by(19, _ => rng.float())
+  levels = retrieval(responses, prior, repeats_prior: each(true, false))
+  expect compare(with_prior(flight, prior), levels, limits, criteria).findings
+      .map(finding => finding.verdict.word)
+    == ["too_thin"]
+}
+
+test "a layer that the kernels damp away isn't judged, though the prior has it" (seed: u32) {
+  var rng = random.new(seed)
+  inversion = Inversion { ..random_inversions(edit rng)[0], warming: 4000 }
+  flight = flight_through([inversion])
+
+  // The blurred profile has most of the layer, but the air itself adds at most 0.48 degrees.
+  responses = List.filled_by(19, _ => 0.12 * rng.float())
+  levels = retrieval(responses, flight, repeats_prior: each(true, false))
+  expect compare(with_prior(flight, flight), levels, limits, criteria).findings
+      .map(finding => finding.verdict)
+    == [:merged]
+}
+
+// NOTES.md asks the owner about this.
+test "a retrieval that repeats its prior has a layer that the prior shares with the air" {
+  flight = flight_through([Inversion { base: 1000, top: 1100, warming: 4000 }])
+  levels = retrieval(List.filled(19, 0.5), flight, repeats_prior: true)
+  expect compare(with_prior(flight, flight), levels, limits, criteria).findings
+      .map(finding => finding.verdict)
+    == [:detected]
 }
