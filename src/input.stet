@@ -47,11 +47,12 @@ pub fn read_ascents(path: Path, site: Site, priors: Priors) -> List<Ascent> {
   })
 }
 
-// Returns a level for each height that either file names, from the lowest up.
-pub fn read_levels(ground_path: Path, weights_path: Path) -> List<Level> {
+// Returns a level for each height that either file names, from the lowest up. With a prior, the
+// weights are kernels.
+pub fn read_levels(ground_path: Path, weights_path: Path, has_prior: Bool) -> List<Level> {
   claim if succeeds { are_ascending(result) }
 
-  blends = read_blends(weights_path)
+  blends = read_blends(weights_path, has_prior)
   var scans = read_scans(ground_path)
   for height, _ in blends { _ = scans.get_or_insert(height, []) }
 
@@ -130,7 +131,7 @@ fn first_repeat(take times: List<Moment>) -> Moment? {
   none
 }
 
-fn read_blends(path: Path) -> Map<Height, Blend> {
+fn read_blends(path: Path, has_prior: Bool) -> Map<Height, Blend> {
   var weights = Map<Height, List<Weight>>()
   each_row(path, weights_columns, row => {
     edit level = weights.get_or_insert(height(row, "height_m"), [])
@@ -139,7 +140,11 @@ fn read_blends(path: Path) -> Map<Height, Blend> {
 
   var blends = Map<Height, Blend>()
   for level, given in weights {
-    blends[level] = Blend(given) catch problem {
+    blends[level] = (if has_prior {
+      Blend.kernel(level, given)
+    } else {
+      Blend(given)
+    }) catch problem {
       fail file_error(path, match problem {
         :repeated_source(source) => "height {level} m has two weights for {source} m"
         :no_positive_sum =>

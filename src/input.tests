@@ -21,7 +21,7 @@ fn priors_of(lines: Str) -> Priors {
 fn levels_of(ground_lines: Str, weight_lines: Str) -> List<Level> {
   put("g.csv", [ground_columns.join(","), ground_lines])
   put("w.csv", [weights_columns.join(","), weight_lines])
-  read_levels("g.csv", "w.csv")
+  read_levels("g.csv", "w.csv", has_prior: false)
 }
 
 fn refusal(read: fn() fails InputError) -> Text {

@@ -1,12 +1,13 @@
-// The command: reads the options and the three files, and prints the results.
+// The command: reads the options and the files, and prints the results.
 import cli
 import io
 import system
 import ./ascent { GapLimit, Reach }
+import ./blend { Response }
 import ./comparison { compare, tallies }
 import ./input
 import ./layers { Rise }
-import ./pairing { Exclusion, Limits }
+import ./pairing { Limits }
 import ./prior { Priors }
 import ./report
 import ./site { Altitude, Latitude, Longitude, Site }
@@ -15,6 +16,7 @@ import ./units { Distance }
 import ./verdicts { Criteria }
 
 type Wait = Duration where it >= 0s, "can't be negative"
+type MinResponse = Response where 0 <= it <= 1, "must be from 0 to 1"
 type TableName = bias | heights | layers
 
 // Compares weather balloon ascents with a ground instrument's temperature profiles.
@@ -25,6 +27,8 @@ data Options {
   latitude: Latitude,  // the instrument's latitude, in degrees north
   longitude: Longitude,  // the instrument's longitude, in degrees east
   altitude: Altitude,  // the instrument's altitude above sea level
+  prior: cli.File?,  // CSV of time, height_m, temperature_c, which makes the weights kernels
+  min_response: MinResponse?,  // the least that a height's weights may sum to, with --prior
   max_time: Wait = 10m,  // the longest time between the balloon and a ground reading
   max_distance: Distance = 20_000,  // the farthest that the balloon may have drifted
   max_gap: Distance = 100,  // the tallest gap in the balloon's record to interpolate across
@@ -34,7 +38,9 @@ data Options {
   tolerance: Distance = 100,  // how far a layer's centre may move and still be detected
   max_shift: Distance = 500,  // how far its middle may move and be displaced, not missed
   csv: TableName?,  // print this table as CSV, in place of the report
-} where tolerance <= max_shift, "--tolerance is more than --max-shift"
+}
+  where tolerance <= max_shift, "--tolerance is more than --max-shift",
+    min_response is none or prior is not none, "--min-response needs --prior"
 
 Options is cli.Cli {
   balloon as "BALLOON"
@@ -43,6 +49,8 @@ Options is cli.Cli {
   latitude as "--latitude DEGREES"
   longitude as "--longitude DEGREES"
   altitude as "--altitude METRES"
+  prior as "--prior FILE"
+  min_response as "--min-response NUMBER"
   max_distance as "--max-distance METRES"
   max_gap as "--max-gap METRES"
   launch_reach as "--launch-reach METRES"
@@ -61,6 +69,7 @@ fn Options.limits(self) -> Limits {
     time: @max_time,
     distance: @max_distance,
     gap: GapLimit { height: @max_gap, time: @max_gap_time, launch_reach: @launch_reach },
+    min_response: @min_response,
   }
 }
 
@@ -69,17 +78,19 @@ fn Options.criteria(self) -> Criteria {
 }
 
 fn run(options: Options) -> Text {
-  ascents = input.read_ascents(options.balloon.path(), options.site(), Priors {})
-  levels = input.read_levels(options.ground.path(), options.weights.path())
+  has_prior = options.prior is not none
+  priors = if options.prior is some(file) { input.read_priors(file.path()) } else { Priors {} }
+  ascents = input.read_ascents(options.balloon.path(), options.site(), priors)
+  levels = input.read_levels(options.ground.path(), options.weights.path(), has_prior)
   comparisons = ascents.map(ascent => compare(ascent, levels, options.limits(), options.criteria()))
-  name =
-    options.csv else return report.write(levels, comparisons, options.limits(), options.criteria())
+  name = options.csv
+    else return report.write(levels, comparisons, options.limits(), options.criteria(), has_prior)
   match name {
     :bias => {
-      reasons = Exclusion.all.filter(reason => not reason.needs_prior())
-      tables.bias_by_height(levels, tallies(levels, comparisons), reasons).csv()
+      counted = tallies(levels, comparisons)
+      tables.bias_by_height(levels, counted, tables.reason_columns(has_prior), has_prior).csv()
     }
-    :heights => tables.heights(levels, comparisons).csv()
+    :heights => tables.heights(levels, comparisons, has_prior).csv()
     :layers => tables.layer_verdicts(comparisons).csv()
   }
 }

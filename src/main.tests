@@ -392,7 +392,7 @@ test "one scan is enough, even if it has the layer elsewhere, but not across a b
   })
 }
 
-// NOTES.md asks the owner about this.
+// README.md gives this as a limit.
 test "a scan's layer ends at an excluded height, so what's left may be too little" with scenarios {
   with_tool(() => {
     balloon = "{gentle_layer},6,5,4,3,2"
@@ -497,5 +497,195 @@ test "the reach is from 0 to 30 m, and the report states any that was allowed" w
     expect run_command("{inputs} --launch-reach 0") == run_command(inputs)
     expect run_command("{inputs} --launch-reach 30").stdout.contains("A launch reach of 30 m ")
     expect run_command("{inputs} --launch-reach {each("-0.001", "30.001")}").exit_code == 2
+  })
+}
+
+// Returns the lines of one time. Each point has its height and its temperature, as in "0,8 400,4".
+fn profile_rows(seconds: Int, points: Str) -> Text {
+  points.words().map(point => "{after_midnight(seconds)},{point}").join("\n")
+}
+
+fn with_priors(priors: [Text], options: Str) -> CommandResult {
+  write_file("p", "{ground_csv.lines()[0]}\n{priors.join("\n")}")
+  run_command("{overhead} --prior p {options}")
+}
+
+const cooling = "0,0,10 20,100,9.5 40,200,9 60,300,8.5"
+
+test "with a prior, weights are used as given, and may sum to zero or less" with scenarios {
+  with_tool(() => {
+    write_records(
+      [ascent_rows("a", 0, "{cooling} 80,400,8")],
+      [scan_rows(0, "10.2,8.15,6,4.65,4")],
+      "0,0,0.75 0,100,0.25 100,0,0.1 100,100,0.3 100,200,0.1 200,200,0 300,200,0.1 300,400,-0.2 400,100,0.001",
+    )
+    expect with_priors([profile_rows(0, "0,8 400,4")], "--csv heights") == CommandResult {
+      stdout: """
+        ascent,height_m,status,balloon_time,ground_time,distance_m,balloon_c,blurred_c,ground_c,bias_c,prior_c
+        a,0,compared,2026-01-01T00:00:00.000Z,2026-01-01T00:00:00.000Z,0,10.000,10.125,10.200,0.075,8.000
+        a,100,compared,2026-01-01T00:00:20.000Z,2026-01-01T00:00:00.000Z,0,9.500,8.250,8.150,-0.100,7.000
+        a,200,compared,2026-01-01T00:00:40.000Z,2026-01-01T00:00:00.000Z,0,9.000,6.000,6.000,0.000,6.000
+        a,300,compared,2026-01-01T00:01:00.000Z,2026-01-01T00:00:00.000Z,0,8.500,4.500,4.650,0.150,5.000
+        a,400,compared,2026-01-01T00:01:20.000Z,2026-01-01T00:00:00.000Z,0,8.000,4.002,4.000,-0.002,4.000
+
+        """,
+    }
+
+    // There's no limit on the response by default, and a limit of 0 only excludes a negative one.
+    rows = run_command("{overhead} --prior p --min-response 0 --csv bias").stdout
+      .lines()[1..]
+      .map(row => row.split(',').list().last_items(2).join(" "))
+    expect rows == ["0 1.000", "0 0.500", "0 0.000", "1 -0.100", "0 0.001"]
+  })
+}
+
+test "an ascent uses the latest prior at or before its launch, as far as it spans" with scenarios {
+  with_tool(() => {
+    write_records(
+      [("early", 0), ("first", 2 * day - 10), ("second", 3 * day), ("third", 4 * day)].map(
+        ((name, start)) => ascent_rows(name, start, cooling)
+      ),
+      [0, 2, 3, 4].map(days => profile_rows(days * day, "100,8 200,8 300,8")),
+      "100,100,0.5 100,300,0 200,100,0.25 200,300,0.25 300,200,0.5",
+    )
+    priors = [
+      profile_rows(day, "0,8 300,5"),
+      profile_rows(2 * day, "0,12 150, 300,9"),
+      profile_rows(4 * day, "50,7 250,5 300,"),
+    ]
+    expect with_priors(priors, "--csv heights") == CommandResult {
+      stdout: """
+        ascent,height_m,status,balloon_time,ground_time,distance_m,balloon_c,blurred_c,ground_c,bias_c,prior_c
+        early,100,no_prior,,,,,,,,
+        early,200,no_prior,,,,,,,,
+        early,300,no_prior,,,,,,,,
+        first,100,compared,2026-01-03T00:00:10.000Z,2026-01-03T00:00:00.000Z,0,9.500,8.250,8.000,-0.250,7.000
+        first,200,compared,2026-01-03T00:00:30.000Z,2026-01-03T00:00:00.000Z,0,9.000,7.500,8.000,0.500,6.000
+        first,300,compared,2026-01-03T00:00:50.000Z,2026-01-03T00:00:00.000Z,0,8.500,6.500,8.000,1.500,5.000
+        second,100,compared,2026-01-04T00:00:20.000Z,2026-01-04T00:00:00.000Z,0,9.500,10.250,8.000,-2.250,11.000
+        second,200,compared,2026-01-04T00:00:40.000Z,2026-01-04T00:00:00.000Z,0,9.000,9.500,8.000,-1.500,10.000
+        second,300,compared,2026-01-04T00:01:00.000Z,2026-01-04T00:00:00.000Z,0,8.500,8.500,8.000,-0.500,9.000
+        third,100,compared,2026-01-05T00:00:20.000Z,2026-01-05T00:00:00.000Z,0,9.500,8.000,8.000,0.000,6.500
+        third,200,no_prior,,,,,,,,
+        third,300,no_prior,,,,,,,,
+
+        """,
+    }
+  })
+}
+
+test "the bias table and the report have the new reasons and the response" with scenarios {
+  with_tool(() => {
+    write_records(
+      [ascent_rows("a", 0, cooling)],
+      [profile_rows(0, "0,9 100,9 200,9 400,9 500,9 700,9")],
+      "100,0,0.1 100,100,0.2 100,200,0.3 200,200,0.599 400,200,0.7 400,400,0.1 500,300,0.2 700,300,0.1",
+    )
+    priors = [profile_rows(0, "0,8 600,2")]
+    expect with_priors(priors, "--min-response 0.6 --csv bias") == CommandResult {
+      stdout: """
+        height_m,compared,excluded,bias_c,spread_c,unseen_c,raw_bias_c,no_weights,below_launch,above_burst,in_gap,too_far,no_ground_reading,blend_below_launch,blend_in_gap,blend_above_burst,no_prior,weak_response,response
+        0,0,1,,,,,1,0,0,0,0,0,0,0,0,0,0,
+        100,1,0,0.400,,-0.900,-0.500,0,0,0,0,0,0,0,0,0,0,0,0.600
+        200,0,1,,,,,0,0,0,0,0,0,0,0,0,0,1,0.599
+        400,0,1,,,,,0,0,1,0,0,0,0,0,0,0,0,0.800
+        500,0,1,,,,,0,0,0,0,0,0,0,0,0,0,1,0.200
+        700,0,1,,,,,0,0,0,0,0,0,0,0,0,1,0,0.100
+
+        """,
+    }
+
+    printed = with_priors(priors, "--min-response 0.6").stdout
+    lines = printed.lines().map(line => line.words().list().join(" "))
+    expect printed.contains("The unseen part includes the prior's pull.")
+    expect printed.contains("excluded if its response is below 0.6.")
+    expect lines.has("100 1 0 0.400 -0.900 -0.500 0.600")
+    expect lines.any(line => line.starts_with("no_prior 1 700 700 "))
+    expect lines.any(line => line.starts_with("weak_response 2 200 500 "))
+  })
+}
+
+fn verdicts_with_prior(prior: Str, options: Str = "") -> List<Text> {
+  run = with_priors([profile_rows(0, prior)], "--csv layers {options}")
+  run.stdout.lines()[1..].map(line => "{line}")
+}
+
+test "a rise that only the prior makes earns neither credit nor blame" with scenarios {
+  with_tool(() => {
+    spike = "0,0,10 10,50,9.75 20,100,9.5 30,150,9.25 40,200,9 50,250,8.75 56,280,8.6 60,300,11.5 "
+      + "64,320,8.4 70,350,8.25 80,400,8 90,450,7.75 100,500,7.5 110,550,7.25 120,600,7"
+    write_records(
+      [ascent_rows("echoes", 0, spike), ascent_rows("does_not", day, spike)],
+      [
+        profile_rows(0, "100,9.5 200,8.688 300,9.75 400,10.812 500,10"),
+        profile_rows(day, "100,9.5 200,9 300,8.5 400,8 500,7.5"),
+      ],
+      [100, 200, 300, 400, 500].map(at => "{at},{at - 50},0.25 {at},{at + 50},0.25").join(" "),
+    )
+    expect verdicts_with_prior("0,10 200,9 400,13 600,12") == [
+      "echoes,too_thin,blurs into other layers,280,300,2.900,,,,,,,",
+      "does_not,too_thin,blurs into other layers,280,300,2.900,,,,,,,",
+    ]
+  })
+}
+
+test "a layer that the kernels damp is judged by what's left of it" with scenarios {
+  with_tool(() => {
+    below = "0,0,10 20,100,9.5 40,200,9"
+    strong = "{below} 60,300,13 80,400,12.5 100,500,12"
+    write_records(
+      [
+        ascent_rows("seen", 0, strong),
+        ascent_rows("unseen", day, strong),
+        ascent_rows("damped", 2 * day, "{below} 60,300,10.4 80,400,9.9 100,500,9.4"),
+      ],
+      [
+        scan_rows(0, "10,9.5,9,10.75,10.25,9.75"),
+        scan_rows(day, "10,9.5,9,8.5,8,7.5"),
+        scan_rows(2 * day, "10,9.5,9,8.5,8,7.5"),
+      ],
+      climb(0, 500).map(at => "{at},{at},0.5").join(" "),
+    )
+    expect verdicts_with_prior("0,10 500,7.5") == [
+      "seen,detected,,200,300,4.000,200,300,1.750,200,300,1.750,0",
+      "unseen,missed,,200,300,4.000,200,300,1.750,,,,",
+      "damped,too_thin,vanishes when blurred,200,300,1.400,,,,,,,",
+    ]
+  })
+}
+
+test "the reach lets kernels that touch the ground judge a layer at the launch" with scenarios {
+  with_tool(() => {
+    points = "0,2,2 20,100,6 40,200,5.5 60,300,5"
+    write_records(
+      [ascent_rows("seen", 0, points), ascent_rows("unseen", day, points)],
+      [scan_rows(0, "3.2,5.7,5.05,4.4"), scan_rows(day, "7,6,5,4")],
+      "0,0,0.8 100,0,0.1 100,100,0.7 200,0,0.1 200,200,0.7 300,0,0.1 300,300,0.7",
+    )
+    expect verdicts_with_prior("0,7 300,4", "--launch-reach 2") == [
+      "seen,detected,,2,100,4.000,0,100,2.500,0,100,2.500,0",
+      "unseen,missed,,2,100,4.000,0,100,2.500,,,,",
+    ]
+  })
+}
+
+test "a bad prior or kernel exits with 1, and a bad --min-response with 2" with scenarios {
+  with_tool(() => {
+    run = run_command("{inputs} --min-response 0.6")
+    expect run.exit_code == 2 and run.stdout == "" and run.stderr.contains("needs --prior")
+
+    priors = [profile_rows(0, "0,8 400,4")]
+    expect with_priors(priors, "--min-response 1").exit_code == 0
+    expect with_priors(priors, "--min-response {each("-0.001", "1.001")}").exit_code == 2
+    expect with_priors([profile_rows(0, "0,8 0,9")], "") == CommandResult {
+      exit_code: 1,
+      stderr: "profile-match: p: height 0.000 m has two readings for 2026-01-01T00:00:00.000Z\n",
+    }
+
+    write_file("w", "{weights_csv}\n400,300,-99.001")
+    expect with_priors(priors, "") == CommandResult {
+      exit_code: 1,
+      stderr: "profile-match: w: the sizes of the weights for height 400.000 m add to over 100\n",
+    }
   })
 }

@@ -22,7 +22,7 @@ pub data Pair { balloon: Sample, blurred: Degrees, ground: Scan }
 pub table Exclusion  | meaning: Str {
   no_weights         | "no weights were given for this height"
   no_prior           | "no prior spans this height and its weights"
-  weak_response      | "the weights sum to less than the least response"
+  weak_response      | "the weights sum to less than --min-response"
   below_launch       | "the balloon's record starts above this height"
   above_burst        | "the balloon never reached this height"
   in_gap             | "this height is in a gap in the balloon's record"

@@ -12,11 +12,12 @@ pub fn write(
   comparisons: [Comparison],
   limits: Limits,
   criteria: Criteria,
+  has_prior: Bool,
 ) -> Text {
   counted = tallies(levels, comparisons)
   sections = [
     ascents_section(comparisons),
-    bias_section(levels, counted, limits),
+    bias_section(levels, counted, limits, has_prior),
     exclusions_section(levels, counted),
     layers_section(levels, comparisons, criteria),
   ]
@@ -43,7 +44,7 @@ fn ascents_section(comparisons: [Comparison]) -> Text {
   "ASCENTS\n" + lined_up(listing, text_columns: [0])
 }
 
-fn bias_section(levels: [Level], counted: [Tally], limits: Limits) -> Text {
+fn bias_section(levels: [Level], counted: [Tally], limits: Limits, has_prior: Bool) -> Text {
   var introduction = """
     BIAS BY HEIGHT
     Paired within {limits.time} and {metres(limits.distance)} m, across gaps of at most {metres(limits.gap.height)} m and {limits.gap.time}.
@@ -55,7 +56,15 @@ fn bias_section(levels: [Level], counted: [Tally], limits: Limits) -> Text {
   }
 
   introduction += "Bias is ground minus blurred balloon. Raw bias adds the detail that's unseen when blurred.\n"
-  introduction + lined_up(tables.bias_by_height(levels, counted, []), text_columns: [])
+  if has_prior {
+    introduction += "The unseen part includes the prior's pull. The response is the sum of a height's weights.\n"
+  }
+
+  if limits.min_response is some(least) {
+    introduction += "A height is excluded if its response is below {least.text().without_trailing_zeros()}.\n"
+  }
+
+  introduction + lined_up(tables.bias_by_height(levels, counted, [], has_prior), text_columns: [])
 }
 
 fn exclusions_section(levels: [Level], counted: [Tally]) -> Text {

@@ -6,6 +6,8 @@ import ./layers { Layer }
 import ./pairing { Exclusion, Level, Outcome }
 import ./units { Degrees, Metres }
 
+type Thousandths = Decimal(3)
+
 pub data Table { columns: List<Text>, rows: List<List<Text>> = [] }
 
 // A row that's shorter than the header ends in blanks.
@@ -25,15 +27,36 @@ pub fn optional_metres(value: Metres?) -> Text { value.map(metres) else "" }
 
 fn optional(value: Degrees?) -> Text { value?.text() else "" }
 
-// One row for each height, which ends with a count for each of these reasons.
-pub fn bias_by_height(levels: [Level], counted: [Tally], reasons: [Exclusion]) -> Table {
-  columns: List<Text> = [
+// The reasons that need a prior come last, so that the other columns are in the same place with
+// one.
+pub fn reason_columns(has_prior: Bool) -> List<Exclusion> {
+  Exclusion.all.filter(reason => not reason.needs_prior())
+    + Exclusion.all.filter(reason => reason.needs_prior() and has_prior)
+}
+
+fn response(level: Level) -> Text {
+  blend = level.blend else return ""
+  Thousandths.from_decimal(blend.response(), :half_even)?.text() else panic("it has fewer places")
+}
+
+// One row for each height, which ends with a count for each of these reasons. With a prior, the
+// response follows them.
+pub fn bias_by_height(
+  levels: [Level],
+  counted: [Tally],
+  reasons: [Exclusion],
+  has_prior: Bool,
+) -> Table {
+  var columns: List<Text> = [
     "height_m", "compared", "excluded", "bias_c", "spread_c", "unseen_c", "raw_bias_c",
   ]
+  columns += reasons.map(reason => "{reason.name}")
+  if has_prior { columns.push("response") }
+
   var rows = List<List<Text>>()
   for i, tally in counted {
     statistics = tally.statistics()
-    cells: List<Text> = [
+    var cells: List<Text> = [
       metres(levels[i].height),
       "{tally.pairs.size}",
       "{tally.exclusions.size}",
@@ -42,28 +65,36 @@ pub fn bias_by_height(levels: [Level], counted: [Tally], reasons: [Exclusion]) -
       optional(statistics?.unseen),
       optional(statistics?.raw_bias),
     ]
-    rows.push(cells + reasons.map(reason => "{tally.count(reason)}"))
+    cells += reasons.map(reason => "{tally.count(reason)}")
+    if has_prior { cells.push(response(levels[i])) }
+    rows.push(cells)
   }
 
-  Table { columns: columns + reasons.map(reason => "{reason.name}"), rows }
+  Table { columns, rows }
 }
 
 // One row for each height of each ascent.
-pub fn heights(levels: [Level], comparisons: [Comparison]) -> Table {
+pub fn heights(levels: [Level], comparisons: [Comparison], has_prior: Bool) -> Table {
+  var columns: List<Text> = [
+    "ascent", "height_m", "status", "balloon_time", "ground_time", "distance_m", "balloon_c",
+    "blurred_c", "ground_c", "bias_c",
+  ]
+  if has_prior { columns.push("prior_c") }
+
   var rows = List<List<Text>>()
   for Comparison { ascent, outcomes, .. } in comparisons {
     for i, outcome in outcomes {
-      rows.push([ascent.name, metres(levels[i].height)] + outcome_cells(outcome))
+      height = levels[i].height
+      var row = [ascent.name, metres(height)] + outcome_cells(outcome)
+      if has_prior and outcome is :compared(_) {
+        row.push(ascent.prior.at(height)?.text() else panic("a compared height has a prior"))
+      }
+
+      rows.push(row)
     }
   }
 
-  Table {
-    columns: [
-      "ascent", "height_m", "status", "balloon_time", "ground_time", "distance_m", "balloon_c",
-      "blurred_c", "ground_c", "bias_c",
-    ],
-    rows,
-  }
+  Table { columns, rows }
 }
 
 fn outcome_cells(outcome: Outcome) -> List<Text> {
