@@ -15,8 +15,18 @@ The three options say where the instrument stands. That prints [example/report.t
 from made-up data. Add `--csv bias`, `--csv layers` or `--csv heights` for one table as CSV. The last
 has a row for every height of every ascent, with its pair or the reason it was excluded.
 
+For a retrieval, give its averaging kernels as the weights, and its prior:
+
+    tmp/main example/balloon.csv example/ground.csv example/kernels.csv \
+      --latitude 52.21 --longitude 14.12 --altitude 110 \
+      --prior example/prior.csv --min-response 0.5 --launch-reach 5
+
+That prints [example/report-with-prior.txt](example/report-with-prior.txt).
+
 | Option | Default | Meaning |
 |-|-|-|
+| `--prior` | none | the file of profiles that a retrieval leans on |
+| `--min-response` | none | with a prior, the least that a height's weights may sum to, from 0 to 1 |
 | `--max-time` | 10m | longest time between the balloon passing a height and the ground reading |
 | `--max-distance` | 20000 | farthest that the balloon may have drifted, in metres |
 | `--max-gap`, `--max-gap-time` | 100, 60s | largest step between balloon readings to interpolate across |
@@ -26,9 +36,10 @@ has a row for every height of every ascent, with its pair or the reason it was e
 | `--max-shift` | 500 | how far its middle may move and be displaced, in metres |
 
 It exits with 1 for a file that's unreadable or damaged, 2 for a wrong option, and 3 if output was
-lost. A year of data (730 ascents and 15 million ground readings) takes a few seconds and 600 MB.
+lost. A year of data (730 ascents and 15 million ground readings) takes a few seconds and 600 MB,
+or about 700 MB with a prior for every scan.
 
-## The three files
+## The files
 Each is CSV with a header. Rows and columns may be in any order, and other columns are ignored.
 Times look like `2026-01-15T11:00:00Z`, or have an offset. A blank or `NaN` is a missing measurement.
 A temperature of -99 or less, or 99 or more, is refused, since it's likely to be a fill value.
@@ -36,7 +47,7 @@ A temperature of -99 or less, or 99 or more, is refused, since it's likely to be
 | File | Columns |
 |-|-|
 | balloon | `ascent` (a name for the flight), `time`, `altitude_m` (above sea level), `latitude`, `longitude`, `temperature_c` |
-| ground | `time`, `height_m` (above the instrument), `temperature_c` |
+| ground, prior | `time`, `height_m` (above the instrument), `temperature_c` |
 | weights | `height_m`, `source_height_m` (both above the instrument), `weight` |
 
 Each flight needs its own name. The file is refused if an ascent falls more than 1,000 m and then
@@ -44,13 +55,24 @@ climbs more than 1,000 m again, which two flights or a false high altitude would
 row that's over 1,000 m below both of its neighbours is passed over.
 
 A row of weights says how much the air at `source_height_m` counts in the reading at `height_m`.
-Weights may be negative, and each height's are divided by their sum. The balloon is read at just
-those source heights, so space them as finely as you know them. A height is excluded if any of its
-weight lies where the balloon has no data, so trim any tails that you consider negligible.
+Weights may be negative, and without a prior each height's are divided by their sum. The balloon is
+read at just those source heights, so space them as finely as you know them. A height is excluded if any
+of its weight lies where the balloon has no data, so trim any tails that you consider negligible. The one
+exception is `--launch-reach`: a height or source at most that far below the launch takes the reading
+at the launch height, if there is one.
+
+With `--prior`, the weights are used as given, and their sum is the height's *response*. It may be zero
+or negative, but their sizes may not add to over 100. The blurred value is the prior at that height, plus
+the sum of weight × (balloon − prior) over its sources. The rows of one time are one prior, and an ascent
+uses the latest at or before its first row with an altitude. A prior is interpolated between its
+temperatures, but never beyond them. A height is excluded as `no_prior` unless the ascent's prior spans it
+and every source with weight, and as `weak_response` if its response is below `--min-response`.
 
 ## Reading the results
 `bias_c` is the mean of ground minus blurred balloon, and `spread_c` is its standard deviation.
 `raw_bias_c` is the same without blurring, and `unseen_c` is the part of that which is only detail.
+With a prior, `unseen_c` includes the prior's pull. `--csv bias` then ends in `no_prior`, `weak_response`
+and `response`, and `--csv heights` in `prior_c`.
 
 | Verdict | The balloon's layer |
 |-|-|
@@ -69,6 +91,9 @@ A scan is the ground readings of one time. Each height takes its own nearest rea
 instrument's error between two scans can hide a layer. If any scan that's paired with the blurred layer
 has it when taken alone, the verdict is `not_assessed` in place of `missed`.
 
+A rise that only the prior makes earns neither credit nor blame. A layer has to show in the blurred
+profile, and also by itself with an even prior, both at the temperature of its base and at that of its top.
+
 Noise or small dips can cut a deep inversion into layers that are each too thin. If they survive
 together, they get one more row, whose reason is `joins several thin layers`.
 
@@ -81,6 +106,13 @@ together, they get one more row, whose reason is `joins several thin layers`.
   exclude the height.
 - **A layer that an excluded height cuts short is judged by what's left,** so an exclusion can turn
   displaced into detected, or the reverse.
+- **An exclusion that cuts a single scan's layer short may leave a miss.** Say that the blurred layer is
+  at 200-400 m, and one of two paired scans warms by 0.8 C from 600 to 1,000 m. That's not assessed, but
+  it's a miss if 900 m is excluded.
+- **Any weight above the burst or in a gap excludes a height,** however small it is, prior or not. So
+  kernels with long tails can lose a whole ascent to one gap, unless you trim them.
+- **A prior that has the real layer can earn a detection.** If the layer survives, an instrument that only
+  repeats its prior can't be told from one that sees it.
 - **Other implausible records are used,** such as a fill value of -88.8 or 0, or a last row that's cut
   off inside its number.
 - **Some real records are refused:** a balloon that sinks over 1,000 m and recovers, two or more false

@@ -21,23 +21,24 @@ type TableName = bias | heights | layers
 
 // Compares weather balloon ascents with a ground instrument's temperature profiles.
 data Options {
-  balloon: cli.File,  // CSV of ascent, time, altitude_m, latitude, longitude, temperature_c
-  ground: cli.File,  // CSV of time, height_m, temperature_c
-  weights: cli.File,  // CSV of height_m, source_height_m, weight
-  latitude: Latitude,  // the instrument's latitude, in degrees north
+  balloon: cli.File,     // CSV of ascent, time, altitude_m, latitude, longitude, temperature_c
+  ground: cli.File,      // CSV of time, height_m, temperature_c
+  weights: cli.File,     // CSV of height_m, source_height_m, weight
+  latitude: Latitude,    // the instrument's latitude, in degrees north
   longitude: Longitude,  // the instrument's longitude, in degrees east
-  altitude: Altitude,  // the instrument's altitude above sea level
-  prior: cli.File?,  // CSV of time, height_m, temperature_c, which makes the weights kernels
-  min_response: MinResponse?,  // the least that a height's weights may sum to, with --prior
-  max_time: Wait = 10m,  // the longest time between the balloon and a ground reading
+  altitude: Altitude,    // the instrument's altitude above sea level
+  prior: cli.File?,      // CSV of time, height_m, temperature_c, which makes the weights kernels
+  // the least that a height's weights may sum to (0 to 1), with --prior
+  min_response: MinResponse?,
+  max_time: Wait = 10m,             // the longest time between the balloon and a ground reading
   max_distance: Distance = 20_000,  // the farthest that the balloon may have drifted
-  max_gap: Distance = 100,  // the tallest gap in the balloon's record to interpolate across
-  max_gap_time: Wait = 60s,  // the longest gap in the balloon's record to interpolate across
-  launch_reach: Reach = 0,  // how far below the launch its reading may be used, up to 30
-  min_rise: Rise = 0.5,  // the least warming that makes a layer
-  tolerance: Distance = 100,  // how far a layer's centre may move and still be detected
-  max_shift: Distance = 500,  // how far its middle may move and be displaced, not missed
-  csv: TableName?,  // print this table as CSV, in place of the report
+  max_gap: Distance = 100,          // the tallest gap in the balloon's record to interpolate across
+  max_gap_time: Wait = 60s,         // the longest gap in the balloon's record to interpolate across
+  launch_reach: Reach = 0,          // how far below the launch its reading may be used
+  min_rise: Rise = 0.5,             // the least warming that makes a layer
+  tolerance: Distance = 100,        // how far a layer's centre may move and still be detected
+  max_shift: Distance = 500,        // how far its middle may move and be displaced, not missed
+  csv: TableName?,                  // print this table as CSV, in place of the report
 }
   where tolerance <= max_shift, "--tolerance is more than --max-shift",
     min_response is none or prior is not none, "--min-response needs --prior"

@@ -689,3 +689,26 @@ test "a bad prior or kernel exits with 1, and a bad --min-response with 2" with 
     }
   })
 }
+
+test "damaged kernels or priors are used or refused, and never crash the program" (
+  is_prior: Bool,
+  position: u16,
+  new_byte: u8?,
+) with scenarios {
+  prior_csv = ground_csv.replace("12:00:30", "12:00:00")
+  (name, text) = if is_prior { ("p", prior_csv) } else { ("w", "{weights_csv}") }
+  var contents = copy text.bytes
+  index = Int(position) % contents.size
+  if new_byte is some(byte) { contents[index] = byte } else { contents.truncate(index) }
+  with_tool(() => {
+    write_file("p", prior_csv)
+    write_file(name, contents)
+    run = run_command("{inputs} --prior p")
+    if run.exit_code == 0 {
+      expect run.stderr == ""
+    } else {
+      expect run.exit_code == 1 and run.stdout == ""
+      expect run.stderr.starts_with("profile-match: {name}: ")
+    }
+  })
+}

@@ -24,6 +24,10 @@ site='--latitude 52.21 --longitude 14.12 --altitude 110'
 expect_exit 0 "$PROGRAM" "$example/balloon.csv" "$example/ground.csv" "$example/weights.csv" $site
 diff "$example/report.txt" out
 
+expect_exit 0 "$PROGRAM" "$example/balloon.csv" "$example/ground.csv" "$example/kernels.csv" $site \
+  --prior "$example/prior.csv" --min-response 0.5 --launch-reach 5
+diff "$example/report-with-prior.txt" out
+
 expect_exit 1 "$PROGRAM" missing missing missing $site
 expect_text err 'no such file or folder'
 
