@@ -104,15 +104,16 @@ pub fn Blend.with_prior(self, sum: Int, prior: Prior) -> Degrees {
 
 // The same, but with a prior that has this temperature at every height.
 pub fn Blend.with_even_prior(self, sum: Int, even: Degrees) -> Degrees {
-  spec total = @terms.sum(term => term.billionths)
-  claim if @kernel_height is none {
-    is_rounded(result.units, sum, total)
-  } else {
-    is_rounded(result.units - even.units, sum - even.units * total, 1_000_000_000)
-  }
+  claim @gives_evenly(result, sum, even)
 
   if @kernel_height is none { return Degrees.units(sum).div(@total, :half_even) }
   even + Degrees.units(sum - even.units * @total).div(billion, :half_even)
+}
+
+pub spec fn Blend.gives_evenly(self, blurred: Degrees, sum: Int, even: Degrees) -> Bool {
+  total = @terms.sum(term => term.billionths)
+  if @kernel_height is none { return is_rounded(blurred.units, sum, total) }
+  is_rounded(blurred.units - even.units, sum - even.units * total, 1_000_000_000)
 }
 
 fn spanned(prior: Prior, height: Height) -> Temperature {

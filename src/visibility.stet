@@ -30,6 +30,9 @@ pub fn Evens.smaller(self) -> Degrees { min(@at_base, @at_top) }
 fn Evens.rise_to(self, upper: Evens) -> Degrees { upper.minus(self).smaller() }
 
 fn Evens.of(sum: Int, blend: Blend, layer: Layer) -> Evens {
+  claim blend.gives_evenly(result.at_base, sum, layer.base.temperature)
+    and blend.gives_evenly(result.at_top, sum, layer.top.temperature)
+
   Evens {
     at_base: blend.with_even_prior(sum, layer.base.temperature),
     at_top: blend.with_even_prior(sum, layer.top.temperature),
@@ -88,6 +91,7 @@ spec fn shows_between(
   gap: GapLimit,
   min_rise: Rise,
 ) -> Bool {
+  opaque
   rises(lower, upper, ascent, gap, min_rise)
     and shows_by_itself(layer, lower, upper, ascent, gap, min_rise)
 }
@@ -116,29 +120,51 @@ spec fn shows_by_itself(
   gap: GapLimit,
   min_rise: Rise,
 ) -> Bool {
-  isolated = without_other_warming(ascent, layer)
-  (own_low, own_high) = (own_sum(layer, lower, ascent, gap), own_sum(layer, upper, ascent, gap))
-  lower.weigh_air(isolated, gap) returns low
-    and upper.weigh_air(isolated, gap) returns high
-    and rises_with(layer.base.temperature, lower, low, upper, high, min_rise)
-    and rises_with(layer.top.temperature, lower, low, upper, high, min_rise)
-    and rises_with(layer.base.temperature, lower, own_low, upper, own_high, min_rise)
-    and rises_with(layer.top.temperature, lower, own_low, upper, own_high, min_rise)
+  rises_evenly(layer, lower, upper, without_other_warming(ascent, layer), gap, min_rise)
+    and both_rise(
+      own_mean(layer, lower, ascent, gap),
+      own_mean(layer, upper, ascent, gap),
+      min_rise,
+    )
 }
 
-spec fn rises_with(
-  even: Degrees,
+spec fn rises_evenly(
+  layer: Layer,
   lower: Blend,
-  low: Int,
   upper: Blend,
-  high: Int,
+  air: Ascent,
+  gap: GapLimit,
   min_rise: Rise,
 ) -> Bool {
-  upper.with_even_prior(high, even) - lower.with_even_prior(low, even) >= min_rise
+  blur_evenly(layer, lower, air, gap) returns low
+    and blur_evenly(layer, upper, air, gap) returns high
+    and both_rise(low, high, min_rise)
+}
+
+spec fn both_rise(low: Evens, high: Evens, min_rise: Rise) -> Bool {
+  high.at_base - low.at_base >= min_rise and high.at_top - low.at_top >= min_rise
 }
 
 spec fn rises(lower: Blend, upper: Blend, air: Ascent, gap: GapLimit, min_rise: Rise) -> Bool {
   lower.blur(air, gap) returns low and upper.blur(air, gap) returns high and high - low >= min_rise
+}
+
+// Whether the weights of the heights in a blurred layer all lie above this layer, or all below it.
+spec fn is_to_one_side(layer: Layer, blurred: Layer, levels: [Level]) -> Bool {
+  (every level in levels {
+    if blurred.contains(level.height) and level.blend is some(blend) { is_above(blend, layer) }
+  })
+    or every level in levels {
+      if blurred.contains(level.height) and level.blend is some(blend) { is_below(blend, layer) }
+    }
+}
+
+spec fn is_above(blend: Blend, layer: Layer) -> Bool {
+  blend.terms.all(term => term.source >= layer.top.height)
+}
+
+spec fn is_below(blend: Blend, layer: Layer) -> Bool {
+  blend.terms.all(term => term.source <= layer.base.height)
 }
 
 // Returns the fate of each of the balloon's layers. A blurred layer stands for only one of them,
@@ -192,10 +218,40 @@ pub fn fates(
   }
 
   var found = List.filled(fine_layers.size, Fate.washed_out)
-  for blurred in blurred_layers {
+  for at, blurred in blurred_layers {
+    invariant found.size == fine_layers.size
+    invariant every done in blurred_layers[..at] {
+      every i, layer in fine_layers {
+        if survives(layer, done, levels, ascent, gap, min_rise) { found[i] != :washed_out }
+      }
+    }
+
+    invariant every done in blurred_layers[..at] {
+      every layer in fine_layers {
+        if survives(layer, done, levels, ascent, gap, min_rise) {
+          any i, other in fine_layers {
+            found[i] is :becomes(_) and survives(other, done, levels, ascent, gap, min_rise)
+          }
+        }
+      }
+    }
+
     effects = fine_layers.map(layer => effect(layer, blurred, levels, ascent, gap, min_rise))
     cause = effects.find_max_by(rise => rise) else continue
+    spec before = found
     for i, rise in effects {
+      invariant found.size == before.size and every k in 0..before.size {
+        if before[k] is :becomes(_) { found[k] is :becomes(_) }
+      }
+
+      invariant every k in 0..before.size {
+        if before[k] != :washed_out or (k < i and effects[k] >= min_rise) {
+          found[k] != :washed_out
+        }
+      }
+
+      invariant if cause < i and effects[cause] >= min_rise { found[cause] is :becomes(_) }
+
       if rise >= min_rise {
         found[i] = found[i].surviving_in(blurred, is_cause: i == cause)
       }
@@ -233,6 +289,9 @@ pub fn effect(
     unfold survives(layer, blurred, levels, ascent, gap, min_rise)
   }
 
+  // Weights that never look across a layer can't see it, whatever rise a prior makes with them.
+  claim if is_to_one_side(layer, blurred, levels) { result < min_rise }
+
   first = levels.partition_point(level => level.height < blurred.base.height)
   end = levels.partition_point(level => level.height <= blurred.top.height)
   inside = levels[first..end]
@@ -240,8 +299,40 @@ pub fn effect(
   if own.all(low => own.all(high => low.rise_to(high) < min_rise)) { return 0 }
 
   isolated = without_other_warming(ascent, layer)
-  alone = inside.map(level => Evens.of(weigh(level, isolated, gap), weights(level), layer))
-  whole = inside.map(level => weights(level).with_prior(weigh(level, ascent, gap), ascent.prior))
+  alone = inside.map(level => blur_evenly(layer, weights(level), isolated, gap) catch _ {
+    panic("a compared blend has no gap in it")
+  })
+
+  whole = inside.map(level => blur(level, ascent, gap))
+  prove every high in 0..inside.size {
+    every low in 0..high {
+      inside[low].blend is some(lower)
+        and inside[high].blend is some(upper)
+        and rises(lower, upper, ascent, gap, min_rise) == (whole[high] - whole[low] >= min_rise)
+    }
+  }
+
+  prove every high in 0..inside.size {
+    every low in 0..high {
+      inside[low].blend is some(lower)
+        and inside[high].blend is some(upper)
+        and shows_by_itself(layer, lower, upper, ascent, gap, min_rise)
+          == (own[low].rise_to(own[high]) >= min_rise
+            and alone[low].rise_to(alone[high]) >= min_rise)
+    }
+  }
+
+  prove every high in 0..inside.size {
+    every low in 0..high {
+      levels[first + low].blend is some(lower)
+        and levels[first + high].blend is some(upper)
+        and shows_between(layer, lower, upper, ascent, gap, min_rise)
+          == (own[low].rise_to(own[high]) >= min_rise
+            and alone[low].rise_to(alone[high]) >= min_rise
+            and whole[high] - whole[low] >= min_rise)
+    }
+  }
+
   greatest_rise(own, alone, whole, min_rise)
 }
 
@@ -370,9 +461,7 @@ fn blurs_at(level: Level, layer: Layer, isolated: Ascent, ascent: Ascent, gap: G
   claim if level.blend is some(blend) {
     result is some(found)
       and found.own == own_mean(layer, blend, ascent, gap)
-      and (if blend.weigh_air(isolated, gap) returns sum {
-        found.alone == Evens.of(sum, blend, layer)
-      })
+      and (if blur_evenly(layer, blend, isolated, gap) returns alone { found.alone == alone })
       and if blend.is_spanned_by(ascent.prior) {
         if blend.blur(ascent, gap) returns whole { found.whole == whole }
       } else {
@@ -405,8 +494,12 @@ fn weigh_at_best(blend: Blend, air: Ascent, gap: GapLimit, layer: Layer) -> Int 
 
 fn weights(level: Level) -> read Blend { level.blend else panic("a compared level has weights") }
 
-fn weigh(level: Level, air: Ascent, gap: GapLimit) -> Int {
-  weights(level).weigh_air(air, gap) catch _ { panic("a compared blend has no gap in it") }
+fn blur(level: Level, air: Ascent, gap: GapLimit) -> Degrees {
+  weights(level).blur(air, gap) catch _ { panic("a compared blend has no gap in it") }
+}
+
+fn blur_evenly(layer: Layer, blend: Blend, air: Ascent, gap: GapLimit) -> Evens {
+  Evens.of(blend.weigh_air(air, gap), blend, layer)
 }
 
 // Returns how much this layer's own warming adds between the two ends of a blurred layer.
@@ -424,10 +517,17 @@ pub fn own_rise(
 
 // Blurs this layer as if the air were even below it, and even above it.
 fn own_mean(layer: Layer, blend: Blend, ascent: Ascent, gap: GapLimit) -> Evens {
+  claim if is_above(blend, layer) { result.at_top == layer.top.temperature }
+  claim if is_below(blend, layer) { result.at_base == layer.base.temperature }
+
   Evens.of(own_sum(layer, blend, ascent, gap), blend, layer)
 }
 
 fn own_sum(layer: Layer, blend: Blend, ascent: Ascent, gap: GapLimit) -> Int {
+  spec total = blend.terms.sum(term => term.billionths)
+  claim if is_above(blend, layer) { result == layer.top.temperature.units * total }
+  claim if is_below(blend, layer) { result == layer.base.temperature.units * total }
+
   blend.weigh(source => own_temperature(layer, source, ascent, gap))
 }
 
