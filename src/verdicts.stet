@@ -186,6 +186,7 @@ pub fn judge_layers(
     List.filled_by(fine.size, i => coarse.judge(fine[i], found[i], ascent, gap, criteria))
 
   for at, blurred in coarse.blurred {
+    invariant every finding in findings { seen.supports(finding, ascent, gap, criteria) }
     invariant every i in fine.size..findings.size {
       findings[i].blurred is some(taken)
         and (every later in at..coarse.blurred.size { taken != coarse.blurred[later] })
