@@ -7,7 +7,8 @@
   its prior, just as a blind one does, and both have the layer detected.
 - **Does the real prior count in whether exclusions may hide a layer?** We use it for the air as it was
   measured, and even priors for the other two tests, just as in survival. Where the real prior doesn't
-  span a height's weights, that first test is taken to pass, so that rule 8 holds whatever the prior is there.
+  span a height's weights, that first test is taken to pass, so that rule 8 holds whatever the prior
+  is there.
 
 ## Rules that must always hold
 1. Nothing is extrapolated above a burst balloon, across a long data gap, beyond the prior, or further
@@ -52,7 +53,8 @@
   range is checked. A weight of less than half a billionth counts as zero. Without a prior, that's a
   billionth of its height's sum.
 - Without a prior, a height's weights are refused if their sum isn't positive, or is under 1% of the sum
-  of their sizes. With one, they're refused if their sizes, each rounded to a billionth, add to over 100.
+  of their sizes. With one, they're refused if their sizes add to over 100, once each is rounded to a
+  billionth, with ties to even.
 - With a prior, the sum of weight × (balloon − prior) is rounded to a thousandth, with ties to even,
   before the prior at that height is added. A height whose weights are all zero blurs to its prior.
 - Two rows for the same ascent and time, the same ground or prior time and height, or the same pair

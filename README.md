@@ -54,12 +54,12 @@ Each flight needs its own name. The file is refused if an ascent falls more than
 climbs more than 1,000 m again, which two flights or a false high altitude would make it do. A single
 row that's over 1,000 m below both of its neighbours is passed over.
 
-A row of weights says how much the air at `source_height_m` counts in the reading at `height_m`.
-Weights may be negative, and without a prior each height's are divided by their sum. The balloon is
-read at just those source heights, so space them as finely as you know them. A height is excluded if any
-of its weight lies where the balloon has no data, so trim any tails that you consider negligible. The one
-exception is `--launch-reach`: a height or source at most that far below the launch takes the reading
-at the launch height, if there is one.
+A row of weights says how much the air at `source_height_m` counts in the reading at `height_m`. Weights
+may be negative, and without a prior each height's are divided by their sum. The balloon is read at just
+those source heights, so space them as finely as you know them. A height is excluded if any of its
+weight lies where the balloon has no data, so trim any tails that you consider negligible. The one
+exception is `--launch-reach`: a height or source at most that far below the launch takes the reading at
+the launch height, if there is one.
 
 With `--prior`, the weights are used as given, and their sum is the height's *response*. It may be zero
 or negative, but their sizes may not add to over 100. The blurred value is the prior at that height, plus
@@ -136,11 +136,16 @@ They hold for every run that finishes. That a run doesn't crash is only tested.
   just those on the way up, and of several at one height, the last.
 - A height is compared only if the climb has readings at it, or within the gap limits on both sides
   of it, and the same goes for each height in its blend. None of those is above the burst. A value
-  between two readings is on the line between them.
+  between two readings is on the line between them. The one exception is a height within the reach
+  below a launch that has a reading, and it has that reading's time, distance and temperature.
+- An ascent's prior is the latest at or before its first row. A prior has a value just at the heights
+  that it spans, which is one of its temperatures or on the line between two neighbouring ones.
 - Such a height is compared exactly when the balloon's distance and a ground reading's time are within
-  the limits. The reading that's used is the nearest in time, or the earlier of two.
-- A blurred value is the mean of the balloon's temperatures by that height's own weights. Scaling the
-  weights in the file is only tested.
+  the limits, the prior spans a kernel's height and sources, and the response isn't below any limit.
+  The reading that's used is the nearest in time, or the earlier of two.
+- A blurred value is the mean of the balloon's temperatures by that height's own weights, or for a kernel,
+  the prior plus the sum of weight × (balloon − prior), to the nearest thousandth. Which way a tie
+  goes is only tested, and so is making a height's blend or kernel from the weights in the file.
 - At each height, the compared and the excluded add up to the number of ascents. The reason for an
   exclusion is true, but which of several true ones is given is only tested.
 - A height's bias and raw bias are the means over the pairs that were counted for it, and each
@@ -156,13 +161,17 @@ They hold for every run that finishes. That a run doesn't crash is only tested.
 
 **Verdicts.** A layer *survives* if the weights turn the balloon's readings into a rise of
 `--min-rise` between two heights of a blurred layer, and still do with all other warming flattened
-out, and from the layer's own warming alone. Proved:
+out, and from the layer's own warming alone. With a prior, the last two have to hold with an even prior
+at the temperature of the layer's base, and with one at its top's, in place of the real one. Proved:
 - A layer is only detected, displaced or missed if it survives.
+- A layer doesn't survive in a blurred one whose weights all lie above it, or all below it, whatever
+  the prior is.
 - A layer that survives is never said to vanish. It's matched with a blurred layer, or another that
   survives in the same one is. A matched layer is detected, displaced or missed, unless the
   paired readings have no such layer, and either some height was excluded or a paired scan has it.
 - A layer that's too thin doesn't show between two heights with an exclusion at or between them,
   where the balloon measured all that their weights reach. Where it didn't, that's only tested.
+  Where the prior doesn't span those weights, this holds whatever the prior might be there.
 - No two layers share a blurred one, and it goes to none but the one with the largest share.
 - A joined layer has a blurred one to itself, in which no single layer survives. Choosing which
   layers to join, and that a clear rise in ragged air is always judged, are only tested.
@@ -182,10 +191,12 @@ out, and from the layer's own warming alone. Proved:
   layer's own warming, the size of its share, and whether two layers overlap and how far apart they are.
 
 **Only tested,** besides: reading the files, distances, the spread, and the output. Pairing, layer
-finding and every verdict are compared with slow models on random input. In air that's made from known
-inversions, a layer that's missed by itself is tested to be part of a miss among others. Random
-flights are judged again with data taken away, which must not turn a judged layer into a "too thin",
-or one that was detected or displaced into a miss. They're also judged again from each scan alone.
+finding and every verdict are compared with slow models on random input, with and without a prior. In
+air that's made from known inversions, a layer that's missed by itself is tested to be part of a miss
+among others. Random flights are judged again with data taken away, which must not turn a judged layer
+into a "too thin", or one that was detected or displaced into a miss. They're also judged again from
+each scan alone, and with a shorter prior or a limit on the response. A perfect retrieval is run at full
+size, and must have no bias.
 
-**Checked as it runs:** the ranges of the input, and that a climb's heights and a height's ground
-readings are in order.
+**Checked as it runs:** the ranges of the input, and that a climb's heights, a height's ground
+readings, the priors and each one's heights are in order.
