@@ -1,14 +1,14 @@
 # Notes
 
 ## Open questions
-- **Should an instrument that only repeats its prior get credit, if the prior has the real layer?** We
-  say yes. The layer survives without the prior's help, and the ticket leaves matching as it was. Say
-  that the balloon and the prior both warm by 4 C from 200 to 300 m. A perfect instrument then reports
-  its prior, just as a blind one does, and both have the layer detected.
-- **Does the real prior count in whether exclusions may hide a layer?** We use it for the air as it was
-  measured, and even priors for the other two tests, just as in survival. Where the real prior doesn't
-  span a height's weights, that first test is taken to pass, so that rule 8 holds whatever the prior
-  is there.
+- **What should become of a layer that blurs to less than `--min-ground-rise`?** By the ticket alone, even
+  a perfect instrument misses it, against rule 5, and rule 7 says that it has to be judged. So where it
+  would be missed and none of the ascent's pairs has any bias, we call it detected. Otherwise we follow
+  the ticket, so an instrument that's out by 0.001 C at one height misses it. It may be fairer to call
+  all such layers `not_assessed`, but that would change rule 7.
+- **Should a perfect instrument be displaced because `--min-ground-rise` joins two of its layers?** We
+  say yes, as the ticket does, since rule 5 only speaks of misses. If the blurred air cools by 0.7 C
+  between two layers, a limit of 1 makes one ground layer of them, whose centre is at neither's.
 
 ## Rules that must always hold
 1. Nothing is extrapolated above a burst balloon, across a long data gap, beyond the prior, or further
@@ -28,6 +28,8 @@
 10. A layer is never missed if a scan that's paired with it, taken alone, has it.
 11. A matched layer is detected exactly when the size of its printed shift is within the tolerance.
 12. A layer is never detected, displaced or missed on a rise that only the prior makes.
+13. `--min-ground-rise` never changes a height's pair, its exclusion or the bias, or the layers that are
+    found in the balloon's record. If it equals `--min-rise`, it changes nothing.
 
 ## Other rules
 - An ascent that climbs again is refused with the time of the highest row before its fall, or the
@@ -62,13 +64,19 @@
   or with two columns of the same name.
 - A layer runs from its coldest point to its warmest, and ends when the air has cooled by
   `--min-rise`, at a gap, or at an excluded height. So nearly even air can lengthen a layer, or join two.
-- The same `--min-rise` applies to the balloon, the blurred balloon and the ground, so a layer that
-  barely survives the blurring can be missed by a hair.
+- The ground's layers go by `--min-ground-rise` in place of `--min-rise`, both to make one and to end
+  one. That goes for the paired readings, a scan taken alone, and a layer that could run on into an
+  excluded height. It's never less than `--min-rise`, so a layer that barely survives the blurring can be
+  missed by a hair.
+- If a layer would be missed though none of its ascent's pairs has any bias, the blurred layer is taken
+  as the ground's too, with no shift. Only then can a ground layer warm by less than `--min-ground-rise`.
 - A balloon layer survives if the blurred profile rises by `--min-rise` between some two heights of a
   blurred layer, and would do so with the other layers flattened to even air.
-- Only the blurred profile uses the real prior. The flattened air and a layer's own warming are each
-  blurred twice, with an even prior at the temperature of the layer's base and of its top, and the
+- Only the air as it was measured uses the real prior. The flattened air and a layer's own warming are
+  each blurred twice, with an even prior at the temperature of the layer's base and of its top, and the
   smaller rise counts. That goes for a layer's share, for joined layers, and for what exclusions may hide.
+- The real prior counts in whether exclusions may hide a layer. Where it doesn't span a height's
+  weights, the air as it was measured is taken to rise.
 - A blurred layer stands for the one surviving layer that does most to cause it. The rest are too
   thin, even if the instrument reports a layer there.
 - If no layer survives in a blurred one, the neighbours that add most to it are tried as one layer,

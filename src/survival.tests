@@ -286,7 +286,7 @@ test "a layer that the kernels damp away isn't judged, though the prior has it" 
     == [:merged]
 }
 
-// NOTES.md asks the owner about this.
+// README.md gives this as a limit.
 test "a retrieval that repeats its prior has a layer that the prior shares with the air" {
   flight = flight_through([Inversion { base: 1000, top: 1100, warming: 4000 }])
   levels = retrieval(List.filled(19, 0.5), flight, repeats_prior: true)
