@@ -9,7 +9,7 @@ import ./prior { DatedPrior, Node, Prior, Priors }
 import ./units { Degrees, Height }
 
 const limits = Limits { time: 60s, distance: 1500, gap: GapLimit { height: 100, time: 30s } }
-const criteria = Criteria { min_rise: 0.5, tolerance: 100, max_shift: 200 }
+const criteria = Criteria { min_rise: 0.5, min_ground_rise: 0.5, tolerance: 100, max_shift: 200 }
 
 // An instrument's height, before its weights are scaled or its scans are sorted.
 data Channel { height: Height, weights: List<Weight>, scans: List<Scan> }

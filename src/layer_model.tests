@@ -27,6 +27,7 @@ data World {
   tolerance: Int,
   max_shift: Int,
   retrieval: Retrieval? = none,
+  min_ground_rise: Int = min_rise,
 }
 
 // Each height's weights are scaled so that they sum to its response, which is in tenths. The prior
@@ -51,17 +52,17 @@ fn divide(sum: Int, count: Int) -> Int { known(sum.mul_div(1, count, :half_even)
 
 // The stretches with no break and no large fall, from their one coldest point to their one warmest,
 // that warm enough and aren't part of a larger one.
-fn spans(profile: Profile) -> List<Span> {
+fn spans(profile: Profile, least: Int = min_rise) -> List<Span> {
   heights = profile.keys()
   var rising = List<Span>()
   for i, base in heights {
     var values = List<Int>()
     for top in heights[i..] {
       value = at(profile, top) else break
-      if values.any(lower => lower - value >= min_rise) { break }
+      if values.any(lower => lower - value >= least) { break }
       if not values.is_empty() and value <= values[0] { break }
       if not values.is_empty()
-          and value - values[0] >= min_rise
+          and value - values[0] >= least
           and values.all(lower => lower < value) {
         rising.push(Span { base, top, rise: value - values[0] })
       }
@@ -202,10 +203,12 @@ fn share_air(a: Span, b: Span) -> Bool { max(a.base, b.base) < min(a.top, b.top)
 
 // The spans that there would be if the air with no data were very cold below this one, and very
 // warm above it.
-fn stretched(profile: Profile, around: Span) -> List<Span> {
-  spans(Map.of(profile.keys(), height => {
+fn stretched(profile: Profile, around: Span, least: Int) -> List<Span> {
+  filled = Map.of(profile.keys(), height => {
     (height, some(at(profile, height) else (height - around.base).sign() * 1_000_000))
-  }))
+  })
+
+  spans(filled, least)
 }
 
 fn World.could_be(self, span: Span, form: Span, rivals: [Span]) -> Bool {
@@ -319,7 +322,7 @@ fn World.runs_to_try(self, fine: [Span], form: Span) -> List<Span> {
 
 // Judges a layer that has this blurred form.
 fn World.judge(self, balloon: Span, form: Span, blurred: Profile, ground: Profile) -> Judged {
-  (expected, reported) = (spans(blurred), spans(ground))
+  (expected, reported) = (spans(blurred), spans(ground, @min_ground_rise))
   excluded = blurred.keys().filter(height => at(blurred, height) is none)
   for span in reported.sorted_by(each => apart(each, form)) {
     if @could_be(span, form, expected) {
@@ -329,9 +332,11 @@ fn World.judge(self, balloon: Span, form: Span, blurred: Profile, ground: Profil
     }
   }
 
-  whole = stretched(blurred, form).filter(span => expected.has(span))
+  whole = stretched(blurred, form, min_rise).filter(span => expected.has(span))
   is_cut_off = not whole.has(form)
-    or (reported + stretched(ground, form)).any(span => @could_be(span, form, whole))
+    or (reported + stretched(ground, form, @min_ground_rise)).any(
+      span => @could_be(span, form, whole)
+    )
   is_unsure = is_cut_off
     or excluded.any(
       height => form.base <= height <= form.top or (height - form.middle()).abs() <= @max_shift
@@ -342,7 +347,7 @@ fn World.judge(self, balloon: Span, form: Span, blurred: Profile, ground: Profil
       height => (height, if excluded.has(height) { none } else { at(scan, height) }),
     )
     @heights.any(height => form.base <= height <= form.top and @nearest(height)?.0 == time)
-      and spans(alone).any(span => @could_be(span, form, expected))
+      and spans(alone, @min_ground_rise).any(span => @could_be(span, form, expected))
   })
 
   Judged {
@@ -398,6 +403,7 @@ fn program(world: World) -> List<Judged> {
 
   criteria = Criteria {
     min_rise: Degrees.units(min_rise),
+    min_ground_rise: Degrees.units(world.min_ground_rise),
     tolerance: metres(world.tolerance),
     max_shift: metres(world.max_shift),
   }
@@ -494,6 +500,16 @@ fn world_with_prior(seed: u32) -> World {
   World { ..world, retrieval: Retrieval { prior, responses, min_response } }
 }
 
+// Asks more of a ground layer. The readings are round numbers, so they're often right on the limit.
+fn stricter(world: World, seed: u32) -> World {
+  var rng = random.new(seed ^ 0x3333_3333)
+  World { ..world, min_ground_rise: min_rise + 100 * rng.between(1, 15) }
+}
+
+fn world_of_each_kind(seed: u32) -> World {
+  each(random_world(seed), world_with_scans(seed, blank_chance: 0.1), world_with_prior(seed))
+}
+
 test "with a prior, every layer has the verdict that a slow model gives it" (seed: u32) {
   world = world_with_prior(seed)
   expect program(world) == model(world)
@@ -502,6 +518,23 @@ test "with a prior, every layer has the verdict that a slow model gives it" (see
 test "every layer has the verdict that a slow model gives it" (seed: u32) {
   world = each(random_world(seed), world_with_scans(seed, blank_chance: 0.1))
   expect program(world) == model(world)
+}
+
+test "and so it has if a ground layer has to warm by more" (seed: u32) {
+  world = stricter(world_of_each_kind(seed), seed)
+  expect program(world) == model(world)
+}
+
+test "that changes no layer of the balloon's, and no verdict on a layer that isn't matched" (
+  seed: u32,
+) {
+  world = world_of_each_kind(seed)
+  (before, after) = (program(world), program(stricter(world, seed)))
+  expect after.size == before.size
+  for i, judged in after {
+    expect (judged.balloon, judged.blurred) == (before[i].balloon, before[i].blurred)
+    if judged.blurred is none { expect judged == before[i] }
+  }
 }
 
 test "the random worlds have every verdict in them, and a joined layer" {
@@ -548,7 +581,8 @@ test "nor does an exclusion that ends a blurred layer just short of where a laye
 }
 
 test "losing ground readings never makes a miss of a layer that the instrument has" (seed: u32) {
-  (before, after) = before_and_after_outages(seed)
+  usual = random_world(seed)
+  (before, after) = with_outages(each(usual, stricter(usual, seed)), ~seed)
   for judged in after.filter(each => each.verdict == :missed) {
     miss = judged.blurred else panic("a miss has a blurred layer")
     for earlier in before {
@@ -560,7 +594,8 @@ test "losing ground readings never makes a miss of a layer that the instrument h
 }
 
 test "nor of one that was detected or displaced across several scans" (seed: u32) {
-  (before, after) = with_outages(world_with_scans(seed, blank_chance: 0.1), seed)
+  usual = world_with_scans(seed, blank_chance: 0.1)
+  (before, after) = with_outages(each(usual, stricter(usual, seed)), seed)
   for judged in after.filter(each => each.verdict == :missed) {
     miss = judged.blurred else panic("a miss has a blurred layer")
     for earlier in before {
@@ -576,7 +611,8 @@ test "nor does cutting a neighbour short, so that it seems nearer to the instrum
 }
 
 test "no layer is missed that the instrument has in a record of just one paired scan" (seed: u32) {
-  world = world_with_scans(seed, blank_chance: 0.0)
+  usual = world_with_scans(seed, blank_chance: 0.0)
+  world = each(usual, stricter(usual, seed))
   together = program(world)
   for time, scan in world.scans {
     alone = program(World { ..world, scans: Map.of_pairs([(time, scan)]) })

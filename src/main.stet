@@ -75,7 +75,12 @@ fn Options.limits(self) -> Limits {
 }
 
 fn Options.criteria(self) -> Criteria {
-  Criteria { min_rise: @min_rise, tolerance: @tolerance, max_shift: @max_shift }
+  Criteria {
+    min_rise: @min_rise,
+    min_ground_rise: @min_rise,
+    tolerance: @tolerance,
+    max_shift: @max_shift,
+  }
 }
 
 fn run(options: Options) -> Text {

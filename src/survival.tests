@@ -9,7 +9,7 @@ import ./units { Degrees, Height, Temperature }
 import ./verdicts { Criteria, Finding }
 
 const limits = Limits { time: 1h, distance: 100_000, gap }
-const criteria = Criteria { min_rise: 0.5, tolerance: 100, max_shift: 500 }
+const criteria = Criteria { min_rise: 0.5, min_ground_rise: 0.5, tolerance: 100, max_shift: 500 }
 
 // A stretch of air that warms by this many thousandths of a degree, between two heights in metres.
 data Inversion { base: Int, top: Int, warming: Int }

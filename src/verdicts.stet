@@ -7,10 +7,12 @@ import ./units { Degrees, Distance, Metres, extreme }
 import ./visibility { Fate, fates, may_be_obscured, shows_across_exclusion, survives }
 
 pub data Criteria {
+  // what makes a layer, and ends one, in the balloon's record and when it's blurred
   min_rise: Rise,
-  tolerance: Distance,  // a layer whose centre has moved further than this is displaced
-  max_shift: Distance,  // if its middle is beyond this it's another layer, unless the two overlap
-}
+  min_ground_rise: Rise,  // the same for the instrument's readings, which may be noisier
+  tolerance: Distance,    // a layer whose centre has moved further than this is displaced
+  max_shift: Distance,    // if its middle is beyond this it's another layer, unless the two overlap
+} where min_ground_rise >= min_rise
 
 pub table Verdict | word: Str      | reason: Str {
   detected        | "detected"     | ""
@@ -52,16 +54,18 @@ pub fn Finding.reason(self) -> Str {
 // The layers on the instrument's heights, among those that were compared.
 type Coarse { levels: [Level], outcomes: [Outcome], blurred: List<Layer>, ground: List<Layer> }
 
-fn Coarse.new(levels: [Level], outcomes: [Outcome], min_rise: Rise) -> Coarse {
+fn Coarse.new(levels: [Level], outcomes: [Outcome], criteria: Criteria) -> Coarse {
   require outcomes.size == levels.size
   proved require are_ascending(levels)
-  claim if is_ideal(outcomes) { result.ground == result.blurred }
+  claim if is_ideal(outcomes) and criteria.min_ground_rise == criteria.min_rise {
+    result.ground == result.blurred
+  }
 
   Coarse {
     levels,
     outcomes,
-    blurred: layers_in(:blurred, levels, outcomes, min_rise),
-    ground: layers_in(:ground, levels, outcomes, min_rise),
+    blurred: layers_in(:blurred, levels, outcomes, criteria.min_rise),
+    ground: layers_in(:ground, levels, outcomes, criteria.min_ground_rise),
   }
 }
 
@@ -87,12 +91,12 @@ pub fn judge_layers(
 
   claim every finding in result {
     if finding.ground is some(layer) {
-      is_shown(layer, :ground, levels, outcomes, criteria.min_rise)
+      is_shown(layer, :ground, levels, outcomes, criteria.min_ground_rise)
     }
   }
 
   // Every layer that the balloon found gets one verdict, and has earned it.
-  spec seen = Coarse(levels, outcomes, criteria.min_rise)
+  spec seen = Coarse(levels, outcomes, criteria)
   spec measured = balloon_layers(ascent, gap, criteria.min_rise)
   claim result.size >= measured.size and every i, layer in measured { result[i].balloon == layer }
   claim every finding in result { seen.supports(finding, ascent, gap, criteria) }
@@ -152,13 +156,13 @@ pub fn judge_layers(
     if finding.verdict == :near_excluded { outcomes.any(outcome => outcome is :excluded(_)) }
   }
 
-  // The instrument is never blamed for a layer in which its own readings rise.
+  // The instrument is never blamed for a layer in which its own readings rise by enough.
   claim every finding in result {
     if finding.verdict == :missed and finding.blurred is some(layer) {
       every high in 0..levels.size {
         every low in 0..high {
           if layer.base.height <= levels[low].height and levels[high].height <= layer.top.height {
-            not rises_between(low, high, :ground, levels, outcomes, criteria.min_rise)
+            not rises_between(low, high, :ground, levels, outcomes, criteria.min_ground_rise)
           }
         }
       }
@@ -168,18 +172,19 @@ pub fn judge_layers(
   // Nor for one in which the readings of a single scan rise, if that's paired with any of it.
   claim every finding in result {
     if finding.verdict == :missed and finding.blurred is some(layer) {
-      not paired_scan_rises_in(layer, levels, outcomes, criteria.min_rise)
+      not paired_scan_rises_in(layer, levels, outcomes, criteria.min_ground_rise)
     }
   }
 
-  // An instrument with no bias anywhere detects every layer that's matched with a blurred one.
-  claim if is_ideal(outcomes) {
+  // An instrument with no bias anywhere detects every layer that's matched with a blurred one, if
+  // its layers are found in the same way.
+  claim if is_ideal(outcomes) and criteria.min_ground_rise == criteria.min_rise {
     every finding in result {
       (finding.verdict == :detected) == (finding.blurred is not none)
     }
   }
 
-  coarse = Coarse(levels, outcomes, criteria.min_rise)
+  coarse = Coarse(levels, outcomes, criteria)
   fine = balloon_layers(ascent, gap, criteria.min_rise)
   found = fates(ascent, gap, levels, fine, coarse.blurred, criteria.min_rise)
   var findings =
@@ -422,7 +427,7 @@ fn Coarse.judge(
 
   claim if result.verdict == :near_excluded { @outcomes.any(outcome => outcome is :excluded(_)) }
   claim if result.verdict == :missed and fate is :becomes(layer) {
-    not paired_scan_rises_in(layer, @levels, @outcomes, criteria.min_rise)
+    not paired_scan_rises_in(layer, @levels, @outcomes, criteria.min_ground_rise)
   }
 
   claim if result.verdict == :vanished { fate == :washed_out }
@@ -514,7 +519,7 @@ fn Coarse.shows_in_one_scan(self, blurred: Layer, criteria: Criteria) -> Bool {
   proved require are_ascending(@levels) and @outcomes.size == @levels.size
   claim result == @any_paired_scan_has(blurred, criteria)
   claim if @is_compared(blurred.base.height, blurred.top.height) and not result {
-    not paired_scan_rises_in(blurred, @levels, @outcomes, criteria.min_rise)
+    not paired_scan_rises_in(blurred, @levels, @outcomes, criteria.min_ground_rise)
   }
 
   var times = List<Moment>()
@@ -544,14 +549,14 @@ fn Coarse.shows_in_one_scan(self, blurred: Layer, criteria: Criteria) -> Bool {
 // Whether the readings of this time would make the layer detected or displaced.
 fn Coarse.scan_has(self, time: Moment, blurred: Layer, criteria: Criteria) -> Bool {
   proved require are_ascending(@levels) and @outcomes.size == @levels.size
-  claim result == layers_in(:scan(time), @levels, @outcomes, criteria.min_rise)
+  claim result == layers_in(:scan(time), @levels, @outcomes, criteria.min_ground_rise)
     .any(ground => @could_be(ground, blurred, criteria))
   claim if @is_compared(blurred.base.height, blurred.top.height)
-      and scan_rises_in(blurred, time, @levels, criteria.min_rise) {
+      and scan_rises_in(blurred, time, @levels, criteria.min_ground_rise) {
     result
   }
 
-  layers_in(:scan(time), @levels, @outcomes, criteria.min_rise)
+  layers_in(:scan(time), @levels, @outcomes, criteria.min_ground_rise)
     .any(ground => @is_candidate(ground, blurred, criteria.max_shift))
 }
 
@@ -568,7 +573,7 @@ fn Coarse.may_be_cut_off(self, blurred: Layer, criteria: Criteria) -> Bool {
   possible = Coarse {
     ..self,
     blurred: @blurred.filter(layer => longest.has(layer)),
-    ground: @ground + @stretched(:ground, blurred, criteria.min_rise),
+    ground: @ground + @stretched(:ground, blurred, criteria.min_ground_rise),
   }
 
   not longest.has(blurred) or possible.counterpart(blurred, criteria.max_shift) is not none

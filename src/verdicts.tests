@@ -5,7 +5,7 @@ import ./pairing { Limits, pair_levels }
 import ./units { Height, Temperature }
 
 const limits = Limits { time: 1h, distance: 100_000, gap: GapLimit { height: 10_000, time: 1h } }
-const criteria = Criteria { min_rise: 0.5, tolerance: 100, max_shift: 300 }
+const criteria = Criteria { min_rise: 0.5, min_ground_rise: 0.5, tolerance: 100, max_shift: 300 }
 
 type Points = List<(Height, Temperature)>
 
