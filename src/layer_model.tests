@@ -350,6 +350,10 @@ fn World.judge(self, balloon: Span, form: Span, blurred: Profile, ground: Profil
       and spans(alone, @min_ground_rise).any(span => @could_be(span, form, expected))
   })
 
+  if not is_unsure and not is_in_a_scan and ground == blurred {
+    return Judged { balloon, blurred: form, ground: form, verdict: :detected, shift_mm: 0 }
+  }
+
   Judged {
     balloon,
     blurred: form,
@@ -643,14 +647,25 @@ test "the random retrievals have every verdict of one scan in them, and joined l
   expect Verdict.all.all(verdict => verdict == :mixed_scans or seen.has(verdict)) and joined >= 5
 }
 
-test "a retrieval that reports what its kernels and prior say has every layer" (seed: u32) {
-  var world = world_with_prior(seed)
-  world.scans[0] =
+// The instrument has one scan, which is just what its weights and any prior say.
+fn perfect(world: World) -> World {
+  scan =
     Map.of(world.heights, height => (height, world.blur(height, source => at(world.air, source))))
-  for judged in program(world) {
+  World { ..world, scans: Map.of_pairs([(0, scan)]) }
+}
+
+test "a retrieval that reports what its kernels and prior say has every layer" (seed: u32) {
+  for judged in program(perfect(world_with_prior(seed))) {
     expect judged.ground == judged.blurred
     expect (judged.verdict == :detected) == (judged.blurred is not none)
   }
+}
+
+test "a perfect instrument misses nothing, however much a ground layer has to warm" (seed: u32) {
+  world = stricter(perfect(each(random_world(seed), world_with_prior(seed))), seed)
+  found = program(world)
+  expect found.all(judged => judged.verdict != :missed)
+  expect found == model(world)
 }
 
 // Returns the verdicts with a whole prior, and again with a shorter one or a limit on the response.

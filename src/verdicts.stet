@@ -92,6 +92,7 @@ pub fn judge_layers(
   claim every finding in result {
     if finding.ground is some(layer) {
       is_shown(layer, :ground, levels, outcomes, criteria.min_ground_rise)
+        or (is_ideal(outcomes) and finding.blurred == layer and finding.verdict == :detected)
     }
   }
 
@@ -176,8 +177,12 @@ pub fn judge_layers(
     }
   }
 
-  // An instrument with no bias anywhere detects every layer that's matched with a blurred one, if
-  // its layers are found in the same way.
+  // An instrument with no bias anywhere misses nothing, whatever is asked of a ground layer.
+  claim if is_ideal(outcomes) {
+    every finding in result { finding.verdict != :missed }
+  }
+
+  // It detects every layer that's matched with a blurred one, if its own are found in the same way.
   claim if is_ideal(outcomes) and criteria.min_ground_rise == criteria.min_rise {
     every finding in result {
       (finding.verdict == :detected) == (finding.blurred is not none)
@@ -349,8 +354,10 @@ spec fn Coarse.supports(
         or @levels.all(level => level.height < finding.balloon.top.height)
     }
 
-  if finding.ground is some(ground) {
-    @could_be(ground, blurred, criteria)
+  if @ground.any(ground => @could_be(ground, blurred, criteria)) {
+    finding.ground is some(ground)
+      and @ground.has(ground)
+      and @could_be(ground, blurred, criteria)
       and (every other in @ground {
         if @could_be(other, blurred, criteria) {
           separation(blurred, ground) <= separation(blurred, other)
@@ -364,16 +371,22 @@ spec fn Coarse.supports(
     is_known = @is_compared(blurred.base.height, blurred.top.height)
       and @is_compared(blurred.middle() - criteria.max_shift, blurred.middle() + criteria.max_shift)
       and not @may_be_cut_off(blurred, criteria)
-    not @ground.any(ground => @could_be(ground, blurred, criteria))
-      and finding.shift is none
-      and finding.verdict
-        == if not is_known {
-          Verdict.near_excluded
-        } else if @any_paired_scan_has(blurred, criteria) {
-          Verdict.mixed_scans
-        } else {
-          Verdict.missed
-        }
+    verdict = if not is_known {
+      Verdict.near_excluded
+    } else if @any_paired_scan_has(blurred, criteria) {
+      Verdict.mixed_scans
+    } else if is_ideal(@outcomes) {
+      Verdict.detected
+    } else {
+      Verdict.missed
+    }
+
+    finding.verdict == verdict
+      and if verdict == :detected {
+        finding.ground == blurred and finding.shift == 0
+      } else {
+        finding.ground is none and finding.shift is none
+      }
   }
 }
 
@@ -425,6 +438,7 @@ fn Coarse.judge(
     result.verdict == :detected
   }
 
+  claim if is_ideal(@outcomes) { result.verdict != :missed }
   claim if result.verdict == :near_excluded { @outcomes.any(outcome => outcome is :excluded(_)) }
   claim if result.verdict == :missed and fate is :becomes(layer) {
     not paired_scan_rises_in(layer, @levels, @outcomes, criteria.min_ground_rise)
@@ -437,7 +451,10 @@ fn Coarse.judge(
 
   claim result.blurred == if fate is :becomes(layer) { some(layer) } else { none }
   claim result.balloon == balloon
-  claim if result.ground is some(layer) { @ground.has(layer) }
+  claim if result.ground is some(layer) {
+    @ground.has(layer)
+      or (is_ideal(@outcomes) and result.blurred == layer and result.verdict == :detected)
+  }
 
   :becomes(blurred) = fate else return Finding {
     balloon,
@@ -465,7 +482,17 @@ fn Coarse.judge(
     }
   }
 
+  // A perfect instrument never misses a layer, even one that blurs to less than `min_ground_rise`.
+  // Its readings are the blurred profile, so they have that very layer.
+  if verdict == :missed and not @has_bias() {
+    return Finding { balloon, blurred, ground: blurred, shift: 0, verdict: :detected }
+  }
+
   Finding { balloon, blurred, ground, shift, verdict }
+}
+
+fn Coarse.has_bias(self) -> Bool {
+  @outcomes.any(outcome => outcome is :compared(pair) and pair.bias() != 0)
 }
 
 fn Coarse.shift(self, ground: Layer, blurred: Layer) -> Metres {
