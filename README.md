@@ -32,6 +32,7 @@ That prints [example/report-with-prior.txt](example/report-with-prior.txt).
 | `--max-gap`, `--max-gap-time` | 100, 60s | largest step between balloon readings to interpolate across |
 | `--launch-reach` | 0 | how far below the launch its reading may stand in for the air, up to 30 metres |
 | `--min-rise` | 0.5 | least warming that makes a layer, in °C |
+| `--min-ground-rise` | `--min-rise` | the same for the instrument's layers, and no less than `--min-rise` |
 | `--tolerance` | 100 | how far a layer's centre may move and be detected, in metres |
 | `--max-shift` | 500 | how far its middle may move and be displaced, in metres |
 
@@ -91,6 +92,12 @@ A scan is the ground readings of one time. Each height takes its own nearest rea
 instrument's error between two scans can hide a layer. If any scan that's paired with the blurred layer
 has it when taken alone, the verdict is `not_assessed` in place of `missed`.
 
+Noise makes wiggles in a ground profile, which can be matched as layers. To keep them out, raise
+`--min-ground-rise`. It's the warming that makes a ground layer and the cooling that ends one, in the
+paired readings and in a scan taken alone. The balloon's layers and the blurred ones still go by
+`--min-rise`. If a layer would be missed though none of its ascent's pairs has any bias, it's detected,
+with the blurred layer as the ground's.
+
 A rise that only the prior makes earns neither credit nor blame. A layer has to show in the blurred
 profile, and also by itself with an even prior, both at the temperature of its base and at that of its top.
 
@@ -113,6 +120,9 @@ together, they get one more row, whose reason is `joins several thin layers`.
   kernels with long tails can lose a whole ascent to one gap, unless you trim them.
 - **A prior that has the real layer can earn a detection.** If the layer survives, an instrument that only
   repeats its prior can't be told from one that sees it.
+- **A high `--min-ground-rise` can count against a good instrument.** If it's 1, a layer that blurs to
+  0.8 C is missed by an instrument that reports it, unless that has no bias at all in the ascent. And a
+  dip of 0.7 C joins two ground layers into one, which can displace both, even with no bias.
 - **Other implausible records are used,** such as a fill value of -88.8 or 0, or a last row that's cut
   off inside its number.
 - **Some real records are refused:** a balloon that sinks over 1,000 m and recovers, two or more false

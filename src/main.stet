@@ -36,12 +36,15 @@ data Options {
   max_gap_time: Wait = 60s,         // the longest gap in the balloon's record to interpolate across
   launch_reach: Reach = 0,          // how far below the launch its reading may be used
   min_rise: Rise = 0.5,             // the least warming that makes a layer
-  tolerance: Distance = 100,        // how far a layer's centre may move and still be detected
-  max_shift: Distance = 500,        // how far its middle may move and be displaced, not missed
-  csv: TableName?,                  // print this table as CSV, in place of the report
+  // the least warming that makes a ground layer (--min-rise by default, and no less)
+  min_ground_rise: Rise?,
+  tolerance: Distance = 100,  // how far a layer's centre may move and still be detected
+  max_shift: Distance = 500,  // how far its middle may move and be displaced, not missed
+  csv: TableName?,            // print this table as CSV, in place of the report
 }
   where tolerance <= max_shift, "--tolerance is more than --max-shift",
-    min_response is none or prior is not none, "--min-response needs --prior"
+    min_response is none or prior is not none, "--min-response needs --prior",
+    (min_ground_rise else min_rise) >= min_rise, "--min-ground-rise is less than --min-rise"
 
 Options is cli.Cli {
   balloon as "BALLOON"
@@ -56,6 +59,7 @@ Options is cli.Cli {
   max_gap as "--max-gap METRES"
   launch_reach as "--launch-reach METRES"
   min_rise as "--min-rise DEGREES"
+  min_ground_rise as "--min-ground-rise DEGREES"
   tolerance as "--tolerance METRES"
   max_shift as "--max-shift METRES"
   csv as "--csv"
@@ -77,7 +81,7 @@ fn Options.limits(self) -> Limits {
 fn Options.criteria(self) -> Criteria {
   Criteria {
     min_rise: @min_rise,
-    min_ground_rise: @min_rise,
+    min_ground_rise: @min_ground_rise else @min_rise,
     tolerance: @tolerance,
     max_shift: @max_shift,
   }

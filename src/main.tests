@@ -712,3 +712,165 @@ test "damaged kernels or priors are used or refused, and never crash the program
     }
   })
 }
+
+// The air warms by 4 degrees from 200 to 400 m. One scan has only a wiggle of 0.6 there, and the
+// other also has a real layer higher up.
+const strong_layer = "10,9.5,9,11,13,12,11,10,9,8,7"
+const wiggle = "10,9.5,9,9.6,9,8.5,8,7.5,7,6.5,6"
+const wiggle_and_layer = "10,9.5,9,9.6,9,8,9.5,11,10,9,8"
+
+fn strict_verdicts(balloon: Str, scans: [Text]) -> List<Text> {
+  profile_verdicts(balloon, scans, "--min-ground-rise 1")
+}
+
+test "a ground layer has to warm by --min-ground-rise, and right on it counts" with scenarios {
+  with_tool(() => {
+    expect strict_verdicts(strong_layer, [scan_rows(0, "10,9.5,9,9.999,9,8,7.5,7,6.5,6,5.5")])
+      == ["a,missed,,200,400,4.000,200,400,4.000,,,,"]
+    expect strict_verdicts(strong_layer, [scan_rows(0, "10,9.5,9,10,9,8,7.5,7,6.5,6,5.5")])
+      == ["a,detected,,200,400,4.000,200,400,4.000,200,300,1.000,-50"]
+  })
+}
+
+test "a wiggle isn't matched in place of a real layer that's further off" with scenarios {
+  with_tool(() => {
+    expect strict_verdicts(strong_layer, [scan_rows(0, wiggle_and_layer)])
+      == ["a,displaced,,200,400,4.000,200,400,4.000,500,700,3.000,300"]
+  })
+}
+
+test "it takes as much cooling to end a ground layer" with scenarios {
+  with_tool(() => {
+    expect strict_verdicts(strong_layer, [scan_rows(0, "10,9,11,10.3,12,11,10,9,8,7,6")])
+      == ["a,detected,,200,400,4.000,200,400,4.000,100,400,3.000,-60"]
+    expect strict_verdicts(strong_layer, [scan_rows(0, "10,9,11,10,12,11,10,9,8,7,6")])
+      == ["a,detected,,200,400,4.000,200,400,4.000,300,400,2.000,50"]
+  })
+}
+
+test "a wiggle in a scan that's taken alone doesn't excuse a miss" with scenarios {
+  with_tool(() => {
+    (peak, verdict) =
+      each(("9.7", "missed,"), ("10.5", "not_assessed,paired with more than one scan"))
+    scans = [
+      scan_rows(0, "10,9.5,9,{peak},9,8.5,8,7.5,7,6.5,6"),
+      scan_rows(100, "9,8.5,8,7.5,7,6.5,6,5.5,5,4.5,4"),
+    ]
+    expect strict_verdicts(strong_layer, scans) == ["a,{verdict},200,400,4.000,200,400,4.000,,,,"]
+  })
+}
+
+// The balloon has a reading every 100 m and 20 s, from midnight on this day.
+fn strong_ascent(name: Str, days: Int) -> Text {
+  cells = strong_layer.split(',').list()
+  points = List.filled_by(cells.size, i => "{20 * i},{100 * i},{cells[i]}")
+  ascent_rows(name, days * day, points.join(" "))
+}
+
+test "a retrieval's layers go by --min-ground-rise too" with scenarios {
+  with_tool(() => {
+    write_records(
+      [strong_ascent("faint", 0), strong_ascent("clear", 1)],
+      [scan_rows(0, wiggle), scan_rows(day, "10,9.5,9,10,10.8,10,9,8,7,6.5,6")],
+      climb(0, 1000).map(at => "{at},{at},0.5").join(" "),
+    )
+    expect verdicts_with_prior("0,10 1000,5", "--min-ground-rise 1.2") == [
+      "faint,missed,,200,400,4.000,200,400,1.500,,,,",
+      "clear,detected,,200,400,4.000,200,400,1.500,200,400,1.800,-5.556",
+    ]
+  })
+}
+
+test "the report states a --min-ground-rise that's above --min-rise" with scenarios {
+  with_tool(() => {
+    write_records(
+      [strong_ascent("a", 0), strong_ascent("b", 1)],
+      [scan_rows(0, wiggle), scan_rows(day, wiggle_and_layer)],
+      climb(0, 1000).map(at => "{at},{at},1").join(" "),
+    )
+    expect run_command("{overhead} --min-ground-rise 1") == CommandResult {
+      stdout: """
+        ASCENTS
+        ascent  readings_used  launch_m  burst_m  compared  excluded
+        a                  11         0     1000        11         0
+        b                  11         0     1000        11         0
+
+        BIAS BY HEIGHT
+        Paired within 600s and 20000 m, across gaps of at most 100 m and 60s.
+        Bias is ground minus blurred balloon. Raw bias adds the detail that's unseen when blurred.
+        height_m  compared  excluded  bias_c  spread_c  unseen_c  raw_bias_c
+               0         2         0   0.000     0.000     0.000       0.000
+             100         2         0   0.000     0.000     0.000       0.000
+             200         2         0   0.000     0.000     0.000       0.000
+             300         2         0  -1.400     0.000     0.000      -1.400
+             400         2         0  -4.000     0.000     0.000      -4.000
+             500         2         0  -3.750     0.354     0.000      -3.750
+             600         2         0  -2.250     1.061     0.000      -2.250
+             700         2         0  -0.750     2.475     0.000      -0.750
+             800         2         0  -0.500     2.121     0.000      -0.500
+             900         2         0  -0.250     1.768     0.000      -0.250
+            1000         2         0   0.000     1.414     0.000       0.000
+
+        EXCLUDED HEIGHTS
+        Of 22 heights: 22 compared, 0 excluded.
+
+        LAYERS WHERE TEMPERATURE RISES WITH HEIGHT
+        A layer warms by 0.500 C or more. It's detected within 100 m, and displaced within 500 m.
+        A ground layer has to warm by 1.000 C or more.
+        Of 2 layers: 0 detected, 1 displaced, 1 missed, 0 too_thin, 0 not_assessed.
+        ascent  verdict              balloon            blurred             ground  shift_m  reason
+        a       missed     200..400 m +4.000  200..400 m +4.000
+        b       displaced  200..400 m +4.000  200..400 m +4.000  500..700 m +3.000      300
+
+        """,
+    }
+  })
+}
+
+test "--min-ground-rise is --min-rise by default, and may not be less" with scenarios {
+  with_tool(() => {
+    expect profile_verdicts(strong_layer, [scan_rows(0, wiggle)], "--min-ground-rise 0.5")
+      == ["a,detected,,200,400,4.000,200,400,4.000,200,300,0.600,-50"]
+
+    rise = each("0.2", "0.5", "1")
+    usual = run_command("{overhead} --min-rise {rise}")
+    expect usual.exit_code == 0 and not usual.stdout.contains("A ground layer")
+    expect run_command("{overhead} --min-rise {rise} --min-ground-rise {rise}") == usual
+
+    for options in ["0.999 --min-rise 1", "0.499", "0", "-1", "warm"] {
+      run = run_command("{overhead} --min-ground-rise {options}")
+      expect run.exit_code == 2 and run.stdout == ""
+      expect run.stderr.lines()[0].contains("--min-ground-rise")
+    }
+  })
+}
+
+test "--min-ground-rise changes no pair, exclusion or bias" with scenarios {
+  with_tool(() => {
+    command = "{inputs} --csv {each("heights", "bias")}"
+    expect run_command("{command} --min-ground-rise 5") == run_command(command)
+  })
+}
+
+// NOTES.md asks the owner about these two.
+test "only an instrument with no bias has a layer that's under --min-ground-rise" with scenarios {
+  with_tool(() => {
+    expect strict_verdicts(gentle_layer, [scan_rows(0, gentle_layer)])
+      == ["a,detected,,200,400,0.800,200,400,0.800,200,400,0.800,0"]
+
+    readings = each("10,9,8,8.4,8.8,8,7.001", "9,8,7,7.4,7.8,7,6", "10,9,8,7,6,5,4")
+    expect strict_verdicts(gentle_layer, [scan_rows(0, readings)])
+      == ["a,missed,,200,400,0.800,200,400,0.800,,,,"]
+  })
+}
+
+test "a dip that's under --min-ground-rise joins even a perfect instrument's layers"
+    with scenarios {
+  with_tool(() => {
+    air = "10,9,11,10.7,10.3,13,12"
+    expect strict_verdicts(air, [scan_rows(0, air)]) == [
+      "a,displaced,,100,200,2.000,100,200,2.000,100,500,4.000,175",
+      "a,displaced,,400,500,2.700,400,500,2.700,100,500,4.000,-125",
+    ]
+  })
+}

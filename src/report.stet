@@ -111,12 +111,16 @@ fn layers_section(levels: [Level], comparisons: [Comparison], criteria: Criteria
   }
 
   total = counts.values().sum()
-  introduction = """
+  var introduction = """
     LAYERS WHERE TEMPERATURE RISES WITH HEIGHT
     A layer warms by {criteria.min_rise} C or more. It's detected within {metres(criteria.tolerance)} m, and displaced within {metres(criteria.max_shift)} m.
-    Of {total.with_noun("layer", "layers")}: {counts.map((word, count) => "{count} {word}").join(", ")}.
 
     """
+  if criteria.min_ground_rise > criteria.min_rise {
+    introduction += "A ground layer has to warm by {criteria.min_ground_rise} C or more.\n"
+  }
+
+  introduction += "Of {total.with_noun("layer", "layers")}: {counts.map((word, count) => "{count} {word}").join(", ")}.\n"
   listing = Table {
     columns: ["ascent", "verdict", "balloon", "blurred", "ground", "shift_m", "reason"],
     rows,

@@ -35,3 +35,4 @@ expect_exit 2 "$PROGRAM"
 
 expect_exit 0 "$PROGRAM" --help
 expect_text out usage
+expect_text out '--min-ground-rise DEGREES'
