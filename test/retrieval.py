@@ -81,8 +81,9 @@ assert all(row["compared"] == "0" for row in table("bias", ""))
 bias = table("bias", "--launch-reach 2")
 assert [(int(row["compared"]), row["bias_c"]) for row in bias] == [(2 * DAYS, "0.000")] * len(LEVELS)
 
-for options in ("--launch-reach 2", "--launch-reach 2 --min-response 0.5"):
-    layers = table("layers", options)
+# No layer warms by 20 C, but a perfect instrument never misses one.
+for options in ("", "--min-response 0.5", "--min-ground-rise 20"):
+    layers = table("layers", f"--launch-reach 2 {options}")
     judged = [row for row in layers if row["verdict"] not in ("too_thin", "not_assessed")]
     assert [row["verdict"] for row in judged] == ["detected"] * 2 * DAYS, judged
     for row in judged:
