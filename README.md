@@ -160,13 +160,18 @@ They hold for every run that finishes. That a run doesn't crash is only tested.
   exclusion is true, but which of several true ones is given is only tested.
 - A height's bias and raw bias are the means over the pairs that were counted for it, and each
   ascent's pair at that height is among those.
+- The pairs and the exclusions don't depend on `--min-ground-rise`.
 
 **Layers.** Proved:
 - Every layer's top is above its base, and at least `--min-rise` warmer. A balloon layer runs between
   two readings and crosses no gap. A blurred or ground layer runs between two compared heights, has
   their temperatures, and crosses no excluded height.
-- Wherever the blurred or the ground profile rises by `--min-rise` with no excluded height between,
-  a layer is found. That the balloon's layers are all found, and just where a layer ends, are only tested.
+- A ground layer warms by `--min-ground-rise`, unless it's the blurred layer itself and there's no bias
+  in any of the ascent's pairs. The balloon's layers don't depend on that option. That the joined ones
+  don't is only tested.
+- Wherever the blurred profile rises by `--min-rise`, or the ground's by `--min-ground-rise`, with no
+  excluded height between, a layer is found. That the balloon's layers are all found, and just where a
+  layer ends, are only tested.
 - A layer's centre in its own profile is never outside it.
 
 **Verdicts.** A layer *survives* if the weights turn the balloon's readings into a rise of
@@ -185,28 +190,31 @@ at the temperature of the layer's base, and with one at its top's, in place of t
 - No two layers share a blurred one, and it goes to none but the one with the largest share.
 - A joined layer has a blurred one to itself, in which no single layer survives. Choosing which
   layers to join, and that a clear rise in ragged air is always judged, are only tested.
-- Detected, displaced and missed follow the table above, by the nearest ground layer that qualifies.
+- Detected, displaced and missed follow the table above, by the nearest ground layer that qualifies,
+  except that what would be a miss is detected if there's no bias in any of the ascent's pairs.
   A miss or a "too thin" has every height around it compared, and the ground readings never rise by
-  `--min-rise` inside a missed blurred layer.
+  `--min-ground-rise` inside a missed blurred layer.
 - A matched layer is detected exactly when the size of its shift is within `--tolerance`. Working out
   the two centres and the shift between them is only tested.
 - A layer is never missed if a scan that's paired with it, taken alone, has a layer that qualifies, or
-  rises by `--min-rise` inside it. Only such a scan gives the reason "paired with more than one scan".
+  rises by `--min-ground-rise` inside it. Only such a scan gives the reason "paired with more than one
+  scan".
 - No verdict is withheld for excluded heights in an ascent that has none. Beyond the heights right
   around a layer, which exclusions withhold a miss, and that no verdict is withheld needlessly,
   are only tested.
-- If there's no bias in any of an ascent's pairs, none of its layers is missed or displaced.
+- If there's no bias in any of an ascent's pairs, none of its layers is missed. Nor is any displaced,
+  unless `--min-ground-rise` is above `--min-rise`.
 - Flattening leaves the layer as it is and no warming outside it, and changes nothing if there was
   none. How much cooling it keeps beside other layers is only tested. So are the blurring of a
   layer's own warming, the size of its share, and whether two layers overlap and how far apart they are.
 
 **Only tested,** besides: reading the files, distances, the spread, and the output. Pairing, layer
-finding and every verdict are compared with slow models on random input, with and without a prior. In
-air that's made from known inversions, a layer that's missed by itself is tested to be part of a miss
-among others. Random flights are judged again with data taken away, which must not turn a judged layer
-into a "too thin", or one that was detected or displaced into a miss. They're also judged again from
-each scan alone, and with a shorter prior or a limit on the response. A perfect retrieval is run at full
-size, and must have no bias.
+finding and every verdict are compared with slow models on random input, with and without a prior, and
+the verdicts with a higher `--min-ground-rise` too. In air that's made from known inversions, a layer
+that's missed by itself is tested to be part of a miss among others. Random flights are judged again
+with data taken away, which must not turn a judged layer into a "too thin", or one that was detected or
+displaced into a miss. They're also judged again from each scan alone, and with a shorter prior or a
+limit on the response. A perfect retrieval is run at full size, and must have no bias.
 
 **Checked as it runs:** the ranges of the input, and that a climb's heights, a height's ground
 readings, the priors and each one's heights are in order.
