@@ -136,26 +136,32 @@ together, they get one more row, whose reason is `joins several thin layers`.
 [NOTES.md](NOTES.md) has the open questions and the finer rules.
 
 ## What's proved, and what's tested
-The proofs start from the rows as they were read, and end at the results before they're laid out.
-They hold for every run that finishes. That a run doesn't crash is only tested.
+The proofs start from the rows and the options as they were read, and end at the results before they're
+laid out. They hold for every run that finishes. That a run doesn't crash is only tested.
+
+Below, an ascent has *no bias* if each of its pairs has a bias of exactly 0.000. It isn't proved that a
+perfect instrument gets that, and it often doesn't: rounding can leave 0.001 C, and a change of prior
+during the ascent can leave much more. Such an instrument can then miss a layer, as
+[REVIEWS.md](REVIEWS.md) shows.
 
 **The climb and the pairs.** Proved:
-- An ascent that falls and climbs again gives no result, and no other is refused for that. The time
-  in the message is only tested.
+- An ascent that falls over 1,000 m and climbs over 1,000 m again gives no result, unless the fall is a
+  glitch in one row. No other is refused for that. The time in the message is only tested.
 - The launch is an ascent's first row, and the burst is its highest. The readings that are used are
   just those on the way up, and of several at one height, the last.
-- A height is compared only if the climb has readings at it, or within the gap limits on both sides
-  of it, and the same goes for each height in its blend. None of those is above the burst. A value
-  between two readings is on the line between them. The one exception is a height within the reach
-  below a launch that has a reading, and it has that reading's time, distance and temperature.
+- The balloon *covers* a height if it has a reading there, or one on each side with no gap between them.
+  The value is then on the line between the two. It never covers a height above the burst. Below the
+  launch, it covers only those within `--launch-reach`, which take the reading at the launch if there is one.
 - An ascent's prior is the latest at or before its first row. A prior has a value just at the heights
   that it spans, which is one of its temperatures or on the line between two neighbouring ones.
-- Such a height is compared exactly when the balloon's distance and a ground reading's time are within
-  the limits, the prior spans a kernel's height and sources, and the response isn't below any limit.
-  The reading that's used is the nearest in time, or the earlier of two.
+- A height that has weights is compared exactly when the balloon covers it and all of its sources, and
+  passes it within `--max-distance`, and within `--max-time` of a ground reading. Those two limits don't
+  apply to the sources. Any prior has to span the height and its sources, and the response has to reach
+  any `--min-response`.
+- The ground reading that's used is the nearest in time, or the earlier of two.
 - A blurred value is the mean of the balloon's temperatures by that height's own weights, or for a kernel,
   the prior plus the sum of weight × (balloon − prior), to the nearest thousandth. Which way a tie
-  goes is only tested, and so is making a height's blend or kernel from the weights in the file.
+  goes is only tested, and so is scaling and rounding the weights in the file.
 - At each height, the compared and the excluded add up to the number of ascents. The reason for an
   exclusion is true, but which of several true ones is given is only tested.
 - A height's bias and raw bias are the means over the pairs that were counted for it, and each
@@ -166,47 +172,47 @@ They hold for every run that finishes. That a run doesn't crash is only tested.
 - Every layer's top is above its base, and at least `--min-rise` warmer. A balloon layer runs between
   two readings and crosses no gap. A blurred or ground layer runs between two compared heights, has
   their temperatures, and crosses no excluded height.
-- A ground layer warms by `--min-ground-rise`, unless it's the blurred layer itself and there's no bias
-  in any of the ascent's pairs. The balloon's layers don't depend on that option. That the joined ones
-  don't is only tested.
-- Wherever the blurred profile rises by `--min-rise`, or the ground's by `--min-ground-rise`, with no
-  excluded height between, a layer is found. That the balloon's layers are all found, and just where a
-  layer ends, are only tested.
+- A ground layer warms by `--min-ground-rise`, unless it's the blurred layer itself and the ascent has no
+  bias. The balloon's layers don't depend on that option. That the blurred and the joined ones don't, and
+  so that it never makes a layer too thin, is only tested.
+- The search for layers overlooks no rise of the size that it's asked for, in the blurred profile or the
+  ground's, unless an excluded height is in the way. That the balloon's layers are all found, and just
+  where a layer ends, are only tested.
 - A layer's centre in its own profile is never outside it.
 
-**Verdicts.** A layer *survives* if the weights turn the balloon's readings into a rise of
-`--min-rise` between two heights of a blurred layer, and still do with all other warming flattened
-out, and from the layer's own warming alone. With a prior, the last two have to hold with an even prior
-at the temperature of the layer's base, and with one at its top's, in place of the real one. Proved:
+**Verdicts.** A balloon layer *survives* if the weights make a rise of `--min-rise` between two heights of
+a blurred layer, in all of three ways: from the balloon's readings, from those with all other warming
+flattened out, and from the layer's own warming alone. With a prior, the last two use an even prior in
+place of the real one, and have to hold at the temperatures of both the layer's base and its top. Proved:
 - A layer is only detected, displaced or missed if it survives.
 - A layer doesn't survive in a blurred one whose weights all lie above it, or all below it, whatever
   the prior is.
-- A layer that survives is never said to vanish. It's matched with a blurred layer, or another that
-  survives in the same one is. A matched layer is detected, displaced or missed, unless the
-  paired readings have no such layer, and either some height was excluded or a paired scan has it.
-- A layer that's too thin doesn't show between two heights with an exclusion at or between them,
-  where the balloon measured all that their weights reach. Where it didn't, that's only tested.
-  Where the prior doesn't span those weights, this holds whatever the prior might be there.
-- No two layers share a blurred one, and it goes to none but the one with the largest share.
+- A layer that survives is never said to vanish. It's given a blurred layer, or else another layer that
+  survives with it is given one.
+- No two layers are given the same blurred one, which can only go to the one that adds most to it.
 - A joined layer has a blurred one to itself, in which no single layer survives. Choosing which
   layers to join, and that a clear rise in ragged air is always judged, are only tested.
-- Detected, displaced and missed follow the table above, by the nearest ground layer that qualifies,
-  except that what would be a miss is detected if there's no bias in any of the ascent's pairs.
-  A miss or a "too thin" has every height around it compared, and the ground readings never rise by
-  `--min-ground-rise` inside a missed blurred layer.
-- A matched layer is detected exactly when the size of its shift is within `--tolerance`. Working out
-  the two centres and the shift between them is only tested.
-- A layer is never missed if a scan that's paired with it, taken alone, has a layer that qualifies, or
-  rises by `--min-ground-rise` inside it. Only such a scan gives the reason "paired with more than one
-  scan".
-- No verdict is withheld for excluded heights in an ascent that has none. Beyond the heights right
-  around a layer, which exclusions withhold a miss, and that no verdict is withheld needlessly,
-  are only tested.
-- If there's no bias in any of an ascent's pairs, none of its layers is missed. Nor is any displaced,
-  unless `--min-ground-rise` is above `--min-rise`.
+- A blurred layer's *match* is the nearest ground layer that overlaps it, or that's within `--max-shift`
+  and neither overlaps another blurred layer nor is nearer to one. Ground layers come from the paired
+  readings, so a match may be one that no single scan has.
+- With a match, a layer is detected if the size of its shift is within `--tolerance`, and otherwise it's
+  displaced. Working out the two centres and the shift between them is only tested.
+- If its blurred layer has no match, it's not assessed when exclusions could hide one, or when a scan
+  that's paired with it has one by itself. Otherwise it's missed, or detected if the ascent has no bias.
+  Only such a scan gives the reason "paired with more than one scan".
+- Neither the paired readings nor a paired scan ever rises by `--min-ground-rise` inside a missed
+  blurred layer.
+- In an ascent with no bias, no layer is missed. Nor is any displaced, unless `--min-ground-rise` is above
+  `--min-rise`.
+- A miss or a "too thin" has every height around it compared, and no verdict is withheld for excluded
+  heights in an ascent that has none. Which exclusions further off withhold a miss, and that no verdict
+  is withheld needlessly, are only tested.
+- A layer isn't called too thin if it would show at or across an excluded height, whatever a missing
+  prior might have been. Where the balloon didn't measure all that the weights reach, that's only tested.
 - Flattening leaves the layer as it is and no warming outside it, and changes nothing if there was
   none. How much cooling it keeps beside other layers is only tested. So are the blurring of a
-  layer's own warming, the size of its share, and whether two layers overlap and how far apart they are.
+  layer's own warming, how much it adds to a blurred layer, and whether two layers overlap and how far
+  apart they are.
 
 **Only tested,** besides: reading the files, distances, the spread, and the output. Pairing, layer
 finding and every verdict are compared with slow models on random input, with and without a prior, and
@@ -214,7 +220,8 @@ the verdicts with a higher `--min-ground-rise` too. In air that's made from know
 that's missed by itself is tested to be part of a miss among others. Random flights are judged again
 with data taken away, which must not turn a judged layer into a "too thin", or one that was detected or
 displaced into a miss. They're also judged again from each scan alone, and with a shorter prior or a
-limit on the response. A perfect retrieval is run at full size, and must have no bias.
+limit on the response. A perfect retrieval is run at full size, and its mean bias must be 0.000. That
+test has one prior for each ascent, and needs no value between two of the balloon's readings.
 
 **Checked as it runs:** the ranges of the input, and that a climb's heights, a height's ground
 readings, the priors and each one's heights are in order.
