@@ -173,8 +173,8 @@ during the ascent can leave much more. Such an instrument can then miss a layer,
   two readings and crosses no gap. A blurred or ground layer runs between two compared heights, has
   their temperatures, and crosses no excluded height.
 - A ground layer warms by `--min-ground-rise`, unless it's the blurred layer itself and the ascent has no
-  bias. The balloon's layers don't depend on that option. That the blurred and the joined ones don't, and
-  so that it never makes a layer too thin, is only tested.
+  bias. The balloon's layers don't depend on that option. It's only tested that the blurred and the
+  joined layers don't, and that the option never makes a layer too thin.
 - The search for layers overlooks no rise of the size that it's asked for, in the blurred profile or the
   ground's, unless an excluded height is in the way. That the balloon's layers are all found, and just
   where a layer ends, are only tested.
