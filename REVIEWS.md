@@ -87,3 +87,116 @@ README.md or NOTES.md gives these, and each happened as it says:
   blurred rise of 1 C or more was judged. With `--min-ground-rise` at 0.5, 1 and 2, blanking ground readings
   never made a judged layer too thin, or a miss of one that was detected or displaced.
 - A year of data at the default options took 5 s and 562 MB.
+
+## 2027-01-09, of 1ff61c7
+A second look, mostly at priors, missing weights and dropouts. It found three more bugs. The code hasn't
+changed since the review above, so bugs 1 and 2 are still open. Numbers carry on from there, and so do
+the site and the made-up data. Unless it says otherwise, a list of temperatures is for 0, 100, 200 m and
+so on, the balloon climbs at 5 m/s, and any scan or prior is from the time of the launch.
+
+### Bug 3: a rise that the prior makes decides a real layer's verdict
+    ascent,time,altitude_m,latitude,longitude,temperature_c
+    a,2026-01-01T00:00:00Z,0,50,8,10
+    a,2026-01-01T00:00:20Z,100,50,8,11.2
+    a,2026-01-01T00:00:40Z,200,50,8,11.1
+    a,2026-01-01T00:01:00Z,300,50,8,11
+    a,2026-01-01T00:01:20Z,400,50,8,10.9
+
+    time,height_m,temperature_c
+    2026-01-01T00:00:00Z,0,10
+    2026-01-01T00:00:00Z,100,10
+    2026-01-01T00:00:00Z,200,10
+    2026-01-01T00:00:00Z,300,10
+    2026-01-01T00:00:00Z,400,14
+
+    height_m,source_height_m,weight
+    0,0,0.5
+    100,100,0.5
+    200,200,0.5
+    300,300,0.5
+    400,400,0.5
+
+Give the second file as both the ground record and `--prior`, so that the instrument sees nothing at all.
+Run it with `--csv layers`.
+
+- **Right answer:** `missed`, as it is when both are an even 10 C, or at least no credit. The real layer is
+  at 0-100 m, where the instrument is flat. Its only rise is the prior's, at 300-400 m, where the air cools.
+  By rule 12 in NOTES.md, a layer is never detected on a rise that only the prior makes. This isn't the limit
+  in README.md, since this prior doesn't have the real layer.
+- **What it did:** `a,detected,,0,100,1.200,0,400,2.450,300,400,4.000,67.347`.
+- **It blames, too.** Keep that prior, and let the instrument read 10, 10.6, 10.55, 10.5 and 10.45 C. That
+  has the real layer in its place, with no bias in it, but it's `displaced` by -232.653 m. With an even
+  prior, it's `detected`.
+- **The two rises needn't run together.** The balloon reads 10, 14, 13, 12 and 11 C, and the prior 10, 9, 8, 7
+  and 12 C. The lowest three heights have a weight of 0.8 on themselves, 300 m has 0.2 on 0 m, and 400 m has
+  0.2 on 100 m. The layer blurs to 3 C at 0-100 m, but it's judged at 300-400 m, where it adds just 0.8 C to
+  a rise of 6 C. An instrument that repeats the prior gets `detected`. One that reads 10, 13, 12, 7 and 7 C,
+  which is exact everywhere but at 400 m, gets `missed`.
+- **How often:** take 1,000 ascents with a low layer, bell-shaped kernels, and an instrument that repeats a
+  prior whose own layer starts 200 to 500 m above the real one's top. Of the 918 layers that are missed
+  with a plain prior, 17 became `displaced`, and none `detected`.
+
+### Bug 4: a height with no weights makes a layer too thin
+The balloon reads 10, 10, 10.6 and 10.6 C, and the instrument 10, 10.2, 10.4 and 10.6 C. With these weights,
+`--csv layers` says that the layer is `detected`. Now delete their last row, and run it again.
+
+    height_m,source_height_m,weight
+    0,0,1
+    100,100,2
+    100,200,1
+    200,100,1
+    200,200,2
+    300,300,1
+
+- **Right answer:** `not_assessed`. The height of 300 m is excluded as `no_weights`, and by rule 8 an
+  excluded height never makes a layer too thin. That's the verdict if its ground reading is deleted instead.
+- **What it did:** `a,too_thin,vanishes when blurred,100,200,0.600,,,,,,,`. So a blind instrument's miss is
+  excused in the same way.
+- **How often:** it's rare. In 500 ascents with bell-shaped weights, leaving out those of the lowest two
+  heights made 1 of 113 missed layers too thin. In 9,000 random retrievals that each lost one height's weights,
+  it happened to 4 of about 1,900 judged layers. One of those had blurred to 4 C.
+
+### Bug 5, a small one: weights right on the limit of 1% can be refused
+Give one height the weights 5.05 and -4.95, with no prior.
+
+- **Right answer:** they're used, as 50.5 and -49.5 are, and 0.505 and -0.495. Their sum is exactly 1% of
+  their sizes, and NOTES.md only refuses a sum that's under that.
+- **What it did:** exit 1, with "must have a positive sum, and not nearly cancel".
+
+### For the owner to decide
+README.md's limits don't give these. Unless it says otherwise, each height has all of its weight on itself.
+
+14. **A dropout can lose a strong layer with no sign.** The air warms by 5 C from 200 to 400 m, and the
+    instrument is flat, with heights every 200 m. That's `missed`. Blank the balloon's temperatures between
+    those two heights, and the report has 0 excluded heights and 0 layers. Should it be `not_assessed`?
+15. **A wiggle is matched in place of the real layer.** The balloon reads 11, 11, 10 C, and then 13 C up to
+    1,000 m. The instrument agrees, but for 10.5 C at 0 m and 13.01 C at 1,000 m. It has the layer of 3 C in
+    its place, yet that's `displaced` by -200 m, to the wiggle of 0.5 C, whose middle is nearer.
+16. **An error of 0.001 C can displace a layer by 204 m,** at the default options. The balloon reads 10, 13,
+    12.501, 12.6, 12.7, 15 and 14 C. The instrument agrees, but for 12.5 C, which splits its layer in two.
+17. **A strong layer that the instrument resolves can be too thin.** The balloon reads 10, 15, 14.4, 18.4 and
+    17.8 C, and 200 m has equal weights on 100 and 200 m. The upper layer adds 3.7 C to the blurred profile,
+    but it's `too_thin`, even if the instrument reports both layers.
+18. **Half of a blend can come from far away.** A height of 0 m with half of its weight at 10 km is compared,
+    with a distance of 0, though the balloon was 71 km away up there and 33 minutes had passed.
+19. **An inversion that the instrument makes up isn't listed,** even one of 10 C. It only shows in the bias.
+20. **One flight can refuse the whole file** in two more ways. One is a failed sonde with no altitudes. The
+    other is a row every second across a leap second, which is called "two rows for" the next midnight.
+
+README.md gives these, which the first review didn't list. Each happened as it says:
+
+21. A layer of 2 C that's too thin by itself is `missed` when it has a neighbour.
+22. Excluding a height that cuts a single scan's layer short turns `not_assessed` into `missed`.
+23. One reading of -99 C at 18 km, or one balloon that sinks 1,100 m and recovers, refuses the whole file.
+
+### Also tried, and found right
+- 9,000 random ascents with priors, kernels, dropouts, `--launch-reach` and `--min-response`, against a
+  separate model in exact fractions. Every blurred value, prior, reason for an exclusion, bias, spread and
+  response matched, and the report's counts of layers matched the table's. An instrument with no error, or
+  a constant one, had no layer missed or displaced. Nothing panicked.
+- Those ascents again, without one height's ground readings, with a longer dropout, and with an early burst.
+  No layer that was still found whole went from judged to too thin, or from matched to missed.
+- Three steps that only survive as a joined layer, with an exclusion at either end or above it, and times
+  from the year 1 to 9999 in one ascent.
+- A year with a prior for every scan took 5 s and 699 MB, as README.md says. Going by runs of 10 ascents, a
+  year takes under a minute with 3,000 heights, noisy sondes, kernels to 20 km, or `--min-rise 0.01`.
