@@ -161,6 +161,8 @@ test "layers that only survive together are listed again, as one" with scenarios
     expect rows.count(row => row.starts_with("a,too_thin,")) == 5
     expect rows[8..] == ["a,missed,joins several thin layers,20,130,5.800,0,100,1.600,,,,"]
     expect run_command("{inputs} --min-rise 1").stdout.contains("  joins several thin layers\n")
+    expect layer_rows("--min-rise 1 --min-ground-rise 2")[8..]
+      == ["a,{hidden},20,130,5.800,0,100,1.600,,,,"]
 
     // Each height now has its own scan, and both scans warm with height.
     (first, second) = ("2026-01-15T12:00:10Z", "2026-01-15T12:00:20Z")
@@ -852,25 +854,60 @@ test "--min-ground-rise changes no pair, exclusion or bias" with scenarios {
   })
 }
 
-// NOTES.md asks the owner about these two.
-test "only an instrument with no bias has a layer that's under --min-ground-rise" with scenarios {
-  with_tool(() => {
-    expect strict_verdicts(gentle_layer, [scan_rows(0, gentle_layer)])
-      == ["a,detected,,200,400,0.800,200,400,0.800,200,400,0.800,0"]
+const hidden = "not_assessed,hidden by --min-ground-rise"
 
-    readings = each("10,9,8,8.4,8.8,8,7.001", "9,8,7,7.4,7.8,7,6", "10,9,8,7,6,5,4")
+test "a layer that blurs to less than --min-ground-rise isn't missed" with scenarios {
+  with_tool(() => {
+    readings = each(
+      gentle_layer,
+      "10.3,9.3,8.3,8.7,9.1,8.3,7.3",
+      "10,9,8,8.4,8.8,8,7.001",
+      "9,8,7,7.4,7.8,7,6",
+      "10,9,8,7,6,5,4",
+    )
     expect strict_verdicts(gentle_layer, [scan_rows(0, readings)])
-      == ["a,missed,,200,400,0.800,200,400,0.800,,,,"]
+      == ["a,{hidden},200,400,0.800,200,400,0.800,,,,"]
   })
 }
 
-test "a dip that's under --min-ground-rise joins even a perfect instrument's layers"
+test "it can still be detected, and one that's right on the limit can be missed" with scenarios {
+  with_tool(() => {
+    expect strict_verdicts(gentle_layer, [scan_rows(0, "10,9,8,8.6,9.2,8,7")])
+      == ["a,detected,,200,400,0.800,200,400,0.800,200,400,1.200,0"]
+    expect strict_verdicts("10,9,8,8.5,9,8,7", [scan_rows(0, "10,9.5,9,8.5,8,7.5,7")])
+      == ["a,missed,,200,400,1.000,200,400,1.000,,,,"]
+  })
+}
+
+test "rounding doesn't make a perfect instrument miss such a layer" with scenarios {
+  with_tool(() => {
+    write_records(
+      [ascent_rows("a", 0, "0,0,10 20,90,10.7 40,180,11.2")],
+      [scan_rows(0, "10,10.811111")],
+      "0,0,1 100,100,1 100,120,1",
+    )
+    expect run_command("{overhead} --min-ground-rise 1 --csv layers").stdout.lines()[1..]
+      == ["a,{hidden},0,180,1.200,0,100,0.812,,,,"]
+  })
+}
+
+test "layers aren't displaced because --min-ground-rise joins them in the blurred air"
     with scenarios {
   with_tool(() => {
-    air = "10,9,11,10.7,10.3,13,12"
-    expect strict_verdicts(air, [scan_rows(0, air)]) == [
+    (shallow_dip, deep_dip) = ("10,9,11,10.7,10.3,13,12", "10,9,11,10.5,10,13,12")
+    expect strict_verdicts(shallow_dip, [scan_rows(0, shallow_dip)]) == [
+      "a,{hidden},100,200,2.000,100,200,2.000,,,,",
+      "a,{hidden},400,500,2.700,400,500,2.700,,,,",
+    ]
+    expect strict_verdicts(shallow_dip, [scan_rows(0, deep_dip)]) == [
+      "a,detected,,100,200,2.000,100,200,2.000,100,200,2.000,0",
+      "a,detected,,400,500,2.700,400,500,2.700,400,500,3.000,0",
+    ]
+
+    // Here it's the instrument's own error that joins them.
+    expect strict_verdicts(deep_dip, [scan_rows(0, shallow_dip)]) == [
       "a,displaced,,100,200,2.000,100,200,2.000,100,500,4.000,175",
-      "a,displaced,,400,500,2.700,400,500,2.700,100,500,4.000,-125",
+      "a,displaced,,400,500,3.000,400,500,3.000,100,500,4.000,-125",
     ]
   })
 }
