@@ -647,10 +647,12 @@ test "the random retrievals have every verdict of one scan in them, and joined l
   expect Verdict.all.all(verdict => verdict == :mixed_scans or seen.has(verdict)) and joined >= 5
 }
 
-// The instrument has one scan, which is just what its weights and any prior say.
-fn perfect(world: World) -> World {
-  scan =
-    Map.of(world.heights, height => (height, world.blur(height, source => at(world.air, source))))
+// The instrument has one scan, which is just what its weights and any prior say, plus this error.
+fn perfect(world: World, error: Int = 0) -> World {
+  scan = Map.of(world.heights, height => {
+    (height, world.blur(height, source => at(world.air, source)).map(value => value + error))
+  })
+
   World { ..world, scans: Map.of_pairs([(0, scan)]) }
 }
 
@@ -661,10 +663,12 @@ test "a retrieval that reports what its kernels and prior say has every layer" (
   }
 }
 
-test "a perfect instrument misses nothing, however much a ground layer has to warm" (seed: u32) {
-  world = stricter(perfect(each(random_world(seed), world_with_prior(seed))), seed)
+test "an instrument with the right shape is never blamed, however much a ground layer has to warm" (
+  seed: u32,
+) {
+  world = stricter(perfect(each(random_world(seed), world_with_prior(seed)), each(0, 300)), seed)
   found = program(world)
-  expect found.all(judged => judged.verdict != :missed)
+  expect found.all(judged => judged.verdict is not :missed | :displaced)
   expect found == model(world)
 }
 

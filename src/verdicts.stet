@@ -177,9 +177,9 @@ pub fn judge_layers(
     }
   }
 
-  // An instrument with no bias anywhere misses nothing, whatever is asked of a ground layer.
+  // An instrument with no bias anywhere is never blamed, whatever is asked of a ground layer.
   claim if is_ideal(outcomes) {
-    every finding in result { finding.verdict != :missed }
+    every finding in result { finding.verdict is not :missed | :displaced }
   }
 
   // It detects every layer that's matched with a blurred one, if its own are found in the same way.
