@@ -1,14 +1,7 @@
 # Notes
 
 ## Open questions
-- **What should become of a layer that blurs to less than `--min-ground-rise`?** By the ticket alone, even
-  a perfect instrument misses it, against rule 5, and rule 7 says that it has to be judged. So where it
-  would be missed and none of the ascent's pairs has any bias, we call it detected. Otherwise we follow
-  the ticket, so an instrument that's out by 0.001 C at one height misses it. It may be fairer to call
-  all such layers `not_assessed`, but that would change rule 7.
-- **Should a perfect instrument be displaced because `--min-ground-rise` joins two of its layers?** We
-  say yes, as the ticket does, since rule 5 only speaks of misses. If the blurred air cools by 0.7 C
-  between two layers, a limit of 1 makes one ground layer of them, whose centre is at neither's.
+None.
 
 ## Rules that must always hold
 1. Nothing is extrapolated above a burst balloon, across a long data gap, beyond the prior, or further
@@ -17,11 +10,12 @@
 3. A layer that disappears under the supplied blurring is never called a miss.
 4. A height is compared only with the ground reading nearest in time, and only if the balloon was
    close enough in both time and distance.
-5. An instrument that reports just what its weights and any prior say has no bias, and misses no layer.
+5. An instrument with no bias never has a layer missed or displaced, whatever `--min-ground-rise` is.
+   One that reports just what its weights and the ascent's prior say has no bias, but for rounding.
 6. Input that's malformed or out of range is refused, with the place and the reason. It never turns
    into a number.
 7. A layer that survives the blurring is judged, unless another that it blurs into is, excluded
-   heights prevent that, or rule 10 does.
+   heights prevent that, or rule 10 or 14 does.
 8. An excluded height never makes a layer too thin, or a miss of one that the paired readings have.
 9. No result comes from an ascent that falls more than 1,000 m and climbs more than 1,000 m again.
    One row that's so far below both of its neighbours is a glitch, and doesn't count as a fall.
@@ -30,6 +24,8 @@
 12. A layer is never detected, displaced or missed on a rise that only the prior makes.
 13. `--min-ground-rise` never changes a height's pair, its exclusion or the bias, or the layers that are
     found in the balloon's record. If it equals `--min-rise`, it changes nothing.
+14. A layer is never missed or displaced unless it would be detected if the readings were the blurred
+    values.
 
 ## Other rules
 - An ascent that climbs again is refused with the time of the highest row before its fall, or the
@@ -68,8 +64,9 @@
   one. That goes for the paired readings, a scan taken alone, and a layer that could run on into an
   excluded height. It's never less than `--min-rise`, so a layer that barely survives the blurring can be
   missed by a hair.
-- If a layer would be missed though none of its ascent's pairs has any bias, the blurred layer is taken
-  as the ground's too, with no shift. Only then can a ground layer warm by less than `--min-ground-rise`.
+- Whether imagined readings would detect a layer goes by their match and its shift alone.
+- "Hidden by --min-ground-rise" only replaces a miss or a displacement. A layer that's near excluded
+  heights or paired with more than one scan keeps that reason.
 - A balloon layer survives if the blurred profile rises by `--min-rise` between some two heights of a
   blurred layer, and would do so with the other layers flattened to even air.
 - Only the air as it was measured uses the real prior. The flattened air and a layer's own warming are
@@ -93,7 +90,7 @@
   did so be able to match it.
 - Only a layer that would otherwise be missed is tried in single scans. Each is read at all of the
   ascent's compared heights, however far they are from it in time, and a missing reading ends a layer.
-  A joined layer that's withheld for this has that reason, in place of "joins several thin layers".
+- A joined layer that's not assessed has the reason for that, in place of "joins several thin layers".
 - "Too thin" needs every height compared from just below the layer to just above it. Nor may the layer
   show across an excluded height, or in a blurred layer that one cuts short. For that test alone, air
   that the balloon didn't measure is taken to be even, which can only withhold a verdict.

@@ -81,7 +81,7 @@ and `response`, and `--csv heights` in `prior_c`.
 | `displaced` | survives, and the instrument has it further off, but overlapping or within `--max-shift` |
 | `missed` | survives, and the instrument doesn't have it |
 | `too_thin` | vanishes when blurred, or can't be told apart from other layers |
-| `not_assessed` | can't be judged, because it's beyond the instrument's heights, near excluded ones, or paired with more than one scan |
+| `not_assessed` | can't be judged, because it's beyond the instrument's heights, near excluded ones, paired with more than one scan, or hidden by `--min-ground-rise` |
 
 `shift_m` is the ground layer's centre minus the blurred one's, and `--tolerance` applies to its size.
 A layer's centre is where it does its warming: the mean of the middles of its steps from one height to
@@ -95,8 +95,9 @@ has it when taken alone, the verdict is `not_assessed` in place of `missed`.
 Noise makes wiggles in a ground profile, which can be matched as layers. To keep them out, raise
 `--min-ground-rise`. It's the warming that makes a ground layer and the cooling that ends one, in the
 paired readings and in a scan taken alone. The balloon's layers and the blurred ones still go by
-`--min-rise`. If a layer would be missed though none of its ascent's pairs has any bias, it's detected,
-with the blurred layer as the ground's.
+`--min-rise`. So a layer may be one that wouldn't be detected even if the readings were the blurred values.
+It's then `not_assessed` in place of `missed` or `displaced`, as `hidden by --min-ground-rise`, and its row
+has no ground layer or shift.
 
 A rise that only the prior makes earns neither credit nor blame. A layer has to show in the blurred
 profile, and also by itself with an even prior, both at the temperature of its base and at that of its top.
@@ -120,9 +121,14 @@ together, they get one more row, whose reason is `joins several thin layers`.
   kernels with long tails can lose a whole ascent to one gap, unless you trim them.
 - **A prior that has the real layer can earn a detection.** If the layer survives, an instrument that only
   repeats its prior can't be told from one that sees it.
-- **A high `--min-ground-rise` can count against a good instrument.** If it's 1, a layer that blurs to
-  0.8 C is missed by an instrument that reports it, unless that has no bias at all in the ascent. And a
-  dip of 0.7 C joins two ground layers into one, which can displace both, even with no bias.
+- **A high `--min-ground-rise` excuses a blind instrument too.** If it's 1, a layer that blurs to 0.8 C can
+  be detected by an instrument that overstates it, but never missed. The same goes for two layers with a dip
+  of 0.7 C between them, unless an excluded height parts them. So the counts lean towards detections.
+- **Rounding can tip a layer that's right on a limit.** Temperatures are kept to 0.001 C. A layer that blurs
+  to just `--min-rise` or `--min-ground-rise` is missed by an instrument that has 0.001 C less, even a
+  perfect one. A dip or a shift that's right on its limit can go either way too.
+- **A prior that changes during an ascent can bias and blame a perfect retrieval.** Every scan is compared
+  with the prior of the launch, and not with its own.
 - **Other implausible records are used,** such as a fill value of -88.8 or 0, or a last row that's cut
   off inside its number.
 - **Some real records are refused:** a balloon that sinks over 1,000 m and recovers, two or more false
@@ -141,8 +147,7 @@ laid out. They hold for every run that finishes. That a run doesn't crash is onl
 
 Below, an ascent has *no bias* if each of its pairs has a bias of exactly 0.000. It isn't proved that a
 perfect instrument gets that, and it often doesn't: rounding can leave 0.001 C, and a change of prior
-during the ascent can leave much more. Such an instrument can then miss a layer, as
-[REVIEWS.md](REVIEWS.md) shows.
+during the ascent can leave much more. The limits above say what that can do to a verdict.
 
 **The climb and the pairs.** Proved:
 - An ascent that falls over 1,000 m and climbs over 1,000 m again gives no result, unless the fall is a
@@ -172,9 +177,8 @@ during the ascent can leave much more. Such an instrument can then miss a layer,
 - Every layer's top is above its base, and at least `--min-rise` warmer. A balloon layer runs between
   two readings and crosses no gap. A blurred or ground layer runs between two compared heights, has
   their temperatures, and crosses no excluded height.
-- A ground layer warms by `--min-ground-rise`, unless it's the blurred layer itself and the ascent has no
-  bias. The balloon's layers don't depend on that option. It's only tested that the blurred and the
-  joined layers don't, and that the option never makes a layer too thin.
+- A ground layer warms by `--min-ground-rise`. The balloon's layers don't depend on that option. It's only
+  tested that the blurred and the joined layers don't, and that the option never makes a layer too thin.
 - The search for layers overlooks no rise of the size that it's asked for, in the blurred profile or the
   ground's, unless an excluded height is in the way. That the balloon's layers are all found, and just
   where a layer ends, are only tested.
@@ -198,12 +202,14 @@ place of the real one, and have to hold at the temperatures of both the layer's 
 - With a match, a layer is detected if the size of its shift is within `--tolerance`, and otherwise it's
   displaced. Working out the two centres and the shift between them is only tested.
 - If its blurred layer has no match, it's not assessed when exclusions could hide one, or when a scan
-  that's paired with it has one by itself. Otherwise it's missed, or detected if the ascent has no bias.
+  that's paired with it has one by itself. Otherwise it's missed.
   Only such a scan gives the reason "paired with more than one scan".
+- A miss or a displacement becomes "hidden by --min-ground-rise" exactly when the blurred values, taken as
+  the readings, have no match within `--tolerance`. That never happens unless the option is above `--min-rise`.
 - Neither the paired readings nor a paired scan ever rises by `--min-ground-rise` inside a missed
   blurred layer.
-- In an ascent with no bias, no layer is missed. Nor is any displaced, unless `--min-ground-rise` is above
-  `--min-rise`.
+- In an ascent with no bias, no layer is missed or displaced, whatever `--min-ground-rise` is. For a constant
+  bias, that's only tested.
 - A miss or a "too thin" has every height around it compared, and no verdict is withheld for excluded
   heights in an ascent that has none. Which exclusions further off withhold a miss, and that no verdict
   is withheld needlessly, are only tested.

@@ -224,19 +224,25 @@ fn World.nearest(self, height: Int) -> (Int, Int)? {
     .min_by(((time, _)) => (5 * time - height).abs())
 }
 
-fn model(world: World) -> List<Judged> {
+// Returns the blurred profile and the ground's, at the heights that are compared.
+fn World.profiles(self) -> (Profile, Profile) {
   var blurred = Profile(), ground = Profile()
-  for height in world.heights {
-    reading = world.nearest(height)?.1
-    value = world.blur(height, source => at(world.air, source))
+  for height in @heights {
+    reading = @nearest(height)?.1
+    value = @blur(height, source => at(@air, source))
     is_compared = value is not none
       and reading is not none
-      and at(world.air, height) is not none
-      and not world.is_weak(height)
+      and at(@air, height) is not none
+      and not @is_weak(height)
     blurred[height] = if is_compared { value } else { none }
     ground[height] = if is_compared { reading } else { none }
   }
 
+  (blurred, ground)
+}
+
+fn model(world: World) -> List<Judged> {
+  (blurred, ground) = world.profiles()
   (fine, expected) = (spans(world.air), spans(blurred))
   excluded = blurred.keys().filter(height => at(blurred, height) is none)
   effects = fine.map(layer => {
@@ -320,18 +326,42 @@ fn World.runs_to_try(self, fine: [Span], form: Span) -> List<Span> {
   })
 }
 
+// Returns the span that stands for this form in these readings, and its shift in millimetres.
+fn World.matched(self, form: Span, blurred: Profile, readings: Profile) -> (Span, Int)? {
+  span = try spans(readings, @min_ground_rise)
+    .sorted_by(each => apart(each, form))
+    .first_where(each => @could_be(each, form, spans(blurred)))
+  (span, span.centre(readings) - form.centre(blurred))
+}
+
+fn World.detects(self, form: Span, blurred: Profile, readings: Profile) -> Bool {
+  @matched(form, blurred, readings) is some((_, shift_mm)) and shift_mm.abs() <= 1000 * @tolerance
+}
+
 // Judges a layer that has this blurred form.
 fn World.judge(self, balloon: Span, form: Span, blurred: Profile, ground: Profile) -> Judged {
-  (expected, reported) = (spans(blurred), spans(ground, @min_ground_rise))
-  excluded = blurred.keys().filter(height => at(blurred, height) is none)
-  for span in reported.sorted_by(each => apart(each, form)) {
-    if @could_be(span, form, expected) {
-      shift_mm = span.centre(ground) - form.centre(blurred)
-      verdict: Verdict = if shift_mm.abs() <= 1000 * @tolerance { :detected } else { :displaced }
-      return Judged { balloon, blurred: form, ground: span, verdict, shift_mm }
-    }
+  judged = @judge_by_readings(balloon, form, blurred, ground)
+  if judged.verdict is :missed | :displaced and not @detects(form, blurred, blurred) {
+    return Judged { balloon, blurred: form, ground: none, verdict: :hidden }
   }
 
+  judged
+}
+
+fn World.judge_by_readings(
+  self,
+  balloon: Span,
+  form: Span,
+  blurred: Profile,
+  ground: Profile,
+) -> Judged {
+  if @matched(form, blurred, ground) is some((span, shift_mm)) {
+    verdict: Verdict = if @detects(form, blurred, ground) { :detected } else { :displaced }
+    return Judged { balloon, blurred: form, ground: span, verdict, shift_mm }
+  }
+
+  (expected, reported) = (spans(blurred), spans(ground, @min_ground_rise))
+  excluded = blurred.keys().filter(height => at(blurred, height) is none)
   whole = stretched(blurred, form, min_rise).filter(span => expected.has(span))
   is_cut_off = not whole.has(form)
     or (reported + stretched(ground, form, @min_ground_rise)).any(
@@ -349,10 +379,6 @@ fn World.judge(self, balloon: Span, form: Span, blurred: Profile, ground: Profil
     @heights.any(height => form.base <= height <= form.top and @nearest(height)?.0 == time)
       and spans(alone, @min_ground_rise).any(span => @could_be(span, form, expected))
   })
-
-  if not is_unsure and not is_in_a_scan and ground == blurred {
-    return Judged { balloon, blurred: form, ground: form, verdict: :detected, shift_mm: 0 }
-  }
 
   Judged {
     balloon,
@@ -544,7 +570,12 @@ test "that changes no layer of the balloon's, and no verdict on a layer that isn
 test "the random worlds have every verdict in them, and a joined layer" {
   var seen = Set<Verdict>(), has_joined = false
   for seed in 0..60 {
-    for world in [random_world(u32(seed)), world_with_scans(u32(seed), blank_chance: 0.1)] {
+    usual = random_world(u32(seed))
+    for world in [
+      usual,
+      world_with_scans(u32(seed), blank_chance: 0.1),
+      stricter(usual, u32(seed)),
+    ] {
       found = program(world)
       expect found == model(world)
       seen.extend(found.map(judged => judged.verdict))
@@ -553,6 +584,18 @@ test "the random worlds have every verdict in them, and a joined layer" {
   }
 
   expect Verdict.all.all(verdict => seen.has(verdict)) and has_joined
+}
+
+// The verdict that this layer has unless it's withheld as unfair, when its row shows no match.
+fn World.verdict_by_readings(self, judged: Judged) -> Verdict {
+  if judged.verdict != :hidden { return judged.verdict }
+  form = judged.blurred else panic("a withheld layer has a blurred one")
+  (blurred, ground) = @profiles()
+  @judge_by_readings(judged.balloon, form, blurred, ground).verdict
+}
+
+fn World.has_match(self, judged: Judged) -> Bool {
+  @verdict_by_readings(judged) is :detected | :displaced
 }
 
 // Returns the program's verdicts in a random world, and again after it loses some ground readings.
@@ -586,24 +629,38 @@ test "nor does an exclusion that ends a blurred layer just short of where a laye
 
 test "losing ground readings never makes a miss of a layer that the instrument has" (seed: u32) {
   usual = random_world(seed)
-  (before, after) = with_outages(each(usual, stricter(usual, seed)), ~seed)
+  world = each(usual, stricter(usual, seed))
+  (before, after) = with_outages(world, ~seed)
   for judged in after.filter(each => each.verdict == :missed) {
     miss = judged.blurred else panic("a miss has a blurred layer")
     for earlier in before {
       if earlier.blurred is some(span) and share_air(span, miss) {
-        expect earlier.verdict == :missed
+        expect world.verdict_by_readings(earlier) == :missed
       }
     }
   }
 }
 
+// README.md gives this as a limit.
+test "but it can part blurred layers that were hidden together, and so uncover a miss" {
+  seed: u32 = 867_164_985
+  world = stricter(random_world(seed), seed)
+  (before, after) = with_outages(world, ~seed)
+  expect before[0].blurred == Span { base: 120, top: 300, rise: 2900 }
+  expect (before[0].verdict, after[0].verdict) == (:hidden, :missed)
+  expect not world.has_match(before[0])
+}
+
 test "nor of one that was detected or displaced across several scans" (seed: u32) {
   usual = world_with_scans(seed, blank_chance: 0.1)
-  (before, after) = with_outages(each(usual, stricter(usual, seed)), seed)
+  world = each(usual, stricter(usual, seed))
+  (before, after) = with_outages(world, seed)
   for judged in after.filter(each => each.verdict == :missed) {
     miss = judged.blurred else panic("a miss has a blurred layer")
     for earlier in before {
-      if earlier.blurred is some(span) and share_air(span, miss) { expect earlier.ground is none }
+      if earlier.blurred is some(span) and share_air(span, miss) {
+        expect not world.has_match(earlier)
+      }
     }
   }
 }
@@ -619,14 +676,15 @@ test "no layer is missed that the instrument has in a record of just one paired 
   world = each(usual, stricter(usual, seed))
   together = program(world)
   for time, scan in world.scans {
-    alone = program(World { ..world, scans: Map.of_pairs([(time, scan)]) })
+    single = World { ..world, scans: Map.of_pairs([(time, scan)]) }
+    alone = program(single)
     for i, judged in together {
       if judged.verdict == :missed and judged.blurred is some(span) {
         is_paired = world.heights.any(height => {
           span.base <= height <= span.top and world.nearest(height)?.0 == time
         })
 
-        expect not is_paired or alone[i].ground is none
+        expect not is_paired or not single.has_match(alone[i])
       }
     }
   }
@@ -644,7 +702,8 @@ test "the random retrievals have every verdict of one scan in them, and joined l
     }
   }
 
-  expect Verdict.all.all(verdict => verdict == :mixed_scans or seen.has(verdict)) and joined >= 5
+  expect Verdict.all.all(verdict => verdict is :mixed_scans | :hidden or seen.has(verdict))
+    and joined >= 5
 }
 
 // The instrument has one scan, which is just what its weights and any prior say, plus this error.

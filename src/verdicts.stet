@@ -23,6 +23,7 @@ pub table Verdict | word: Str      | reason: Str {
   out_of_range    | "not_assessed" | "beyond the instrument's heights"
   near_excluded   | "not_assessed" | "nearby heights were excluded"
   mixed_scans     | "not_assessed" | "paired with more than one scan"
+  hidden          | "not_assessed" | "hidden by --min-ground-rise"
 }
 
 // What's claimed of a verdict below is true of the word that's printed for it.
@@ -51,22 +52,21 @@ pub fn Finding.reason(self) -> Str {
   }
 }
 
-// The layers on the instrument's heights, among those that were compared.
-type Coarse { levels: [Level], outcomes: [Outcome], blurred: List<Layer>, ground: List<Layer> }
+// The instrument's heights, and the blurred layers among those that were compared.
+type Coarse { levels: [Level], outcomes: [Outcome], blurred: List<Layer> }
 
 fn Coarse.new(levels: [Level], outcomes: [Outcome], criteria: Criteria) -> Coarse {
   require outcomes.size == levels.size
   proved require are_ascending(levels)
-  claim if is_ideal(outcomes) and criteria.min_ground_rise == criteria.min_rise {
-    result.ground == result.blurred
-  }
 
-  Coarse {
-    levels,
-    outcomes,
-    blurred: layers_in(:blurred, levels, outcomes, criteria.min_rise),
-    ground: layers_in(:ground, levels, outcomes, criteria.min_ground_rise),
-  }
+  Coarse { levels, outcomes, blurred: layers_in(:blurred, levels, outcomes, criteria.min_rise) }
+}
+
+// The instrument's layer that stands for a blurred one, and how far its centre is above that one's.
+data Match { layer: Layer, shift: Metres }
+
+fn Match.verdict(self, criteria: Criteria) -> Verdict {
+  if @shift.abs() <= criteria.tolerance { :detected } else { :displaced }
 }
 
 // Returns a finding for each of the balloon's layers, from the lowest up, and then for any that are
@@ -92,7 +92,6 @@ pub fn judge_layers(
   claim every finding in result {
     if finding.ground is some(layer) {
       is_shown(layer, :ground, levels, outcomes, criteria.min_ground_rise)
-        or (is_ideal(outcomes) and finding.blurred == layer and finding.verdict == :detected)
     }
   }
 
@@ -182,7 +181,12 @@ pub fn judge_layers(
     every finding in result { finding.verdict is not :missed | :displaced }
   }
 
-  // It detects every layer that's matched with a blurred one, if its own are found in the same way.
+  // A layer is only hidden if more is asked of a ground layer than of a blurred one.
+  claim every finding in result {
+    if finding.verdict == :hidden { criteria.min_ground_rise > criteria.min_rise }
+  }
+
+  // With no bias, every layer that has a blurred one is detected, unless more is asked.
   claim if is_ideal(outcomes) and criteria.min_ground_rise == criteria.min_rise {
     every finding in result {
       (finding.verdict == :detected) == (finding.blurred is not none)
@@ -346,7 +350,7 @@ spec fn Coarse.supports(
 ) -> Bool {
   blurred = finding.blurred
     else return finding.ground is none and finding.shift is none and match finding.verdict {
-      :detected | :displaced | :missed | :mixed_scans => false
+      :detected | :displaced | :missed | :mixed_scans | :hidden => false
       :vanished | :merged => @is_compared_across(finding.balloon)
       :near_excluded => not @is_compared_across(finding.balloon)
         or may_be_obscured(finding.balloon, @levels, @outcomes, ascent, gap, criteria.min_rise)
@@ -354,39 +358,26 @@ spec fn Coarse.supports(
         or @levels.all(level => level.height < finding.balloon.top.height)
     }
 
-  if @ground.any(ground => @could_be(ground, blurred, criteria)) {
-    finding.ground is some(ground)
-      and @ground.has(ground)
-      and @could_be(ground, blurred, criteria)
-      and (every other in @ground {
-        if @could_be(other, blurred, criteria) {
-          separation(blurred, ground) <= separation(blurred, other)
-        }
-      })
-      and finding.shift is some(shift)
-      and shift == @shift(ground, blurred)
-      and finding.verdict
-        == if shift.abs() <= criteria.tolerance { Verdict.detected } else { Verdict.displaced }
+  found = @match_in(:ground, blurred, criteria)
+  is_known = @is_compared(blurred.base.height, blurred.top.height)
+    and @is_compared(blurred.middle() - criteria.max_shift, blurred.middle() + criteria.max_shift)
+  verdict = if found is some(real) {
+    if real.shift.abs() <= criteria.tolerance { Verdict.detected } else { Verdict.displaced }
+  } else if not is_known or @may_be_cut_off(blurred, criteria) {
+    Verdict.near_excluded
+  } else if @any_paired_scan_has(blurred, criteria) {
+    Verdict.mixed_scans
   } else {
-    is_known = @is_compared(blurred.base.height, blurred.top.height)
-      and @is_compared(blurred.middle() - criteria.max_shift, blurred.middle() + criteria.max_shift)
-      and not @may_be_cut_off(blurred, criteria)
-    verdict = if not is_known {
-      Verdict.near_excluded
-    } else if @any_paired_scan_has(blurred, criteria) {
-      Verdict.mixed_scans
-    } else if is_ideal(@outcomes) {
-      Verdict.detected
-    } else {
-      Verdict.missed
-    }
+    Verdict.missed
+  }
 
-    finding.verdict == verdict
-      and if verdict == :detected {
-        finding.ground == blurred and finding.shift == 0
-      } else {
-        finding.ground is none and finding.shift is none
-      }
+  is_hidden = verdict is :displaced | :missed
+    and not (@match_in(:blurred, blurred, criteria) is some(best)
+      and best.shift.abs() <= criteria.tolerance)
+  if is_hidden {
+    finding.verdict == :hidden and finding.ground is none and finding.shift is none
+  } else {
+    finding.verdict == verdict and finding.ground == found?.layer and finding.shift == found?.shift
   }
 }
 
@@ -431,14 +422,12 @@ fn Coarse.judge(
 ) -> Finding {
   proved require are_ascending(@levels) and @outcomes.size == @levels.size
   claim @supports(result, ascent, gap, criteria)
+  claim if is_ideal(@outcomes) { result.verdict is not :missed | :displaced }
   claim if fate is :becomes(layer)
-      and @ground.has(layer)
-      and are_apart(@ground)
-      and is_ideal(@outcomes) {
-    result.verdict == :detected
+      and layers_in(:blurred, @levels, @outcomes, criteria.min_ground_rise).has(layer) {
+    result.verdict != :hidden and if is_ideal(@outcomes) { result.verdict == :detected }
   }
 
-  claim if is_ideal(@outcomes) { result.verdict != :missed }
   claim if result.verdict == :near_excluded { @outcomes.any(outcome => outcome is :excluded(_)) }
   claim if result.verdict == :missed and fate is :becomes(layer) {
     not paired_scan_rises_in(layer, @levels, @outcomes, criteria.min_ground_rise)
@@ -452,8 +441,7 @@ fn Coarse.judge(
   claim result.blurred == if fate is :becomes(layer) { some(layer) } else { none }
   claim result.balloon == balloon
   claim if result.ground is some(layer) {
-    @ground.has(layer)
-      or (is_ideal(@outcomes) and result.blurred == layer and result.verdict == :detected)
+    is_shown(layer, :ground, @levels, @outcomes, criteria.min_ground_rise)
   }
 
   :becomes(blurred) = fate else return Finding {
@@ -464,43 +452,31 @@ fn Coarse.judge(
     verdict: @why_unseen(balloon, fate, ascent, gap, criteria.min_rise),
   }
 
-  ground = @counterpart(blurred, criteria.max_shift)
-  shift = ground.map(found => @shift(found, blurred))
-  verdict: Verdict = if shift is some(moved) {
-    if moved.abs() <= criteria.tolerance { :detected } else { :displaced }
-  } else {
-    // The instrument may have put the layer at heights that we couldn't compare.
-    low = min(blurred.base.height, blurred.middle() - criteria.max_shift)
-    high = max(blurred.top.height, blurred.middle() + criteria.max_shift)
-    is_unsure = @has_exclusion(low, high) or @may_be_cut_off(blurred, criteria)
-    if is_unsure {
-      :near_excluded
-    } else if @shows_in_one_scan(blurred, criteria) {
-      :mixed_scans
-    } else {
-      :missed
-    }
+  found = @match_in(:ground, blurred, criteria)
+  verdict = found?.verdict(criteria) else @why_unmatched(blurred, criteria)
+  if @is_hidden(verdict, blurred, criteria) {
+    return Finding { balloon, blurred, ground: none, shift: none, verdict: :hidden }
   }
 
-  // A perfect instrument never misses a layer, even one that blurs to less than `min_ground_rise`.
-  // Its readings are the blurred profile, so they have that very layer.
-  if verdict == :missed and not @has_bias() {
-    return Finding { balloon, blurred, ground: blurred, shift: 0, verdict: :detected }
-  }
-
-  Finding { balloon, blurred, ground, shift, verdict }
+  Finding { balloon, blurred, ground: found?.layer, shift: found?.shift, verdict }
 }
 
-fn Coarse.has_bias(self) -> Bool {
-  @outcomes.any(outcome => outcome is :compared(pair) and pair.bias() != 0)
+fn Coarse.why_unmatched(self, blurred: Layer, criteria: Criteria) -> Verdict {
+  proved require are_ascending(@levels) and @outcomes.size == @levels.size
+
+  // The instrument may have put the layer at heights that we couldn't compare.
+  low = min(blurred.base.height, blurred.middle() - criteria.max_shift)
+  high = max(blurred.top.height, blurred.middle() + criteria.max_shift)
+  if @has_exclusion(low, high) or @may_be_cut_off(blurred, criteria) { return :near_excluded }
+  if @shows_in_one_scan(blurred, criteria) { :mixed_scans } else { :missed }
 }
 
-fn Coarse.shift(self, ground: Layer, blurred: Layer) -> Metres {
-  claim if is_ideal(@outcomes) and ground == blurred { result == 0 }
+// Whether this verdict blames the instrument for a layer that even a perfect one wouldn't detect.
+fn Coarse.is_hidden(self, verdict: Verdict, blurred: Layer, criteria: Criteria) -> Bool {
+  proved require are_ascending(@levels) and @outcomes.size == @levels.size
 
-  reported = profile(:ground, @levels, @outcomes)
-  expected = profile(:blurred, @levels, @outcomes)
-  ground.centre(reported) - blurred.centre(expected)
+  verdict is :displaced | :missed
+    and @match_in(:blurred, blurred, criteria)?.verdict(criteria) != Verdict.detected
 }
 
 // A layer is only too thin if the blurred profile is known from below it to above it, and wherever
@@ -526,12 +502,36 @@ fn Coarse.why_unseen(
   }
 }
 
-// Returns the instrument's nearest layer that could be this blurred one.
-fn Coarse.counterpart(self, blurred: Layer, max_shift: Metres) -> Layer? {
-  claim if are_apart(@ground) and @ground.has(blurred) { result == blurred }
+// Returns the match that this blurred layer gets if the instrument's readings are this view.
+fn Coarse.match_in(self, view: View, blurred: Layer, criteria: Criteria) -> Match? {
+  proved require are_ascending(@levels) and @outcomes.size == @levels.size
+  spec reported = layers_in(view, @levels, @outcomes, criteria.min_ground_rise)
+  claim (result is not none) == reported.any(layer => @could_be(layer, blurred, criteria))
+  claim if result is some(found) {
+    reported.has(found.layer)
+      and @could_be(found.layer, blurred, criteria)
+      and found.shift == @shift(view, found.layer, blurred)
+      and every other in reported {
+        if @could_be(other, blurred, criteria) {
+          separation(blurred, found.layer) <= separation(blurred, other)
+        }
+      }
+  }
 
-  candidates = @ground.filter(ground => @is_candidate(ground, blurred, max_shift))
-  candidates.min_by(ground => separation(blurred, ground))
+  claim if view == :blurred and reported.has(blurred) {
+    result == Match { layer: blurred, shift: 0 }
+  }
+
+  layer = try layers_in(view, @levels, @outcomes, criteria.min_ground_rise)
+    .filter(ground => @is_candidate(ground, blurred, criteria.max_shift))
+    .min_by(ground => separation(blurred, ground))
+  Match { layer, shift: @shift(view, layer, blurred) }
+}
+
+fn Coarse.shift(self, view: View, ground: Layer, blurred: Layer) -> Metres {
+  reported = profile(view, @levels, @outcomes)
+  expected = profile(:blurred, @levels, @outcomes)
+  ground.centre(reported) - blurred.centre(expected)
 }
 
 fn Coarse.is_candidate(self, ground: Layer, blurred: Layer, max_shift: Metres) -> Bool {
@@ -591,19 +591,17 @@ fn Coarse.scan_has(self, time: Moment, blurred: Layer, criteria: Criteria) -> Bo
 // could be its counterpart. Another blurred layer that's cut short may really be further from a
 // ground layer than it seems, so it has no claim on one here.
 fn Coarse.may_be_cut_off(self, blurred: Layer, criteria: Criteria) -> Bool {
-  proved require are_ascending(@levels)
+  proved require are_ascending(@levels) and @outcomes.size == @levels.size
   claim if result { @outcomes.any(outcome => outcome is :excluded(_)) }
 
   if not @outcomes.any(outcome => outcome is :excluded(_)) { return false }
 
   longest = @stretched(:blurred, blurred, criteria.min_rise)
-  possible = Coarse {
-    ..self,
-    blurred: @blurred.filter(layer => longest.has(layer)),
-    ground: @ground + @stretched(:ground, blurred, criteria.min_ground_rise),
-  }
-
-  not longest.has(blurred) or possible.counterpart(blurred, criteria.max_shift) is not none
+  rivals = Coarse { ..self, blurred: @blurred.filter(layer => longest.has(layer)) }
+  possible = layers_in(:ground, @levels, @outcomes, criteria.min_ground_rise)
+    + @stretched(:ground, blurred, criteria.min_ground_rise)
+  not longest.has(blurred)
+    or possible.any(ground => rivals.is_candidate(ground, blurred, criteria.max_shift))
 }
 
 // Returns the layers that there would be if every excluded height below this layer were colder than

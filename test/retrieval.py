@@ -81,10 +81,17 @@ assert all(row["compared"] == "0" for row in table("bias", ""))
 bias = table("bias", "--launch-reach 2")
 assert [(int(row["compared"]), row["bias_c"]) for row in bias] == [(2 * DAYS, "0.000")] * len(LEVELS)
 
-# No layer warms by 20 C, but a perfect instrument never misses one.
-for options in ("", "--min-response 0.5", "--min-ground-rise 20"):
+for options in ("", "--min-response 0.5"):
     layers = table("layers", f"--launch-reach 2 {options}")
     judged = [row for row in layers if row["verdict"] not in ("too_thin", "not_assessed")]
     assert [row["verdict"] for row in judged] == ["detected"] * 2 * DAYS, judged
     for row in judged:
         assert 300 < float(row["balloon_base_m"]) < float(row["balloon_top_m"]) < 1000, row
+
+# No layer warms by 20 C, so those same layers are all hidden, and none is judged.
+strict = table("layers", "--launch-reach 2 --min-ground-rise 20")
+hidden = [row for row in strict if row["reason"] == "hidden by --min-ground-rise"]
+assert all(row["verdict"] in ("too_thin", "not_assessed") for row in strict)
+assert len(hidden) == 2 * DAYS, hidden
+for row in hidden:
+    assert 300 < float(row["balloon_base_m"]) < float(row["balloon_top_m"]) < 1000, row
