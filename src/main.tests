@@ -330,12 +330,12 @@ fn scan_rows(seconds: Int, temperatures: Str) -> Text {
   List.filled_by(cells.size, i => "{after_midnight(seconds)},{100 * i},{cells[i]}").join("\n")
 }
 
-// The balloon has a reading every 100 m and 20 s from midnight, and the weights don't blur.
-fn compare_profiles(balloon: Str, scans: [Text], options: Str) -> CommandResult {
+// The balloon has a reading every 100 m and 20 s from midnight, and each height weighs only itself.
+fn compare_profiles(balloon: Str, scans: [Text], options: Str, weight: Str = "1") -> CommandResult {
   var flight = balloon_csv.lines()[0] + "\n", blends = weights_csv.lines()[0] + "\n"
   for i, temperature in balloon.split(',').list() {
     flight += "a,{after_midnight(20 * i)},{100 * i},50,8,{temperature}\n"
-    blends += "{100 * i},{100 * i},1\n"
+    blends += "{100 * i},{100 * i},{weight}\n"
   }
 
   write_file("b", flight)
@@ -909,5 +909,90 @@ test "layers aren't displaced because --min-ground-rise joins them in the blurre
       "a,displaced,,100,200,2.000,100,200,2.000,100,500,4.000,175",
       "a,displaced,,400,500,3.000,400,500,3.000,100,500,4.000,-125",
     ]
+  })
+}
+
+// The air, the prior and the readings each have a temperature every 100 m.
+fn retrieval_verdicts(
+  air: Str,
+  prior: Str,
+  weight: Str,
+  readings: Str,
+  options: Str = "",
+) -> List<Text> {
+  write_file("p", "{ground_csv.lines()[0]}\n{scan_rows(0, prior)}")
+  run = compare_profiles(air, [scan_rows(0, readings)], "--prior p --csv layers {options}", weight)
+  run.stdout.lines()[1..].map(line => "{line}")
+}
+
+const confused = "not_assessed,confused with a layer in the prior"
+
+test "a layer isn't judged if the prior's own would be detected in its place" with scenarios {
+  with_tool(() => {
+    prior = "10,10,10,10,14"
+    readings = each(prior, "10,10.6,10.55,10.5,10.45", "10,10,10,10,10", "10,10.6,10.55,10.5,12.45")
+
+    // With a limit of 3 the layer is hidden too, but the prior's reason comes first.
+    options = each("", "--min-ground-rise 3")
+    expect retrieval_verdicts("10,11.2,11.1,11,10.9", prior, "0.5", readings, options)
+      == ["a,{confused},0,100,1.200,0,400,2.450,,,,"]
+  })
+}
+
+test "a prior's layer that's clear of the blurred one only confuses a match with it"
+    with scenarios {
+  with_tool(() => {
+    (air, prior) = ("10,9.5,9,8.5,11.5,11,10.5,10", "10,12,11,10,9,8,7,6")
+    (readings, verdict, ground) = each(
+      (prior, confused, ",,,"),
+      ("10,9.75,9.2,8.65,11.25,10.7,10.15,9.6", "detected,", "300,400,2.600,0"),
+      ("10,10,10,10,10,10,10,10", "missed,", ",,,"),
+      ("10,9.5,9,8.5,8,7.5,10,9.5", "displaced,", "500,600,2.500,200"),
+      ("10,9,11,10,9,8,7,6", "displaced,", "100,200,2.000,-200"),
+    )
+    expect retrieval_verdicts(air, prior, "0.9", readings)
+      == ["a,{verdict},300,400,3.000,300,400,2.600,{ground}"]
+  })
+}
+
+test "a detection stands if the prior's layer would only be displaced" with scenarios {
+  with_tool(() => {
+    (air, prior) = ("10,16,15.8,15.6,15.4", "10,10,10,10,12")
+    (readings, verdict, ground) = each(
+      (prior, confused, ",,,"),
+      ("10,13,12.9,12.8,12.7", "detected,", "0,100,3.000,-64.865"),
+      ("10,10,10,10,10", confused, ",,,"),
+    )
+    expect retrieval_verdicts(air, prior, "0.5", readings)
+      == ["a,{verdict},0,100,6.000,0,400,3.700,{ground}"]
+  })
+}
+
+test "the prior's layers go by --min-ground-rise" with scenarios {
+  with_tool(() => {
+    (air, prior) = ("10,16,15.8,15.6,15.4", "10,10,10,10,12")
+    (limit, verdict) = each(("2", confused), ("2.001", "missed,"))
+    expect retrieval_verdicts(air, prior, "0.5", "10,10,10,10,10", "--min-ground-rise {limit}")
+      == ["a,{verdict},0,100,6.000,0,400,3.700,,,,"]
+  })
+}
+
+test "a prior's layer that only touches the balloon's isn't the same layer" with scenarios {
+  with_tool(() => {
+    prior = "10,10,12,11,10"
+    expect retrieval_verdicts("10,14,13,12,11", prior, "0.5", prior)
+      == ["a,{confused},0,100,4.000,0,200,2.500,,,,"]
+  })
+}
+
+test "nor is a layer judged by a far echo of it that the prior's layer swells" with scenarios {
+  with_tool(() => {
+    write_records(
+      [ascent_rows("a", 0, "0,0,10 20,100,14 40,200,13 60,300,12 80,400,11")],
+      [scan_rows(0, each("10,9,8,7,12", "10,13,12,7,7"))],
+      "0,0,0.8 100,100,0.8 200,200,0.8 300,0,0.2 400,100,0.2",
+    )
+    expect verdicts_with_prior("0,10 300,7 400,12")
+      == ["a,{confused},0,100,4.000,300,400,6.000,,,,"]
   })
 }
