@@ -731,6 +731,20 @@ test "an instrument with the right shape is never blamed, however much a ground 
   expect found == model(world)
 }
 
+fn World.prior_at(self, height: Int) -> Int? { at((try @retrieval).prior, height) }
+
+test "a retrieval that repeats its prior is only matched where the balloon's layer is" (seed: u32) {
+  usual = world_with_prior(seed)
+  scan = Map.of(usual.heights, height => (height, usual.prior_at(height)))
+  world = World { ..each(usual, stricter(usual, seed)), scans: Map.of_pairs([(0, scan)]) }
+  found = program(world)
+  for judged in found.filter(each => each.verdict is :detected | :displaced) {
+    expect judged.ground is some(span) and share_air(span, judged.balloon)
+  }
+
+  expect found == model(world)
+}
+
 // Returns the verdicts with a whole prior, and again with a shorter one or a limit on the response.
 fn with_less_of_a_retrieval(seed: u32) -> (List<Judged>, List<Judged>) {
   var world = world_with_prior(seed), rng = random.new(~seed)

@@ -3,6 +3,7 @@ import ./ascent { Ascent, GapLimit }
 import ./joining { joint_cause }
 import ./layers { Layer, Point, Rise, are_apart, balloon_layers, find_layers }
 import ./pairing { Level, Outcome, are_ascending }
+import ./prior { Prior }
 import ./units { Degrees, Distance, Metres, extreme }
 import ./visibility { Fate, fates, may_be_obscured, shows_across_exclusion, survives }
 
@@ -181,6 +182,17 @@ pub fn judge_layers(
     every finding in result { finding.verdict is not :missed | :displaced }
   }
 
+  // One that only repeats its prior has nothing to show for a layer that the prior's isn't in.
+  claim if repeats(ascent.prior, levels, outcomes) {
+    every finding in result {
+      if finding.verdict is :detected | :displaced {
+        finding.ground is some(layer)
+          and layer.base.height < finding.balloon.top.height
+          and finding.balloon.base.height < layer.top.height
+      }
+    }
+  }
+
   // A layer is only hidden if more is asked of a ground layer than of a blurred one.
   claim every finding in result {
     if finding.verdict == :hidden { criteria.min_ground_rise > criteria.min_rise }
@@ -301,6 +313,14 @@ spec fn scan_rises_in(layer: Layer, time: Moment, levels: [Level], min_rise: Ris
 spec fn is_ideal(outcomes: [Outcome]) -> Bool {
   every outcome in outcomes {
     if outcome is :compared(pair) { pair.ground.temperature == pair.blurred }
+  }
+}
+
+spec fn repeats(prior: Prior, levels: [Level], outcomes: [Outcome]) -> Bool {
+  every i in 0..levels.size {
+    if outcomes.get(i) is some(:compared(pair)) {
+      prior.at(levels[i].height) == pair.ground.temperature
+    }
   }
 }
 
