@@ -1,7 +1,9 @@
 # Notes
 
 ## Open questions
-None.
+- **Is the prior's one match enough for rule 12?** We follow the ticket, and look no further. So a prior's
+  layer still counts for or against the instrument if it overlaps the balloon's, however little, or if
+  another of the prior's layers is the match.
 
 ## Rules that must always hold
 1. Nothing is extrapolated above a burst balloon, across a long data gap, beyond the prior, or further
@@ -15,13 +17,14 @@ None.
 6. Input that's malformed or out of range is refused, with the place and the reason. It never turns
    into a number.
 7. A layer that survives the blurring is judged, unless another that it blurs into is, excluded
-   heights prevent that, or rule 10 or 14 does.
+   heights prevent that, or rule 10, 12 or 14 does.
 8. An excluded height never makes a layer too thin, or a miss of one that the paired readings have.
 9. No result comes from an ascent that falls more than 1,000 m and climbs more than 1,000 m again.
    One row that's so far below both of its neighbours is a glitch, and doesn't count as a fall.
 10. A layer is never missed if a scan that's paired with it, taken alone, has it.
 11. A matched layer is detected exactly when the size of its printed shift is within the tolerance.
-12. A layer is never detected, displaced or missed on a rise that only the prior makes.
+12. A layer is never detected, displaced or missed on a rise that only the prior makes. An instrument
+    that only repeats its prior is never detected or displaced by a layer that doesn't overlap the balloon's.
 13. `--min-ground-rise` never changes a height's pair, its exclusion or the bias, or the layers that are
     found in the balloon's record. If it equals `--min-rise`, it changes nothing.
 14. A layer is never missed or displaced unless it would be detected if the readings were the blurred
@@ -64,9 +67,11 @@ None.
   one. That goes for the paired readings, a scan taken alone, and a layer that could run on into an
   excluded height. It's never less than `--min-rise`, so a layer that barely survives the blurring can be
   missed by a hair.
-- Whether imagined readings would detect a layer goes by their match and its shift alone.
-- "Hidden by --min-ground-rise" only replaces a miss or a displacement. A layer that's near excluded
-  heights or paired with more than one scan keeps that reason.
+- When the blurred values or the prior are imagined as the readings, they're at the ascent's compared
+  heights, and go by `--min-ground-rise`. Whether they'd detect a layer goes by their match and its shift alone.
+- Layers that only touch don't overlap.
+- A layer that's near excluded heights or paired with more than one scan keeps that reason, even if it
+  would otherwise be hidden or confused.
 - A balloon layer survives if the blurred profile rises by `--min-rise` between some two heights of a
   blurred layer, and would do so with the other layers flattened to even air.
 - Only the air as it was measured uses the real prior. The flattened air and a layer's own warming are

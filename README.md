@@ -81,7 +81,7 @@ and `response`, and `--csv heights` in `prior_c`.
 | `displaced` | survives, and the instrument has it further off, but overlapping or within `--max-shift` |
 | `missed` | survives, and the instrument doesn't have it |
 | `too_thin` | vanishes when blurred, or can't be told apart from other layers |
-| `not_assessed` | can't be judged, because it's beyond the instrument's heights, near excluded ones, paired with more than one scan, or hidden by `--min-ground-rise` |
+| `not_assessed` | can't be judged, because it's beyond the instrument's heights, near excluded ones, paired with more than one scan, hidden by `--min-ground-rise`, or confused with a layer in the prior |
 
 `shift_m` is the ground layer's centre minus the blurred one's, and `--tolerance` applies to its size.
 A layer's centre is where it does its warming: the mean of the middles of its steps from one height to
@@ -101,6 +101,10 @@ has no ground layer or shift.
 
 A rise that only the prior makes earns neither credit nor blame. A layer has to show in the blurred
 profile, and also by itself with an even prior, both at the temperature of its base and at that of its top.
+Then take the match that it would get if the readings were the ascent's prior. If that overlaps the blurred
+layer or the real match, but not the balloon's layer, the verdict is `not_assessed`, as `confused with a
+layer in the prior`. But a detection stands if the prior's match would only be displaced. This reason comes
+before `hidden by --min-ground-rise`, and its row has no ground layer or shift either.
 
 Noise or small dips can cut a deep inversion into layers that are each too thin. If they survive
 together, they get one more row, whose reason is `joins several thin layers`.
@@ -120,7 +124,10 @@ together, they get one more row, whose reason is `joins several thin layers`.
 - **Any weight above the burst or in a gap excludes a height,** however small it is, prior or not. So
   kernels with long tails can lose a whole ascent to one gap, unless you trim them.
 - **A prior that has the real layer can earn a detection.** If the layer survives, an instrument that only
-  repeats its prior can't be told from one that sees it.
+  repeats its prior can't be told from one that sees it. Any overlap with the balloon's layer is enough.
+- **Only the prior's one match can confuse a layer.** Its other layers don't, and nor does a rise of less
+  than `--min-ground-rise`, though they can still move the blurred layer or the instrument's. When the match
+  does confuse it, a perfect instrument can lose its detection, and a blind one is spared its miss.
 - **A high `--min-ground-rise` excuses a blind instrument too.** If it's 1, a layer that blurs to 0.8 C can
   be detected by an instrument that overstates it, but never missed. The same goes for two layers with a dip
   of 0.7 C between them, unless an excluded height parts them. So the counts lean towards detections.
@@ -204,7 +211,10 @@ place of the real one, and have to hold at the temperatures of both the layer's 
 - If its blurred layer has no match, it's not assessed when exclusions could hide one, or when a scan
   that's paired with it has one by itself. Otherwise it's missed.
   Only such a scan gives the reason "paired with more than one scan".
-- A miss or a displacement becomes "hidden by --min-ground-rise" exactly when the blurred values, taken as
+- A verdict becomes "confused with a layer in the prior" exactly when the rule for that above says so, and
+  never without a prior. If every paired reading equals the ascent's prior, any layer that's detected or
+  displaced has a match that overlaps the balloon's layer.
+- Any other miss or displacement becomes "hidden by --min-ground-rise" exactly when the blurred values, taken as
   the readings, have no match within `--tolerance`. That never happens unless the option is above `--min-rise`.
 - Neither the paired readings nor a paired scan ever rises by `--min-ground-rise` inside a missed
   blurred layer.

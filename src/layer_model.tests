@@ -93,6 +93,8 @@ fn World.blur(self, height: Int, air: fn(Int) -> Int?, even: Int? = none) -> Int
   (try (even else at(prior, height))) + divide(sum, 100)
 }
 
+fn World.prior_at(self, height: Int) -> Int? { at((try @retrieval).prior, height) }
+
 fn World.is_weak(self, height: Int) -> Bool {
   @retrieval is some(retrieval)
     and retrieval.min_response is some(least)
@@ -341,6 +343,18 @@ fn World.detects(self, form: Span, blurred: Profile, readings: Profile) -> Bool 
 // Judges a layer that has this blurred form.
 fn World.judge(self, balloon: Span, form: Span, blurred: Profile, ground: Profile) -> Judged {
   judged = @judge_by_readings(balloon, form, blurred, ground)
+  prior = Map.of(@heights, height => {
+    (height, if at(ground, height) is none { none } else { @prior_at(height) })
+  })
+
+  if judged.verdict is :detected | :displaced | :missed
+      and @matched(form, blurred, prior) is some((span, _))
+      and [form, judged.ground else form].any(other => share_air(span, other))
+      and not share_air(span, balloon)
+      and not (judged.verdict == :detected and not @detects(form, blurred, prior)) {
+    return Judged { balloon, blurred: form, ground: none, verdict: :confused }
+  }
+
   if judged.verdict is :missed | :displaced and not @detects(form, blurred, blurred) {
     return Judged { balloon, blurred: form, ground: none, verdict: :hidden }
   }
@@ -583,12 +597,12 @@ test "the random worlds have every verdict in them, and a joined layer" {
     }
   }
 
-  expect Verdict.all.all(verdict => seen.has(verdict)) and has_joined
+  expect Verdict.all.all(verdict => verdict == :confused or seen.has(verdict)) and has_joined
 }
 
 // The verdict that this layer has unless it's withheld as unfair, when its row shows no match.
 fn World.verdict_by_readings(self, judged: Judged) -> Verdict {
-  if judged.verdict != :hidden { return judged.verdict }
+  if judged.verdict is not :hidden | :confused { return judged.verdict }
   form = judged.blurred else panic("a withheld layer has a blurred one")
   (blurred, ground) = @profiles()
   @judge_by_readings(judged.balloon, form, blurred, ground).verdict
@@ -703,7 +717,15 @@ test "the random retrievals have every verdict of one scan in them, and joined l
   }
 
   expect Verdict.all.all(verdict => verdict is :mixed_scans | :hidden or seen.has(verdict))
-    and joined >= 5
+
+  expect joined >= 5
+}
+
+test "a joined layer can be confused with the prior's" {
+  world = world_with_prior(337)
+  found = program(world)
+  expect found.size > spans(world.air).size and found.last()?.verdict == Verdict.confused
+  expect found == model(world)
 }
 
 // The instrument has one scan, which is just what its weights and any prior say, plus this error.
@@ -716,9 +738,13 @@ fn perfect(world: World, error: Int = 0) -> World {
 }
 
 test "a retrieval that reports what its kernels and prior say has every layer" (seed: u32) {
-  for judged in program(perfect(world_with_prior(seed))) {
-    expect judged.ground == judged.blurred
-    expect (judged.verdict == :detected) == (judged.blurred is not none)
+  world = perfect(world_with_prior(seed))
+  found = program(world)
+  expect found == model(world)
+  for judged in found {
+    expect judged.ground == if judged.verdict == :confused { none } else { judged.blurred }
+    expect (world.verdict_by_readings(judged) == :detected) == (judged.blurred is not none)
+    expect judged.verdict != :hidden
   }
 }
 
@@ -730,8 +756,6 @@ test "an instrument with the right shape is never blamed, however much a ground 
   expect found.all(judged => judged.verdict is not :missed | :displaced)
   expect found == model(world)
 }
-
-fn World.prior_at(self, height: Int) -> Int? { at((try @retrieval).prior, height) }
 
 test "a retrieval that repeats its prior is only matched where the balloon's layer is" (seed: u32) {
   usual = world_with_prior(seed)
@@ -746,12 +770,12 @@ test "a retrieval that repeats its prior is only matched where the balloon's lay
 }
 
 // Returns the verdicts with a whole prior, and again with a shorter one or a limit on the response.
-fn with_less_of_a_retrieval(seed: u32) -> (List<Judged>, List<Judged>) {
-  var world = world_with_prior(seed), rng = random.new(~seed)
-  var retrieval = world.retrieval else panic("it has a prior")
+// The world is the one with the whole prior.
+fn with_less_of_a_retrieval(seed: u32) -> (World, List<Judged>, List<Judged>) {
+  world = world_with_prior(seed)
+  var retrieval = world.retrieval else panic("it has a prior"), rng = random.new(~seed)
   retrieval.min_response = none
-  world.retrieval = retrieval
-  before = program(world)
+  whole = World { ..world, retrieval }
 
   cut = step * rng.between(10, 60)
   match rng.below(3) {
@@ -760,17 +784,16 @@ fn with_less_of_a_retrieval(seed: u32) -> (List<Judged>, List<Judged>) {
     else => retrieval.min_response = rng.between(0, 10)
   }
 
-  world.retrieval = retrieval
-  (before, program(world))
+  (whole, program(whole), program(World { ..world, retrieval }))
 }
 
 test "a short prior or a weak response never makes a judged layer too thin or missed" (seed: u32) {
-  (before, after) = with_less_of_a_retrieval(seed)
+  (whole, before, after) = with_less_of_a_retrieval(seed)
   for i, judged in after {
     if judged.verdict.word == "too_thin" { expect before[i].blurred is none }
     if judged.verdict == :missed and judged.blurred is some(miss) {
       expect before.all(
-        earlier => earlier.ground is none
+        earlier => not whole.has_match(earlier)
           or not (earlier.blurred is some(span) and share_air(span, miss))
       )
     }
@@ -778,7 +801,7 @@ test "a short prior or a weak response never makes a judged layer too thin or mi
 }
 
 test "even if the layer only shows at a height that the prior stops short of" {
-  (before, after) = with_less_of_a_retrieval(136)
+  (_, before, after) = with_less_of_a_retrieval(136)
   expect before[4].blurred is not none and after[4].verdict == :near_excluded
 }
 

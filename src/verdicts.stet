@@ -25,6 +25,7 @@ pub table Verdict | word: Str      | reason: Str {
   near_excluded   | "not_assessed" | "nearby heights were excluded"
   mixed_scans     | "not_assessed" | "paired with more than one scan"
   hidden          | "not_assessed" | "hidden by --min-ground-rise"
+  confused        | "not_assessed" | "confused with a layer in the prior"
 }
 
 // What's claimed of a verdict below is true of the word that's printed for it.
@@ -198,10 +199,15 @@ pub fn judge_layers(
     if finding.verdict == :hidden { criteria.min_ground_rise > criteria.min_rise }
   }
 
-  // With no bias, every layer that has a blurred one is detected, unless more is asked.
+  // It's only confused if there's a prior.
+  claim every finding in result {
+    if finding.verdict == :confused { not ascent.prior.nodes.is_empty() }
+  }
+
+  // With no bias and no more asked, every layer that has a blurred one is detected or confused.
   claim if is_ideal(outcomes) and criteria.min_ground_rise == criteria.min_rise {
     every finding in result {
-      (finding.verdict == :detected) == (finding.blurred is not none)
+      (finding.verdict is :detected | :confused) == (finding.blurred is not none)
     }
   }
 
@@ -235,6 +241,7 @@ type View =
   | blurred
   | ground        // the readings that were paired, which may be from several scans
   | scan(Moment)  // the readings of one time
+  | prior(read Prior)
 
 // Whether both ends of this layer are compared heights with these temperatures, it warms by
 // `min_rise`, and every height inside it was compared too.
@@ -259,6 +266,7 @@ spec fn is_point_of(point: Point, view: View, level: Level, outcome: Outcome) ->
     :blurred => point.temperature == pair.blurred
     :ground => point.temperature == pair.ground.temperature
     :scan(time) => level.series.at(time) == point.temperature
+    :prior(prior) => prior.at(level.height) == point.temperature
   }
 }
 
@@ -357,6 +365,7 @@ fn View.temperature(self, level: Level, outcome: Outcome) -> Degrees? {
     :blurred => pair.blurred
     :ground => pair.ground.temperature
     :scan(time) => try level.series.at(time)
+    :prior(prior) => try prior.at(level.height)
   }
 }
 
@@ -370,7 +379,7 @@ spec fn Coarse.supports(
 ) -> Bool {
   blurred = finding.blurred
     else return finding.ground is none and finding.shift is none and match finding.verdict {
-      :detected | :displaced | :missed | :mixed_scans | :hidden => false
+      :detected | :displaced | :missed | :mixed_scans | :hidden | :confused => false
       :vanished | :merged => @is_compared_across(finding.balloon)
       :near_excluded => not @is_compared_across(finding.balloon)
         or may_be_obscured(finding.balloon, @levels, @outcomes, ascent, gap, criteria.min_rise)
@@ -394,8 +403,15 @@ spec fn Coarse.supports(
   is_hidden = verdict is :displaced | :missed
     and not (@match_in(:blurred, blurred, criteria) is some(best)
       and best.shift.abs() <= criteria.tolerance)
-  if is_hidden {
-    finding.verdict == :hidden and finding.ground is none and finding.shift is none
+  is_confused = verdict is :detected | :displaced | :missed
+    and @match_in(:prior(ascent.prior), blurred, criteria) is some(echo)
+    and (echo.layer.overlaps(blurred) or (found is some(real) and echo.layer.overlaps(real.layer)))
+    and not echo.layer.overlaps(finding.balloon)
+    and (verdict != :detected or echo.shift.abs() <= criteria.tolerance)
+  if is_confused or is_hidden {
+    finding.ground is none
+      and finding.shift is none
+      and finding.verdict == if is_confused { Verdict.confused } else { Verdict.hidden }
   } else {
     finding.verdict == verdict and finding.ground == found?.layer and finding.shift == found?.shift
   }
@@ -445,7 +461,12 @@ fn Coarse.judge(
   claim if is_ideal(@outcomes) { result.verdict is not :missed | :displaced }
   claim if fate is :becomes(layer)
       and layers_in(:blurred, @levels, @outcomes, criteria.min_ground_rise).has(layer) {
-    result.verdict != :hidden and if is_ideal(@outcomes) { result.verdict == :detected }
+    result.verdict != :hidden and if is_ideal(@outcomes) { result.verdict is :detected | :confused }
+  }
+
+  claim if result.verdict == :confused { not ascent.prior.nodes.is_empty() }
+  claim if repeats(ascent.prior, @levels, @outcomes) and result.ground is some(layer) {
+    layer.overlaps(balloon)
   }
 
   claim if result.verdict == :near_excluded { @outcomes.any(outcome => outcome is :excluded(_)) }
@@ -474,11 +495,14 @@ fn Coarse.judge(
 
   found = @match_in(:ground, blurred, criteria)
   verdict = found?.verdict(criteria) else @why_unmatched(blurred, criteria)
-  if @is_hidden(verdict, blurred, criteria) {
-    return Finding { balloon, blurred, ground: none, shift: none, verdict: :hidden }
-  }
+  finding = Finding { balloon, blurred, ground: found?.layer, shift: found?.shift, verdict }
+  if @is_confused(finding, ascent.prior, criteria) { return finding.withheld(:confused) }
+  if @is_hidden(finding, criteria) { return finding.withheld(:hidden) }
+  finding
+}
 
-  Finding { balloon, blurred, ground: found?.layer, shift: found?.shift, verdict }
+fn Finding.withheld(self, verdict: Verdict) -> Finding {
+  Finding { ..self, ground: none, shift: none, verdict }
 }
 
 fn Coarse.why_unmatched(self, blurred: Layer, criteria: Criteria) -> Verdict {
@@ -491,11 +515,28 @@ fn Coarse.why_unmatched(self, blurred: Layer, criteria: Criteria) -> Verdict {
   if @shows_in_one_scan(blurred, criteria) { :mixed_scans } else { :missed }
 }
 
-// Whether this verdict blames the instrument for a layer that even a perfect one wouldn't detect.
-fn Coarse.is_hidden(self, verdict: Verdict, blurred: Layer, criteria: Criteria) -> Bool {
+// Whether a layer that the prior has, and the air doesn't, may have decided the verdict.
+fn Coarse.is_confused(self, finding: Finding, prior: Prior, criteria: Criteria) -> Bool {
   proved require are_ascending(@levels) and @outcomes.size == @levels.size
 
-  verdict is :displaced | :missed
+  if finding.verdict is not :detected | :displaced | :missed { return false }
+  blurred = finding.blurred else return false
+  echo = @match_in(:prior(prior), blurred, criteria) else return false
+
+  // Repeating the prior wouldn't have earned this detection.
+  if finding.verdict == :detected and echo.verdict(criteria) == :displaced { return false }
+
+  is_in_the_way =
+    echo.layer.overlaps(blurred) or (finding.ground is some(ground) and echo.layer.overlaps(ground))
+  is_in_the_way and not echo.layer.overlaps(finding.balloon)
+}
+
+// Whether the verdict blames the instrument for a layer that even a perfect one wouldn't detect.
+fn Coarse.is_hidden(self, finding: Finding, criteria: Criteria) -> Bool {
+  proved require are_ascending(@levels) and @outcomes.size == @levels.size
+
+  finding.verdict is :displaced | :missed
+    and finding.blurred is some(blurred)
     and @match_in(:blurred, blurred, criteria)?.verdict(criteria) != Verdict.detected
 }
 
@@ -538,7 +579,7 @@ fn Coarse.match_in(self, view: View, blurred: Layer, criteria: Criteria) -> Matc
       }
   }
 
-  claim if view == :blurred and reported.has(blurred) {
+  claim if view is :blurred and reported.has(blurred) {
     result == Match { layer: blurred, shift: 0 }
   }
 
