@@ -996,3 +996,13 @@ test "nor is a layer judged by a far echo of it that the prior's layer swells" w
       == ["a,{confused},0,100,4.000,300,400,6.000,,,,"]
   })
 }
+
+test "a wiggle nearby is only matched if no ground layer overlaps the blurred one" with scenarios {
+  with_tool(() => {
+    air = "11,11,10,13,13,13,13,13,13,13,13"
+    expect profile_verdicts(air, [scan_rows(0, "10.5,11,10,13,13,13,13,13,13,13,13.01")])
+      == ["a,detected,,200,300,3.000,200,300,3.000,200,1000,3.010,2.326"]
+    expect profile_verdicts(air, [scan_rows(0, "10.5,11,10,10,10,10,10,10,10,10,10")])
+      == ["a,displaced,,200,300,3.000,200,300,3.000,0,100,0.500,-200"]
+  })
+}
