@@ -158,7 +158,7 @@ pub fn judge_layers(
     if finding.verdict == :near_excluded { outcomes.any(outcome => outcome is :excluded(_)) }
   }
 
-  // The instrument is never blamed for a layer in which its own readings rise by enough.
+  // A layer is never missed if the instrument's own readings rise by enough in it.
   claim every finding in result {
     if finding.verdict == :missed and finding.blurred is some(layer) {
       every high in 0..levels.size {
@@ -171,7 +171,22 @@ pub fn judge_layers(
     }
   }
 
-  // Nor for one in which the readings of a single scan rise, if that's paired with any of it.
+  // Nor is such a layer ever judged by a ground layer that's somewhere else.
+  claim every finding in result {
+    if finding.blurred is some(layer) and finding.ground is some(matched) {
+      every high in 0..levels.size {
+        every low in 0..high {
+          if layer.base.height <= levels[low].height
+              and levels[high].height <= layer.top.height
+              and rises_between(low, high, :ground, levels, outcomes, criteria.min_ground_rise) {
+            matched.base.height < layer.top.height and layer.base.height < matched.top.height
+          }
+        }
+      }
+    }
+  }
+
+  // Nor is one missed in which the readings of a single scan rise, if that's paired with any of it.
   claim every finding in result {
     if finding.verdict == :missed and finding.blurred is some(layer) {
       not paired_scan_rises_in(layer, levels, outcomes, criteria.min_ground_rise)
