@@ -87,7 +87,8 @@
   and counted as well as its parts, after the ascent's other layers. It isn't listed if excluded
   heights hide its blurred rise.
 - Each centre is rounded to a millimetre, with ties to even, before the shift is worked out.
-- Middles, and not centres, decide which ground layer is matched and which exclusions withhold a miss.
+- A ground layer that overlaps the blurred one is matched before any that doesn't. After that, middles,
+  and not centres, decide which is matched. They also decide which exclusions withhold a miss.
 - A ground layer that doesn't overlap a blurred one isn't its displaced copy if it overlaps another,
   or is nearer to another.
 - A miss needs every height compared that's in the blurred layer or within `--max-shift` of its

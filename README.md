@@ -85,8 +85,9 @@ and `response`, and `--csv heights` in `prior_c`.
 
 `shift_m` is the ground layer's centre minus the blurred one's, and `--tolerance` applies to its size.
 A layer's centre is where it does its warming: the mean of the middles of its steps from one height to
-the next, weighted by each step's warming, with cooling counted as negative. Its middle, halfway from
-base to top, decides which ground layer is matched.
+the next, weighted by each step's warming, with cooling counted as negative. A ground layer that
+overlaps the blurred one is matched before any that doesn't. After that, the nearest middle, halfway from
+base to top, decides.
 
 A scan is the ground readings of one time. Each height takes its own nearest reading, so a step in the
 instrument's error between two scans can hide a layer. If any scan that's paired with the blurred layer
@@ -131,6 +132,8 @@ together, they get one more row, whose reason is `joins several thin layers`.
 - **A high `--min-ground-rise` excuses a blind instrument too.** If it's 1, a layer that blurs to 0.8 C can
   be detected by an instrument that overstates it, but never missed. The same goes for two layers with a dip
   of 0.7 C between them, unless an excluded height parts them. So the counts lean towards detections.
+- **A wiggle can still be matched,** if no ground layer overlaps the blurred one, or if the wiggle does too
+  and its middle is nearer. A layer's strength doesn't count.
 - **Rounding can tip a layer that's right on a limit.** Temperatures are kept to 0.001 C. A layer that blurs
   to just `--min-rise` or `--min-ground-rise` is missed by an instrument that has 0.001 C less, even a
   perfect one. A dip or a shift that's right on its limit can go either way too.
@@ -203,9 +206,10 @@ place of the real one, and have to hold at the temperatures of both the layer's 
 - No two layers are given the same blurred one, which can only go to the one that adds most to it.
 - A joined layer has a blurred one to itself, in which no single layer survives. Choosing which
   layers to join, and that a clear rise in ragged air is always judged, are only tested.
-- A blurred layer's *match* is the nearest ground layer that overlaps it, or that's within `--max-shift`
-  and neither overlaps another blurred layer nor is nearer to one. Ground layers come from the paired
-  readings, so a match may be one that no single scan has.
+- A blurred layer's *match* is the nearest ground layer that overlaps it, or else the nearest that's within
+  `--max-shift` and neither overlaps another blurred layer nor is nearer to one. Ground layers come from the
+  paired readings, so a match may be one that no single scan has.
+- If the paired readings rise by `--min-ground-rise` inside a blurred layer, any match overlaps that layer.
 - With a match, a layer is detected if the size of its shift is within `--tolerance`, and otherwise it's
   displaced. Working out the two centres and the shift between them is only tested.
 - If its blurred layer has no match, it's not assessed when exclusions could hide one, or when a scan

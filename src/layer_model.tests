@@ -330,9 +330,9 @@ fn World.runs_to_try(self, fine: [Span], form: Span) -> List<Span> {
 
 // Returns the span that stands for this form in these readings, and its shift in millimetres.
 fn World.matched(self, form: Span, blurred: Profile, readings: Profile) -> (Span, Int)? {
-  span = try spans(readings, @min_ground_rise)
-    .sorted_by(each => apart(each, form))
-    .first_where(each => @could_be(each, form, spans(blurred)))
+  nearest_first = spans(readings, @min_ground_rise).sorted_by(each => apart(each, form))
+  span = try (nearest_first.first_where(each => share_air(each, form))
+    else nearest_first.first_where(each => @could_be(each, form, spans(blurred))))
   (span, span.centre(readings) - form.centre(blurred))
 }
 

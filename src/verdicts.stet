@@ -578,7 +578,8 @@ fn Coarse.why_unseen(
   }
 }
 
-// Returns the match that this blurred layer gets if the instrument's readings are this view.
+// Returns the match that this blurred layer gets if the instrument's readings are this view. That's
+// the nearest layer that overlaps it, or else the nearest other that could be it.
 fn Coarse.match_in(self, view: View, blurred: Layer, criteria: Criteria) -> Match? {
   proved require are_ascending(@levels) and @outcomes.size == @levels.size
   spec reported = layers_in(view, @levels, @outcomes, criteria.min_ground_rise)
@@ -589,7 +590,11 @@ fn Coarse.match_in(self, view: View, blurred: Layer, criteria: Criteria) -> Matc
       and found.shift == @shift(view, found.layer, blurred)
       and every other in reported {
         if @could_be(other, blurred, criteria) {
-          separation(blurred, found.layer) <= separation(blurred, other)
+          if other.overlaps(blurred) == found.layer.overlaps(blurred) {
+            separation(blurred, found.layer) <= separation(blurred, other)
+          } else {
+            found.layer.overlaps(blurred)
+          }
         }
       }
   }
@@ -600,7 +605,7 @@ fn Coarse.match_in(self, view: View, blurred: Layer, criteria: Criteria) -> Matc
 
   layer = try layers_in(view, @levels, @outcomes, criteria.min_ground_rise)
     .filter(ground => @is_candidate(ground, blurred, criteria.max_shift))
-    .min_by(ground => separation(blurred, ground))
+    .min_by(ground => (not ground.overlaps(blurred), separation(blurred, ground)))
   Match { layer, shift: @shift(view, layer, blurred) }
 }
 
