@@ -1006,3 +1006,31 @@ test "a wiggle nearby is only matched if no ground layer overlaps the blurred on
       == ["a,displaced,,200,300,3.000,200,300,3.000,0,100,0.500,-200"]
   })
 }
+
+const near_excluded = "not_assessed,nearby heights were excluded"
+
+// The ground record has a height of 300 m, but the weights don't.
+fn verdicts_without_weights(points: Str, readings: Str, options: Str) -> List<Text> {
+  weights = "0,0,1 100,100,2 100,200,1 200,100,1 200,200,2"
+  write_records([ascent_rows("a", 0, points)], [scan_rows(0, readings)], weights)
+  run_command("{overhead} --csv layers {options}").stdout.lines()[1..].map(line => "{line}")
+}
+
+test "a layer isn't too thin because the height above it has no weights" with scenarios {
+  with_tool(() => {
+    points = "0,0,10 20,100,10 40,200,10.6 60,300,10.6"
+    expect verdicts_without_weights(points, "10,10.2,10.4,10.6", each("", "--max-shift 150"))
+      == ["a,{near_excluded},100,200,0.600,,,,,,,"]
+  })
+}
+
+test "a height with no weights counts as far away as --max-shift, and no further" with scenarios {
+  with_tool(() => {
+    (spike, row) = each(
+      ("28,140,10 30,150,11 32,160,10", "a,{near_excluded},140,150,1.000,,,,,,,"),
+      ("27,139,10 29,149,11 31,159,10", "a,too_thin,vanishes when blurred,139,149,1.000,,,,,,,"),
+    )
+    points = "0,0,10 20,100,10 {spike} 40,200,10 60,300,10"
+    expect verdicts_without_weights(points, "10,10,10,10", "--max-shift 150") == [row]
+  })
+}
