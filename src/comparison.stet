@@ -26,6 +26,17 @@ pub fn compare(ascent: Ascent, levels: [Level], limits: Limits, criteria: Criter
     }
   }
 
+  // A layer is only too thin if we know how each height near it would blur it.
+  claim every finding in result.findings {
+    every level in levels {
+      if finding.verdict is :vanished | :merged
+          and finding.balloon.base.height - criteria.max_shift <= level.height
+          and level.height <= finding.balloon.top.height + criteria.max_shift {
+        level.blend is not none
+      }
+    }
+  }
+
   outcomes = pair_levels(ascent, levels, limits)
   findings = judge_layers(ascent, limits.gap, levels, outcomes, criteria)
   Comparison { ascent, outcomes, findings }

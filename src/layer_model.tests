@@ -28,6 +28,7 @@ data World {
   max_shift: Int,
   retrieval: Retrieval? = none,
   min_ground_rise: Int = min_rise,
+  unweighted: List<Int> = [],  // heights that only the ground record names
 }
 
 // Each height's weights are scaled so that they sum to its response, which is in tenths. The prior
@@ -423,7 +424,9 @@ fn program(world: World) -> List<Judged> {
 
   levels = world.heights.map(height => Level {
     height: metres(height),
-    blend: if world.retrieval is some(retrieval) {
+    blend: if world.unweighted.has(height) {
+      none
+    } else if world.retrieval is some(retrieval) {
       scale = F64(known(retrieval.responses.get(height))) / 100.0
       kernel_of(
         metres(height),
@@ -701,6 +704,19 @@ test "no layer is missed that the instrument has in a record of just one paired 
         expect not is_paired or not single.has_match(alone[i])
       }
     }
+  }
+}
+
+fn without_some_weights(world: World, seed: u32) -> World {
+  var rng = random.new(seed ^ 0x0f0f_0f0f)
+  World { ..world, unweighted: world.heights.filter(_ => rng.chance(0.1)) }
+}
+
+test "losing weights only leaves a layer too thin if they were all far from it" (seed: u32) {
+  world = without_some_weights(world_of_each_kind(seed), seed)
+  for judged in program(world).filter(each => each.verdict.word == "too_thin") {
+    Span { base, top, .. } = judged.balloon
+    expect world.unweighted.all(height => max(base - height, height - top) > world.max_shift)
   }
 }
 
