@@ -19,6 +19,7 @@
 7. A layer that survives the blurring is judged, unless another that it blurs into is, excluded
    heights prevent that, or rule 10, 12 or 14 does.
 8. An excluded height never makes a layer too thin, or a miss of one that the paired readings have.
+   For too thin, a height with no weights need only count within `--max-shift` of the layer's base or top.
 9. No result comes from an ascent that falls more than 1,000 m and climbs more than 1,000 m again.
    One row that's so far below both of its neighbours is a glitch, and doesn't count as a fall.
 10. A layer is never missed if a scan that's paired with it, taken alone, has it.
@@ -100,6 +101,8 @@
 - "Too thin" needs every height compared from just below the layer to just above it. Nor may the layer
   show across an excluded height, or in a blurred layer that one cuts short. For that test alone, air
   that the balloon didn't measure is taken to be even, which can only withhold a verdict.
+- A height with no weights that's further than `--max-shift` from a layer still keeps it from being too
+  thin if it's the next height below or above, or if the layer shows across it.
 - A layer that only the instrument reports isn't listed, though it shows in the bias. Nor is a blurred
   layer in which nothing survives, such as a ripple that negative weights make out of cooling, or a
   rise that only the prior makes.

@@ -107,6 +107,9 @@ layer or the real match, but not the balloon's layer, the verdict is `not_assess
 layer in the prior`. But a detection stands if the prior's match would only be displaced. This reason comes
 before `hidden by --min-ground-rise`, and its row has no ground layer or shift either.
 
+Nobody can know what missing weights would show. So a layer is `not_assessed` in place of `too_thin` if a
+height with no weights is within `--max-shift` of its base or top.
+
 Noise or small dips can cut a deep inversion into layers that are each too thin. If they survive
 together, they get one more row, whose reason is `joins several thin layers`.
 
@@ -134,6 +137,8 @@ together, they get one more row, whose reason is `joins several thin layers`.
   of 0.7 C between them, unless an excluded height parts them. So the counts lean towards detections.
 - **A wiggle can still be matched,** if no ground layer overlaps the blurred one, or if the wiggle does too
   and its middle is nearer. A layer's strength doesn't count.
+- **Missing weights further off than `--max-shift` can leave a layer too thin,** if it would only show there.
+  A height that neither the ground record nor the weights name doesn't count at all.
 - **Rounding can tip a layer that's right on a limit.** Temperatures are kept to 0.001 C. A layer that blurs
   to just `--min-rise` or `--min-ground-rise` is missed by an instrument that has 0.001 C less, even a
   perfect one. A dip or a shift that's right on its limit can go either way too.
@@ -227,8 +232,9 @@ place of the real one, and have to hold at the temperatures of both the layer's 
 - A miss or a "too thin" has every height around it compared, and no verdict is withheld for excluded
   heights in an ascent that has none. Which exclusions further off withhold a miss, and that no verdict
   is withheld needlessly, are only tested.
-- A layer isn't called too thin if it would show at or across an excluded height, whatever a missing
-  prior might have been. Where the balloon didn't measure all that the weights reach, that's only tested.
+- Every height within `--max-shift` of a layer that's too thin has weights.
+- A layer isn't called too thin if it would show between two heights with weights, at or across an excluded
+  one, whatever a missing prior might have been. Where the balloon didn't measure all that the weights reach, that's only tested.
 - Flattening leaves the layer as it is and no warming outside it, and changes nothing if there was
   none. How much cooling it keeps beside other layers is only tested. So are the blurring of a
   layer's own warming, how much it adds to a blurred layer, and whether two layers overlap and how far

@@ -79,6 +79,8 @@ fn spans(profile: Profile, least: Int = min_rise) -> List<Span> {
 
 // An even prior takes the place of the real one.
 fn World.blur(self, height: Int, air: fn(Int) -> Int?, even: Int? = none) -> Int? {
+  if @unweighted.has(height) { return none }
+
   var sum = 0
   Retrieval { prior, responses, .. } = @retrieval else {
     for (offset, tenths) in @weights { sum += tenths * try air(height + offset) }
@@ -169,8 +171,9 @@ fn at_best(air: Profile, height: Int, layer: Span) -> Int {
 // layer that would have run through it. A height with no prior could have any blurred temperature.
 fn World.is_obscured(self, layer: Span, excluded: [Int]) -> Bool {
   isolated = isolate(@air, layer)
-  heights = @heights
-  uncut = [-1_000_000, 1_000_000].flat_map(unknown => spans(Map.of(heights, height => {
+  heights = @heights.filter(height => not @unweighted.has(height))
+  uncut = [-1_000_000, 1_000_000].flat_map(unknown => spans(Map.of(@heights, height => {
+    if not heights.has(height) { return (height, none) }
     (height, some(@blur(height, each => at_best(@air, each, layer)) else unknown))
   })))
 
@@ -270,6 +273,10 @@ fn model(world: World) -> List<Judged> {
       verdict: Verdict = if below is none or above is none {
         :out_of_range
       } else if excluded.any(height => known(below) <= height <= known(above))
+          or world.unweighted.any(
+            height => min((height - balloon.base).abs(), (height - balloon.top).abs())
+              <= world.max_shift
+          )
           or world.is_obscured(balloon, excluded) {
         :near_excluded
       } else if expected.any(span => share_air(span, balloon))
@@ -714,7 +721,9 @@ fn without_some_weights(world: World, seed: u32) -> World {
 
 test "losing weights only leaves a layer too thin if they were all far from it" (seed: u32) {
   world = without_some_weights(world_of_each_kind(seed), seed)
-  for judged in program(world).filter(each => each.verdict.word == "too_thin") {
+  found = program(world)
+  expect found == model(world)
+  for judged in found.filter(each => each.verdict.word == "too_thin") {
     Span { base, top, .. } = judged.balloon
     expect world.unweighted.all(height => max(base - height, height - top) > world.max_shift)
   }

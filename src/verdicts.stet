@@ -396,7 +396,9 @@ spec fn Coarse.supports(
     else return finding.ground is none and finding.shift is none and match finding.verdict {
       :detected | :displaced | :missed | :mixed_scans | :hidden | :confused => false
       :vanished | :merged => @is_compared_across(finding.balloon)
+        and @has_weights_near(finding.balloon, criteria.max_shift)
       :near_excluded => not @is_compared_across(finding.balloon)
+        or not @has_weights_near(finding.balloon, criteria.max_shift)
         or may_be_obscured(finding.balloon, @levels, @outcomes, ascent, gap, criteria.min_rise)
       :out_of_range => @levels.all(level => level.height > finding.balloon.base.height)
         or @levels.all(level => level.height < finding.balloon.top.height)
@@ -463,6 +465,16 @@ spec fn Coarse.is_compared_across(self, layer: Layer) -> Bool {
   }
 }
 
+spec fn Coarse.has_weights_near(self, layer: Layer, max_shift: Metres) -> Bool {
+  every i in 0..@levels.size {
+    height = @levels[i].height
+    if (height - layer.base.height).abs() <= max_shift
+        or (height - layer.top.height).abs() <= max_shift {
+      @outcomes.get(i) is not some(:excluded(:no_weights))
+    }
+  }
+}
+
 fn Coarse.judge(
   self,
   balloon: Layer,
@@ -505,7 +517,7 @@ fn Coarse.judge(
     blurred: none,
     ground: none,
     shift: none,
-    verdict: @why_unseen(balloon, fate, ascent, gap, criteria.min_rise),
+    verdict: @why_unseen(balloon, fate, ascent, gap, criteria),
   }
 
   found = @match_in(:ground, blurred, criteria)
@@ -563,14 +575,18 @@ fn Coarse.why_unseen(
   fate: Fate,
   ascent: Ascent,
   gap: GapLimit,
-  min_rise: Rise,
+  criteria: Criteria,
 ) -> Verdict {
   proved require are_ascending(@levels)
 
   below = @levels.last_where(level => level.height <= layer.base.height) else return :out_of_range
   above = @levels.first_where(level => level.height >= layer.top.height) else return :out_of_range
   if @has_exclusion(below.height, above.height) { return :near_excluded }
-  if may_be_obscured(layer, @levels, @outcomes, ascent, gap, min_rise) { return :near_excluded }
+  if @lacks_weights_near(layer, criteria.max_shift)
+      or may_be_obscured(layer, @levels, @outcomes, ascent, gap, criteria.min_rise) {
+    return :near_excluded
+  }
+
   if fate == :outweighed or @blurred.any(other => other.overlaps(layer)) {
     :merged
   } else {
@@ -702,6 +718,14 @@ fn Coarse.stretched(self, view: View, around: Layer, min_rise: Rise) -> List<Lay
 fn Coarse.has_exclusion(self, low: Metres, high: Metres) -> Bool {
   any i in 0..@levels.size {
     low <= @levels[i].height <= high and @outcomes[i] is :excluded(_)
+  }
+}
+
+// Nobody can know what a height with no weights would have made of a layer.
+fn Coarse.lacks_weights_near(self, layer: Layer, max_shift: Metres) -> Bool {
+  any i in 0..@levels.size {
+    layer.base.height - max_shift <= @levels[i].height <= layer.top.height + max_shift
+      and @outcomes[i] is :excluded(:no_weights)
   }
 }
 
