@@ -1,0 +1,89 @@
+#!/usr/bin/env python3
+"""Checks that the built program takes about as long with excluded heights as without.
+
+The ascents are full-sized and noisy, so each has hundreds of thin layers at --min-rise 0.2, and the
+weights are finely spaced. Pass a number of ascents to try a larger size.
+"""
+import csv
+import io
+import math
+import os
+import random
+import subprocess
+import sys
+from datetime import datetime, timedelta
+
+ASCENTS = int(sys.argv[1]) if len(sys.argv) > 1 else 30
+LEVELS = range(0, 5800, 100)
+START = datetime(2026, 1, 1)
+
+
+def stamp(ascent, seconds=0):
+    return (START + timedelta(hours=12 * ascent, seconds=seconds)).isoformat() + "Z"
+
+
+def air(height):
+    return 10 - 0.0065 * min(height, 11_000) + min(max(height - 1000, 0), 300) * 0.025
+
+
+def write(name, header, rows):
+    with open(name, "w") as out:
+        out.write(header + "\n")
+        out.writelines(",".join(map(str, row)) + "\n" for row in rows)
+
+
+def write_balloon(name):
+    noise = random.Random(1)
+    rows = (
+        (ascent, stamp(ascent, second), 5 * second, 50, f"{8 + second * 1e-4:.4f}",
+         f"{air(5 * second) + noise.gauss(0, 0.1):.2f}")
+        for ascent in range(ASCENTS)
+        for second in range(6000)
+    )
+    write(name, "ascent,time,altitude_m,latitude,longitude,temperature_c", rows)
+
+
+def write_profiles(name, heights):
+    rows = (
+        (stamp(ascent, 600), height, f"{air(height):.2f}")
+        for ascent in range(ASCENTS)
+        for height in heights
+    )
+    write(name, "time,height_m,temperature_c", rows)
+
+
+def write_weights(name):
+    rows = (
+        (level, source, math.exp(-abs(source - level) / (50 + level / 5)))
+        for level in LEVELS
+        for source in range(0, 10_001, 10)
+    )
+    write(name, "height_m,source_height_m,weight", rows)
+
+
+def run(arguments):
+    """Returns the processor time, which other work on the machine hardly changes, and the table."""
+    command = [os.environ["PROGRAM"], *arguments.split(), "--csv", "bias", "--min-rise", "0.2"]
+    command += "--latitude 50 --longitude 8 --altitude 0".split()
+    before = os.times().children_user
+    printed = subprocess.run(command, check=True, stdout=subprocess.PIPE, text=True).stdout
+    return os.times().children_user - before, list(csv.DictReader(io.StringIO(printed)))
+
+
+def expect_as_quick(whole, reason, partial):
+    runs = [(run(whole), run(partial)) for _ in range(3)]
+    (_, whole_rows), (_, partial_rows) = runs[0]
+    assert all(row["excluded"] == "0" for row in whole_rows), whole
+    assert any(row[reason] == str(ASCENTS) for row in partial_rows), partial
+
+    usual, taken = (min(pair[i][0] for pair in runs) for i in (0, 1))
+    print(f"{partial}: {taken:.2f} s against {usual:.2f} s")
+    assert taken < 2.5 * usual, partial
+
+
+write_balloon("balloon.csv")
+write_profiles("ground.csv", LEVELS)
+write_weights("weights.csv")
+
+plain = "balloon.csv ground.csv weights.csv"
+expect_as_quick(plain, "too_far", f"{plain} --max-distance 8100")
