@@ -18,7 +18,7 @@ LEVELS = range(0, 5800, 100)
 START = datetime(2026, 1, 1)
 
 
-def stamp(ascent, seconds=0):
+def stamp(ascent, seconds):
     return (START + timedelta(hours=12 * ascent, seconds=seconds)).isoformat() + "Z"
 
 
@@ -32,32 +32,37 @@ def write(name, header, rows):
         out.writelines(",".join(map(str, row)) + "\n" for row in rows)
 
 
-def write_balloon(name):
+def write_balloon(name, lacking=()):
     noise = random.Random(1)
     rows = (
         (ascent, stamp(ascent, second), 5 * second, 50, f"{8 + second * 1e-4:.4f}",
          f"{air(5 * second) + noise.gauss(0, 0.1):.2f}")
         for ascent in range(ASCENTS)
         for second in range(6000)
+        if 5 * second not in lacking
     )
     write(name, "ascent,time,altitude_m,latitude,longitude,temperature_c", rows)
 
 
-def write_profiles(name, heights):
+def write_profiles(name, seconds, heights):
     rows = (
-        (stamp(ascent, 600), height, f"{air(height):.2f}")
+        (stamp(ascent, seconds), height, f"{air(height):.2f}")
         for ascent in range(ASCENTS)
         for height in heights
     )
     write(name, "time,height_m,temperature_c", rows)
 
 
-def write_weights(name):
-    rows = (
-        (level, source, math.exp(-abs(source - level) / (50 + level / 5)))
-        for level in LEVELS
-        for source in range(0, 10_001, 10)
-    )
+def kernel(level, reach):
+    """The weights sum to 1 at the ground, and to less with height."""
+    sources = [source for source in range(0, 10_001, 10) if abs(source - level) <= reach]
+    weights = [math.exp(-abs(source - level) / (50 + level / 5)) for source in sources]
+    scale = (1 - level / 10_000) / sum(weights)
+    return [(level, source, scale * weight) for source, weight in zip(sources, weights)]
+
+
+def write_weights(name, levels, reach=10_000):
+    rows = (row for level in levels for row in kernel(level, reach))
     write(name, "height_m,source_height_m,weight", rows)
 
 
@@ -82,8 +87,27 @@ def expect_as_quick(whole, reason, partial):
 
 
 write_balloon("balloon.csv")
-write_profiles("ground.csv", LEVELS)
-write_weights("weights.csv")
+write_balloon("burst.csv", lacking=range(6000, 30_000))
+write_balloon("gap.csv", lacking=range(6000, 6500))
+write_profiles("ground.csv", 600, LEVELS)
+write_profiles("patchy.csv", 600, [level for level in LEVELS if level not in (0, 1100, 3000)])
+write_profiles("prior.csv", 0, range(0, 10_001, 100))
+write_profiles("short.csv", 0, range(0, 7601, 100))
+write_weights("weights.csv", LEVELS)
+write_weights("fewer.csv", LEVELS[:-1])
+write_weights("trimmed.csv", LEVELS, reach=2000)
 
 plain = "balloon.csv ground.csv weights.csv"
 expect_as_quick(plain, "too_far", f"{plain} --max-distance 8100")
+expect_as_quick(plain, "too_far", f"{plain} --max-distance 4000")
+expect_as_quick(plain, "no_ground_reading", "balloon.csv patchy.csv weights.csv")
+expect_as_quick(plain, "no_weights", "balloon.csv ground.csv fewer.csv")
+
+retrieval = f"{plain} --prior prior.csv"
+expect_as_quick(retrieval, "weak_response", f"{retrieval} --min-response 0.5")
+
+# With their whole tails, these would exclude every height.
+trimmed = "balloon.csv ground.csv trimmed.csv"
+expect_as_quick(trimmed, "blend_above_burst", "burst.csv ground.csv trimmed.csv")
+expect_as_quick(trimmed, "blend_in_gap", "gap.csv ground.csv trimmed.csv")
+expect_as_quick(f"{trimmed} --prior prior.csv", "no_prior", f"{trimmed} --prior short.csv")
