@@ -38,7 +38,7 @@ That prints [example/report-with-prior.txt](example/report-with-prior.txt).
 
 It exits with 1 for a file that's unreadable or damaged, 2 for a wrong option, and 3 if output was
 lost. A year of data (730 ascents and 15 million ground readings) takes a few seconds and 600 MB,
-or about 700 MB with a prior for every scan.
+or about 700 MB with a prior for every scan. Excluded heights add little to that, but see the limits.
 
 ## The files
 Each is CSV with a header. Rows and columns may be in any order, and other columns are ignored.
@@ -144,6 +144,9 @@ together, they get one more row, whose reason is `joins several thin layers`.
   perfect one. A dip or a shift that's right on its limit can go either way too.
 - **A prior that changes during an ascent can bias and blame a perfect retrieval.** Every scan is compared
   with the prior of the launch, and not with its own.
+- **Hundreds of thin layers in air that doesn't cool are slow,** with finely spaced weights. With 0.1 C of
+  noise, `--min-rise 0.2` and 1,000 sources for each height, a year of air that's even for 6 km takes a few
+  minutes. An exclusion in a deep inversion, or a prior that stops short, can double or triple a run's time.
 - **Other implausible records are used,** such as a fill value of -88.8 or 0, or a last row that's cut
   off inside its number.
 - **Some real records are refused:** a balloon that sinks over 1,000 m and recovers, two or more false
@@ -247,7 +250,8 @@ that's missed by itself is tested to be part of a miss among others. Random flig
 with data taken away, which must not turn a judged layer into a "too thin", or one that was detected or
 displaced into a miss. They're also judged again from each scan alone, and with a shorter prior or a
 limit on the response. A perfect retrieval is run at full size, and its mean bias must be 0.000. That
-test has one prior for each ascent, and needs no value between two of the balloon's readings.
+test has one prior for each ascent, and needs no value between two of the balloon's readings. Full-sized
+ascents are timed with and without exclusions of seven kinds.
 
 **Checked as it runs:** the ranges of the input, and that a climb's heights, a height's ground
 readings, the priors and each one's heights are in order.

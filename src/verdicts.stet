@@ -5,7 +5,9 @@ import ./layers { Layer, Point, Rise, are_apart, balloon_layers, find_layers }
 import ./pairing { Level, Outcome, are_ascending }
 import ./prior { Prior }
 import ./units { Degrees, Distance, Metres, extreme }
-import ./visibility { Fate, fates, may_be_obscured, shows_across_exclusion, survives }
+import ./visibility {
+  Fate, fates, may_be_obscured, obscured_layers, shows_across_exclusion, survives,
+}
 
 pub data Criteria {
   // what makes a layer, and ends one, in the balloon's record and when it's blurred
@@ -153,36 +155,32 @@ pub fn judge_layers(
     }
   }
 
-  // A verdict is only withheld for excluded heights if there are some.
+  // Nor does a height with no weights that's near it.
   claim every finding in result {
-    if finding.verdict == :near_excluded { outcomes.any(outcome => outcome is :excluded(_)) }
-  }
-
-  // A layer is never missed if the instrument's own readings rise by enough in it.
-  claim every finding in result {
-    if finding.verdict == :missed and finding.blurred is some(layer) {
-      every high in 0..levels.size {
-        every low in 0..high {
-          if layer.base.height <= levels[low].height and levels[high].height <= layer.top.height {
-            not rises_between(low, high, :ground, levels, outcomes, criteria.min_ground_rise)
-          }
+    if finding.verdict is :vanished | :merged {
+      every i in 0..levels.size {
+        if finding.balloon.base.height - criteria.max_shift <= levels[i].height
+            and levels[i].height <= finding.balloon.top.height + criteria.max_shift {
+          outcomes[i] is not :excluded(:no_weights)
         }
       }
     }
   }
 
-  // Nor is such a layer ever judged by a ground layer that's somewhere else.
+  // A verdict is only withheld for excluded heights if there are some.
   claim every finding in result {
-    if finding.blurred is some(layer) and finding.ground is some(matched) {
-      every high in 0..levels.size {
-        every low in 0..high {
-          if layer.base.height <= levels[low].height
-              and levels[high].height <= layer.top.height
-              and rises_between(low, high, :ground, levels, outcomes, criteria.min_ground_rise) {
-            matched.base.height < layer.top.height and layer.base.height < matched.top.height
-          }
+    if finding.verdict == :near_excluded { outcomes.any(outcome => outcome is :excluded(_)) }
+  }
+
+  // If the instrument's own readings rise by enough in a layer, it's never missed, or judged by a
+  // ground layer that's somewhere else.
+  claim every finding in result {
+    if finding.blurred is some(layer)
+        and readings_rise_in(layer, levels, outcomes, criteria.min_ground_rise) {
+      finding.verdict != :missed
+        and if finding.ground is some(matched) {
+          matched.base.height < layer.top.height and layer.base.height < matched.top.height
         }
-      }
     }
   }
 
@@ -229,8 +227,10 @@ pub fn judge_layers(
   coarse = Coarse(levels, outcomes, criteria)
   fine = balloon_layers(ascent, gap, criteria.min_rise)
   found = fates(ascent, gap, levels, fine, coarse.blurred, criteria.min_rise)
+  in_view = fine.filter(layer => coarse.why_out_of_view(layer, criteria.max_shift) is none)
+  obscured = obscured_layers(in_view, levels, outcomes, ascent, gap, criteria.min_rise)
   var findings =
-    List.filled_by(fine.size, i => coarse.judge(fine[i], found[i], ascent, gap, criteria))
+    List.filled_by(fine.size, i => coarse.judge(fine[i], found[i], obscured, ascent, gap, criteria))
 
   for at, blurred in coarse.blurred {
     invariant every finding in findings { seen.supports(finding, ascent, gap, criteria) }
@@ -244,7 +244,7 @@ pub fn judge_layers(
     }
 
     joined = joint_cause(blurred, fine, levels, ascent, gap, criteria.min_rise) else continue
-    finding = coarse.judge(joined, :becomes(blurred), ascent, gap, criteria)
+    finding = coarse.judge(joined, :becomes(blurred), obscured, ascent, gap, criteria)
     findings.push(Finding { ..finding, is_joined: true })
   }
 
@@ -299,6 +299,22 @@ spec fn rises_between(
     and view.temperature(levels[high], outcomes[high]) is some(upper)
     and (every i in low..high { view.temperature(levels[i], outcomes[i]) is not none })
     and upper - lower >= min_rise
+}
+
+spec fn readings_rise_in(
+  layer: Layer,
+  levels: [Level],
+  outcomes: [Outcome],
+  min_rise: Rise,
+) -> Bool {
+  opaque
+  any high in 0..levels.size {
+    any low in 0..high {
+      layer.base.height <= levels[low].height
+        and levels[high].height <= layer.top.height
+        and rises_between(low, high, :ground, levels, outcomes, min_rise)
+    }
+  }
 }
 
 spec fn paired_scan_rises_in(
@@ -479,11 +495,22 @@ fn Coarse.judge(
   self,
   balloon: Layer,
   fate: Fate,
+  obscured: [Layer],
   ascent: Ascent,
   gap: GapLimit,
   criteria: Criteria,
 ) -> Finding {
   proved require are_ascending(@levels) and @outcomes.size == @levels.size
+  proved require if fate is not :becomes(_)
+      and @why_out_of_view(balloon, criteria.max_shift) is none {
+    if obscured.has(balloon) {
+      @outcomes.any(outcome => outcome is :excluded(_))
+        and may_be_obscured(balloon, @levels, @outcomes, ascent, gap, criteria.min_rise)
+    } else {
+      not shows_across_exclusion(balloon, @levels, @outcomes, ascent, gap, criteria.min_rise)
+    }
+  }
+
   claim @supports(result, ascent, gap, criteria)
   claim if is_ideal(@outcomes) { result.verdict is not :missed | :displaced }
   claim if fate is :becomes(layer)
@@ -499,6 +526,11 @@ fn Coarse.judge(
   claim if result.verdict == :near_excluded { @outcomes.any(outcome => outcome is :excluded(_)) }
   claim if result.verdict == :missed and fate is :becomes(layer) {
     not paired_scan_rises_in(layer, @levels, @outcomes, criteria.min_ground_rise)
+  }
+
+  claim if fate is :becomes(layer)
+      and readings_rise_in(layer, @levels, @outcomes, criteria.min_ground_rise) {
+    result.verdict != :missed and if result.ground is some(matched) { matched.overlaps(layer) }
   }
 
   claim if result.verdict == :vanished { fate == :washed_out }
@@ -517,7 +549,7 @@ fn Coarse.judge(
     blurred: none,
     ground: none,
     shift: none,
-    verdict: @why_unseen(balloon, fate, ascent, gap, criteria),
+    verdict: @why_unseen(balloon, fate, obscured, criteria.max_shift),
   }
 
   found = @match_in(:ground, blurred, criteria)
@@ -573,25 +605,24 @@ fn Coarse.why_unseen(
   self,
   layer: Layer,
   fate: Fate,
-  ascent: Ascent,
-  gap: GapLimit,
-  criteria: Criteria,
+  obscured: [Layer],
+  max_shift: Metres,
 ) -> Verdict {
-  proved require are_ascending(@levels)
-
-  below = @levels.last_where(level => level.height <= layer.base.height) else return :out_of_range
-  above = @levels.first_where(level => level.height >= layer.top.height) else return :out_of_range
-  if @has_exclusion(below.height, above.height) { return :near_excluded }
-  if @lacks_weights_near(layer, criteria.max_shift)
-      or may_be_obscured(layer, @levels, @outcomes, ascent, gap, criteria.min_rise) {
-    return :near_excluded
-  }
-
+  if @why_out_of_view(layer, max_shift) is some(verdict) { return verdict }
+  if obscured.has(layer) { return :near_excluded }
   if fate == :outweighed or @blurred.any(other => other.overlaps(layer)) {
     :merged
   } else {
     :vanished
   }
+}
+
+// Returns none if the heights around this layer can say whether it's too thin.
+fn Coarse.why_out_of_view(self, layer: Layer, max_shift: Metres) -> Verdict? {
+  below = @levels.last_where(level => level.height <= layer.base.height) else return :out_of_range
+  above = @levels.first_where(level => level.height >= layer.top.height) else return :out_of_range
+  is_unsure = @has_exclusion(below.height, above.height) or @lacks_weights_near(layer, max_shift)
+  if is_unsure { :near_excluded } else { none }
 }
 
 // Returns the match that this blurred layer gets if the instrument's readings are this view. That's
@@ -613,6 +644,13 @@ fn Coarse.match_in(self, view: View, blurred: Layer, criteria: Criteria) -> Matc
           }
         }
       }
+  }
+
+  claim if view is :ground
+      and readings_rise_in(blurred, @levels, @outcomes, criteria.min_ground_rise) {
+    result is some(found) and found.layer.overlaps(blurred)
+  } by {
+    unfold readings_rise_in(blurred, @levels, @outcomes, criteria.min_ground_rise)
   }
 
   claim if view is :blurred and reported.has(blurred) {

@@ -9,6 +9,7 @@ import io
 import math
 import os
 import random
+import resource
 import subprocess
 import sys
 from datetime import datetime, timedelta
@@ -66,13 +67,18 @@ def write_weights(name, levels, reach=10_000):
     write(name, "height_m,source_height_m,weight", rows)
 
 
+def processor_time():
+    """Other work on the machine hardly changes this."""
+    usage = resource.getrusage(resource.RUSAGE_CHILDREN)
+    return usage.ru_utime + usage.ru_stime
+
+
 def run(arguments):
-    """Returns the processor time, which other work on the machine hardly changes, and the table."""
     command = [os.environ["PROGRAM"], *arguments.split(), "--csv", "bias", "--min-rise", "0.2"]
     command += "--latitude 50 --longitude 8 --altitude 0".split()
-    before = os.times().children_user
+    before = processor_time()
     printed = subprocess.run(command, check=True, stdout=subprocess.PIPE, text=True).stdout
-    return os.times().children_user - before, list(csv.DictReader(io.StringIO(printed)))
+    return processor_time() - before, list(csv.DictReader(io.StringIO(printed)))
 
 
 def expect_as_quick(whole, reason, partial):
