@@ -649,8 +649,6 @@ fn Coarse.match_in(self, view: View, blurred: Layer, criteria: Criteria) -> Matc
   claim if view is :ground
       and readings_rise_in(blurred, @levels, @outcomes, criteria.min_ground_rise) {
     result is some(found) and found.layer.overlaps(blurred)
-  } by {
-    unfold readings_rise_in(blurred, @levels, @outcomes, criteria.min_ground_rise)
   }
 
   claim if view is :blurred and reported.has(blurred) {

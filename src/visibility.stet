@@ -566,12 +566,7 @@ fn ends_of_rises(blurs: [Blurs?], is_in_doubt: [Bool], min_rise: Rise) -> List<B
 
     if is_in_doubt[high] { last_doubt = high }
     if blurs[high] is none { continue }
-    spec before = ends
     for low in 0..min(high, last_doubt + 1) {
-      invariant ends.size == blurs.size and every i in 0..blurs.size {
-        if before[i] == blurs[i] { ends[i] == blurs[i] }
-      }
-
       invariant every lower in 0..low {
         if all_rise(blurs[lower], blurs[high], min_rise) {
           ends[lower] == blurs[lower] and ends[high] == blurs[high]
