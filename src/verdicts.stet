@@ -196,7 +196,7 @@ pub fn judge_layers(
     every finding in result { finding.verdict is not :missed | :displaced }
   }
 
-  // One that only repeats its prior has nothing to show for a layer that the prior's isn't in.
+  // One that only repeats its prior is never credited with a layer that's somewhere else.
   claim if repeats(ascent.prior, levels, outcomes) {
     every finding in result {
       if finding.verdict is :detected | :displaced {
@@ -227,10 +227,8 @@ pub fn judge_layers(
   coarse = Coarse(levels, outcomes, criteria)
   fine = balloon_layers(ascent, gap, criteria.min_rise)
   found = fates(ascent, gap, levels, fine, coarse.blurred, criteria.min_rise)
-  in_view = fine.filter(layer => coarse.why_out_of_view(layer, criteria.max_shift) is none)
-  obscured = obscured_layers(in_view, levels, outcomes, ascent, gap, criteria.min_rise)
-  var findings =
-    List.filled_by(fine.size, i => coarse.judge(fine[i], found[i], obscured, ascent, gap, criteria))
+  judged = List.filled_by(fine.size, i => coarse.judge(fine[i], found[i], ascent, gap, criteria))
+  var findings = coarse.withhold_obscured(judged, ascent, gap, criteria.min_rise)
 
   for at, blurred in coarse.blurred {
     invariant every finding in findings { seen.supports(finding, ascent, gap, criteria) }
@@ -244,7 +242,7 @@ pub fn judge_layers(
     }
 
     joined = joint_cause(blurred, fine, levels, ascent, gap, criteria.min_rise) else continue
-    finding = coarse.judge(joined, :becomes(blurred), obscured, ascent, gap, criteria)
+    finding = coarse.judge(joined, :becomes(blurred), ascent, gap, criteria)
     findings.push(Finding { ..finding, is_joined: true })
   }
 
@@ -495,22 +493,11 @@ fn Coarse.judge(
   self,
   balloon: Layer,
   fate: Fate,
-  obscured: [Layer],
   ascent: Ascent,
   gap: GapLimit,
   criteria: Criteria,
 ) -> Finding {
   proved require are_ascending(@levels) and @outcomes.size == @levels.size
-  proved require if fate is not :becomes(_)
-      and @why_out_of_view(balloon, criteria.max_shift) is none {
-    if obscured.has(balloon) {
-      @outcomes.any(outcome => outcome is :excluded(_))
-        and may_be_obscured(balloon, @levels, @outcomes, ascent, gap, criteria.min_rise)
-    } else {
-      not shows_across_exclusion(balloon, @levels, @outcomes, ascent, gap, criteria.min_rise)
-    }
-  }
-
   claim @supports(result, ascent, gap, criteria)
   claim if is_ideal(@outcomes) { result.verdict is not :missed | :displaced }
   claim if fate is :becomes(layer)
@@ -534,10 +521,6 @@ fn Coarse.judge(
   }
 
   claim if result.verdict == :vanished { fate == :washed_out }
-  claim if result.verdict is :vanished | :merged {
-    not shows_across_exclusion(balloon, @levels, @outcomes, ascent, gap, criteria.min_rise)
-  }
-
   claim result.blurred == if fate is :becomes(layer) { some(layer) } else { none }
   claim result.balloon == balloon
   claim if result.ground is some(layer) {
@@ -549,7 +532,7 @@ fn Coarse.judge(
     blurred: none,
     ground: none,
     shift: none,
-    verdict: @why_unseen(balloon, fate, obscured, criteria.max_shift),
+    verdict: @why_unseen(balloon, fate, criteria.max_shift),
   }
 
   found = @match_in(:ground, blurred, criteria)
@@ -599,17 +582,12 @@ fn Coarse.is_hidden(self, finding: Finding, criteria: Criteria) -> Bool {
     and @match_in(:blurred, blurred, criteria)?.verdict(criteria) != Verdict.detected
 }
 
-// A layer is only too thin if the blurred profile is known from below it to above it, and wherever
-// else it could show.
-fn Coarse.why_unseen(
-  self,
-  layer: Layer,
-  fate: Fate,
-  obscured: [Layer],
-  max_shift: Metres,
-) -> Verdict {
-  if @why_out_of_view(layer, max_shift) is some(verdict) { return verdict }
-  if obscured.has(layer) { return :near_excluded }
+// A layer is only too thin if the blurred profile is known from below it to above it.
+fn Coarse.why_unseen(self, layer: Layer, fate: Fate, max_shift: Metres) -> Verdict {
+  below = @levels.last_where(level => level.height <= layer.base.height) else return :out_of_range
+  above = @levels.first_where(level => level.height >= layer.top.height) else return :out_of_range
+  if @has_exclusion(below.height, above.height) { return :near_excluded }
+  if @lacks_weights_near(layer, max_shift) { return :near_excluded }
   if fate == :outweighed or @blurred.any(other => other.overlaps(layer)) {
     :merged
   } else {
@@ -617,12 +595,42 @@ fn Coarse.why_unseen(
   }
 }
 
-// Returns none if the heights around this layer can say whether it's too thin.
-fn Coarse.why_out_of_view(self, layer: Layer, max_shift: Metres) -> Verdict? {
-  below = @levels.last_where(level => level.height <= layer.base.height) else return :out_of_range
-  above = @levels.first_where(level => level.height >= layer.top.height) else return :out_of_range
-  is_unsure = @has_exclusion(below.height, above.height) or @lacks_weights_near(layer, max_shift)
-  if is_unsure { :near_excluded } else { none }
+// It has to be known wherever else the layer could show, too. That's quicker to find out for all of
+// an ascent's layers at once.
+fn Coarse.withhold_obscured(
+  self,
+  findings: [Finding],
+  ascent: Ascent,
+  gap: GapLimit,
+  min_rise: Rise,
+) -> List<Finding> {
+  proved require are_ascending(@levels)
+  claim result.size == findings.size
+  claim every i, finding in result {
+    finding == findings[i]
+      or (findings[i].verdict is :vanished | :merged
+        and finding == Finding { ..findings[i], verdict: :near_excluded }
+        and @outcomes.any(outcome => outcome is :excluded(_))
+        and may_be_obscured(finding.balloon, @levels, @outcomes, ascent, gap, min_rise))
+  }
+
+  claim every finding in result {
+    if finding.verdict is :vanished | :merged {
+      not shows_across_exclusion(finding.balloon, @levels, @outcomes, ascent, gap, min_rise)
+    }
+  }
+
+  thin = findings
+    .filter(finding => finding.verdict is :vanished | :merged)
+    .map(finding => finding.balloon)
+  obscured = obscured_layers(thin, @levels, @outcomes, ascent, gap, min_rise)
+  findings.map(
+    finding => if finding.verdict is :vanished | :merged and obscured.has(finding.balloon) {
+      Finding { ..finding, verdict: :near_excluded }
+    } else {
+      finding
+    }
+  )
 }
 
 // Returns the match that this blurred layer gets if the instrument's readings are this view. That's
@@ -721,7 +729,7 @@ fn Coarse.scan_has(self, time: Moment, blurred: Layer, criteria: Criteria) -> Bo
 }
 
 // Whether this blurred layer could run on into an excluded height, or a ground layer that did so
-// could be its counterpart. Another blurred layer that's cut short may really be further from a
+// could be its match. Another blurred layer that's cut short may really be further from a
 // ground layer than it seems, so it has no claim on one here.
 fn Coarse.may_be_cut_off(self, blurred: Layer, criteria: Criteria) -> Bool {
   proved require are_ascending(@levels) and @outcomes.size == @levels.size

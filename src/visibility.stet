@@ -414,6 +414,7 @@ pub fn obscured_layers(
   for at, layer in layers {
     invariant if latest is some(doubts) {
       doubts == Doubts(doubts.ceiling, levels, outcomes, ascent, gap, min_rise)
+        and doubts.has_every_rise(levels, outcomes, ascent, gap, min_rise)
     }
 
     invariant every done in layers[..at] {
@@ -432,6 +433,7 @@ pub fn obscured_layers(
       else => Doubts(ceiling, levels, outcomes, ascent, gap, min_rise)
     }
 
+    prove doubts.has_every_rise(levels, outcomes, ascent, gap, min_rise)
     if doubts.may_hide(layer, levels, outcomes, ascent, gap, min_rise) { obscured.push(layer) }
     latest = doubts
   }
@@ -520,8 +522,10 @@ fn Doubts.may_hide(
   gap: GapLimit,
   min_rise: Rise,
 ) -> Bool {
-  proved require @has_every_rise(levels, outcomes, ascent, gap, min_rise)
-  claim if shows_across_exclusion(layer, levels, outcomes, ascent, gap, min_rise) { result } by {
+  claim if @has_every_rise(levels, outcomes, ascent, gap, min_rise)
+      and shows_across_exclusion(layer, levels, outcomes, ascent, gap, min_rise) {
+    result
+  } by {
     unfold shows_across_exclusion(layer, levels, outcomes, ascent, gap, min_rise)
   }
 
