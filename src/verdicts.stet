@@ -535,6 +535,20 @@ fn Coarse.judge(
     verdict: @why_unseen(balloon, fate, criteria.max_shift),
   }
 
+  // With no bias, the readings are the blurred values, so the two get the same match.
+  prove if is_ideal(@outcomes)
+      and profile(:ground, @levels, @outcomes) returns reported
+      and profile(:blurred, @levels, @outcomes) returns expected {
+    reported == expected
+  }
+
+  // So do the readings and the prior, if they only repeat it.
+  prove if repeats(ascent.prior, @levels, @outcomes)
+      and profile(:ground, @levels, @outcomes) returns reported
+      and profile(:prior(ascent.prior), @levels, @outcomes) returns expected {
+    reported == expected
+  }
+
   found = @match_in(:ground, blurred, criteria)
   verdict = found?.verdict(criteria) else @why_unmatched(blurred, criteria)
   finding = Finding { balloon, blurred, ground: found?.layer, shift: found?.shift, verdict }
