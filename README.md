@@ -133,14 +133,14 @@ together, they get one more row, whose reason is `joins several thin layers`.
   than `--min-ground-rise`, though they can still move the blurred layer or the instrument's. When the match
   does confuse it, a perfect instrument can lose its detection, and a blind one is spared its miss.
 - **A high `--min-ground-rise` excuses a blind instrument too.** If it's 1, a layer that blurs to 0.8 C can
-  be detected by an instrument that overstates it, but never missed. The same goes for two layers with a dip
-  of 0.7 C between them, unless an excluded height parts them. So the counts lean towards detections.
+  be detected by an instrument that overstates it, but never missed. Two layers with a dip of 0.7 C between
+  them can be hidden too, unless an excluded height parts them. So the counts lean towards detections.
 - **A wiggle can still be matched,** if no ground layer overlaps the blurred one, or if the wiggle does too
   and its middle is nearer. A layer's strength doesn't count.
 - **Missing weights further off than `--max-shift` can leave a layer too thin,** if it would only show there.
   A height that neither the ground record nor the weights name doesn't count at all.
 - **Rounding can tip a layer that's right on a limit.** Temperatures are kept to 0.001 C. A layer that blurs
-  to just `--min-rise` or `--min-ground-rise` is missed by an instrument that has 0.001 C less, even a
+  to just `--min-rise` or `--min-ground-rise` can be missed by an instrument that has 0.001 C less, even a
   perfect one. A dip or a shift that's right on its limit can go either way too.
 - **A prior that changes during an ascent can bias and blame a perfect retrieval.** Every scan is compared
   with the prior of the launch, and not with its own.
@@ -219,15 +219,16 @@ place of the real one, and have to hold at the temperatures of both the layer's 
   paired readings, so a match may be one that no single scan has.
 - If the paired readings rise by `--min-ground-rise` inside a blurred layer, any match overlaps that layer.
 - With a match, a layer is detected if the size of its shift is within `--tolerance`, and otherwise it's
-  displaced. Working out the two centres and the shift between them is only tested.
+  displaced, unless it's confused or hidden. Working out the two centres and the shift is only tested.
 - If its blurred layer has no match, it's not assessed when exclusions could hide one, or when a scan
-  that's paired with it has one by itself. Otherwise it's missed.
-  Only such a scan gives the reason "paired with more than one scan".
+  that's paired with it has one by itself. Otherwise it's missed, unless it's confused or hidden. Only such
+  a scan gives the reason "paired with more than one scan".
 - A verdict becomes "confused with a layer in the prior" exactly when the rule for that above says so, and
   never without a prior. If every paired reading equals the ascent's prior, any layer that's detected or
   displaced has a match that overlaps the balloon's layer.
-- Any other miss or displacement becomes "hidden by --min-ground-rise" exactly when the blurred values, taken as
-  the readings, have no match within `--tolerance`. That never happens unless the option is above `--min-rise`.
+- Any other miss or displacement becomes "hidden by --min-ground-rise" exactly when the blurred values,
+  taken as the readings, have no match within `--tolerance`. That never happens unless the option is above
+  `--min-rise`.
 - Neither the paired readings nor a paired scan ever rises by `--min-ground-rise` inside a missed
   blurred layer.
 - In an ascent with no bias, no layer is missed or displaced, whatever `--min-ground-rise` is. For a constant
@@ -237,7 +238,8 @@ place of the real one, and have to hold at the temperatures of both the layer's 
   is withheld needlessly, are only tested.
 - Every height within `--max-shift` of a layer that's too thin has weights.
 - A layer isn't called too thin if it would show between two heights with weights, at or across an excluded
-  one, whatever a missing prior might have been. Where the balloon didn't measure all that the weights reach, that's only tested.
+  one, whatever a missing prior might have been. Where the balloon didn't measure all that the weights
+  reach, that's only tested.
 - Flattening leaves the layer as it is and no warming outside it, and changes nothing if there was
   none. How much cooling it keeps beside other layers is only tested. So are the blurring of a
   layer's own warming, how much it adds to a blurred layer, and whether two layers overlap and how far
@@ -245,13 +247,13 @@ place of the real one, and have to hold at the temperatures of both the layer's 
 
 **Only tested,** besides: reading the files, distances, the spread, and the output. Pairing, layer
 finding and every verdict are compared with slow models on random input, with and without a prior, and
-the verdicts with a higher `--min-ground-rise` too. In air that's made from known inversions, a layer
-that's missed by itself is tested to be part of a miss among others. Random flights are judged again
-with data taken away, which must not turn a judged layer into a "too thin", or one that was detected or
-displaced into a miss. They're also judged again from each scan alone, and with a shorter prior or a
-limit on the response. A perfect retrieval is run at full size, and its mean bias must be 0.000. That
-test has one prior for each ascent, and needs no value between two of the balloon's readings. Full-sized
-ascents are timed with and without exclusions of seven kinds.
+the verdicts with a higher `--min-ground-rise` or missing weights too. In air that's made from known
+inversions, a layer that's missed by itself is tested to be part of a miss among others. Random flights
+are judged again with readings taken away, which must not turn a judged layer into a "too thin", or one
+that was detected or displaced into a miss. They're also judged again from each scan alone, and with a
+shorter prior or a limit on the response. A perfect retrieval is run at full size, and its mean bias
+must be 0.000. That test has one prior for each ascent, and needs no value between two of the balloon's
+readings. Full-sized ascents are timed with and without exclusions of seven kinds.
 
 **Checked as it runs:** the ranges of the input, and that a climb's heights, a height's ground
 readings, the priors and each one's heights are in order.
