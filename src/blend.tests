@@ -26,9 +26,12 @@ test "weights that can't be divided by their sum are refused" {
   expect blend_of([(0, 1e308), (10, 1e308)]) fails :no_positive_sum
 }
 
-test "weights are refused just when their sum is under 1% of their sizes" {
+test "weights are refused if their sum is under 1% of their sizes, and may be at exactly 1%" {
   expect blend_of([(0, 101.0), (10, -99.0)]) succeeds
   expect blend_of([(0, 101.5), (10, -99.5)]) fails :no_positive_sum
+
+  // README.md gives this as a limit. In floating point, these add up to a little less than 0.1.
+  expect blend_of([(0, 5.05), (10, -4.95)]) fails :no_positive_sum
 }
 
 test "a source can't be given twice" {
