@@ -1,10 +1,11 @@
 // Puts a deep inversion back together, when small dips have cut it into layers that are each too
 // thin. Otherwise nothing would be judged, however large the rise that they make between them.
 import ./ascent { Ascent, GapLimit }
+import ./isolation { Evens }
 import ./layers { Layer, Rise }
 import ./pairing { Level, are_ascending }
 import ./units { Degrees }
-import ./visibility { Evens, effect, own_rise, survives }
+import ./visibility { effect, own_rise, survives }
 
 // The positions of the lowest and the highest of some neighbouring layers.
 data Run { first: Size, last: Size } where first < last

@@ -2,12 +2,11 @@
 import ./ascent { Ascent, GapLimit }
 import ./joining { joint_cause }
 import ./layers { Layer, Point, Rise, are_apart, balloon_layers, find_layers }
+import ./obscuring { may_be_obscured, obscured_layers, shows_across_exclusion }
 import ./pairing { Level, Outcome, are_ascending }
 import ./prior { Prior }
 import ./units { Degrees, Distance, Metres, extreme }
-import ./visibility {
-  Fate, fates, may_be_obscured, obscured_layers, shows_across_exclusion, survives,
-}
+import ./visibility { Fate, fates, survives }
 
 pub data Criteria {
   // what makes a layer, and ends one, in the balloon's record and when it's blurred

@@ -1,6 +1,7 @@
-import ./fixtures { ascent_through, blend_of, compared, metres }
+import ./fixtures { ascent_through, blend_of, metres }
 import ./ground { Series }
 import ./layers { Point, balloon_layers, find_layers }
+import ./units { Height, Temperature }
 
 const no_gaps = GapLimit { height: 10_000, time: 1h }
 
@@ -75,16 +76,4 @@ test "a sharp spike doesn't cancel the broad layer above it" {
 test "a ripple that negative weights make out of cooling isn't put down to a distant layer" {
   points: List<(Height, Temperature)> = [(0, 20), (400, 20), (450, 10), (950, 10), (1000, 12)]
   expect forms(points, [(-100, -0.5), (0, 2.0), (100, -0.5)]) == [(950, none)]
-}
-
-test "the air in a gap is guessed from each layer's own side of it" {
-  (flight, gap) = (ascent_through([(0, 10), (100, 12), (500, 5), (600, 7)]), fixtures.gap)
-  heights: List<Height> = [0, 300, 600]
-  levels =
-    heights.map(height => Level { height, blend: blend_of([(height, 1.0)]), series: Series([]) })
-  outcomes = [compared(10, 10, 10), Outcome.excluded(:in_gap), compared(7, 7, 7)]
-
-  // The lower layer shows if 300 m is at 12 degrees, and the upper if it's at 5.
-  fine = balloon_layers(flight, gap, 0.5)
-  expect fine.size == 2 and obscured_layers(fine, levels, outcomes, flight, gap, 0.5) == fine
 }
