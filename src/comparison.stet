@@ -3,7 +3,8 @@ import ./ascent { Ascent }
 import ./bias { Tally }
 import ./layers { Point }
 import ./pairing { Exclusion, Level, Limits, Outcome, are_ascending, pair_levels }
-import ./verdicts { Criteria, Finding, judge_layers }
+import ./scene { Criteria, Scene }
+import ./verdicts { Finding, judge_layers }
 
 // An ascent, with an outcome for each level and a finding for each of its layers.
 pub data Comparison { ascent: read Ascent, outcomes: List<Outcome>, findings: List<Finding> }
@@ -14,7 +15,8 @@ pub fn compare(ascent: Ascent, levels: [Level], limits: Limits, criteria: Criter
 
   // So what's claimed of those two steps is true of the comparison.
   claim result.outcomes == pair_levels(ascent, levels, limits)
-  claim result.findings == judge_layers(ascent, limits.gap, levels, result.outcomes, criteria)
+  claim result.findings
+    == judge_layers(Scene(ascent, limits.gap, levels, result.outcomes, criteria))
 
   // A miss is of a rise that the instrument's own weights make out of the balloon's readings.
   claim every finding in result.findings {
@@ -38,7 +40,7 @@ pub fn compare(ascent: Ascent, levels: [Level], limits: Limits, criteria: Criter
   }
 
   outcomes = pair_levels(ascent, levels, limits)
-  findings = judge_layers(ascent, limits.gap, levels, outcomes, criteria)
+  findings = judge_layers(Scene(ascent, limits.gap, levels, outcomes, criteria))
   Comparison { ascent, outcomes, findings }
 }
 

@@ -4,9 +4,18 @@ import ./blend { Blend, Weight }
 import ./ground { Scan }
 import ./pairing { Outcome, Pair }
 import ./prior { Node, Prior }
+import ./scene { Criteria }
 import ./units { Height, Metres, Temperature }
 
 pub const gap = GapLimit { height: 100, time: 60s }
+
+// The command's defaults.
+pub const criteria = Criteria {
+  min_rise: 0.5,
+  min_ground_rise: 0.5,
+  tolerance: 100,
+  max_shift: 500,
+}
 
 // An ascent through these points, which climbs at 5 m/s and drifts 2 m for each metre of height.
 pub fn ascent_through(points: [(Height, Temperature)]) -> Ascent {

@@ -3,6 +3,7 @@ import ./ascent { Ascent, GapLimit }
 import ./blend { Blend }
 import ./flattening { without_other_warming }
 import ./layers { Layer, Rise }
+import ./scene { Scene }
 import ./units { Degrees, Height, Temperature }
 
 // A result with an even prior at the temperature of a layer's base, and with one at its top's. The
@@ -34,33 +35,15 @@ pub fn Evens.of(sum: Int, blend: Blend, layer: Layer) -> Evens {
 
 // Whether there's a rise in the air without any other warming, and in the layer's own warming, with
 // each of the two even priors.
-pub spec fn shows_by_itself(
-  layer: Layer,
-  lower: Blend,
-  upper: Blend,
-  ascent: Ascent,
-  gap: GapLimit,
-  min_rise: Rise,
-) -> Bool {
-  rises_evenly(layer, lower, upper, without_other_warming(ascent, layer), gap, min_rise)
-    and both_rise(
-      own_mean(layer, lower, ascent, gap),
-      own_mean(layer, upper, ascent, gap),
-      min_rise,
-    )
+pub spec fn shows_by_itself(scene: Scene, layer: Layer, lower: Blend, upper: Blend) -> Bool {
+  rises_evenly(scene, layer, lower, upper, without_other_warming(scene.ascent, layer))
+    and both_rise(own_mean(scene, layer, lower), own_mean(scene, layer, upper), scene.min_rise())
 }
 
-spec fn rises_evenly(
-  layer: Layer,
-  lower: Blend,
-  upper: Blend,
-  air: Ascent,
-  gap: GapLimit,
-  min_rise: Rise,
-) -> Bool {
-  blur_evenly(layer, lower, air, gap) returns low
-    and blur_evenly(layer, upper, air, gap) returns high
-    and both_rise(low, high, min_rise)
+spec fn rises_evenly(scene: Scene, layer: Layer, lower: Blend, upper: Blend, air: Ascent) -> Bool {
+  blur_evenly(layer, lower, air, scene.gap) returns low
+    and blur_evenly(layer, upper, air, scene.gap) returns high
+    and both_rise(low, high, scene.min_rise())
 }
 
 spec fn both_rise(low: Evens, high: Evens, min_rise: Rise) -> Bool {
@@ -72,25 +55,25 @@ pub fn blur_evenly(layer: Layer, blend: Blend, air: Ascent, gap: GapLimit) -> Ev
 }
 
 // Blurs this layer as if the air were even below it, and even above it.
-pub fn own_mean(layer: Layer, blend: Blend, ascent: Ascent, gap: GapLimit) -> Evens {
+pub fn own_mean(scene: Scene, layer: Layer, blend: Blend) -> Evens {
   claim if is_above(blend, layer) { result.at_top == layer.top.temperature }
   claim if is_below(blend, layer) { result.at_base == layer.base.temperature }
 
-  Evens.of(own_sum(layer, blend, ascent, gap), blend, layer)
+  Evens.of(own_sum(scene, layer, blend), blend, layer)
 }
 
-fn own_sum(layer: Layer, blend: Blend, ascent: Ascent, gap: GapLimit) -> Int {
+fn own_sum(scene: Scene, layer: Layer, blend: Blend) -> Int {
   spec total = blend.terms.sum(term => term.billionths)
   claim if is_above(blend, layer) { result == layer.top.temperature.units * total }
   claim if is_below(blend, layer) { result == layer.base.temperature.units * total }
 
-  blend.weigh(source => own_temperature(layer, source, ascent, gap))
+  blend.weigh(source => own_temperature(scene, layer, source))
 }
 
-fn own_temperature(layer: Layer, height: Height, ascent: Ascent, gap: GapLimit) -> Temperature {
+fn own_temperature(scene: Scene, layer: Layer, height: Height) -> Temperature {
   if height <= layer.base.height { return layer.base.temperature }
   if height >= layer.top.height { return layer.top.temperature }
-  sample = ascent.at(height, gap) catch _ { panic("a layer has no gap in it") }
+  sample = scene.ascent.at(height, scene.gap) catch _ { panic("a layer has no gap in it") }
   sample.temperature
 }
 

@@ -8,8 +8,9 @@ import ./fixtures { ascent_through, blend_of, kernel_of, metres, prior_through }
 import ./ground { Scan, Series }
 import ./layers { Layer }
 import ./pairing { Level, Limits }
+import ./scene { Criteria }
 import ./units { Degrees }
-import ./verdicts { Criteria, Verdict }
+import ./verdicts { Verdict }
 
 const step = 20  // metres between the balloon's readings, and any longer step is a gap
 const min_rise = 500

@@ -10,10 +10,10 @@ import ./layers { Rise }
 import ./pairing { Limits }
 import ./prior { Priors }
 import ./report
+import ./scene { Criteria }
 import ./site { Altitude, Latitude, Longitude, Site }
 import ./tables
 import ./units { Distance }
-import ./verdicts { Criteria }
 
 type Wait = Duration where it >= 0s, "can't be negative"
 type MinResponse = Response where 0 <= it <= 1, "must be from 0 to 1"

@@ -6,117 +6,74 @@ import ./flattening { without_other_warming }
 import ./isolation { Evens, blur_evenly, own_mean, shows_by_itself }
 import ./layers { Layer, Point, Rise, find_layers }
 import ./pairing { Level, Outcome, are_ascending }
+import ./scene { Scene }
 import ./units { Degrees, Height, extreme }
 import ./visibility { rises }
 
 // Whether this layer may show between two heights that no blurred layer can join, because one of
 // them or a height between them was excluded.
-pub spec fn shows_across_exclusion(
-  layer: Layer,
-  levels: [Level],
-  outcomes: [Outcome],
-  ascent: Ascent,
-  gap: GapLimit,
-  min_rise: Rise,
-) -> Bool {
+pub spec fn shows_across_exclusion(scene: Scene, layer: Layer) -> Bool {
   opaque
-  any high in 0..levels.size {
+  any high in 0..scene.levels.size {
     any low in 0..high {
-      levels[low].blend is some(lower)
-        and levels[high].blend is some(upper)
-        and may_show_between(layer, lower, upper, ascent, gap, min_rise)
-        and any i in low..high + 1 { outcomes.get(i) is some(:excluded(_)) }
+      scene.levels[low].blend is some(lower)
+        and scene.levels[high].blend is some(upper)
+        and may_show_between(scene, layer, lower, upper)
+        and any i in low..high + 1 { scene.outcomes.get(i) is some(:excluded(_)) }
     }
   }
 }
 
-spec fn may_show_between(
-  layer: Layer,
-  lower: Blend,
-  upper: Blend,
-  ascent: Ascent,
-  gap: GapLimit,
-  min_rise: Rise,
-) -> Bool {
-  air_may_rise(lower, upper, ascent, gap, min_rise)
-    and shows_by_itself(layer, lower, upper, ascent, gap, min_rise)
+spec fn may_show_between(scene: Scene, layer: Layer, lower: Blend, upper: Blend) -> Bool {
+  air_may_rise(scene, lower, upper) and shows_by_itself(scene, layer, lower, upper)
 }
 
 // Where the prior isn't known, it could make the air as it was measured rise.
-spec fn air_may_rise(
-  lower: Blend,
-  upper: Blend,
-  ascent: Ascent,
-  gap: GapLimit,
-  min_rise: Rise,
-) -> Bool {
-  is_known = lower.is_spanned_by(ascent.prior) and upper.is_spanned_by(ascent.prior)
-  not is_known or rises(lower, upper, ascent, gap, min_rise)
+spec fn air_may_rise(scene: Scene, lower: Blend, upper: Blend) -> Bool {
+  is_known = lower.is_spanned_by(scene.ascent.prior) and upper.is_spanned_by(scene.ascent.prior)
+  not is_known or rises(scene, lower, upper)
 }
 
 // Whether this layer may show where heights were excluded, so that it can't be called too thin.
-pub spec fn may_be_obscured(
-  layer: Layer,
-  levels: [Level],
-  outcomes: [Outcome],
-  ascent: Ascent,
-  gap: GapLimit,
-  min_rise: Rise,
-) -> Bool {
-  ceiling = ceiling_of(layer, stretch_tops(ascent, gap))
-  Doubts(ceiling, levels, outcomes, ascent, gap, min_rise)
-    .may_hide(layer, levels, outcomes, ascent, gap, min_rise)
+pub spec fn may_be_obscured(scene: Scene, layer: Layer) -> Bool {
+  ceiling = ceiling_of(layer, stretch_tops(scene))
+  Doubts(scene, ceiling).may_hide(scene, layer)
 }
 
 // Returns those of these layers that may be obscured. The weights spread a layer well beyond its
 // own heights, so any of the levels may matter.
-pub fn obscured_layers(
-  layers: [Layer],
-  levels: [Level],
-  outcomes: [Outcome],
-  ascent: Ascent,
-  gap: GapLimit,
-  min_rise: Rise,
-) -> List<Layer> {
-  proved require are_ascending(levels)
+pub fn obscured_layers(scene: Scene, layers: [Layer]) -> List<Layer> {
   claim every layer in layers {
-    if shows_across_exclusion(layer, levels, outcomes, ascent, gap, min_rise) { result.has(layer) }
+    if shows_across_exclusion(scene, layer) { result.has(layer) }
   }
 
-  claim if not result.is_empty() { outcomes.any(outcome => outcome is :excluded(_)) }
-  claim every layer in result {
-    may_be_obscured(layer, levels, outcomes, ascent, gap, min_rise)
-  }
+  claim if not result.is_empty() { scene.has_exclusions() }
+  claim every layer in result { may_be_obscured(scene, layer) }
 
-  if not outcomes.any(outcome => outcome is :excluded(_)) { return [] }
+  if not scene.has_exclusions() { return [] }
 
   // Blurring every level is slow, so the layers between the same two gaps share that work.
-  tops = stretch_tops(ascent, gap)
+  tops = stretch_tops(scene)
   var obscured = List<Layer>(), latest: Doubts? = none
   for at, layer in layers {
     invariant if latest is some(doubts) {
-      doubts == Doubts(doubts.ceiling, levels, outcomes, ascent, gap, min_rise)
-        and doubts.has_every_rise(levels, outcomes, ascent, gap, min_rise)
+      doubts == Doubts(scene, doubts.ceiling) and doubts.has_every_rise(scene)
     }
 
     invariant every done in layers[..at] {
-      if shows_across_exclusion(done, levels, outcomes, ascent, gap, min_rise) {
-        obscured.has(done)
-      }
+      if shows_across_exclusion(scene, done) { obscured.has(done) }
     }
 
-    invariant every done in obscured {
-      may_be_obscured(done, levels, outcomes, ascent, gap, min_rise)
-    }
+    invariant every done in obscured { may_be_obscured(scene, done) }
 
     ceiling = ceiling_of(layer, tops)
     doubts = match take latest {
       some(shared) if shared.ceiling == ceiling => shared
-      else => Doubts(ceiling, levels, outcomes, ascent, gap, min_rise)
+      else => Doubts(scene, ceiling)
     }
 
-    prove doubts.has_every_rise(levels, outcomes, ascent, gap, min_rise)
-    if doubts.may_hide(layer, levels, outcomes, ascent, gap, min_rise) { obscured.push(layer) }
+    prove doubts.has_every_rise(scene)
+    if doubts.may_hide(scene, layer) { obscured.push(layer) }
     latest = doubts
   }
 
@@ -124,10 +81,13 @@ pub fn obscured_layers(
 }
 
 // Returns the height of the last reading before each gap, and of the last of all.
-fn stretch_tops(ascent: Ascent, gap: GapLimit) -> List<Height> {
+fn stretch_tops(scene: Scene) -> List<Height> {
   var tops = List<Height>()
-  for i, sample in ascent.samples {
-    if ascent.samples.get(i + 1) is some(next) and not gap.is_exceeded(sample, next) { continue }
+  for i, sample in scene.ascent.samples {
+    if scene.ascent.samples.get(i + 1) is some(next) and not scene.gap.is_exceeded(sample, next) {
+      continue
+    }
+
     tops.push(sample.height)
   }
 
@@ -147,44 +107,31 @@ data Blurs { whole: Degrees?, own: Evens? = none, alone: Evens? = none }
 // only has blurs if it's at one end of a rise that takes in a level in doubt.
 data Doubts { ceiling: Height, is_in_doubt: List<Bool>, blurs: List<Blurs?> }
 
-fn Doubts.new(
-  ceiling: Height,
-  levels: [Level],
-  outcomes: [Outcome],
-  ascent: Ascent,
-  gap: GapLimit,
-  min_rise: Rise,
-) -> Doubts {
-  proved require are_ascending(levels)
-  claim result.ceiling == ceiling and result.has_every_rise(levels, outcomes, ascent, gap, min_rise)
+fn Doubts.new(scene: Scene, ceiling: Height) -> Doubts {
+  claim result.ceiling == ceiling and result.has_every_rise(scene)
 
-  blurs: List<Blurs?> = levels.map(level => {
-    Blurs { whole: blur_at_best(try level.blend, ascent, gap, ceiling) }
+  blurs: List<Blurs?> = scene.levels.map(level => {
+    Blurs { whole: blur_at_best(scene, try level.blend, ceiling) }
   })
 
-  is_in_doubt = in_doubt(levels, outcomes, blurs, min_rise)
-  Doubts { ceiling, is_in_doubt, blurs: ends_of_rises(blurs, is_in_doubt, min_rise) }
+  is_in_doubt = in_doubt(scene, blurs)
+  Doubts { ceiling, is_in_doubt, blurs: ends_of_rises(blurs, is_in_doubt, scene.min_rise()) }
 }
 
 // Whether both ends are kept of each rise that the air may make at or across an excluded height.
-spec fn Doubts.has_every_rise(
-  self,
-  levels: [Level],
-  outcomes: [Outcome],
-  ascent: Ascent,
-  gap: GapLimit,
-  min_rise: Rise,
-) -> Bool {
-  @blurs.size == levels.size and @is_in_doubt.size == levels.size and every high in 0..levels.size {
-    every low in 0..high {
-      if levels[low].blend is some(lower)
-          and levels[high].blend is some(upper)
-          and air_may_rise(lower, upper, ascent, gap, min_rise)
-          and any i in low..high + 1 { outcomes.get(i) is some(:excluded(_)) } {
-        rises_in_doubt(low, high, @blurs, @is_in_doubt, min_rise)
+spec fn Doubts.has_every_rise(self, scene: Scene) -> Bool {
+  @blurs.size == scene.levels.size
+    and @is_in_doubt.size == scene.levels.size
+    and every high in 0..scene.levels.size {
+      every low in 0..high {
+        if scene.levels[low].blend is some(lower)
+            and scene.levels[high].blend is some(upper)
+            and air_may_rise(scene, lower, upper)
+            and any i in low..high + 1 { scene.outcomes.get(i) is some(:excluded(_)) } {
+          rises_in_doubt(low, high, @blurs, @is_in_doubt, scene.min_rise())
+        }
       }
     }
-  }
 }
 
 spec fn rises_in_doubt(
@@ -200,36 +147,25 @@ spec fn rises_in_doubt(
 }
 
 // Each test is slower than the last, so it's only made at the levels that are left.
-fn Doubts.may_hide(
-  self,
-  layer: Layer,
-  levels: [Level],
-  outcomes: [Outcome],
-  ascent: Ascent,
-  gap: GapLimit,
-  min_rise: Rise,
-) -> Bool {
-  claim if @has_every_rise(levels, outcomes, ascent, gap, min_rise)
-      and shows_across_exclusion(layer, levels, outcomes, ascent, gap, min_rise) {
-    result
-  } by {
-    unfold shows_across_exclusion(layer, levels, outcomes, ascent, gap, min_rise)
+fn Doubts.may_hide(self, scene: Scene, layer: Layer) -> Bool {
+  claim if @has_every_rise(scene) and shows_across_exclusion(scene, layer) { result } by {
+    unfold shows_across_exclusion(scene, layer)
   }
 
-  with_own: List<Blurs?> = List.filled_by(levels.size, i => {
-    Blurs { ..try @blurs[i], own: own_mean(layer, try levels[i].blend, ascent, gap) }
+  with_own: List<Blurs?> = List.filled_by(scene.levels.size, i => {
+    Blurs { ..try @blurs[i], own: own_mean(scene, layer, try scene.levels[i].blend) }
   })
 
-  left = ends_of_rises(with_own, @is_in_doubt, min_rise)
+  left = ends_of_rises(with_own, @is_in_doubt, scene.min_rise())
   if left.all(blurs => blurs is none) { return false }
 
-  isolated = without_other_warming(ascent, layer)
-  with_alone: List<Blurs?> = List.filled_by(levels.size, i => {
-    (blurs, blend) = (try left[i], try levels[i].blend)
-    Blurs { ..blurs, alone: blur_evenly_at_best(layer, blend, isolated, gap, @ceiling) }
+  isolated = without_other_warming(scene.ascent, layer)
+  with_alone: List<Blurs?> = List.filled_by(scene.levels.size, i => {
+    (blurs, blend) = (try left[i], try scene.levels[i].blend)
+    Blurs { ..blurs, alone: blur_evenly_at_best(layer, blend, isolated, scene.gap, @ceiling) }
   })
 
-  ends_of_rises(with_alone, @is_in_doubt, min_rise).any(blurs => blurs is not none)
+  ends_of_rises(with_alone, @is_in_doubt, scene.min_rise()).any(blurs => blurs is not none)
 }
 
 // Keeps just the blurs at the ends of the rises that take in a level in doubt.
@@ -274,35 +210,31 @@ fn ends_of_rises(blurs: [Blurs?], is_in_doubt: [Bool], min_rise: Rise) -> List<B
 }
 
 // Returns whether each level was excluded, or is in a blurred layer that an exclusion cut short.
-fn in_doubt(levels: [Level], outcomes: [Outcome], blurs: [Blurs?], min_rise: Rise) -> List<Bool> {
-  proved require are_ascending(levels)
-  claim result.size == levels.size
-  claim every i in 0..levels.size {
-    if outcomes.get(i) is some(:excluded(_)) { result[i] }
+fn in_doubt(scene: Scene, blurs: [Blurs?]) -> List<Bool> {
+  claim result.size == scene.levels.size
+  claim every i in 0..scene.levels.size {
+    if scene.outcomes.get(i) is some(:excluded(_)) { result[i] }
   }
 
   // Where there's no prior, a blurred layer could start or end.
-  uncut =
-    uncut_layers(levels, blurs, -extreme, min_rise) + uncut_layers(levels, blurs, extreme, min_rise)
-  cut = uncut.filter(layer => any i in 0..levels.size {
-    layer.contains(levels[i].height) and outcomes[i] is :excluded(_)
+  uncut = uncut_layers(scene, blurs, -extreme) + uncut_layers(scene, blurs, extreme)
+  cut = uncut.filter(layer => any i in 0..scene.levels.size {
+    layer.contains(scene.levels[i].height) and scene.outcomes[i] is :excluded(_)
   })
 
-  List.filled_by(levels.size, i => {
-    outcomes[i] is :excluded(_) or cut.any(layer => layer.contains(levels[i].height))
+  List.filled_by(scene.levels.size, i => {
+    scene.outcomes[i] is :excluded(_) or cut.any(layer => layer.contains(scene.levels[i].height))
   })
 }
 
 // Returns the blurred layers that there would be with no exclusions, and this temperature wherever
 // there's no prior.
-fn uncut_layers(levels: [Level], blurs: [Blurs?], unknown: Degrees, min_rise: Rise) -> List<Layer> {
-  proved require are_ascending(levels)
-
-  profile: List<Point?> = List.filled_by(levels.size, i => {
-    Point { height: levels[i].height, temperature: (try blurs[i]).whole else unknown }
+fn uncut_layers(scene: Scene, blurs: [Blurs?], unknown: Degrees) -> List<Layer> {
+  profile: List<Point?> = List.filled_by(scene.levels.size, i => {
+    Point { height: scene.levels[i].height, temperature: (try blurs[i]).whole else unknown }
   })
 
-  find_layers(profile, min_rise)
+  find_layers(profile, scene.min_rise())
 }
 
 fn all_rise(low: Blurs?, high: Blurs?, min_rise: Rise) -> Bool {
@@ -317,12 +249,14 @@ fn may_rise(low: Evens?, high: Evens?, min_rise: Rise) -> Bool {
 }
 
 // Returns none if the prior doesn't span the weights.
-fn blur_at_best(blend: Blend, ascent: Ascent, gap: GapLimit, ceiling: Height) -> Degrees? {
-  claim (result is not none) == blend.is_spanned_by(ascent.prior)
-  claim if result is some(found) and blend.blur(ascent, gap) returns whole { found == whole }
+fn blur_at_best(scene: Scene, blend: Blend, ceiling: Height) -> Degrees? {
+  claim (result is not none) == blend.is_spanned_by(scene.ascent.prior)
+  claim if result is some(found) and blend.blur(scene.ascent, scene.gap) returns whole {
+    found == whole
+  }
 
-  if not blend.is_spanned_by(ascent.prior) { return none }
-  blend.with_prior(weigh_at_best(blend, ascent, gap, ceiling), ascent.prior)
+  if not blend.is_spanned_by(scene.ascent.prior) { return none }
+  blend.with_prior(weigh_at_best(blend, scene.ascent, scene.gap, ceiling), scene.ascent.prior)
 }
 
 fn blur_evenly_at_best(

@@ -1,6 +1,7 @@
-import ./fixtures { ascent_through, blend_of, compared }
+import ./fixtures { ascent_through, blend_of, compared, criteria }
 import ./ground { Series }
 import ./layers { balloon_layers }
+import ./pairing { Level, Outcome }
 
 test "the air in a gap is guessed from each layer's own side of it" {
   (flight, gap) = (ascent_through([(0, 10), (100, 12), (500, 5), (600, 7)]), fixtures.gap)
@@ -11,5 +12,6 @@ test "the air in a gap is guessed from each layer's own side of it" {
 
   // The lower layer shows if 300 m is at 12 degrees, and the upper if it's at 5.
   fine = balloon_layers(flight, gap, 0.5)
-  expect fine.size == 2 and obscured_layers(fine, levels, outcomes, flight, gap, 0.5) == fine
+  scene = Scene(flight, gap, levels, outcomes, criteria)
+  expect fine.size == 2 and obscured_layers(scene, fine) == fine
 }

@@ -4,8 +4,9 @@ import ./bias { Tally }
 import ./comparison { Comparison, tallies }
 import ./layers { Layer }
 import ./pairing { Exclusion, Level, Limits }
+import ./scene { Criteria }
 import ./tables { Table, metres, optional_metres }
-import ./verdicts { Criteria, Verdict }
+import ./verdicts { Verdict }
 
 pub fn write(
   levels: [Level],

@@ -2,14 +2,13 @@
 import random { Rng }
 import ./ascent { Ascent }
 import ./comparison { Comparison, compare }
-import ./fixtures { ascent_through, blend_of, gap, kernel_of, metres, prior_through }
+import ./fixtures { ascent_through, blend_of, criteria, gap, kernel_of, metres, prior_through }
 import ./ground { Scan, Series }
 import ./pairing { Level, Limits }
 import ./units { Degrees, Height, Temperature }
-import ./verdicts { Criteria, Finding }
+import ./verdicts { Finding }
 
 const limits = Limits { time: 1h, distance: 100_000, gap }
-const criteria = Criteria { min_rise: 0.5, min_ground_rise: 0.5, tolerance: 100, max_shift: 500 }
 
 // A stretch of air that warms by this many thousandths of a degree, between two heights in metres.
 data Inversion { base: Int, top: Int, warming: Int }

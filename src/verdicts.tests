@@ -1,7 +1,8 @@
 import random
+import ./ascent { GapLimit }
 import ./fixtures { ascent_through, blend_of, metres }
 import ./ground { Scan, Series }
-import ./pairing { Limits, pair_levels }
+import ./pairing { Level, Limits, pair_levels }
 import ./units { Height, Temperature }
 
 const limits = Limits { time: 1h, distance: 100_000, gap: GapLimit { height: 10_000, time: 1h } }
@@ -33,7 +34,8 @@ fn findings(
   })
 
   flight = ascent_through(balloon)
-  judge_layers(flight, limits.gap, levels, pair_levels(flight, levels, limits), criteria)
+  outcomes = pair_levels(flight, levels, limits)
+  judge_layers(Scene(flight, limits.gap, levels, outcomes, criteria))
 }
 
 fn verdicts(balloon: Points, ground: Points, lacks: Height? = none) -> List<Verdict> {

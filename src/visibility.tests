@@ -1,6 +1,8 @@
-import ./fixtures { ascent_through, blend_of, metres }
+import ./ascent { GapLimit }
+import ./fixtures { ascent_through, blend_of, criteria, metres }
 import ./ground { Series }
 import ./layers { Point, balloon_layers, find_layers }
+import ./pairing { Outcome }
 import ./units { Height, Temperature }
 
 const no_gaps = GapLimit { height: 10_000, time: 1h }
@@ -29,7 +31,9 @@ fn forms(
   })
 
   fine = balloon_layers(flight, no_gaps, 0.5)
-  found = fates(flight, no_gaps, levels, fine, find_layers(profile, 0.5), 0.5)
+  outcomes = levels.map(_ => Outcome.excluded(:no_ground_reading))
+  scene = Scene(flight, no_gaps, levels, outcomes, criteria)
+  found = fates(scene, fine, find_layers(profile, 0.5))
   List.filled_by(fine.size, i => {
     (
       fine[i].base.height,

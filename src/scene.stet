@@ -1,0 +1,48 @@
+// What one ascent's layers are judged from.
+import ./ascent { Ascent, GapLimit }
+import ./layers { Rise }
+import ./pairing { Level, Outcome, are_ascending }
+import ./units { Distance, Metres }
+
+pub data Criteria {
+  // what makes a layer, and ends one, in the balloon's record and when it's blurred
+  min_rise: Rise,
+  min_ground_rise: Rise,  // the same for the instrument's readings, which may be noisier
+  tolerance: Distance,    // a layer whose centre has moved further than this is displaced
+  max_shift: Distance,    // if its middle is beyond this it's another layer, unless the two overlap
+} where min_ground_rise >= min_rise
+
+// An ascent, and the instrument's heights from the lowest up, each with the outcome of pairing it.
+pub type Scene {
+  pub readonly ascent: read Ascent,
+  pub readonly gap: GapLimit,
+  pub readonly levels: [Level],
+  pub readonly outcomes: [Outcome],
+  pub readonly criteria: Criteria,
+} where outcomes.size == levels.size
+  claim are_ascending(@levels)
+
+pub fn Scene.new(
+  ascent: Ascent,
+  gap: GapLimit,
+  levels: [Level],
+  outcomes: [Outcome],
+  criteria: Criteria,
+) -> Scene {
+  require outcomes.size == levels.size
+  proved require are_ascending(levels)
+
+  Scene { ascent, gap, levels, outcomes, criteria }
+}
+
+pub fn Scene.min_rise(self) -> Rise { @criteria.min_rise }
+
+pub fn Scene.min_ground_rise(self) -> Rise { @criteria.min_ground_rise }
+
+pub fn Scene.has_exclusions(self) -> Bool { @outcomes.any(outcome => outcome is :excluded(_)) }
+
+pub fn Scene.has_exclusion_between(self, low: Metres, high: Metres) -> Bool {
+  any i in 0..@levels.size {
+    low <= @levels[i].height <= high and @outcomes[i] is :excluded(_)
+  }
+}
