@@ -33,20 +33,24 @@ pub fn Evens.of(sum: Int, blend: Blend, layer: Layer) -> Evens {
   }
 }
 
-// Whether there's a rise in the air without any other warming, and in the layer's own warming, with
-// each of the two even priors.
+// Whether there's a rise in the air without any other warming, and in the layer's own warming.
 pub spec fn shows_by_itself(scene: Scene, layer: Layer, lower: Blend, upper: Blend) -> Bool {
-  rises_evenly(scene, layer, lower, upper, without_other_warming(scene.ascent, layer))
-    and both_rise(own_mean(scene, layer, lower), own_mean(scene, layer, upper), scene.min_rise())
+  flattened_air_rises(scene, layer, lower, upper)
+    and rises_with_each_prior(
+      own_mean(scene, layer, lower),
+      own_mean(scene, layer, upper),
+      scene.min_rise(),
+    )
 }
 
-spec fn rises_evenly(scene: Scene, layer: Layer, lower: Blend, upper: Blend, air: Ascent) -> Bool {
+spec fn flattened_air_rises(scene: Scene, layer: Layer, lower: Blend, upper: Blend) -> Bool {
+  air = without_other_warming(scene.ascent, layer)
   blur_evenly(layer, lower, air, scene.gap) returns low
     and blur_evenly(layer, upper, air, scene.gap) returns high
-    and both_rise(low, high, scene.min_rise())
+    and rises_with_each_prior(low, high, scene.min_rise())
 }
 
-spec fn both_rise(low: Evens, high: Evens, min_rise: Rise) -> Bool {
+spec fn rises_with_each_prior(low: Evens, high: Evens, min_rise: Rise) -> Bool {
   high.at_base - low.at_base >= min_rise and high.at_top - low.at_top >= min_rise
 }
 

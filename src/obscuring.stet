@@ -1,14 +1,17 @@
 // Works out whether excluded heights may hide a layer's blurred rise. If they may, the layer can't
 // be called too thin.
+//
+// Any level with weights could be one end of such a rise. The air is blurred in three ways, each
+// slower than the last, and each rules out more of them. The layer is obscured if any is left.
 import ./ascent { Ascent, GapLimit }
 import ./blend { Blend }
 import ./flattening { without_other_warming }
 import ./isolation { Evens, blur_evenly, own_mean, shows_by_itself }
 import ./layers { Layer, Point, Rise, find_layers }
-import ./pairing { Level, Outcome, are_ascending }
+import ./pairing { Level }
 import ./scene { Scene }
 import ./units { Degrees, Height, extreme }
-import ./visibility { rises }
+import ./visibility { measured_air_rises }
 
 // Whether this layer may show between two heights that no blurred layer can join, because one of
 // them or a height between them was excluded.
@@ -25,13 +28,13 @@ pub spec fn shows_across_exclusion(scene: Scene, layer: Layer) -> Bool {
 }
 
 spec fn may_show_between(scene: Scene, layer: Layer, lower: Blend, upper: Blend) -> Bool {
-  air_may_rise(scene, lower, upper) and shows_by_itself(scene, layer, lower, upper)
+  rises_or_lacks_prior(scene, lower, upper) and shows_by_itself(scene, layer, lower, upper)
 }
 
 // Where the prior isn't known, it could make the air as it was measured rise.
-spec fn air_may_rise(scene: Scene, lower: Blend, upper: Blend) -> Bool {
+spec fn rises_or_lacks_prior(scene: Scene, lower: Blend, upper: Blend) -> Bool {
   is_known = lower.is_spanned_by(scene.ascent.prior) and upper.is_spanned_by(scene.ascent.prior)
-  not is_known or rises(scene, lower, upper)
+  not is_known or measured_air_rises(scene, lower, upper)
 }
 
 // Whether this layer may show where heights were excluded, so that it can't be called too thin.
@@ -98,126 +101,162 @@ fn ceiling_of(layer: Layer, tops: [Height]) -> Height {
   tops[tops.partition_point(top => top < layer.top.height)]
 }
 
-// What one level's weights make of the air as it was measured, of a layer's own warming, and of the
-// air without any other warming. The first is none if the prior doesn't span the weights, and the
-// others are until they're worked out. A none could be any temperature.
-data Blurs { whole: Degrees?, own: Evens? = none, alone: Evens? = none }
+// What a level's weights make of the air as it was measured.
+type Measured =
+  | no_weights
+  | no_prior  // the prior doesn't span the weights, so it could be any temperature
+  | blurs_to(Degrees)
 
-// What exclusions may hide of any layer in the stretch of readings that ends at `ceiling`. A level
-// only has blurs if it's at one end of a rise that takes in a level in doubt.
-data Doubts { ceiling: Height, is_in_doubt: List<Bool>, blurs: List<Blurs?> }
+// What they make of a layer by itself, in one of the two slower ways.
+type Trial = untried | gave(Evens)
+
+data Blurs {
+  measured: Measured,
+  own: Trial = :untried,        // of the layer's own warming
+  flattened: Trial = :untried,  // of the air without any other warming
+}
+
+// Whether a level may still be one end of a rise that exclusions hide.
+type End = ruled_out | possible(Blurs)
+
+// What exclusions may hide of any layer in the stretch of readings that ends at `ceiling`. Each
+// list has an item for every level.
+data Doubts { ceiling: Height, is_in_doubt: List<Bool>, ends: List<End> }
 
 fn Doubts.new(scene: Scene, ceiling: Height) -> Doubts {
   claim result.ceiling == ceiling and result.has_every_rise(scene)
 
-  blurs: List<Blurs?> = scene.levels.map(level => {
-    Blurs { whole: blur_at_best(scene, try level.blend, ceiling) }
+  measured = scene.levels.map(level => blur_at_best(scene, level, ceiling))
+  is_in_doubt = in_doubt(scene, measured)
+  ends = measured.map(blur => if blur is :no_weights {
+    End.ruled_out
+  } else {
+    End.possible(Blurs { measured: blur })
   })
 
-  is_in_doubt = in_doubt(scene, blurs)
-  Doubts { ceiling, is_in_doubt, blurs: ends_of_rises(blurs, is_in_doubt, scene.min_rise()) }
+  Doubts { ceiling, is_in_doubt, ends: narrow(ends, is_in_doubt, scene.min_rise()) }
 }
 
 // Whether both ends are kept of each rise that the air may make at or across an excluded height.
 spec fn Doubts.has_every_rise(self, scene: Scene) -> Bool {
-  @blurs.size == scene.levels.size
+  @ends.size == scene.levels.size
     and @is_in_doubt.size == scene.levels.size
     and every high in 0..scene.levels.size {
       every low in 0..high {
         if scene.levels[low].blend is some(lower)
             and scene.levels[high].blend is some(upper)
-            and air_may_rise(scene, lower, upper)
+            and rises_or_lacks_prior(scene, lower, upper)
             and any i in low..high + 1 { scene.outcomes.get(i) is some(:excluded(_)) } {
-          rises_in_doubt(low, high, @blurs, @is_in_doubt, scene.min_rise())
+          is_doubtful_rise(low, high, @ends, @is_in_doubt, scene.min_rise())
         }
       }
     }
 }
 
-spec fn rises_in_doubt(
+// Whether these two levels may be the ends of a rise that takes in a level in doubt.
+spec fn is_doubtful_rise(
   low: Int,
   high: Int,
-  blurs: [Blurs?],
+  ends: [End],
   is_in_doubt: [Bool],
   min_rise: Rise,
 ) -> Bool {
-  0 <= low < high < blurs.size == is_in_doubt.size
-    and all_rise(blurs[low], blurs[high], min_rise)
+  0 <= low < high < ends.size == is_in_doubt.size
+    and ends[low].can_rise_to(ends[high], min_rise)
     and any i in low..high + 1 { is_in_doubt[i] }
 }
 
-// Each test is slower than the last, so it's only made at the levels that are left.
 fn Doubts.may_hide(self, scene: Scene, layer: Layer) -> Bool {
   claim if @has_every_rise(scene) and shows_across_exclusion(scene, layer) { result } by {
     unfold shows_across_exclusion(scene, layer)
   }
 
-  with_own: List<Blurs?> = List.filled_by(scene.levels.size, i => {
-    Blurs { ..try @blurs[i], own: own_mean(scene, layer, try scene.levels[i].blend) }
+  with_own: List<End> = List.filled_by(scene.levels.size, i => {
+    :possible(blurs) = @ends[i] else return :ruled_out
+    blend = scene.levels[i].blend else return :ruled_out
+    :possible(Blurs { ..blurs, own: :gave(own_mean(scene, layer, blend)) })
   })
 
-  left = ends_of_rises(with_own, @is_in_doubt, scene.min_rise())
-  if left.all(blurs => blurs is none) { return false }
+  left = narrow(with_own, @is_in_doubt, scene.min_rise())
+  if left.all(end => end is :ruled_out) { return false }
 
-  isolated = without_other_warming(scene.ascent, layer)
-  with_alone: List<Blurs?> = List.filled_by(scene.levels.size, i => {
-    (blurs, blend) = (try left[i], try scene.levels[i].blend)
-    Blurs { ..blurs, alone: blur_evenly_at_best(layer, blend, isolated, scene.gap, @ceiling) }
+  air = without_other_warming(scene.ascent, layer)
+  with_flattened: List<End> = List.filled_by(scene.levels.size, i => {
+    :possible(blurs) = left[i] else return :ruled_out
+    blend = scene.levels[i].blend else return :ruled_out
+    evens = blur_evenly_at_best(layer, blend, air, scene.gap, @ceiling)
+    :possible(Blurs { ..blurs, flattened: :gave(evens) })
   })
 
-  ends_of_rises(with_alone, @is_in_doubt, scene.min_rise()).any(blurs => blurs is not none)
+  narrow(with_flattened, @is_in_doubt, scene.min_rise()).any(end => end is :possible(_))
 }
 
-// Keeps just the blurs at the ends of the rises that take in a level in doubt.
-fn ends_of_rises(blurs: [Blurs?], is_in_doubt: [Bool], min_rise: Rise) -> List<Blurs?> {
-  require is_in_doubt.size == blurs.size
-  claim result.size == blurs.size
-  claim every high in 0..blurs.size {
+// Rules out every level but those at the ends of the rises that take in a level in doubt.
+fn narrow(ends: [End], is_in_doubt: [Bool], min_rise: Rise) -> List<End> {
+  require is_in_doubt.size == ends.size
+  claim result.size == ends.size
+  claim every high in 0..ends.size {
     every low in 0..high {
-      if rises_in_doubt(low, high, blurs, is_in_doubt, min_rise) {
-        result[low] == blurs[low] and result[high] == blurs[high]
+      if is_doubtful_rise(low, high, ends, is_in_doubt, min_rise) {
+        result[low] == ends[low] and result[high] == ends[high]
       }
     }
   }
 
-  var ends: List<Blurs?> = List.filled(blurs.size, none), last_doubt = -1
-  for high in 0..blurs.size {
+  var kept = List.filled(ends.size, End.ruled_out), last_doubt = -1
+  for high in 0..ends.size {
     invariant every i in last_doubt + 1..high { not is_in_doubt[i] }
-    invariant ends.size == blurs.size and every upper in 0..high {
+    invariant kept.size == ends.size and every upper in 0..high {
       every lower in 0..upper {
-        if rises_in_doubt(lower, upper, blurs, is_in_doubt, min_rise) {
-          ends[lower] == blurs[lower] and ends[upper] == blurs[upper]
+        if is_doubtful_rise(lower, upper, ends, is_in_doubt, min_rise) {
+          kept[lower] == ends[lower] and kept[upper] == ends[upper]
         }
       }
     }
 
     if is_in_doubt[high] { last_doubt = high }
-    if blurs[high] is none { continue }
+    if ends[high] is :ruled_out { continue }
     for low in 0..min(high, last_doubt + 1) {
       invariant every lower in 0..low {
-        if all_rise(blurs[lower], blurs[high], min_rise) {
-          ends[lower] == blurs[lower] and ends[high] == blurs[high]
+        if ends[lower].can_rise_to(ends[high], min_rise) {
+          kept[lower] == ends[lower] and kept[high] == ends[high]
         }
       }
 
-      if all_rise(blurs[low], blurs[high], min_rise) {
-        (ends[low], ends[high]) = (blurs[low], blurs[high])
+      if ends[low].can_rise_to(ends[high], min_rise) {
+        (kept[low], kept[high]) = (ends[low], ends[high])
       }
     }
   }
 
-  ends
+  kept
+}
+
+// Whether none of the blurs that are known so far rules out a rise between the two.
+fn End.can_rise_to(self, upper: End, min_rise: Rise) -> Bool {
+  (:possible(low), :possible(high)) = (self, upper) else return false
+  not (low.measured.falls_short(high.measured, min_rise)
+    or low.own.falls_short(high.own, min_rise)
+    or low.flattened.falls_short(high.flattened, min_rise))
+}
+
+fn Measured.falls_short(self, upper: Measured, min_rise: Rise) -> Bool {
+  self is :blurs_to(low) and upper is :blurs_to(high) and high - low < min_rise
+}
+
+fn Trial.falls_short(self, upper: Trial, min_rise: Rise) -> Bool {
+  self is :gave(low) and upper is :gave(high) and low.rise_to(high) < min_rise
 }
 
 // Returns whether each level was excluded, or is in a blurred layer that an exclusion cut short.
-fn in_doubt(scene: Scene, blurs: [Blurs?]) -> List<Bool> {
+fn in_doubt(scene: Scene, measured: [Measured]) -> List<Bool> {
   claim result.size == scene.levels.size
   claim every i in 0..scene.levels.size {
     if scene.outcomes.get(i) is some(:excluded(_)) { result[i] }
   }
 
   // Where there's no prior, a blurred layer could start or end.
-  uncut = uncut_layers(scene, blurs, -extreme) + uncut_layers(scene, blurs, extreme)
+  uncut = uncut_layers(scene, measured, -extreme) + uncut_layers(scene, measured, extreme)
   cut = uncut.filter(layer => any i in 0..scene.levels.size {
     layer.contains(scene.levels[i].height) and scene.outcomes[i] is :excluded(_)
   })
@@ -229,34 +268,32 @@ fn in_doubt(scene: Scene, blurs: [Blurs?]) -> List<Bool> {
 
 // Returns the blurred layers that there would be with no exclusions, and this temperature wherever
 // there's no prior.
-fn uncut_layers(scene: Scene, blurs: [Blurs?], unknown: Degrees) -> List<Layer> {
+fn uncut_layers(scene: Scene, measured: [Measured], unknown: Degrees) -> List<Layer> {
   profile: List<Point?> = List.filled_by(scene.levels.size, i => {
-    Point { height: scene.levels[i].height, temperature: (try blurs[i]).whole else unknown }
+    height = scene.levels[i].height
+    match measured[i] {
+      :no_weights => none
+      :no_prior => Point { height, temperature: unknown }
+      :blurs_to(temperature) => Point { height, temperature }
+    }
   })
 
   find_layers(profile, scene.min_rise())
 }
 
-fn all_rise(low: Blurs?, high: Blurs?, min_rise: Rise) -> Bool {
-  (some(lower), some(upper)) = (low, high) else return false
-  if lower.whole is some(from) and upper.whole is some(to) and to - from < min_rise { return false }
-  may_rise(lower.own, upper.own, min_rise) and may_rise(lower.alone, upper.alone, min_rise)
-}
-
-fn may_rise(low: Evens?, high: Evens?, min_rise: Rise) -> Bool {
-  (some(lower), some(upper)) = (low, high) else return true
-  lower.rise_to(upper) >= min_rise
-}
-
-// Returns none if the prior doesn't span the weights.
-fn blur_at_best(scene: Scene, blend: Blend, ceiling: Height) -> Degrees? {
-  claim (result is not none) == blend.is_spanned_by(scene.ascent.prior)
-  claim if result is some(found) and blend.blur(scene.ascent, scene.gap) returns whole {
-    found == whole
+fn blur_at_best(scene: Scene, level: Level, ceiling: Height) -> Measured {
+  claim (result is :no_weights) == (level.blend is none)
+  claim if level.blend is some(blend) {
+    (result is :blurs_to(_)) == blend.is_spanned_by(scene.ascent.prior)
+      and if result is :blurs_to(found) and blend.blur(scene.ascent, scene.gap) returns whole {
+        found == whole
+      }
   }
 
-  if not blend.is_spanned_by(scene.ascent.prior) { return none }
-  blend.with_prior(weigh_at_best(blend, scene.ascent, scene.gap, ceiling), scene.ascent.prior)
+  blend = level.blend else return :no_weights
+  if not blend.is_spanned_by(scene.ascent.prior) { return :no_prior }
+  sum = weigh_at_best(blend, scene.ascent, scene.gap, ceiling)
+  :blurs_to(blend.with_prior(sum, scene.ascent.prior))
 }
 
 fn blur_evenly_at_best(

@@ -1,7 +1,7 @@
 import ./fixtures { ascent_through, blend_of, compared, criteria }
 import ./ground { Series }
 import ./layers { balloon_layers }
-import ./pairing { Level, Outcome }
+import ./pairing { Outcome }
 
 test "the air in a gap is guessed from each layer's own side of it" {
   (flight, gap) = (ascent_through([(0, 10), (100, 12), (500, 5), (600, 7)]), fixtures.gap)

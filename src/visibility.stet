@@ -32,10 +32,10 @@ pub spec fn survives(scene: Scene, layer: Layer, blurred: Layer) -> Bool {
 // the layer makes one by itself.
 spec fn shows_between(scene: Scene, layer: Layer, lower: Blend, upper: Blend) -> Bool {
   opaque
-  rises(scene, lower, upper) and shows_by_itself(scene, layer, lower, upper)
+  measured_air_rises(scene, lower, upper) and shows_by_itself(scene, layer, lower, upper)
 }
 
-pub spec fn rises(scene: Scene, lower: Blend, upper: Blend) -> Bool {
+pub spec fn measured_air_rises(scene: Scene, lower: Blend, upper: Blend) -> Bool {
   lower.blur(scene.ascent, scene.gap) returns low
     and upper.blur(scene.ascent, scene.gap) returns high
     and high - low >= scene.min_rise()
@@ -162,17 +162,17 @@ pub fn effect(scene: Scene, layer: Layer, blurred: Layer) -> Degrees {
   own = inside.map(level => own_mean(scene, layer, weights(level)))
   if own.all(low => own.all(high => low.rise_to(high) < min_rise)) { return 0 }
 
-  isolated = without_other_warming(scene.ascent, layer)
-  alone = inside.map(level => blur_evenly(layer, weights(level), isolated, scene.gap) catch _ {
+  air = without_other_warming(scene.ascent, layer)
+  flattened = inside.map(level => blur_evenly(layer, weights(level), air, scene.gap) catch _ {
     panic("a compared blend has no gap in it")
   })
 
-  whole = inside.map(level => blur(scene, level))
+  measured = inside.map(level => blur(scene, level))
   prove every high in 0..inside.size {
     every low in 0..high {
       inside[low].blend is some(lower)
         and inside[high].blend is some(upper)
-        and rises(scene, lower, upper) == (whole[high] - whole[low] >= min_rise)
+        and measured_air_rises(scene, lower, upper) == (measured[high] - measured[low] >= min_rise)
     }
   }
 
@@ -182,7 +182,7 @@ pub fn effect(scene: Scene, layer: Layer, blurred: Layer) -> Degrees {
         and inside[high].blend is some(upper)
         and shows_by_itself(scene, layer, lower, upper)
           == (own[low].rise_to(own[high]) >= min_rise
-            and alone[low].rise_to(alone[high]) >= min_rise)
+            and flattened[low].rise_to(flattened[high]) >= min_rise)
     }
   }
 
@@ -192,29 +192,29 @@ pub fn effect(scene: Scene, layer: Layer, blurred: Layer) -> Degrees {
         and scene.levels[first + high].blend is some(upper)
         and shows_between(scene, layer, lower, upper)
           == (own[low].rise_to(own[high]) >= min_rise
-            and alone[low].rise_to(alone[high]) >= min_rise
-            and whole[high] - whole[low] >= min_rise)
+            and flattened[low].rise_to(flattened[high]) >= min_rise
+            and measured[high] - measured[low] >= min_rise)
     }
   }
 
-  greatest_rise(own, alone, whole, min_rise)
+  greatest_rise(own, flattened, measured, min_rise)
 }
 
-fn greatest_rise(own: [Evens], alone: [Evens], whole: [Degrees], min_rise: Rise) -> Degrees {
-  require own.size == alone.size == whole.size
+fn greatest_rise(own: [Evens], flattened: [Evens], measured: [Degrees], min_rise: Rise) -> Degrees {
+  require own.size == flattened.size == measured.size
   claim (result >= min_rise) == any high in 0..own.size {
     any low in 0..high {
       own[low].rise_to(own[high]) >= min_rise
-        and alone[low].rise_to(alone[high]) >= min_rise
-        and whole[high] - whole[low] >= min_rise
+        and flattened[low].rise_to(flattened[high]) >= min_rise
+        and measured[high] - measured[low] >= min_rise
     }
   }
 
   var most: Degrees = 0
   for high in 0..own.size {
     for low in 0..high {
-      rise = min(own[low].rise_to(own[high]), alone[low].rise_to(alone[high]))
-      if rise >= min_rise and whole[high] - whole[low] >= min_rise { most = max(most, rise) }
+      rise = min(own[low].rise_to(own[high]), flattened[low].rise_to(flattened[high]))
+      if rise >= min_rise and measured[high] - measured[low] >= min_rise { most = max(most, rise) }
     }
   }
 
