@@ -1,6 +1,6 @@
 // What one ascent's layers are judged from.
 import ./ascent { Ascent, GapLimit }
-import ./layers { Rise }
+import ./layers { Layer, Rise }
 import ./pairing { Level, Outcome, are_ascending }
 import ./units { Distance, Metres }
 
@@ -44,5 +44,14 @@ pub fn Scene.has_exclusions(self) -> Bool { @outcomes.any(outcome => outcome is 
 pub fn Scene.has_exclusion_between(self, low: Metres, high: Metres) -> Bool {
   any i in 0..@levels.size {
     low <= @levels[i].height <= high and @outcomes[i] is :excluded(_)
+  }
+}
+
+// Whether a height with no weights is within --max-shift of this layer. Nobody can know what it
+// would have made of the layer.
+pub fn Scene.lacks_weights_near(self, layer: Layer) -> Bool {
+  (low, high) = (layer.base.height - @criteria.max_shift, layer.top.height + @criteria.max_shift)
+  any i in 0..@levels.size {
+    low <= @levels[i].height <= high and @outcomes[i] is :excluded(:no_weights)
   }
 }
