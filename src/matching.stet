@@ -67,6 +67,23 @@ fn Matcher.shift(self, view: View, ground: Layer, blurred: Layer) -> Metres {
   ground.centre(reported) - blurred.centre(expected)
 }
 
+// Whether there's a match, and it's near enough to be a detection.
+pub fn Matcher.detects(self, found: Match?) -> Bool {
+  found is some(real) and real.shift.abs() <= @scene.criteria.tolerance
+}
+
+// Whether a layer that the prior has, and the air doesn't, may have decided what was found.
+pub fn Matcher.is_confused(self, balloon: Layer, blurred: Layer, found: Match?) -> Bool {
+  echo = @match_in(:prior(@scene.ascent.prior), blurred) else return false
+
+  // Repeating the prior wouldn't have earned this detection.
+  if @detects(found) and not @detects(echo) { return false }
+
+  is_in_the_way =
+    echo.layer.overlaps(blurred) or (found is some(real) and echo.layer.overlaps(real.layer))
+  is_in_the_way and not echo.layer.overlaps(balloon)
+}
+
 // The instrument's error may change from one scan to the next, and that step can cancel a layer in
 // the paired readings. So this tries alone each scan that's paired with a height of the layer.
 pub fn Matcher.shows_in_one_scan(self, blurred: Layer) -> Bool {
@@ -110,6 +127,13 @@ fn Matcher.scan_has(self, time: Moment, blurred: Layer) -> Bool {
 
   layers_in(@scene, :scan(time), @scene.min_ground_rise())
     .any(ground => @is_candidate(ground, blurred))
+}
+
+// Whether the instrument may have put this layer at heights that we couldn't compare.
+pub fn Matcher.is_near_exclusion(self, blurred: Layer) -> Bool {
+  low = min(blurred.base.height, blurred.middle() - @scene.criteria.max_shift)
+  high = max(blurred.top.height, blurred.middle() + @scene.criteria.max_shift)
+  @scene.has_exclusion_between(low, high)
 }
 
 // Whether this blurred layer could run on into an excluded height, or a ground layer that did so

@@ -43,44 +43,48 @@ pub spec fn may_be_obscured(scene: Scene, layer: Layer) -> Bool {
   Doubts(scene, ceiling).may_hide(scene, layer)
 }
 
-// Returns those of these layers that may be obscured. The weights spread a layer well beyond its
-// own heights, so any of the levels may matter.
-pub fn obscured_layers(scene: Scene, layers: [Layer]) -> List<Layer> {
-  claim every layer in layers {
-    if shows_across_exclusion(scene, layer) { result.has(layer) }
+// Answers that for one layer after another. Blurring every level is slow, so this keeps the latest
+// doubts, which all the layers between the same two gaps can share.
+pub type Obscurity {
+  pub readonly scene: Scene,
+  has_exclusions: Bool,
+  tops: List<Height>,
+  latest: Doubts?,
+}
+  claim @has_exclusions == @scene.has_exclusions() and @tops == stretch_tops(@scene)
+  claim if @latest is some(doubts) {
+    doubts == Doubts(@scene, doubts.ceiling) and doubts.has_every_rise(@scene)
   }
 
-  claim if not result.is_empty() { scene.has_exclusions() }
-  claim every layer in result { may_be_obscured(scene, layer) }
+pub fn Obscurity.new(scene: Scene) -> Obscurity {
+  claim identical(result.scene, scene)
 
-  if not scene.has_exclusions() { return [] }
+  Obscurity {
+    scene,
+    has_exclusions: scene.has_exclusions(),
+    tops: stretch_tops(scene),
+    latest: none,
+  }
+}
 
-  // Blurring every level is slow, so the layers between the same two gaps share that work.
-  tops = stretch_tops(scene)
-  var obscured = List<Layer>(), latest: Doubts? = none
-  for at, layer in layers {
-    invariant if latest is some(doubts) {
-      doubts == Doubts(scene, doubts.ceiling) and doubts.has_every_rise(scene)
-    }
+// The weights spread a layer well beyond its own heights, so any of the levels may matter.
+pub fn Obscurity.may_hide(edit self, layer: Layer) -> Bool {
+  claim identical(@scene, old @scene)
+  claim if shows_across_exclusion(@scene, layer) { result }
+  claim if result { @scene.has_exclusions() and may_be_obscured(@scene, layer) }
 
-    invariant every done in layers[..at] {
-      if shows_across_exclusion(scene, done) { obscured.has(done) }
-    }
+  if not @has_exclusions { return false }
 
-    invariant every done in obscured { may_be_obscured(scene, done) }
-
-    ceiling = ceiling_of(layer, tops)
-    doubts = match take latest {
-      some(shared) if shared.ceiling == ceiling => shared
-      else => Doubts(scene, ceiling)
-    }
-
-    prove doubts.has_every_rise(scene)
-    if doubts.may_hide(scene, layer) { obscured.push(layer) }
-    latest = doubts
+  ceiling = ceiling_of(layer, @tops)
+  doubts = match @latest.take() {
+    some(kept) if kept.ceiling == ceiling => kept
+    else => Doubts(@scene, ceiling)
   }
 
-  obscured
+  prove doubts.has_every_rise(@scene)
+  is_obscured = doubts.may_hide(@scene, layer)
+  @latest = doubts
+  is_obscured
 }
 
 // Returns the height of the last reading before each gap, and of the last of all.

@@ -12,6 +12,7 @@ test "the air in a gap is guessed from each layer's own side of it" {
 
   // The lower layer shows if 300 m is at 12 degrees, and the upper if it's at 5.
   fine = balloon_layers(flight, gap, 0.5)
-  scene = Scene(flight, gap, levels, outcomes, criteria)
-  expect fine.size == 2 and obscured_layers(scene, fine) == fine
+  var obscurity = Obscurity(Scene(flight, gap, levels, outcomes, criteria))
+  expect fine.size == 2
+  for layer in fine { expect obscurity.may_hide(layer) }
 }

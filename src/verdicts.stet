@@ -1,12 +1,13 @@
-// Says what the ground instrument made of each layer that the balloon found.
+// Says what the ground instrument made of each layer that the balloon found. `unseen_verdict` and
+// `seen_verdict` have all the reasons, in the order that they're tried.
 import ./joining { joint_cause }
 import ./layers { Layer, balloon_layers }
 import ./matching { Match, Matcher }
-import ./obscuring { may_be_obscured, obscured_layers, shows_across_exclusion }
+import ./obscuring { Obscurity, shows_across_exclusion }
 import ./profiles {
   has_no_bias, is_shown, layers_in, paired_scan_rises_in, profile, readings_rise_in, repeats_prior,
 }
-import ./scene { Criteria, Scene }
+import ./scene { Scene }
 import ./units { Metres }
 import ./verdict_spec { supports }
 import ./visibility { Fate, fates, survives }
@@ -35,9 +36,9 @@ claim every verdict: Verdict {
 // A layer as the balloon measured it, as it looks when blurred, and as the instrument reported it.
 pub data Finding {
   balloon: Layer,
-  blurred: Layer?,
-  ground: Layer?,
-  shift: Metres?,  // how far the ground layer's centre is above the blurred one's
+  blurred: Layer? = none,
+  ground: Layer? = none,
+  shift: Metres? = none,  // how far the ground layer's centre is above the blurred one's
   verdict: Verdict,
   is_joined: Bool = false,  // it's several of the balloon's layers, which only survive together
 }
@@ -48,10 +49,6 @@ pub fn Finding.reason(self) -> Str {
   } else {
     @verdict.reason
   }
-}
-
-fn verdict_of(found: Match, criteria: Criteria) -> Verdict {
-  if found.shift.abs() <= criteria.tolerance { :detected } else { :displaced }
 }
 
 // Returns a finding for each of the balloon's layers, from the lowest up, and then for any that are
@@ -192,8 +189,19 @@ pub fn judge_layers(scene: Scene) -> List<Finding> {
   matcher = Matcher(scene)
   fine = balloon_layers(scene.ascent, scene.gap, scene.min_rise())
   found = fates(scene, fine, matcher.blurred)
-  judged = List.filled_by(fine.size, i => judge(matcher, fine[i], found[i]))
-  var findings = withhold_obscured(matcher, judged)
+  var obscurity = Obscurity(scene), findings = List<Finding>()
+  for i, balloon in fine {
+    invariant identical(obscurity.scene, scene) and findings.size == i
+    invariant every finding in findings { supports(seen, finding) }
+
+    findings.push(
+      if found[i] is :becomes(blurred) {
+        judge_seen(matcher, balloon, blurred)
+      } else {
+        Finding { balloon, verdict: unseen_verdict(matcher, balloon, found[i], edit obscurity) }
+      }
+    )
+  }
 
   for at, blurred in matcher.blurred {
     invariant every finding in findings { supports(seen, finding) }
@@ -205,154 +213,99 @@ pub fn judge_layers(scene: Scene) -> List<Finding> {
     }
 
     joined = joint_cause(scene, blurred, fine) else continue
-    finding = judge(matcher, joined, :becomes(blurred))
-    findings.push(Finding { ..finding, is_joined: true })
+    findings.push(Finding { ..judge_seen(matcher, joined, blurred), is_joined: true })
   }
 
   findings
 }
 
-fn Finding.withheld(self, verdict: Verdict) -> Finding {
-  Finding { ..self, ground: none, shift: none, verdict }
+// Returns the verdict on a layer that no blurred one stands for.
+fn unseen_verdict(
+  matcher: Matcher,
+  balloon: Layer,
+  fate: Fate,
+  edit obscurity: Obscurity,
+) -> Verdict {
+  proved require identical(obscurity.scene, matcher.scene)
+  claim identical(obscurity.scene, matcher.scene)
+  claim supports(matcher, Finding { balloon, verdict: result })
+  claim if result is :vanished | :merged { not shows_across_exclusion(matcher.scene, balloon) }
+  claim if result == :vanished { fate != :outweighed }
+  claim if result == :near_excluded { matcher.scene.has_exclusions() }
+
+  scene = matcher.scene
+  below =
+    scene.levels.last_where(level => level.height <= balloon.base.height) else return :out_of_range
+  above =
+    scene.levels.first_where(level => level.height >= balloon.top.height) else return :out_of_range
+
+  // It's only too thin if the blurred profile is known from below it to above it, and wherever else
+  // it could show. That last test is slow, so it's only made of the layers that get this far.
+  if scene.has_exclusion_between(below.height, above.height) { return :near_excluded }
+  if scene.lacks_weights_near(balloon) { return :near_excluded }
+  if obscurity.may_hide(balloon) { return :near_excluded }
+
+  if fate == :outweighed or matcher.blurred.any(other => other.overlaps(balloon)) { return :merged }
+  :vanished
 }
 
-fn judge(matcher: Matcher, balloon: Layer, fate: Fate) -> Finding {
+// Returns the verdict on a layer that a blurred one stands for, given that one's match.
+fn seen_verdict(matcher: Matcher, balloon: Layer, blurred: Layer, found: Match?) -> Verdict {
+  if found is none {
+    if matcher.is_near_exclusion(blurred) or matcher.may_be_cut_off(blurred) {
+      return :near_excluded
+    }
+
+    if matcher.shows_in_one_scan(blurred) { return :mixed_scans }
+  }
+
+  if matcher.is_confused(balloon, blurred, found) { return :confused }
+  if matcher.detects(found) { return :detected }
+
+  // The instrument isn't blamed for a layer that even a perfect one wouldn't detect.
+  if not matcher.detects(matcher.match_in(:blurred, blurred)) { return :hidden }
+  if found is none { :missed } else { :displaced }
+}
+
+// The finding only has the match if the verdict rests on it.
+fn judge_seen(matcher: Matcher, balloon: Layer, blurred: Layer) -> Finding {
+  spec scene = matcher.scene
+  claim result.balloon == balloon and result.blurred == blurred
+  claim result.verdict is not :vanished | :merged
   claim supports(matcher, result)
-  claim if has_no_bias(matcher.scene) { result.verdict is not :missed | :displaced }
-  claim if fate is :becomes(layer)
-      and layers_in(matcher.scene, :blurred, matcher.scene.min_ground_rise()).has(layer) {
-    result.verdict != :hidden
-      and if has_no_bias(matcher.scene) { result.verdict is :detected | :confused }
+  claim if result.ground is some(layer) { is_shown(scene, layer, :ground, scene.min_ground_rise()) }
+  claim if result.verdict == :near_excluded { scene.has_exclusions() }
+  claim if result.verdict == :confused { not scene.ascent.prior.nodes.is_empty() }
+  claim if has_no_bias(scene) { result.verdict is not :missed | :displaced }
+  claim if repeats_prior(scene) and result.ground is some(layer) { layer.overlaps(balloon) }
+  claim if layers_in(scene, :blurred, scene.min_ground_rise()).has(blurred) {
+    result.verdict != :hidden and if has_no_bias(scene) { result.verdict is :detected | :confused }
   }
 
-  claim if result.verdict == :confused { not matcher.scene.ascent.prior.nodes.is_empty() }
-  claim if repeats_prior(matcher.scene) and result.ground is some(layer) { layer.overlaps(balloon) }
-
-  claim if result.verdict == :near_excluded { matcher.scene.has_exclusions() }
-  claim if result.verdict == :missed and fate is :becomes(layer) {
-    not paired_scan_rises_in(matcher.scene, layer, matcher.scene.min_ground_rise())
+  claim if result.verdict == :missed {
+    not paired_scan_rises_in(scene, blurred, scene.min_ground_rise())
   }
 
-  claim if fate is :becomes(layer)
-      and readings_rise_in(matcher.scene, layer, matcher.scene.min_ground_rise()) {
-    result.verdict != :missed and if result.ground is some(matched) { matched.overlaps(layer) }
-  }
-
-  claim if result.verdict == :vanished { fate == :washed_out }
-  claim result.blurred == if fate is :becomes(layer) { some(layer) } else { none }
-  claim result.balloon == balloon
-  claim if result.ground is some(layer) {
-    is_shown(matcher.scene, layer, :ground, matcher.scene.min_ground_rise())
-  }
-
-  :becomes(blurred) = fate else return Finding {
-    balloon,
-    blurred: none,
-    ground: none,
-    shift: none,
-    verdict: why_unseen(matcher, balloon, fate),
+  claim if readings_rise_in(scene, blurred, scene.min_ground_rise()) {
+    result.verdict != :missed and if result.ground is some(matched) { matched.overlaps(blurred) }
   }
 
   // With no bias, the readings are the blurred values, so the two get the same match.
-  prove if has_no_bias(matcher.scene)
-      and profile(matcher.scene, :ground) returns reported
-      and profile(matcher.scene, :blurred) returns expected {
+  prove if has_no_bias(scene)
+      and profile(scene, :ground) returns reported
+      and profile(scene, :blurred) returns expected {
     reported == expected
   }
 
   // So do the readings and the prior, if they only repeat it.
-  prove if repeats_prior(matcher.scene)
-      and profile(matcher.scene, :ground) returns reported
-      and profile(matcher.scene, :prior(matcher.scene.ascent.prior)) returns expected {
+  prove if repeats_prior(scene)
+      and profile(scene, :ground) returns reported
+      and profile(scene, :prior(scene.ascent.prior)) returns expected {
     reported == expected
   }
 
   found = matcher.match_in(:ground, blurred)
-  verdict =
-    found.map(each => verdict_of(each, matcher.scene.criteria)) else why_unmatched(matcher, blurred)
-  finding = Finding { balloon, blurred, ground: found?.layer, shift: found?.shift, verdict }
-  if is_confused(matcher, finding) { return finding.withheld(:confused) }
-  if is_hidden(matcher, finding) { return finding.withheld(:hidden) }
-  finding
-}
-
-fn why_unmatched(matcher: Matcher, blurred: Layer) -> Verdict {
-  // The instrument may have put the layer at heights that we couldn't compare.
-  low = min(blurred.base.height, blurred.middle() - matcher.scene.criteria.max_shift)
-  high = max(blurred.top.height, blurred.middle() + matcher.scene.criteria.max_shift)
-  if matcher.scene.has_exclusion_between(low, high) or matcher.may_be_cut_off(blurred) {
-    return :near_excluded
-  }
-
-  if matcher.shows_in_one_scan(blurred) { :mixed_scans } else { :missed }
-}
-
-// Whether a layer that the prior has, and the air doesn't, may have decided the verdict.
-fn is_confused(matcher: Matcher, finding: Finding) -> Bool {
-  if finding.verdict is not :detected | :displaced | :missed { return false }
-  blurred = finding.blurred else return false
-  echo = matcher.match_in(:prior(matcher.scene.ascent.prior), blurred) else return false
-
-  // Repeating the prior wouldn't have earned this detection.
-  if finding.verdict == :detected and verdict_of(echo, matcher.scene.criteria) == :displaced {
-    return false
-  }
-
-  is_in_the_way =
-    echo.layer.overlaps(blurred) or (finding.ground is some(ground) and echo.layer.overlaps(ground))
-  is_in_the_way and not echo.layer.overlaps(finding.balloon)
-}
-
-// Whether the verdict blames the instrument for a layer that even a perfect one wouldn't detect.
-fn is_hidden(matcher: Matcher, finding: Finding) -> Bool {
-  finding.verdict is :displaced | :missed
-    and finding.blurred is some(blurred)
-    and matcher.match_in(:blurred, blurred).map(each => verdict_of(each, matcher.scene.criteria))
-      != Verdict.detected
-}
-
-// A layer is only too thin if the blurred profile is known from below it to above it.
-fn why_unseen(matcher: Matcher, layer: Layer, fate: Fate) -> Verdict {
-  below = matcher.scene.levels.last_where(level => level.height <= layer.base.height)
-    else return :out_of_range
-  above = matcher.scene.levels.first_where(level => level.height >= layer.top.height)
-    else return :out_of_range
-  if matcher.scene.has_exclusion_between(below.height, above.height) { return :near_excluded }
-  if matcher.scene.lacks_weights_near(layer) { return :near_excluded }
-  if fate == :outweighed or matcher.blurred.any(other => other.overlaps(layer)) {
-    :merged
-  } else {
-    :vanished
-  }
-}
-
-// It has to be known wherever else the layer could show, too. That's quicker to find out for all of
-// an ascent's layers at once.
-fn withhold_obscured(matcher: Matcher, findings: [Finding]) -> List<Finding> {
-  claim result.size == findings.size
-  claim every i, finding in result {
-    finding == findings[i]
-      or (findings[i].verdict is :vanished | :merged
-        and finding == Finding { ..findings[i], verdict: :near_excluded }
-        and matcher.scene.has_exclusions()
-        and may_be_obscured(matcher.scene, finding.balloon))
-  }
-
-  claim every finding in result {
-    if finding.verdict is :vanished | :merged {
-      not shows_across_exclusion(matcher.scene, finding.balloon)
-    }
-  }
-
-  thin = findings
-    .filter(finding => finding.verdict is :vanished | :merged)
-    .map(finding => finding.balloon)
-  obscured = obscured_layers(matcher.scene, thin)
-  findings.map(
-    finding => if finding.verdict is :vanished | :merged and obscured.has(finding.balloon) {
-      Finding { ..finding, verdict: :near_excluded }
-    } else {
-      finding
-    }
-  )
+  verdict = seen_verdict(matcher, balloon, blurred, found)
+  if verdict is not :detected | :displaced { return Finding { balloon, blurred, verdict } }
+  Finding { balloon, blurred, ground: found?.layer, shift: found?.shift, verdict }
 }

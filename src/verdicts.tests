@@ -3,9 +3,11 @@ import ./ascent { GapLimit }
 import ./fixtures { ascent_through, blend_of, metres }
 import ./ground { Scan, Series }
 import ./pairing { Level, Limits, pair_levels }
+import ./scene { Criteria }
 import ./units { Degrees, Height, Temperature }
 
 const limits = Limits { time: 1h, distance: 100_000, gap: GapLimit { height: 10_000, time: 1h } }
+
 const criteria = Criteria { min_rise: 0.5, min_ground_rise: 0.5, tolerance: 100, max_shift: 300 }
 
 type Points = List<(Height, Temperature)>
