@@ -52,24 +52,12 @@ pub fn Finding.reason(self) -> Str {
 }
 
 // Returns a finding for each of the balloon's layers, from the lowest up, and then for any that are
-// joined.
+// joined. The claims are first about what's listed, and then about the rules in NOTES.md.
 pub fn judge_layers(scene: Scene) -> List<Finding> {
-  // Each layer that's reported is really there, with no gap or excluded height inside it.
-  claim every finding in result {
-    finding.balloon.is_measured(scene.ascent, scene.gap, scene.min_rise())
-  }
-
-  claim every finding in result {
-    if finding.blurred is some(layer) { is_shown(scene, layer, :blurred, scene.min_rise()) }
-  }
-
-  claim every finding in result {
-    if finding.ground is some(layer) { is_shown(scene, layer, :ground, scene.min_ground_rise()) }
-  }
-
-  // Every layer that the balloon found gets one verdict, and has earned it.
   spec seen = Matcher(scene)
   spec measured = balloon_layers(scene.ascent, scene.gap, scene.min_rise())
+
+  // Every layer that the balloon found gets one verdict, and has earned it.
   claim result.size >= measured.size and every i, layer in measured { result[i].balloon == layer }
   claim every finding in result { supports(seen, finding) }
 
@@ -85,23 +73,42 @@ pub fn judge_layers(scene: Scene) -> List<Finding> {
       and every layer in measured { not survives(scene, layer, blurred) }
   }
 
-  // A layer that disappears under the blurring is never detected, displaced or missed.
+  // Rule 1: nothing is extrapolated. Each layer that's reported is really there, with no gap or
+  // excluded height inside it.
+  claim every finding in result {
+    finding.balloon.is_measured(scene.ascent, scene.gap, scene.min_rise())
+  }
+
+  claim every finding in result {
+    if finding.blurred is some(layer) { is_shown(scene, layer, :blurred, scene.min_rise()) }
+  }
+
+  claim every finding in result {
+    if finding.ground is some(layer) { is_shown(scene, layer, :ground, scene.min_ground_rise()) }
+  }
+
+  // Rule 3: a layer that disappears under the blurring is never missed, or even matched. This is
+  // the first part of rule 12 too, since a layer has to survive with even priors.
   claim every finding in result {
     if finding.verdict is :detected | :displaced | :missed {
       finding.blurred is some(blurred) and survives(scene, finding.balloon, blurred)
     }
   }
 
-  // A matched layer is detected exactly when the size of its shift is within the tolerance.
-  claim every finding in result {
-    (finding.shift is not none) == (finding.verdict is :detected | :displaced)
-      and if finding.shift is some(shift) {
-        (finding.verdict == :detected)
-          == (-scene.criteria.tolerance <= shift <= scene.criteria.tolerance)
-      }
+  // Rule 5: an instrument with no bias is never blamed, whatever is asked of a ground layer.
+  claim if has_no_bias(scene) {
+    every finding in result { finding.verdict is not :missed | :displaced }
   }
 
-  // One that survives isn't said to vanish, and either it or one that it blurs into is matched.
+  // Rule 5: if no more is asked than of a blurred layer, it detects each that isn't confused.
+  claim if has_no_bias(scene) and scene.min_ground_rise() == scene.min_rise() {
+    every finding in result {
+      (finding.verdict is :detected | :confused) == (finding.blurred is not none)
+    }
+  }
+
+  // Rule 7: a layer that survives isn't said to vanish, and either it or one that it blurs into is
+  // given a blurred layer.
   claim every blurred in seen.blurred {
     every i, layer in measured {
       if survives(scene, layer, blurred) {
@@ -112,13 +119,27 @@ pub fn judge_layers(scene: Scene) -> List<Finding> {
     }
   }
 
-  // An excluded height never makes a layer too thin. If one that's too thin shows between two
-  // heights, then they and all those between them were compared.
+  // Rule 7: a verdict is only withheld for excluded heights if there are some, only hidden if more
+  // is asked of a ground layer than of a blurred one, and only confused if there's a prior.
+  claim every finding in result {
+    if finding.verdict == :near_excluded { scene.has_exclusions() }
+  }
+
+  claim every finding in result {
+    if finding.verdict == :hidden { scene.min_ground_rise() > scene.min_rise() }
+  }
+
+  claim every finding in result {
+    if finding.verdict == :confused { not scene.ascent.prior.nodes.is_empty() }
+  }
+
+  // Rule 8: an excluded height never makes a layer too thin. If one that's too thin shows between
+  // two heights, then they and all those between them were compared.
   claim every finding in result {
     if finding.verdict is :vanished | :merged { not shows_across_exclusion(scene, finding.balloon) }
   }
 
-  // Nor does a height with no weights that's near it.
+  // Rule 8: every height within --max-shift of a layer that's too thin has weights.
   claim every finding in result {
     if finding.verdict is :vanished | :merged {
       every i in 0..scene.levels.size {
@@ -130,12 +151,7 @@ pub fn judge_layers(scene: Scene) -> List<Finding> {
     }
   }
 
-  // A verdict is only withheld for excluded heights if there are some.
-  claim every finding in result {
-    if finding.verdict == :near_excluded { scene.has_exclusions() }
-  }
-
-  // If the instrument's own readings rise by enough in a layer, it's never missed, or judged by a
+  // Rule 8: if the paired readings rise by enough in a layer, it's never missed, or judged by a
   // ground layer that's somewhere else.
   claim every finding in result {
     if finding.blurred is some(layer) and readings_rise_in(scene, layer, scene.min_ground_rise()) {
@@ -146,19 +162,25 @@ pub fn judge_layers(scene: Scene) -> List<Finding> {
     }
   }
 
-  // Nor is one missed in which the readings of a single scan rise, if that's paired with any of it.
+  // Rule 10: a layer isn't missed if a single scan that's paired with any of it rises in it.
   claim every finding in result {
     if finding.verdict == :missed and finding.blurred is some(layer) {
       not paired_scan_rises_in(scene, layer, scene.min_ground_rise())
     }
   }
 
-  // An instrument with no bias anywhere is never blamed, whatever is asked of a ground layer.
-  claim if has_no_bias(scene) {
-    every finding in result { finding.verdict is not :missed | :displaced }
+  // Rule 11: a matched layer is detected exactly when the size of its shift is within the
+  // tolerance.
+  claim every finding in result {
+    (finding.shift is not none) == (finding.verdict is :detected | :displaced)
+      and if finding.shift is some(shift) {
+        (finding.verdict == :detected)
+          == (-scene.criteria.tolerance <= shift <= scene.criteria.tolerance)
+      }
   }
 
-  // One that only repeats its prior is never credited with a layer that's somewhere else.
+  // Rule 12: an instrument that only repeats its prior is never credited with a layer that's
+  // somewhere else.
   claim if repeats_prior(scene) {
     every finding in result {
       if finding.verdict is :detected | :displaced {
@@ -166,23 +188,6 @@ pub fn judge_layers(scene: Scene) -> List<Finding> {
           and layer.base.height < finding.balloon.top.height
           and finding.balloon.base.height < layer.top.height
       }
-    }
-  }
-
-  // A layer is only hidden if more is asked of a ground layer than of a blurred one.
-  claim every finding in result {
-    if finding.verdict == :hidden { scene.min_ground_rise() > scene.min_rise() }
-  }
-
-  // It's only confused if there's a prior.
-  claim every finding in result {
-    if finding.verdict == :confused { not scene.ascent.prior.nodes.is_empty() }
-  }
-
-  // With no bias and no more asked, every layer that has a blurred one is detected or confused.
-  claim if has_no_bias(scene) and scene.min_ground_rise() == scene.min_rise() {
-    every finding in result {
-      (finding.verdict is :detected | :confused) == (finding.blurred is not none)
     }
   }
 
