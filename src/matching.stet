@@ -2,8 +2,7 @@
 // found.
 import ./layers { Layer }
 import ./profiles {
-  View, is_compared, layers_in, paired_scan_rises_in, profile, readings_rise_in, scan_rises_in,
-  stretched_layers,
+  View, layers_in, paired_scan_rises_in, profile, readings_rise_in, scan_rises_in, stretched_layers,
 }
 import ./scene { Scene }
 import ./units { Metres }
@@ -74,7 +73,7 @@ pub fn Matcher.detects(self, found: Match?) -> Bool {
 
 // Whether a layer that the prior has, and the air doesn't, may have decided what was found.
 pub fn Matcher.is_confused(self, balloon: Layer, blurred: Layer, found: Match?) -> Bool {
-  echo = @match_in(:prior(@scene.ascent.prior), blurred) else return false
+  echo = @match_in(:prior, blurred) else return false
 
   // Repeating the prior wouldn't have earned this detection.
   if @detects(found) and not @detects(echo) { return false }
@@ -88,7 +87,7 @@ pub fn Matcher.is_confused(self, balloon: Layer, blurred: Layer, found: Match?) 
 // the paired readings. So this tries alone each scan that's paired with a height of the layer.
 pub fn Matcher.shows_in_one_scan(self, blurred: Layer) -> Bool {
   claim result == @any_paired_scan_has(blurred)
-  claim if is_compared(@scene, blurred.base.height, blurred.top.height) and not result {
+  claim if @scene.is_compared(blurred.base.height, blurred.top.height) and not result {
     not paired_scan_rises_in(@scene, blurred, @scene.min_ground_rise())
   }
 
@@ -120,7 +119,7 @@ pub fn Matcher.shows_in_one_scan(self, blurred: Layer) -> Bool {
 fn Matcher.scan_has(self, time: Moment, blurred: Layer) -> Bool {
   claim result == layers_in(@scene, :scan(time), @scene.min_ground_rise())
     .any(ground => @could_be(ground, blurred))
-  claim if is_compared(@scene, blurred.base.height, blurred.top.height)
+  claim if @scene.is_compared(blurred.base.height, blurred.top.height)
       and scan_rises_in(@scene, blurred, time, @scene.min_ground_rise()) {
     result
   }

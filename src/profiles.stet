@@ -1,33 +1,29 @@
 // The profiles that there are on the instrument's heights, and the layers in each.
 import ./layers { Layer, Point, Rise, are_apart, find_layers }
-import ./pairing { Level, Outcome }
-import ./prior { Prior }
 import ./scene { Scene }
-import ./units { Degrees, Metres, extreme }
+import ./units { Degrees, extreme }
 
 pub type View =
   | blurred
   | ground        // the readings that were paired, which may be from several scans
   | scan(Moment)  // the readings of one time
-  | prior(read Prior)
+  | prior
 
-fn View.temperature(self, level: Level, outcome: Outcome) -> Degrees? {
-  :compared(pair) = outcome else return none
+// Returns the temperature at the level in this position, if that was compared and has one.
+fn View.temperature(self, scene: Scene, at: Int) -> Degrees? {
+  :compared(pair) = scene.outcomes[at] else return none
   match self {
     :blurred => pair.blurred
     :ground => pair.ground.temperature
-    :scan(time) => try level.series.at(time)
-    :prior(prior) => try prior.at(level.height)
+    :scan(time) => try scene.levels[at].series.at(time)
+    :prior => try scene.ascent.prior.at(scene.levels[at].height)
   }
 }
 
 // The profile breaks at each excluded height, and wherever a scan has no reading.
 pub fn profile(scene: Scene, view: View) -> List<Point?> {
   List.filled_by(scene.levels.size, i => {
-    Point {
-      height: scene.levels[i].height,
-      temperature: try view.temperature(scene.levels[i], scene.outcomes[i]),
-    }
+    Point { height: scene.levels[i].height, temperature: try view.temperature(scene, i) }
   })
 }
 
@@ -55,7 +51,7 @@ pub fn layers_in(scene: Scene, view: View, min_rise: Rise) -> List<Layer> {
 pub fn stretched_layers(scene: Scene, view: View, around: Layer, min_rise: Rise) -> List<Layer> {
   filled: List<Point?> = List.filled_by(scene.levels.size, i => Point {
     height: scene.levels[i].height,
-    temperature: view.temperature(scene.levels[i], scene.outcomes[i])
+    temperature: view.temperature(scene, i)
       else if scene.levels[i].height < around.base.height { -extreme } else { extreme },
   })
 
@@ -64,47 +60,32 @@ pub fn stretched_layers(scene: Scene, view: View, around: Layer, min_rise: Rise)
 
 // The rest is only for claims.
 
-pub spec fn is_compared(scene: Scene, low: Metres, high: Metres) -> Bool {
-  every i in 0..scene.levels.size {
-    if low <= scene.levels[i].height <= high { scene.outcomes.get(i) is some(:compared(_)) }
-  }
-}
-
 // Whether both ends of this layer are compared heights with these temperatures, it warms by
 // `min_rise`, and every height inside it was compared too.
 pub spec fn is_shown(scene: Scene, layer: Layer, view: View, min_rise: Rise) -> Bool {
-  scene.outcomes.size == scene.levels.size
-    and layer.top.temperature - layer.base.temperature >= min_rise
-    and (any i in 0..scene.levels.size {
-      is_point_of(layer.base, view, scene.levels[i], scene.outcomes[i])
-    })
-    and (any i in 0..scene.levels.size {
-      is_point_of(layer.top, view, scene.levels[i], scene.outcomes[i])
-    })
-    and every i in 0..scene.levels.size {
-      if layer.base.height <= scene.levels[i].height <= layer.top.height {
-        scene.outcomes[i] is :compared(_)
-      }
-    }
+  layer.top.temperature - layer.base.temperature >= min_rise
+    and is_point_of(scene, layer.base, view)
+    and is_point_of(scene, layer.top, view)
+    and scene.is_compared(layer.base.height, layer.top.height)
 }
 
-spec fn is_point_of(point: Point, view: View, level: Level, outcome: Outcome) -> Bool {
-  outcome is :compared(pair) and point.height == level.height and match view {
-    :blurred => point.temperature == pair.blurred
-    :ground => point.temperature == pair.ground.temperature
-    :scan(time) => level.series.at(time) == point.temperature
-    :prior(prior) => prior.at(level.height) == point.temperature
+spec fn is_point_of(scene: Scene, point: Point, view: View) -> Bool {
+  any i, level in scene.levels {
+    scene.outcomes[i] is :compared(pair) and point.height == level.height and match view {
+      :blurred => point.temperature == pair.blurred
+      :ground => point.temperature == pair.ground.temperature
+      :scan(time) => level.series.at(time) == point.temperature
+      :prior => scene.ascent.prior.at(level.height) == point.temperature
+    }
   }
 }
 
 // Whether the profile is unbroken from one position to another, and warms by `min_rise`.
 spec fn rises_between(scene: Scene, low: Int, high: Int, view: View, min_rise: Rise) -> Bool {
-  0 <= low < high < scene.outcomes.size == scene.levels.size
-    and view.temperature(scene.levels[low], scene.outcomes[low]) is some(lower)
-    and view.temperature(scene.levels[high], scene.outcomes[high]) is some(upper)
-    and (every i in low..high {
-      view.temperature(scene.levels[i], scene.outcomes[i]) is not none
-    })
+  0 <= low < high < scene.levels.size
+    and view.temperature(scene, low) is some(lower)
+    and view.temperature(scene, high) is some(upper)
+    and (every i in low..high { view.temperature(scene, i) is not none })
     and upper - lower >= min_rise
 }
 

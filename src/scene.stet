@@ -42,6 +42,9 @@ pub fn Scene.min_ground_rise(self) -> Rise { @criteria.min_ground_rise }
 pub fn Scene.has_exclusions(self) -> Bool { @outcomes.any(outcome => outcome is :excluded(_)) }
 
 pub fn Scene.has_exclusion_between(self, low: Metres, high: Metres) -> Bool {
+  claim result == not @is_compared(low, high)
+  claim if result { @has_exclusions() }
+
   any i in 0..@levels.size {
     low <= @levels[i].height <= high and @outcomes[i] is :excluded(_)
   }
@@ -53,5 +56,11 @@ pub fn Scene.lacks_weights_near(self, layer: Layer) -> Bool {
   (low, high) = (layer.base.height - @criteria.max_shift, layer.top.height + @criteria.max_shift)
   any i in 0..@levels.size {
     low <= @levels[i].height <= high and @outcomes[i] is :excluded(:no_weights)
+  }
+}
+
+pub spec fn Scene.is_compared(self, low: Metres, high: Metres) -> Bool {
+  every i in 0..@levels.size {
+    if low <= @levels[i].height <= high { @outcomes[i] is :compared(_) }
   }
 }

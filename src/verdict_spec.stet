@@ -1,39 +1,52 @@
 // Says again, for the claims in verdicts.stet, what each verdict calls for. It's kept apart from
 // the code that decides them, so that one slip can't change both.
 import ./layers { Layer }
-import ./matching { Matcher }
+import ./matching { Match, Matcher }
 import ./obscuring { may_be_obscured }
-import ./profiles { is_compared }
-import ./scene { Scene }
+import ./scene { Criteria, Scene }
 import ./verdicts { Finding, Verdict }
 
-// Whether the finding has what its verdict calls for.
+// Whether the finding has what its verdict calls for. Only a detection or a displacement has a
+// match.
 pub spec fn supports(matcher: Matcher, finding: Finding) -> Bool {
+  has_no_match = finding.ground is none and finding.shift is none
   blurred = finding.blurred
-    else return finding.ground is none and finding.shift is none and match finding.verdict {
-      :detected | :displaced | :missed | :mixed_scans | :hidden | :confused => false
-      :vanished | :merged => is_compared_across(matcher.scene, finding.balloon)
-        and has_weights_near(matcher.scene, finding.balloon)
-      :near_excluded => not is_compared_across(matcher.scene, finding.balloon)
-        or not has_weights_near(matcher.scene, finding.balloon)
-        or may_be_obscured(matcher.scene, finding.balloon)
-      :out_of_range => matcher.scene.levels.all(level => level.height > finding.balloon.base.height)
-        or matcher.scene.levels.all(level => level.height < finding.balloon.top.height)
-    }
+    else return has_no_match and allows_unseen(matcher.scene, finding.balloon, finding.verdict)
 
   found = matcher.match_in(:ground, blurred)
-  is_known = is_compared(matcher.scene, blurred.base.height, blurred.top.height)
-    and is_compared(
-      matcher.scene,
-      blurred.middle() - matcher.scene.criteria.max_shift,
-      blurred.middle() + matcher.scene.criteria.max_shift,
-    )
-  verdict = if found is some(real) {
-    if real.shift.abs() <= matcher.scene.criteria.tolerance {
-      Verdict.detected
+  finding.verdict == verdict_called_for(matcher, finding.balloon, blurred, found)
+    and if finding.verdict is :detected | :displaced {
+      finding.ground == found?.layer and finding.shift == found?.shift
     } else {
-      Verdict.displaced
+      has_no_match
     }
+}
+
+// Whether a layer that no blurred one stands for may have this verdict.
+pub spec fn allows_unseen(scene: Scene, layer: Layer, verdict: Verdict) -> Bool {
+  match verdict {
+    :detected | :displaced | :missed | :mixed_scans | :hidden | :confused => false
+    :vanished | :merged => is_compared_across(scene, layer) and has_weights_near(scene, layer)
+    :near_excluded => not is_compared_across(scene, layer)
+      or not has_weights_near(scene, layer)
+      or may_be_obscured(scene, layer)
+    :out_of_range => scene.levels.all(level => level.height > layer.base.height)
+      or scene.levels.all(level => level.height < layer.top.height)
+  }
+}
+
+// Returns the verdict that the readings give a layer with this match, unless that would be unfair.
+pub spec fn verdict_called_for(
+  matcher: Matcher,
+  balloon: Layer,
+  blurred: Layer,
+  found: Match?,
+) -> Verdict {
+  Criteria { tolerance, max_shift, .. } = matcher.scene.criteria
+  is_known = matcher.scene.is_compared(blurred.base.height, blurred.top.height)
+    and matcher.scene.is_compared(blurred.middle() - max_shift, blurred.middle() + max_shift)
+  verdict = if found is some(real) {
+    if real.shift.abs() <= tolerance { Verdict.detected } else { Verdict.displaced }
   } else if not is_known or matcher.may_be_cut_off(blurred) {
     Verdict.near_excluded
   } else if matcher.any_paired_scan_has(blurred) {
@@ -43,26 +56,19 @@ pub spec fn supports(matcher: Matcher, finding: Finding) -> Bool {
   }
 
   is_hidden = verdict is :displaced | :missed
-    and not (matcher.match_in(:blurred, blurred) is some(best)
-      and best.shift.abs() <= matcher.scene.criteria.tolerance)
+    and not (matcher.match_in(:blurred, blurred) is some(best) and best.shift.abs() <= tolerance)
   is_confused = verdict is :detected | :displaced | :missed
-    and matcher.match_in(:prior(matcher.scene.ascent.prior), blurred) is some(echo)
+    and matcher.match_in(:prior, blurred) is some(echo)
     and (echo.layer.overlaps(blurred) or (found is some(real) and echo.layer.overlaps(real.layer)))
-    and not echo.layer.overlaps(finding.balloon)
-    and (verdict != :detected or echo.shift.abs() <= matcher.scene.criteria.tolerance)
-  if is_confused or is_hidden {
-    finding.ground is none
-      and finding.shift is none
-      and finding.verdict == if is_confused { Verdict.confused } else { Verdict.hidden }
-  } else {
-    finding.verdict == verdict and finding.ground == found?.layer and finding.shift == found?.shift
-  }
+    and not echo.layer.overlaps(balloon)
+    and (verdict != :detected or echo.shift.abs() <= tolerance)
+  if is_confused { Verdict.confused } else if is_hidden { Verdict.hidden } else { verdict }
 }
 
 spec fn is_compared_across(scene: Scene, layer: Layer) -> Bool {
   any below in scene.levels {
     below.height <= layer.base.height and any above in scene.levels {
-      above.height >= layer.top.height and is_compared(scene, below.height, above.height)
+      above.height >= layer.top.height and scene.is_compared(below.height, above.height)
     }
   }
 }

@@ -9,7 +9,7 @@ import ./profiles {
 }
 import ./scene { Scene }
 import ./units { Metres }
-import ./verdict_spec { supports }
+import ./verdict_spec { allows_unseen, supports, verdict_called_for }
 import ./visibility { Fate, fates, survives }
 
 pub table Verdict | word: Str      | reason: Str {
@@ -198,6 +198,9 @@ pub fn judge_layers(scene: Scene) -> List<Finding> {
   for i, balloon in fine {
     invariant identical(obscurity.scene, scene) and findings.size == i
     invariant every finding in findings { supports(seen, finding) }
+    invariant every k in 0..i {
+      if findings[k].verdict == :vanished { found[k] == :washed_out }
+    }
 
     findings.push(
       if found[i] is :becomes(blurred) {
@@ -233,7 +236,7 @@ fn unseen_verdict(
 ) -> Verdict {
   proved require identical(obscurity.scene, matcher.scene)
   claim identical(obscurity.scene, matcher.scene)
-  claim supports(matcher, Finding { balloon, verdict: result })
+  claim allows_unseen(matcher.scene, balloon, result)
   claim if result is :vanished | :merged { not shows_across_exclusion(matcher.scene, balloon) }
   claim if result == :vanished { fate != :outweighed }
   claim if result == :near_excluded { matcher.scene.has_exclusions() }
@@ -256,6 +259,8 @@ fn unseen_verdict(
 
 // Returns the verdict on a layer that a blurred one stands for, given that one's match.
 fn seen_verdict(matcher: Matcher, balloon: Layer, blurred: Layer, found: Match?) -> Verdict {
+  claim result == verdict_called_for(matcher, balloon, blurred, found)
+
   if found is none {
     if matcher.is_near_exclusion(blurred) or matcher.may_be_cut_off(blurred) {
       return :near_excluded
@@ -305,7 +310,7 @@ fn judge_seen(matcher: Matcher, balloon: Layer, blurred: Layer) -> Finding {
   // So do the readings and the prior, if they only repeat it.
   prove if repeats_prior(scene)
       and profile(scene, :ground) returns reported
-      and profile(scene, :prior(scene.ascent.prior)) returns expected {
+      and profile(scene, :prior) returns expected {
     reported == expected
   }
 
