@@ -35,11 +35,24 @@ pub fn Scene.new(
   Scene { ascent, gap, levels, outcomes, criteria }
 }
 
-pub fn Scene.min_rise(self) -> Rise { @criteria.min_rise }
+// Claims use these three as well as the code, so each has its own.
+pub fn Scene.min_rise(self) -> Rise {
+  claim result == @criteria.min_rise
 
-pub fn Scene.min_ground_rise(self) -> Rise { @criteria.min_ground_rise }
+  @criteria.min_rise
+}
 
-pub fn Scene.has_exclusions(self) -> Bool { @outcomes.any(outcome => outcome is :excluded(_)) }
+pub fn Scene.min_ground_rise(self) -> Rise {
+  claim result == @criteria.min_ground_rise
+
+  @criteria.min_ground_rise
+}
+
+pub fn Scene.has_exclusions(self) -> Bool {
+  claim result == not every outcome in @outcomes { outcome is :compared(_) }
+
+  @outcomes.any(outcome => outcome is :excluded(_))
+}
 
 pub fn Scene.has_exclusion_between(self, low: Metres, high: Metres) -> Bool {
   claim result == not @is_compared(low, high)
