@@ -3,7 +3,7 @@ import random { Rng }
 import ./ascent { GapLimit, Reach, Reading, Row }
 import ./blend { Blend, Response, Weight }
 import ./fixtures { metres }
-import ./ground { Scan, Series }
+import ./ground { GroundReading, Series }
 import ./pairing { Exclusion }
 import ./prior { DatedPrior, Node, Prior, Priors }
 import ./units { Degrees, Height }
@@ -11,8 +11,8 @@ import ./units { Degrees, Height }
 const limits = Limits { time: 60s, distance: 1500, gap: GapLimit { height: 100, time: 30s } }
 const criteria = Criteria { min_rise: 0.5, min_ground_rise: 0.5, tolerance: 100, max_shift: 200 }
 
-// An instrument's height, before its weights are scaled or its scans are sorted.
-data Channel { height: Height, weights: List<Weight>, scans: List<Scan> }
+// An instrument's height, before its weights are scaled or its readings are sorted.
+data Channel { height: Height, weights: List<Weight>, readings: List<GroundReading> }
 
 // A flight with dips, dropouts, pauses and spikes, which may end in a fall.
 fn random_flight(edit rng: Rng) -> List<Row> {
@@ -36,7 +36,7 @@ fn random_flight(edit rng: Rng) -> List<Row> {
 
 fn random_channels(edit rng: Rng, lowest_weight: Int) -> List<Channel> {
   List.filled_by(15, i => {
-    var weights = List<Weight>(), scans = List<Scan>()
+    var weights = List<Weight>(), readings = List<GroundReading>()
     for offset in -2..=2 {
       weight = if offset == 0 { 5 } else { rng.between(lowest_weight, 4) }
       weights.push(Weight { source: metres(max(i * 100, 50) + offset * 25), weight: F64(weight) })
@@ -45,11 +45,15 @@ fn random_channels(edit rng: Rng, lowest_weight: Int) -> List<Channel> {
     for slot in reverse 0..7 {
       temperature = Degrees.units(rng.between(-1000, 1000) - i * 800)
       if rng.chance(0.8) {
-        scans.push(Scan { time: Moment.from_seconds(slot * 70), temperature })
+        readings.push(GroundReading { time: Moment.from_seconds(slot * 70), temperature })
       }
     }
 
-    Channel { height: metres(i * 100), weights: if rng.chance(0.02) { [] } else { weights }, scans }
+    Channel {
+      height: metres(i * 100),
+      weights: if rng.chance(0.02) { [] } else { weights },
+      readings,
+    }
   })
 }
 
@@ -57,7 +61,7 @@ fn levels_of(channels: [Channel]) -> List<Level> {
   channels.map(channel => Level {
     height: channel.height,
     blend: if channel.weights.is_empty() { none } else { Blend(channel.weights) },
-    series: Series(channel.scans),
+    series: Series(channel.readings),
   })
 }
 
@@ -71,10 +75,10 @@ fn as_kernels(edit rng: Rng, channels: [Channel]) -> List<Channel> {
 }
 
 fn kernel_levels_of(channels: [Channel]) -> List<Level> {
-  channels.map(Channel { height, weights, scans } => Level {
+  channels.map(Channel { height, weights, readings } => Level {
     height,
     blend: if weights.is_empty() { none } else { Blend.kernel(height, weights) },
-    series: Series(scans),
+    series: Series(readings),
   })
 }
 
@@ -169,7 +173,8 @@ fn model_pair(rows: [Row], channel: Channel, reach: Reach, retrieval: Retrieval?
   air = model_air(rows, channel.height, reach, [:below_launch, :in_gap, :above_burst])
   if air.distance > 1500.0 { fail Exclusion.too_far }
 
-  lags = channel.scans.map(scan => ((F64(scan.time.seconds()) - air.seconds).abs(), scan))
+  lags =
+    channel.readings.map(reading => ((F64(reading.time.seconds()) - air.seconds).abs(), reading))
   (_, ground) = lags.filter(lag => lag.0 <= 60.0).min_by(lag => (lag.0, lag.1.time))
     else fail Exclusion.no_ground_reading
 
@@ -233,7 +238,8 @@ test "an instrument that sees just what its weights say has no bias and no misse
   for edit level in levels {
     blend = level.blend else continue
     temperature = blend.blur(flight, limits.gap) catch _ { continue }
-    level.series = Series(level.series.scans.map(scan => Scan { ..scan, temperature }))
+    level.series =
+      Series(level.series.readings.map(reading => GroundReading { ..reading, temperature }))
   }
 
   comparison = compare(flight, levels, limits, criteria)
@@ -267,7 +273,7 @@ test "a sliver that the weights wash out is never judged, even inside a layer th
   channels = List.filled_by(18, i => Channel {
     height: metres(100 + i * 100),
     weights: List.filled_by(21, k => Weight { source: metres(i * 100 + k * 10), weight: 1.0 }),
-    scans: [Scan { time: Moment.epoch(), temperature: 0 }],
+    readings: [GroundReading { time: Moment.epoch(), temperature: 0 }],
   })
 
   missed = compare(flight, levels_of(channels), limits, criteria).findings

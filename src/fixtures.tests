@@ -1,7 +1,7 @@
 // Small inputs for the tests of several modules.
 import ./ascent { Ascent, GapLimit, Reading, Row, Sample }
 import ./blend { Blend, Weight }
-import ./ground { Scan }
+import ./ground { GroundReading }
 import ./pairing { Outcome, Pair }
 import ./prior { Node, Prior }
 import ./scene { Criteria }
@@ -45,6 +45,6 @@ pub fn compared(balloon: Temperature, blurred: Temperature, ground: Temperature)
   :compared(Pair {
     balloon: Sample { time, height: 0, distance: 0, temperature: balloon },
     blurred,
-    ground: Scan { time, temperature: ground },
+    ground: GroundReading { time, temperature: ground },
   })
 }

@@ -1,56 +1,56 @@
 // What the ground instrument reported at one height, over time.
 import ./units { Temperature }
 
-pub data Scan { time: Moment, temperature: Temperature }
+pub data GroundReading { time: Moment, temperature: Temperature }
 
-pub type Series { pub readonly scans: List<Scan> }
-  where every i in 1..scans.size { scans[i - 1].time < scans[i].time }
+pub type Series { pub readonly readings: List<GroundReading> }
+  where every i in 1..readings.size { readings[i - 1].time < readings[i].time }
 
 pub data RepeatedTime { time: Moment }
 
-// Takes the scans in any order.
-pub fn Series.new(take scans: List<Scan>) -> Series {
-  // No scan is lost or made up, and only a repeated time is refused.
-  claim if succeeds { is_permutation(result.scans, old scans) }
-  claim succeeds == every j in 0..(old scans).size {
-    every i in 0..j { (old scans)[i].time != (old scans)[j].time }
+// Takes the readings in any order.
+pub fn Series.new(take readings: List<GroundReading>) -> Series {
+  // No reading is lost or made up, and only a repeated time is refused.
+  claim if succeeds { is_permutation(result.readings, old readings) }
+  claim succeeds == every j in 0..(old readings).size {
+    every i in 0..j { (old readings)[i].time != (old readings)[j].time }
   }
 
-  scans.sort_by(scan => scan.time)
-  for i in 1..scans.size {
-    if scans[i - 1].time == scans[i].time { fail RepeatedTime { time: scans[i].time } }
+  readings.sort_by(reading => reading.time)
+  for i in 1..readings.size {
+    if readings[i - 1].time == readings[i].time { fail RepeatedTime { time: readings[i].time } }
   }
 
-  Series { scans }
+  Series { readings }
 }
 
-// Returns the scan that's nearest in time, or the earlier of two that are equally near.
-pub fn Series.nearest(self, time: Moment) -> Scan? {
-  claim (result is none) == @scans.is_empty()
+// Returns the reading that's nearest in time, or the earlier of two that are equally near.
+pub fn Series.nearest(self, time: Moment) -> GroundReading? {
+  claim (result is none) == @readings.is_empty()
   claim if result is some(nearest) {
-    @scans.has(nearest)
-      and every scan in @scans { (nearest.time - time).abs() <= (scan.time - time).abs() }
+    @readings.has(nearest)
+      and every reading in @readings { (nearest.time - time).abs() <= (reading.time - time).abs() }
   }
 
   claim if result is some(nearest) {
-    every scan in @scans {
-      if (scan.time - time).abs() == (nearest.time - time).abs() { nearest.time <= scan.time }
+    every reading in @readings {
+      if (reading.time - time).abs() == (nearest.time - time).abs() { nearest.time <= reading.time }
     }
   }
 
-  index = @scans.partition_point(scan => scan.time < time)
-  before = @scans.get(index - 1) else return @scans.get(index)
-  after = @scans.get(index) else return before
+  index = @readings.partition_point(reading => reading.time < time)
+  before = @readings.get(index - 1) else return @readings.get(index)
+  after = @readings.get(index) else return before
   if time - before.time <= after.time - time { before } else { after }
 }
 
 // Returns the reading of exactly this time.
 pub fn Series.at(self, time: Moment) -> Temperature? {
-  claim (result is not none) == @scans.any(scan => scan.time == time)
-  claim every scan in @scans {
-    if scan.time == time { result == scan.temperature }
+  claim (result is not none) == @readings.any(reading => reading.time == time)
+  claim every reading in @readings {
+    if reading.time == time { result == reading.temperature }
   }
 
-  scan = try @nearest(time)
-  if scan.time == time { scan.temperature } else { none }
+  reading = try @nearest(time)
+  if reading.time == time { reading.temperature } else { none }
 }

@@ -1,7 +1,7 @@
 // Turns the researcher's files into ascents and levels.
 import ./ascent { Ascent, Reading, max_dip }
 import ./blend { Blend, Weight, max_size }
-import ./ground { Scan, Series }
+import ./ground { GroundReading, Series }
 import ./pairing { Level, are_ascending }
 import ./prior { DatedPrior, Node, Prior, Priors }
 import ./rows { InputError, Row, each_row, file_error }
@@ -53,16 +53,18 @@ pub fn read_levels(ground_path: Path, weights_path: Path, has_prior: Bool) -> Li
   claim if succeeds { are_ascending(result) }
 
   blends = read_blends(weights_path, has_prior)
-  var scans = read_scans(ground_path)
-  for height, _ in blends { _ = scans.get_or_insert(height, []) }
+  var readings = read_ground(ground_path)
+  for height, _ in blends { _ = readings.get_or_insert(height, []) }
 
-  heights = scans.keys().sorted()
+  heights = readings.keys().sorted()
   var levels = List<Level>()
   for at, height in heights {
     invariant levels.size == at and every i in 0..at { levels[i].height == heights[i] }
 
-    found = scans.swap_remove(height) else panic("that's one of its keys")
-    series = Series(found) catch repeated { fail repeated_scan(ground_path, height, repeated.time) }
+    found = readings.swap_remove(height) else panic("that's one of its keys")
+    series = Series(found) catch repeated {
+      fail repeated_reading(ground_path, height, repeated.time)
+    }
 
     levels.push(Level { height, blend: blends.get(height), series })
   }
@@ -70,28 +72,28 @@ pub fn read_levels(ground_path: Path, weights_path: Path, has_prior: Bool) -> Li
   levels
 }
 
-fn read_scans(path: Path) -> Map<Height, List<Scan>> {
-  var scans = Map<Height, List<Scan>>(), blank_times = Map<Height, List<Moment>>()
+fn read_ground(path: Path) -> Map<Height, List<GroundReading>> {
+  var readings = Map<Height, List<GroundReading>>(), blank_times = Map<Height, List<Moment>>()
   each_row(path, ground_columns, row => {
     time = row.time("time")
     level = height(row, "height_m")
-    edit level_scans = scans.get_or_insert(level, [])
+    edit level_readings = readings.get_or_insert(level, [])
     if temperature(row) is some(found) {
-      level_scans.push(Scan { time, temperature: found })
+      level_readings.push(GroundReading { time, temperature: found })
     } else {
       blank_times.get_or_insert(level, []).push(time)
     }
   })
 
   // A Series refuses a repeated time too, but it never sees a row with no temperature.
-  for level, level_scans in scans {
+  for level, level_readings in readings {
     blanks = blank_times.get(level) else continue
-    if first_repeat(level_scans.map(scan => scan.time) + blanks) is some(time) {
-      fail repeated_scan(path, level, time)
+    if first_repeat(level_readings.map(reading => reading.time) + blanks) is some(time) {
+      fail repeated_reading(path, level, time)
     }
   }
 
-  scans
+  readings
 }
 
 // A time whose temperatures are all missing is still a prior, so an older one doesn't take its
@@ -108,7 +110,7 @@ pub fn read_priors(path: Path) -> Priors {
     var profile = profiles.swap_remove(time) else panic("that's one of its keys")
     profile.sort_by(((level, _)) => level)
     for i in 1..profile.size {
-      if profile[i - 1].0 == profile[i].0 { fail repeated_scan(path, profile[i].0, time) }
+      if profile[i - 1].0 == profile[i].0 { fail repeated_reading(path, profile[i].0, time) }
     }
 
     nodes = profile.filter_map(((level, found)) => Node { height: level, temperature: try found })
@@ -118,7 +120,7 @@ pub fn read_priors(path: Path) -> Priors {
   Priors { dated }
 }
 
-fn repeated_scan(path: Path, level: Height, time: Moment) -> InputError {
+fn repeated_reading(path: Path, level: Height, time: Moment) -> InputError {
   file_error(path, "height {level} m has two readings for {time}")
 }
 

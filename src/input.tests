@@ -52,12 +52,12 @@ test "columns are found by name, in a file from a spreadsheet" {
     "b\",4.5,10,{noon}\r",
     "\r",
   ])
-  expect read_scans("g.csv").get(10)?.size == 1
+  expect read_ground("g.csv").get(10)?.size == 1
 }
 
 test "a height in either file is a level" {
   levels = levels_of("{noon},20,1\n{noon},0.0,2\n{noon},30,", "10,0,1\n0,0,1")
-  expect levels.map(level => (level.height, level.blend is not none, level.series.scans.size))
+  expect levels.map(level => (level.height, level.blend is not none, level.series.readings.size))
     == [(0, true, 1), (10, true, 0), (20, false, 1), (30, false, 0)]
 }
 
@@ -112,8 +112,8 @@ test "a damaged ground record or table of weights is refused" {
 
 test "a missing column or file is refused" {
   put("g.csv", ["time,height_m,temperature_k", "{noon},0,280"])
-  expect refusal(() => _ = read_scans("g.csv")) == "g.csv: there's no column called temperature_c"
-  expect refusal(() => _ = read_scans("x.csv")) == "x.csv: no such file or folder"
+  expect refusal(() => _ = read_ground("g.csv")) == "g.csv: there's no column called temperature_c"
+  expect refusal(() => _ = read_ground("x.csv")) == "x.csv: no such file or folder"
 }
 
 test "a repeated row is refused even if one of the two, or both, lacks its measurement" {
@@ -183,7 +183,8 @@ test "a temperature in either record is used just when it's above -99 and below 
   cell = "{thousandths}e-3"
   if thousandths.abs() < 99_000 {
     expect ascents_of(["a,{noon},100,50,8,{cell}"])[0].samples[0].temperature.units == thousandths
-    expect levels_of("{noon},0,{cell}", "0,0,1")[0].series.scans[0].temperature.units == thousandths
+    expect levels_of("{noon},0,{cell}", "0,0,1")[0].series.readings[0].temperature.units
+      == thousandths
   } else {
     problem = "line 2: temperature_c must be above -99 and below 99, or blank if it's missing"
     expect refusal(() => _ = ascents_of(["a,{noon},100,50,8,{cell}"])) == "b.csv: {problem}"

@@ -5,7 +5,7 @@ import ./ascent { Ascent, GapLimit }
 import ./blend { Response }
 import ./comparison { compare }
 import ./fixtures { ascent_through, blend_of, kernel_of, metres, prior_through }
-import ./ground { Scan, Series }
+import ./ground { GroundReading, Series }
 import ./layers { Layer }
 import ./pairing { Level, Limits }
 import ./scene { Criteria }
@@ -443,7 +443,7 @@ fn program(world: World) -> List<Judged> {
     } else {
       blend_of(world.weights.map(((offset, tenths)) => (metres(height + offset), F64(tenths))))
     },
-    series: Series(world.scans.filter_map((time, scan) => Scan {
+    series: Series(world.scans.filter_map((time, scan) => GroundReading {
       time: Moment.from_seconds(time),
       temperature: Degrees.units(try at(scan, height)),
     })),

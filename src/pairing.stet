@@ -1,7 +1,7 @@
 // Decides, for each of the instrument's heights, whether an ascent can be compared there.
 import ./ascent { Ascent, GapLimit, Sample }
 import ./blend { Blend, Response }
-import ./ground { Scan, Series }
+import ./ground { GroundReading, Series }
 import ./units { Degrees, Height, Metres }
 
 // One of the instrument's heights. It has no blend if only the ground record names it.
@@ -15,7 +15,7 @@ pub spec fn are_ascending(levels: [Level]) -> Bool {
 
 pub data Limits { time: Duration, distance: Metres, gap: GapLimit, min_response: Response? = none }
 
-pub data Pair { balloon: Sample, blurred: Degrees, ground: Scan }
+pub data Pair { balloon: Sample, blurred: Degrees, ground: GroundReading }
 
 // If several of these apply, a height is excluded for the first. But if a blend lacks data at
 // several heights, the lowest of them decides which of the last three it is.
@@ -96,15 +96,17 @@ spec fn is_weak(blend: Blend, limits: Limits) -> Bool {
   limits.min_response is some(least) and blend.terms.sum(term => term.billionths) < least.units
 }
 
-spec fn is_near(balloon: Sample, scan: Scan, limits: Limits) -> Bool {
-  balloon.distance <= limits.distance and (scan.time - balloon.time).abs() <= limits.time
+spec fn is_near(balloon: Sample, reading: GroundReading, limits: Limits) -> Bool {
+  balloon.distance <= limits.distance and (reading.time - balloon.time).abs() <= limits.time
 }
 
 spec fn can_compare(ascent: Ascent, level: Level, limits: Limits) -> Bool {
   is_measured(ascent, level, limits.gap)
     and level.blend is some(blend)
     and not is_weak(blend, limits)
-    and level.series.scans.any(scan => is_near(ascent.at(level.height, limits.gap), scan, limits))
+    and level.series.readings.any(
+      reading => is_near(ascent.at(level.height, limits.gap), reading, limits)
+    )
 }
 
 spec fn Exclusion.is_true(self, ascent: Ascent, level: Level, limits: Limits) -> Bool {
@@ -119,7 +121,7 @@ spec fn Exclusion.is_true(self, ascent: Ascent, level: Level, limits: Limits) ->
     :too_far =>
       ascent.at(level.height, limits.gap) returns balloon and balloon.distance > limits.distance
     :no_ground_reading => ascent.at(level.height, limits.gap) returns balloon
-      and level.series.scans.all(scan => (scan.time - balloon.time).abs() > limits.time)
+      and level.series.readings.all(reading => (reading.time - balloon.time).abs() > limits.time)
     :blend_below_launch => blend.terms.any(term => ascent.starts_above(term.source, limits.gap))
     :blend_in_gap => blend.terms.any(term => ascent.has_gap_at(term.source, limits.gap))
     :blend_above_burst => blend.terms.any(term => term.source > ascent.burst)

@@ -8,11 +8,11 @@ fn flight() -> Ascent {
   ascent_through([(0, 10), (100, 14), (200, 6), (400, 4), (500, 3), (600, 2)])
 }
 
-fn level(height: Height, sources: [Height], scans: [(Int, Temperature)] = [(60, 9)]) -> Level {
+fn level(height: Height, sources: [Height], readings: [(Int, Temperature)] = [(60, 9)]) -> Level {
   Level {
     height,
     blend: if sources.is_empty() { none } else { blend_of(sources.map(source => (source, 1.0))) },
-    series: Series(scans.map(((at, temperature)) => Scan {
+    series: Series(readings.map(((at, temperature)) => GroundReading {
       time: Moment.from_seconds(at),
       temperature,
     })),
@@ -24,10 +24,10 @@ test "the ground is compared with the blurred balloon" {
   expect (found.blurred, found.bias(), found.raw_bias()) == (10, -1, -5)
 }
 
-test "each height takes the scan from when the balloon passed it" {
-  scans: List<(Int, Temperature)> = [(0, 1), (110, 2)]
-  expect pair(flight(), level(100, [100], scans), limits).ground.temperature == 1
-  expect pair(flight(), level(500, [500], scans), limits).ground.temperature == 2
+test "each height takes the reading from when the balloon passed it" {
+  readings: List<(Int, Temperature)> = [(0, 1), (110, 2)]
+  expect pair(flight(), level(100, [100], readings), limits).ground.temperature == 1
+  expect pair(flight(), level(500, [500], readings), limits).ground.temperature == 2
 }
 
 test "a value that's right on a limit is compared" {

@@ -115,9 +115,11 @@ pub spec fn scan_rises_in(scene: Scene, layer: Layer, time: Moment, min_rise: Ri
     any low in 0..high {
       layer.base.height <= scene.levels[low].height
         and scene.levels[high].height <= layer.top.height
-        and (every i in low..high { scene.levels[i].series.scans.any(scan => scan.time == time) })
-        and any lower in scene.levels[low].series.scans {
-          any upper in scene.levels[high].series.scans {
+        and (every i in low..high {
+          scene.levels[i].series.readings.any(reading => reading.time == time)
+        })
+        and any lower in scene.levels[low].series.readings {
+          any upper in scene.levels[high].series.readings {
             lower.time == time
               and upper.time == time
               and upper.temperature - lower.temperature >= min_rise

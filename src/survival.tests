@@ -3,7 +3,7 @@ import random { Rng }
 import ./ascent { Ascent }
 import ./comparison { Comparison, compare }
 import ./fixtures { ascent_through, blend_of, criteria, gap, kernel_of, metres, prior_through }
-import ./ground { Scan, Series }
+import ./ground { GroundReading, Series }
 import ./pairing { Level, Limits }
 import ./units { Degrees, Height, Temperature }
 import ./verdicts { Finding }
@@ -39,8 +39,8 @@ fn blind_instrument(deviation: Int) -> List<Level> {
       (height + metres(offset), (-0.5 * (F64(offset) / F64(deviation)).powi(2)).exp())
     })
 
-    scan = Scan { time: Moment.epoch(), temperature: 0 }
-    Level { height, blend: blend_of(weights), series: Series([scan]) }
+    reading = GroundReading { time: Moment.epoch(), temperature: 0 }
+    Level { height, blend: blend_of(weights), series: Series([reading]) }
   })
 }
 
@@ -222,7 +222,7 @@ test "a ripple that negative weights make out of cooling doesn't join the layers
     Level {
       height,
       blend: blend_of([(height - 100, -0.5), (height, 2.0), (height + 100, -0.5)]),
-      series: Series([Scan { time: Moment.epoch(), temperature: 0 }]),
+      series: Series([GroundReading { time: Moment.epoch(), temperature: 0 }]),
     }
   })
 
@@ -243,7 +243,7 @@ fn retrieval(responses: [F64], prior: Ascent, repeats_prior: Bool) -> List<Level
         height,
         [height - 50, height + 50].map(source => (source, responses[i] / 2.0)),
       ),
-      series: Series([Scan { time: Moment.epoch(), temperature }]),
+      series: Series([GroundReading { time: Moment.epoch(), temperature }]),
     }
   })
 }

@@ -1,7 +1,7 @@
 import random
 import ./ascent { GapLimit }
 import ./fixtures { ascent_through, blend_of, metres }
-import ./ground { Scan, Series }
+import ./ground { GroundReading, Series }
 import ./pairing { Level, Limits, pair_levels }
 import ./scene { Criteria }
 import ./units { Degrees, Height, Temperature }
@@ -23,7 +23,7 @@ fn findings(
 ) -> List<Finding> {
   levels = List.filled_by(21, i => {
     height = metres(100 * i)
-    scan = Scan {
+    reading = GroundReading {
       time: Moment.epoch(),
       temperature: ascent_through(ground).at(height, limits.gap).temperature,
     }
@@ -31,7 +31,7 @@ fn findings(
     Level {
       height,
       blend: blend_of([(height + offset, 1.0)]),
-      series: Series(if height == lacks { [] } else { [scan] }),
+      series: Series(if height == lacks { [] } else { [reading] }),
     }
   })
 
