@@ -1,5 +1,6 @@
 // One balloon's climb, and what it can tell us about a height.
 import ./prior { Prior, Priors }
+import ./rounding { fraction_of, is_rounded }
 import ./units { Degrees, Distance, Height, Metres, Temperature }
 
 // A balloon that has fallen further than this isn't expected to climb as far again.
@@ -195,11 +196,6 @@ pub spec fn Ascent.has_gap_at(self, height: Height, gap: GapLimit) -> Bool {
   @launch <= height <= @burst and not @covers(height, gap)
 }
 
-// Whether `rounded` is a whole number that's as near as can be to `numerator / denominator`.
-pub spec fn is_rounded(rounded: Int, numerator: Int, denominator: Int) -> Bool {
-  -denominator <= 2 * (rounded * denominator - numerator) <= denominator
-}
-
 // Whether this is on the straight line between two samples, to the nearest unit of each quantity.
 spec fn Sample.is_between(self, lower: Sample, upper: Sample) -> Bool {
   climbed = @height.units - lower.height.units
@@ -270,19 +266,11 @@ fn interpolate(lower: Sample, upper: Sample, height: Height) -> Sample {
   climbed = (height - lower.height).units
   step = (upper.height - lower.height).units
   Sample {
-    time: lower.time + share((upper.time - lower.time).micros(), climbed, step) * 1us,
+    time: lower.time + fraction_of((upper.time - lower.time).micros(), climbed, step) * 1us,
     height,
     distance: lower.distance
-      + Metres.units(share((upper.distance - lower.distance).units, climbed, step)),
+      + Metres.units(fraction_of((upper.distance - lower.distance).units, climbed, step)),
     temperature: lower.temperature
-      + Degrees.units(share((upper.temperature - lower.temperature).units, climbed, step)),
+      + Degrees.units(fraction_of((upper.temperature - lower.temperature).units, climbed, step)),
   }
-}
-
-pub fn share(amount: Int, part: Int, whole: Int) -> Int {
-  require 0 < part < whole
-  claim min(amount, 0) <= result <= max(amount, 0)
-  claim is_rounded(result, amount * part, whole)
-
-  amount.mul_div(part, whole, :half_even) else panic("a share is no larger than the amount")
 }

@@ -1,6 +1,6 @@
 // Adds up one height's outcomes over all the ascents.
-import ./ascent { is_rounded }
 import ./pairing { Exclusion, Outcome, Pair }
+import ./rounding { is_rounded }
 import ./units { Degrees }
 
 pub data Tally { pairs: List<Pair>, exclusions: List<Exclusion> }

@@ -1,6 +1,7 @@
 // How the ground instrument blends many heights into the one that it reports.
-import ./ascent { Ascent, GapLimit, Uncovered, is_rounded }
+import ./ascent { Ascent, GapLimit, Uncovered }
 import ./prior { Prior }
+import ./rounding { is_rounded }
 import ./units { Degrees, Height, Temperature }
 
 // Weights are kept as whole billionths, so that blending is exact.

@@ -1,5 +1,5 @@
 // The profiles that a retrieval leans on where it can't see the air.
-import ./ascent { is_rounded, share }
+import ./rounding { fraction_of, is_rounded }
 import ./units { Degrees, Height, Temperature }
 
 pub data Node { height: Height, temperature: Temperature }
@@ -52,7 +52,8 @@ pub fn Prior.at(self, height: Height) -> Temperature? {
   lower = try @nodes.get(index - 1)
   warming = (upper.temperature - lower.temperature).units
   climbed = (height - lower.height).units
-  lower.temperature + Degrees.units(share(warming, climbed, (upper.height - lower.height).units))
+  lower.temperature
+    + Degrees.units(fraction_of(warming, climbed, (upper.height - lower.height).units))
 }
 
 // Whether this is on the straight line between two nodes, to a thousandth of a degree.
