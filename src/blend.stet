@@ -1,6 +1,7 @@
 // How the ground instrument blends many heights into the one that it reports.
 import ./ascent { Ascent, GapLimit, Uncovered }
 import ./prior { Prior }
+import ./repeats { sort_and_find_repeat }
 import ./rounding { is_rounded }
 import ./units { Degrees, Height, Temperature }
 
@@ -29,9 +30,9 @@ pub type Blend { pub readonly terms: List<Term>, total: Int, pub readonly kernel
 pub type Problem = repeated_source(Height) | no_positive_sum | too_large
 
 fn by_source(weights: [Weight]) -> List<Weight> {
-  sorted = weights.sorted_by(weight => weight.source)
-  for i in 1..sorted.size {
-    if sorted[i - 1].source == sorted[i].source { fail Problem.repeated_source(sorted[i].source) }
+  var sorted = copy weights
+  if sort_and_find_repeat(edit sorted, weight => weight.source) is some(source) {
+    fail Problem.repeated_source(source)
   }
 
   sorted

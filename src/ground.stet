@@ -1,4 +1,5 @@
 // What the ground instrument reported at one height, over time.
+import ./repeats { sort_and_find_repeat }
 import ./units { Temperature }
 
 pub data GroundReading { time: Moment, temperature: Temperature }
@@ -16,9 +17,8 @@ pub fn Series.new(take readings: List<GroundReading>) -> Series {
     every i in 0..j { (old readings)[i].time != (old readings)[j].time }
   }
 
-  readings.sort_by(reading => reading.time)
-  for i in 1..readings.size {
-    if readings[i - 1].time == readings[i].time { fail RepeatedTime { time: readings[i].time } }
+  if sort_and_find_repeat(edit readings, reading => reading.time) is some(time) {
+    fail RepeatedTime { time }
   }
 
   Series { readings }

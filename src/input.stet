@@ -4,6 +4,7 @@ import ./blend { Blend, Weight, max_size }
 import ./ground { GroundReading, Series }
 import ./pairing { Level, are_ascending }
 import ./prior { DatedPrior, Node, Prior, Priors }
+import ./repeats { sort_and_find_repeat }
 import ./rows { InputError, Row, each_row, file_error }
 import ./site { Altitude, Latitude, Longitude, Site }
 import ./units { Degrees, Height, Metres, Temperature }
@@ -36,7 +37,8 @@ pub fn read_ascents(path: Path, site: Site, priors: Priors) -> List<Ascent> {
       fail file_error(path, "ascent {name} has no row with an altitude")
     }
 
-    if first_repeat(flight.map(row => row.time) + (blank_times.get(name) else [])) is some(time) {
+    var times = flight.map(row => row.time) + (blank_times.get(name) else [])
+    if sort_and_find_repeat(edit times, time => time) is some(time) {
       fail file_error(path, "ascent {name} has two rows for {time}")
     }
 
@@ -88,7 +90,8 @@ fn read_ground(path: Path) -> Map<Height, List<GroundReading>> {
   // A Series refuses a repeated time too, but it never sees a row with no temperature.
   for level, level_readings in readings {
     blanks = blank_times.get(level) else continue
-    if first_repeat(level_readings.map(reading => reading.time) + blanks) is some(time) {
+    var times = level_readings.map(reading => reading.time) + blanks
+    if sort_and_find_repeat(edit times, time => time) is some(time) {
       fail repeated_reading(path, level, time)
     }
   }
@@ -108,9 +111,8 @@ pub fn read_priors(path: Path) -> Priors {
   var dated = List<DatedPrior>()
   for time in profiles.keys().sorted() {
     var profile = profiles.swap_remove(time) else panic("that's one of its keys")
-    profile.sort_by(((level, _)) => level)
-    for i in 1..profile.size {
-      if profile[i - 1].0 == profile[i].0 { fail repeated_reading(path, profile[i].0, time) }
+    if sort_and_find_repeat(edit profile, ((level, _)) => level) is some(level) {
+      fail repeated_reading(path, level, time)
     }
 
     nodes = profile.filter_map(((level, found)) => Node { height: level, temperature: try found })
@@ -122,15 +124,6 @@ pub fn read_priors(path: Path) -> Priors {
 
 fn repeated_reading(path: Path, level: Height, time: Moment) -> InputError {
   file_error(path, "height {level} m has two readings for {time}")
-}
-
-fn first_repeat(take times: List<Moment>) -> Moment? {
-  times.sort()
-  for i in 1..times.size {
-    if times[i - 1] == times[i] { return times[i] }
-  }
-
-  none
 }
 
 fn read_blends(path: Path, has_prior: Bool) -> Map<Height, Blend> {

@@ -131,7 +131,7 @@ fn flight_at(altitudes: [Int]) -> Text {
   List.filled_by(altitudes.size, i => "a,{Moment.from_seconds(i)},{altitudes[i]},50,8,3").join("\n")
 }
 
-// The ticket's rule, word for word. Returns the position of the row that a refusal names.
+// A slow model of rule 9 in NOTES.md. Returns the position of the row that a refusal names.
 fn model_peak(altitudes: [Int]) -> Int? {
   remaining = List.filled_by(altitudes.size, i => i).filter(i => {
     i == 0
