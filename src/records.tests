@@ -113,6 +113,9 @@ pub fn unblurred(air: Str, ground: Str, weight: Str = "1") -> Records {
   }
 }
 
+// Air that warms by 0.8 degrees from 200 to 400 m.
+pub const gentle_layer = "10,9,8,8.4,8.8,8,7"
+
 // Each of these is a verdict with its reason, as a row has them.
 pub const hidden = "not_assessed,hidden by --min-ground-rise"
 pub const confused = "not_assessed,confused with a layer in the prior"
