@@ -81,6 +81,52 @@ test "the order of the rows and the columns makes no difference" (seed: u32) wit
   expect expected.exit_code == 0 and run_on(files, sample.arguments()) == expected
 }
 
+test "a file may have other columns, times in any zone, and a missing temperature" with scenarios {
+  balloon = """
+    temperature_c,humidity,longitude,latitude,altitude_m,time,ascent
+    7,80,8,50,310,2026-01-01T00:00:40Z,a
+    8,85,8,50,210,2026-01-01T01:00:20+01:00,a
+    NaN,82,8,50,260,2026-01-01T00:00:30Z,a
+    10,90,8,50,110,2026-01-01T00:00:00Z,a
+
+    """
+  ground = """
+    height_m,temperature_c,time
+    150,7.1,2026-01-01T00:00:40Z
+    100,8.1,2026-01-01T00:00:40Z
+    25,9.1,2026-01-01T00:00:40Z
+    25,9.7,2025-12-31T19:00:00-05:00
+    100,8.7,2026-01-01T00:00:00Z
+    150,7.7,2026-01-01T00:00:00Z
+
+    """
+  weights = "weight,source_height_m,height_m\n1,150,150\n1,200,100\n3,100,100\n1,25,25\n"
+  var files = Map<Text, List<u8>>()
+  for (name, text) in [("b", balloon), ("g", ground), ("w", weights)] {
+    files[name] = copy text.bytes
+  }
+
+  expect run_on(files, "b g w --latitude 50 --longitude 8 --altitude 110 --csv heights")
+    == CommandResult {
+      stdout: """
+        ascent,height_m,status,balloon_time,ground_time,distance_m,balloon_c,blurred_c,ground_c,bias_c
+        a,25,compared,2026-01-01T00:00:05.000Z,2026-01-01T00:00:00.000Z,0,9.500,9.500,9.700,0.200
+        a,100,compared,2026-01-01T00:00:20.000Z,2026-01-01T00:00:00.000Z,0,8.000,7.750,8.700,0.950
+        a,150,compared,2026-01-01T00:00:30.000Z,2026-01-01T00:00:40.000Z,0,7.500,7.500,7.100,-0.400
+
+        """,
+    }
+}
+
+test "a ground reading can't be repeated, even in another zone and with no temperature"
+    with scenarios {
+  ground = scan_rows(0, "10,9,8") + "2026-01-01T01:00:00+01:00,100,"
+  expect unblurred("10,9,8", ground).run("--csv bias") == CommandResult {
+    exit_code: 1,
+    stderr: "profile-match: g: height 100.000 m has two readings for 2026-01-01T00:00:00.000Z\n",
+  }
+}
+
 test "a fill value of -99.9 is refused" with scenarios {
   expect unblurred("10,9,8,7,6,5,4", scan_rows(0, "10,9,8,-99.9,6,5,4")).run("--csv bias")
     == CommandResult {

@@ -1,6 +1,6 @@
 // Tests what the command prints of each height: its pair or its reason, and its bias.
 import server/scenarios { CommandResult }
-import ./records { Records, ascent_rows, day, profile_rows, sample, scan_rows }
+import ./records { Records, ascent_rows, day, every_100_m, profile_rows, sample, scan_rows }
 
 test "every height is listed, with its pair or its reason" with scenarios {
   expect sample.run("--csv heights") == CommandResult {
@@ -16,6 +16,60 @@ test "every height is listed, with its pair or its reason" with scenarios {
   }
 }
 
+test "one ascent's heights can each be excluded for a different reason" with scenarios {
+  records = Records {
+    balloon: """
+      a,2026-01-01T00:00:00Z,0,50,8,10
+      a,2026-01-01T00:00:20Z,100,50,8,9
+      a,2026-01-01T00:00:40Z,200,50,8,8
+      a,2026-01-01T00:01:20Z,400,50,8,6
+      a,2026-01-01T00:01:40Z,500,50,8,5
+      a,2026-01-01T00:02:00Z,600,50,8.1,4
+      a,2026-01-01T00:02:20Z,700,50,8,3
+      """,
+    ground: scan_rows(0, "10.5,9,8,7,,5,4,2.75,2"),
+    weights: "0,0,1 200,200,1 200,250,1 300,300,1 400,400,1 500,500,1 500,701,0.001 600,600,1 700,700,1 800,800,1",
+  }
+
+  expect records.run("--max-distance 7000 --max-time 140s --max-gap 199 --csv heights")
+    == CommandResult {
+      stdout: """
+        ascent,height_m,status,balloon_time,ground_time,distance_m,balloon_c,blurred_c,ground_c,bias_c
+        a,0,compared,2026-01-01T00:00:00.000Z,2026-01-01T00:00:00.000Z,0,10.000,10.000,10.500,0.500
+        a,100,no_weights,,,,,,,
+        a,200,blend_in_gap,,,,,,,
+        a,300,in_gap,,,,,,,
+        a,400,no_ground_reading,,,,,,,
+        a,500,blend_above_burst,,,,,,,
+        a,600,too_far,,,,,,,
+        a,700,compared,2026-01-01T00:02:20.000Z,2026-01-01T00:00:00.000Z,0,3.000,3.000,2.750,-0.250
+        a,800,above_burst,,,,,,,
+
+        """,
+    }
+}
+
+test "a wait on the ground isn't a gap, but a step that's over --max-gap-time is" with scenarios {
+  points = "0,0,15 900,0,10 920,100,9 1010,200,8 1101,300,7 1121,400,6 1141,350,20"
+  records = Records {
+    balloon: ascent_rows("a", 0, points),
+    ground: profile_rows(960, "0,10 50,9.5 150,8.5 250,7.5 350,6.5"),
+    weights: "0,0,1 50,50,1 150,150,1 250,250,1 350,350,1",
+  }
+
+  expect records.run("--max-gap-time 90s --csv heights") == CommandResult {
+    stdout: """
+      ascent,height_m,status,balloon_time,ground_time,distance_m,balloon_c,blurred_c,ground_c,bias_c
+      a,0,compared,2026-01-01T00:15:00.000Z,2026-01-01T00:16:00.000Z,0,10.000,10.000,10.000,0.000
+      a,50,compared,2026-01-01T00:15:10.000Z,2026-01-01T00:16:00.000Z,0,9.500,9.500,9.500,0.000
+      a,150,compared,2026-01-01T00:16:05.000Z,2026-01-01T00:16:00.000Z,0,8.500,8.500,8.500,0.000
+      a,250,in_gap,,,,,,,
+      a,350,compared,2026-01-01T00:18:31.000Z,2026-01-01T00:16:00.000Z,0,6.500,6.500,6.500,0.000
+
+      """,
+  }
+}
+
 test "bias by height counts every ascent at every height" with scenarios {
   records = Records { ..sample, balloon: "{sample.balloon} b,2026-01-15T12:05:00Z,50,-34,151,9" }
   expect records.run("--csv bias").stdout.lines()[1..] == [
@@ -25,6 +79,30 @@ test "bias by height counts every ascent at every height" with scenarios {
     "300,0,2,,,,,0,0,1,0,0,0,0,0,1",
     "400,0,2,,,,,0,0,2,0,0,0,0,0,0",
   ]
+}
+
+test "the bias and its spread are over the ascents that were compared, with any weights"
+    with scenarios {
+  records = Records {
+    balloon: ascent_rows("a", 0, every_100_m("10,10,8"))
+      + ascent_rows("b", day, every_100_m("10,9,8"))
+      + ascent_rows("c", 2 * day, every_100_m("10,7,8"))
+      + ascent_rows("d", 3 * day, every_100_m("10,9")),
+    ground: scan_rows(0, "10,11.5")
+      + scan_rows(day, "10.3,10")
+      + scan_rows(2 * day, "10.6,6.5")
+      + scan_rows(3 * day, "9.9,9"),
+    weights: "0,0,1 100,0,-1 100,100,4 100,200,-1",
+  }
+
+  expect records.run("--csv bias") == CommandResult {
+    stdout: """
+      height_m,compared,excluded,bias_c,spread_c,unseen_c,raw_bias_c,no_weights,below_launch,above_burst,in_gap,too_far,no_ground_reading,blend_below_launch,blend_in_gap,blend_above_burst
+      0,4,0,0.200,0.316,0.000,0.200,0,0,0,0,0,0,0,0,0
+      100,3,1,1.000,0.500,-0.333,0.667,0,0,0,0,0,0,0,0,1
+
+      """,
+  }
 }
 
 test "the report says so when nothing could be compared" with scenarios {

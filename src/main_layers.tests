@@ -1,7 +1,8 @@
 // Tests the verdicts that the command prints, with no prior.
-import server/scenarios
+import server/scenarios { CommandResult }
 import ./records {
-  Records, ascent_rows, gentle_layer, hidden, near_excluded, sample, scan_rows, unblurred,
+  Records, ascent_rows, day, every_100_m, gentle_layer, hidden, near_excluded, own_weights, sample,
+  scan_rows, unblurred,
 }
 
 test "layers are listed, and each criterion is an option" with scenarios {
@@ -34,6 +35,42 @@ test "the report counts the layers above the instrument, without listing them" w
 test "the report lists a layer that starts below the instrument's highest height" with scenarios {
   records = Records { ..sample, ground: "2026-01-15T12:00:30Z,150,10", weights: "150,150,1" }
   expect records.run().stdout.ends_with("  beyond the instrument's heights\n")
+}
+
+test "the report counts a layer across the top of the instrument's heights, and one above it"
+    with scenarios {
+  records = Records {
+    balloon: ascent_rows("a", 0, every_100_m("10,9,9.2,11,10,12,11")),
+    ground: scan_rows(0, "10,9,9.5"),
+    weights: own_weights(3),
+  }
+
+  expect records.run() == CommandResult {
+    stdout: """
+      ASCENTS
+      ascent  readings_used  launch_m  burst_m  compared  excluded
+      a                   7         0      600         3         0
+
+      BIAS BY HEIGHT
+      Paired within 600s and 20000 m, across gaps of at most 100 m and 60s.
+      Bias is ground minus blurred balloon. Raw bias adds the detail that's unseen when blurred.
+      height_m  compared  excluded  bias_c  spread_c  unseen_c  raw_bias_c
+             0         1         0   0.000               0.000       0.000
+           100         1         0   0.000               0.000       0.000
+           200         1         0   0.300               0.000       0.300
+
+      EXCLUDED HEIGHTS
+      Of 3 heights: 3 compared, 0 excluded.
+
+      LAYERS WHERE TEMPERATURE RISES WITH HEIGHT
+      A layer warms by 0.500 C or more. It's detected within 100 m, and displaced within 500 m.
+      Of 2 layers: 0 detected, 0 displaced, 0 missed, 0 too_thin, 2 not_assessed.
+      ascent  verdict                 balloon  blurred  ground  shift_m  reason
+      a       not_assessed  100..300 m +2.000                            beyond the instrument's heights
+      And 1 above the instrument's highest height, which --csv layers lists.
+
+      """,
+  }
 }
 
 // Layers that are too thin, or would be.
@@ -83,6 +120,20 @@ test "layers that only survive together are listed again, as one" with scenarios
     == ["a,not_assessed,paired with more than one scan,20,130,5.800,0,100,1.600,,,,"]
 }
 
+test "thin layers that are joined can be detected" with scenarios {
+  records = Records {
+    balloon: ascent_rows("a", 0, "0,0,10 6,30,11.6 12,60,11.1 20,100,12.7"),
+    ground: scan_rows(0, "10,10.7"),
+    weights: "0,0,1 100,0,3 100,100,1",
+  }
+
+  expect records.layer_rows() == [
+    "a,too_thin,blurs into other layers,0,30,1.600,,,,,,,",
+    "a,too_thin,blurs into other layers,60,100,1.600,,,,,,,",
+    "a,detected,joins several thin layers,0,100,2.700,0,100,0.675,0,100,0.700,0",
+  ]
+}
+
 // The ground record has a height of 300 m, but the weights don't.
 fn without_top_weights(points: Str, readings: Str) -> Records {
   Records {
@@ -108,6 +159,26 @@ test "a height with no weights counts as far away as --max-shift, and no further
 }
 
 // Matching, and the shift.
+
+test "a layer that has moved by just --tolerance is detected, and by --max-shift displaced"
+    with scenarios {
+  points = every_100_m("10,9,8,10,9,8,7,6,5,4")
+  records = Records {
+    balloon: ascent_rows("a", 0, points)
+      + ascent_rows("b", day, points)
+      + ascent_rows("c", 2 * day, points),
+    ground: scan_rows(0, "10,9,8,7,6,8,7,6,5,4")
+      + scan_rows(day, "10,9,8,7,6,5,7,6,5,4")
+      + scan_rows(2 * day, "10,9,8,7,6,5,4,6,5,4"),
+    weights: own_weights(10),
+  }
+
+  expect records.layer_rows("--tolerance 200 --max-shift 300") == [
+    "a,detected,,200,300,2.000,200,300,2.000,400,500,2.000,200",
+    "b,displaced,,200,300,2.000,200,300,2.000,500,600,2.000,300",
+    "c,missed,,200,300,2.000,200,300,2.000,,,,",
+  ]
+}
 
 test "a wiggle nearby is only matched if no ground layer overlaps the blurred one" with scenarios {
   air = "11,11,10,13,13,13,13,13,13,13,13"
