@@ -1,26 +1,17 @@
-// Compares every layer and verdict with a slow model of the rules in NOTES.md, which shares no code
-// with the program. All heights are on a grid, in metres, and temperatures are in thousandths.
-import random { Rng }
-import ./ascent { Ascent, GapLimit }
-import ./blend { Response }
-import ./comparison { compare }
-import ./fixtures { ascent_through, blend_of, kernel_of, metres, prior_through }
-import ./ground { GroundReading, Series }
-import ./layers { Layer }
-import ./pairing { Level, Limits }
-import ./scene { Criteria }
-import ./units { Degrees }
+// A slow model of the rules for layers and verdicts, which shares no code with the program. All
+// heights are on a grid, in metres, and temperatures are in thousandths. worlds.tests makes its
+// inputs, and layer_rules.tests compares it with the program.
 import ./verdicts { Verdict }
 
-const step = 20  // metres between the balloon's readings, and any longer step is a gap
-const min_rise = 500
+pub const step = 20  // metres between the balloon's readings, and any longer step is a gap
+pub const min_rise = 500
 
 // Temperatures by height, from the lowest up. A none is a height with no data.
-type Profile = Map<Int, Int?>
+pub type Profile = Map<Int, Int?>
 
 // The weights are tenths, by their offset from each of the instrument's heights. The scans are in
 // order of their time in seconds, and the balloon climbs at 5 m/s from 0.
-data World {
+pub data World {
   air: Profile,
   heights: List<Int>,
   scans: Map<Int, Profile>,
@@ -34,11 +25,11 @@ data World {
 
 // Each height's weights are scaled so that they sum to its response, which is in tenths. The prior
 // has a temperature at every step of its span.
-data Retrieval { prior: Profile, responses: Map<Int, Int>, min_response: Int? }
+pub data Retrieval { prior: Profile, responses: Map<Int, Int>, min_response: Int? }
 
-data Span { base: Int, top: Int, rise: Int }
+pub data Span { base: Int, top: Int, rise: Int }
 
-data Judged {
+pub data Judged {
   balloon: Span,
   blurred: Span?,
   ground: Span?,
@@ -46,15 +37,15 @@ data Judged {
   shift_mm: Int? = none,
 }
 
-fn at(profile: Profile, height: Int) -> Int? { try profile.get(height) }
+pub fn at(profile: Profile, height: Int) -> Int? { try profile.get(height) }
 
-fn known(value: Int?) -> Int { value else panic("the model has data there") }
+pub fn known(value: Int?) -> Int { value else panic("the model has data there") }
 
 fn divide(sum: Int, count: Int) -> Int { known(sum.mul_div(1, count, :half_even)) }
 
 // The stretches with no break and no large fall, from their one coldest point to their one warmest,
 // that warm enough and aren't part of a larger one.
-fn spans(profile: Profile, least: Int = min_rise) -> List<Span> {
+pub fn spans(profile: Profile, least: Int = min_rise) -> List<Span> {
   heights = profile.keys()
   var rising = List<Span>()
   for i, base in heights {
@@ -79,7 +70,7 @@ fn spans(profile: Profile, least: Int = min_rise) -> List<Span> {
 }
 
 // An even prior takes the place of the real one.
-fn World.blur(self, height: Int, air: fn(Int) -> Int?, even: Int? = none) -> Int? {
+pub fn World.blur(self, height: Int, air: fn(Int) -> Int?, even: Int? = none) -> Int? {
   if @unweighted.has(height) { return none }
 
   var sum = 0
@@ -97,7 +88,7 @@ fn World.blur(self, height: Int, air: fn(Int) -> Int?, even: Int? = none) -> Int
   (try (even else at(prior, height))) + divide(sum, 100)
 }
 
-fn World.prior_at(self, height: Int) -> Int? { at((try @retrieval).prior, height) }
+pub fn World.prior_at(self, height: Int) -> Int? { at((try @retrieval).prior, height) }
 
 fn World.is_weak(self, height: Int) -> Bool {
   @retrieval is some(retrieval)
@@ -206,7 +197,7 @@ fn Span.centre(self, profile: Profile) -> Int {
 
 fn apart(a: Span, b: Span) -> Int { (a.middle() - b.middle()).abs() }
 
-fn share_air(a: Span, b: Span) -> Bool { max(a.base, b.base) < min(a.top, b.top) }
+pub fn share_air(a: Span, b: Span) -> Bool { max(a.base, b.base) < min(a.top, b.top) }
 
 // The spans that there would be if the air with no data were very cold below this one, and very
 // warm above it.
@@ -225,7 +216,7 @@ fn World.could_be(self, span: Span, form: Span, rivals: [Span]) -> Bool {
 }
 
 // Returns the time of the scan that this height is paired with, and its reading.
-fn World.nearest(self, height: Int) -> (Int, Int)? {
+pub fn World.nearest(self, height: Int) -> (Int, Int)? {
   @scans
     .filter_map((time, scan) => (time, try at(scan, height)))
     .min_by(((time, _)) => (5 * time - height).abs())
@@ -248,7 +239,7 @@ fn World.profiles(self) -> (Profile, Profile) {
   (blurred, ground)
 }
 
-fn model(world: World) -> List<Judged> {
+pub fn model(world: World) -> List<Judged> {
   (blurred, ground) = world.profiles()
   (fine, expected) = (spans(world.air), spans(blurred))
   excluded = blurred.keys().filter(height => at(blurred, height) is none)
@@ -411,427 +402,14 @@ fn World.judge_by_readings(
   }
 }
 
-fn span_of(layer: Layer) -> Span {
-  Span {
-    base: layer.base.height.to_int(:down),
-    top: layer.top.height.to_int(:down),
-    rise: layer.top.temperature.units - layer.base.temperature.units,
-  }
-}
-
-fn program(world: World) -> List<Judged> {
-  prior = world.retrieval?.prior else Profile()
-  flight = Ascent {
-    ..ascent_through(
-      world.air.filter_map((height, value) => (metres(height), Degrees.units(try value)))
-    ),
-    prior: prior_through(
-      prior.filter_map((height, value) => (metres(height), Degrees.units(try value)))
-    ),
-  }
-
-  levels = world.heights.map(height => Level {
-    height: metres(height),
-    blend: if world.unweighted.has(height) {
-      none
-    } else if world.retrieval is some(retrieval) {
-      scale = F64(known(retrieval.responses.get(height))) / 100.0
-      kernel_of(
-        metres(height),
-        world.weights.map(((offset, tenths)) => (metres(height + offset), F64(tenths) * scale)),
-      )
-    } else {
-      blend_of(world.weights.map(((offset, tenths)) => (metres(height + offset), F64(tenths))))
-    },
-    series: Series(world.scans.filter_map((time, scan) => GroundReading {
-      time: Moment.from_seconds(time),
-      temperature: Degrees.units(try at(scan, height)),
-    })),
-  })
-
-  limits = Limits {
-    time: 1h,
-    distance: 100_000,
-    gap: GapLimit { height: metres(step), time: 1h },
-    min_response: world.retrieval?.min_response.map(tenths => Response.units(tenths * 100_000_000)),
-  }
-
-  criteria = Criteria {
-    min_rise: Degrees.units(min_rise),
-    min_ground_rise: Degrees.units(world.min_ground_rise),
-    tolerance: metres(world.tolerance),
-    max_shift: metres(world.max_shift),
-  }
-
-  compare(flight, levels, limits, criteria).findings.map(finding => Judged {
-    balloon: span_of(finding.balloon),
-    blurred: finding.blurred.map(span_of),
-    ground: finding.ground.map(span_of),
-    verdict: finding.verdict,
-    shift_mm: finding.shift?.units,
-  })
-}
-
-// A walk that keeps a slope for a while, with spikes and dropouts. Round numbers make ties common.
-fn random_profile(edit rng: Rng, first: Int, spacing: Int, count: Int) -> Profile {
-  var profile = Profile(), value = 0, slope = 0
-  for i in 0..count {
-    if rng.chance(0.4) { slope = 100 * rng.between(-5, 5) }
-    value += slope
-    spike = if rng.chance(0.08) { 500 * rng.between(-4, 4) } else { 0 }
-    profile[first + i * spacing] = if rng.chance(0.02) { none } else { value + spike }
-  }
-
-  profile
-}
-
-// The weights may be narrow, broad, lopsided or partly negative.
-fn random_world(seed: u32) -> World {
-  var rng = random.new(seed)
-  shapes: List<List<Int>> = [
-    [10],
-    [1, 2, 4, 2, 1],
-    [1, 1, 1, 1, 1, 1, 1, 1, 1, 1],
-    [-1, 3, 6, 3, -1],
-  ]
-  shape = shapes[rng.below(shapes.size)]
-  first = rng.between(-6, 2)
-  tolerance = 30 * rng.between(0, 3)
-  air = random_profile(edit rng, 0, step, 70)
-  scan = random_profile(edit rng, 120, 3 * step, 18)
-  World {
-    air,
-    heights: scan.keys(),
-    scans: Map.of_pairs([(0, scan)]),
-    weights: List.filled_by(shape.size, i => ((first + i) * step, shape[i])),
-    tolerance,
-    max_shift: tolerance + 30 * rng.between(0, 6),
-  }
-}
-
-// Adds scans during the climb. Each is the first one made warmer or colder, or else is unrelated to
-// it. They lack the heights that the first does, and others by this chance.
-fn world_with_scans(seed: u32, blank_chance: F64) -> World {
-  var world = random_world(seed), rng = random.new(~seed), time = 0
-  first = world.scans.values()[0]
-  for _ in 0..rng.between(1, 5) {
-    time += 12 * rng.between(1, 8)
-    other = if rng.chance(0.3) { random_profile(edit rng, 120, 3 * step, 18) } else { first }
-    error = 200 * rng.between(-10, 10)
-    var scan = Profile()
-    for height, reading in first {
-      scan[height] = if rng.chance(blank_chance) {
-        none
-      } else {
-        reading.map(value => (at(other, height) else value) + error)
-      }
-    }
-
-    world.scans[time] = scan
-  }
-
-  world
-}
-
-// Adds a prior with layers of its own, which may be short of either end of the heights. The
-// response wanders, and may be zero or negative.
-fn world_with_prior(seed: u32) -> World {
-  var rng = random.new(seed ^ 0x5555_5555), responses = Map<Int, Int>(), response = 10
-  world = random_world(seed)
-  for height in world.heights {
-    response = if rng.chance(0.1) {
-      rng.between(-2, 12)
-    } else {
-      max(response + rng.between(-1, 1), 0)
-    }
-
-    responses[height] = response
-  }
-
-  (first, last) = if rng.chance(0.3) { (rng.between(0, 30), rng.between(40, 70)) } else { (0, 70) }
-  var prior = random_profile(edit rng, first * step, step, last - first + 1)
-  for _, edit value in prior { value = value else 0 }
-  min_response = if rng.chance(0.3) { some(rng.between(0, 6)) } else { none }
-  World { ..world, retrieval: Retrieval { prior, responses, min_response } }
-}
-
-// Asks more of a ground layer. The readings are round numbers, so they're often right on the limit.
-fn stricter(world: World, seed: u32) -> World {
-  var rng = random.new(seed ^ 0x3333_3333)
-  World { ..world, min_ground_rise: min_rise + 100 * rng.between(1, 15) }
-}
-
-fn world_of_each_kind(seed: u32) -> World {
-  each(random_world(seed), world_with_scans(seed, blank_chance: 0.1), world_with_prior(seed))
-}
-
-test "with a prior, every layer has the verdict that a slow model gives it" (seed: u32) {
-  world = world_with_prior(seed)
-  expect program(world) == model(world)
-}
-
-test "every layer has the verdict that a slow model gives it" (seed: u32) {
-  world = each(random_world(seed), world_with_scans(seed, blank_chance: 0.1))
-  expect program(world) == model(world)
-}
-
-test "and so it has if a ground layer has to warm by more" (seed: u32) {
-  world = stricter(world_of_each_kind(seed), seed)
-  expect program(world) == model(world)
-}
-
-test "that changes no layer of the balloon's, and no verdict on a layer that isn't matched" (
-  seed: u32,
-) {
-  world = world_of_each_kind(seed)
-  (before, after) = (program(world), program(stricter(world, seed)))
-  expect after.size == before.size
-  for i, judged in after {
-    expect (judged.balloon, judged.blurred) == (before[i].balloon, before[i].blurred)
-    if judged.blurred is none { expect judged == before[i] }
-  }
-}
-
-test "the random worlds have every verdict in them, and a joined layer" {
-  var seen = Set<Verdict>(), has_joined = false
-  for seed in 0..60 {
-    usual = random_world(u32(seed))
-    for world in [
-      usual,
-      world_with_scans(u32(seed), blank_chance: 0.1),
-      stricter(usual, u32(seed)),
-    ] {
-      found = program(world)
-      expect found == model(world)
-      seen.extend(found.map(judged => judged.verdict))
-      if found.size > spans(world.air).size { has_joined = true }
-    }
-  }
-
-  expect Verdict.all.all(verdict => verdict == :confused or seen.has(verdict)) and has_joined
-}
-
 // The verdict that this layer has unless it's withheld as unfair, when its row shows no match.
-fn World.verdict_by_readings(self, judged: Judged) -> Verdict {
+pub fn World.verdict_by_readings(self, judged: Judged) -> Verdict {
   if judged.verdict is not :hidden | :confused { return judged.verdict }
   form = judged.blurred else panic("a withheld layer has a blurred one")
   (blurred, ground) = @profiles()
   @judge_by_readings(judged.balloon, form, blurred, ground).verdict
 }
 
-fn World.has_match(self, judged: Judged) -> Bool {
+pub fn World.has_match(self, judged: Judged) -> Bool {
   @verdict_by_readings(judged) is :detected | :displaced
-}
-
-// Returns the program's verdicts in a random world, and again after it loses some ground readings.
-fn before_and_after_outages(seed: u32) -> (List<Judged>, List<Judged>) {
-  with_outages(random_world(seed), ~seed)
-}
-
-fn with_outages(take world: World, seed: u32) -> (List<Judged>, List<Judged>) {
-  var rng = random.new(seed)
-  before = program(world)
-  for height in copy world.heights {
-    if not rng.chance(0.15) { continue }
-    for _, edit scan in world.scans { scan[height] = none }
-  }
-
-  (before, program(world))
-}
-
-test "losing ground readings never makes a layer too thin that was judged" (seed: u32) {
-  (before, after) = before_and_after_outages(seed)
-  for i, judged in after {
-    if judged.verdict.word == "too_thin" { expect before[i].blurred is none }
-  }
-}
-
-test "nor does an exclusion that ends a blurred layer just short of where a layer shows" {
-  (before, after) = before_and_after_outages(1_044_331_817)
-  expect before[3].balloon == Span { base: 600, top: 700, rise: 2000 }
-  expect (before[3].verdict, after[3].verdict) == (:displaced, :near_excluded)
-}
-
-test "losing ground readings never makes a miss of a layer that the instrument has" (seed: u32) {
-  usual = random_world(seed)
-  world = each(usual, stricter(usual, seed))
-  (before, after) = with_outages(world, ~seed)
-  for judged in after.filter(each => each.verdict == :missed) {
-    miss = judged.blurred else panic("a miss has a blurred layer")
-    for earlier in before {
-      if earlier.blurred is some(span) and share_air(span, miss) {
-        expect world.verdict_by_readings(earlier) == :missed
-      }
-    }
-  }
-}
-
-// README.md gives this as a limit.
-test "but it can part blurred layers that were hidden together, and so uncover a miss" {
-  seed: u32 = 867_164_985
-  world = stricter(random_world(seed), seed)
-  (before, after) = with_outages(world, ~seed)
-  expect before[0].blurred == Span { base: 120, top: 300, rise: 2900 }
-  expect (before[0].verdict, after[0].verdict) == (:hidden, :missed)
-  expect not world.has_match(before[0])
-}
-
-test "nor of one that was detected or displaced across several scans" (seed: u32) {
-  usual = world_with_scans(seed, blank_chance: 0.1)
-  world = each(usual, stricter(usual, seed))
-  (before, after) = with_outages(world, seed)
-  for judged in after.filter(each => each.verdict == :missed) {
-    miss = judged.blurred else panic("a miss has a blurred layer")
-    for earlier in before {
-      if earlier.blurred is some(span) and share_air(span, miss) {
-        expect not world.has_match(earlier)
-      }
-    }
-  }
-}
-
-test "nor does cutting a neighbour short, so that it seems nearer to the instrument's layer" {
-  (before, after) = before_and_after_outages(400_608_907)
-  expect before[1].balloon == Span { base: 300, top: 340, rise: 3000 }
-  expect (before[1].verdict, after[1].verdict) == (:displaced, :near_excluded)
-}
-
-test "no layer is missed that the instrument has in a record of just one paired scan" (seed: u32) {
-  usual = world_with_scans(seed, blank_chance: 0.0)
-  world = each(usual, stricter(usual, seed))
-  together = program(world)
-  for time, scan in world.scans {
-    single = World { ..world, scans: Map.of_pairs([(time, scan)]) }
-    alone = program(single)
-    for i, judged in together {
-      if judged.verdict == :missed and judged.blurred is some(span) {
-        is_paired = world.heights.any(height => {
-          span.base <= height <= span.top and world.nearest(height)?.0 == time
-        })
-
-        expect not is_paired or not single.has_match(alone[i])
-      }
-    }
-  }
-}
-
-fn without_some_weights(world: World, seed: u32) -> World {
-  var rng = random.new(seed ^ 0x0f0f_0f0f)
-  World { ..world, unweighted: world.heights.filter(_ => rng.chance(0.1)) }
-}
-
-test "losing weights only leaves a layer too thin if they were all far from it" (seed: u32) {
-  world = without_some_weights(world_of_each_kind(seed), seed)
-  found = program(world)
-  expect found == model(world)
-  for judged in found.filter(each => each.verdict.word == "too_thin") {
-    Span { base, top, .. } = judged.balloon
-    expect world.unweighted.all(height => max(base - height, height - top) > world.max_shift)
-  }
-}
-
-test "the random retrievals have every verdict of one scan in them, and joined layers" {
-  var seen = Set<Verdict>(), joined = 0
-  for seed in 0..200 {
-    world = world_with_prior(u32(seed))
-    found = program(world)
-    seen.extend(found.map(judged => judged.verdict))
-    if found.size > spans(world.air).size {
-      expect found == model(world)
-      joined += 1
-    }
-  }
-
-  expect Verdict.all.all(verdict => verdict is :mixed_scans | :hidden or seen.has(verdict))
-
-  expect joined >= 5
-}
-
-test "a joined layer can be confused with the prior's" {
-  world = world_with_prior(337)
-  found = program(world)
-  expect found.size > spans(world.air).size and found.last()?.verdict == Verdict.confused
-  expect found == model(world)
-}
-
-// The instrument has one scan, which is just what its weights and any prior say, plus this error.
-fn perfect(world: World, error: Int = 0) -> World {
-  scan = Map.of(world.heights, height => {
-    (height, world.blur(height, source => at(world.air, source)).map(value => value + error))
-  })
-
-  World { ..world, scans: Map.of_pairs([(0, scan)]) }
-}
-
-test "a retrieval that reports what its kernels and prior say has every layer" (seed: u32) {
-  world = perfect(world_with_prior(seed))
-  found = program(world)
-  expect found == model(world)
-  for judged in found {
-    expect judged.ground == if judged.verdict == :confused { none } else { judged.blurred }
-    expect (world.verdict_by_readings(judged) == :detected) == (judged.blurred is not none)
-    expect judged.verdict != :hidden
-  }
-}
-
-test "an instrument with the right shape is never blamed, however much a ground layer has to warm" (
-  seed: u32,
-) {
-  world = stricter(perfect(each(random_world(seed), world_with_prior(seed)), each(0, 300)), seed)
-  found = program(world)
-  expect found.all(judged => judged.verdict is not :missed | :displaced)
-  expect found == model(world)
-}
-
-test "a retrieval that repeats its prior is only matched where the balloon's layer is" (seed: u32) {
-  usual = world_with_prior(seed)
-  scan = Map.of(usual.heights, height => (height, usual.prior_at(height)))
-  world = World { ..each(usual, stricter(usual, seed)), scans: Map.of_pairs([(0, scan)]) }
-  found = program(world)
-  for judged in found.filter(each => each.verdict is :detected | :displaced) {
-    expect judged.ground is some(span) and share_air(span, judged.balloon)
-  }
-
-  expect found == model(world)
-}
-
-// Returns the verdicts with a whole prior, and again with a shorter one or a limit on the response.
-// The world is the one with the whole prior.
-fn with_less_of_a_retrieval(seed: u32) -> (World, List<Judged>, List<Judged>) {
-  world = world_with_prior(seed)
-  var retrieval = world.retrieval else panic("it has a prior"), rng = random.new(~seed)
-  retrieval.min_response = none
-  whole = World { ..world, retrieval }
-
-  cut = step * rng.between(10, 60)
-  match rng.below(3) {
-    0 => retrieval.prior.retain((height, _) => height <= cut)
-    1 => retrieval.prior.retain((height, _) => height >= cut)
-    else => retrieval.min_response = rng.between(0, 10)
-  }
-
-  (whole, program(whole), program(World { ..world, retrieval }))
-}
-
-test "a short prior or a weak response never makes a judged layer too thin or missed" (seed: u32) {
-  (whole, before, after) = with_less_of_a_retrieval(seed)
-  for i, judged in after {
-    if judged.verdict.word == "too_thin" { expect before[i].blurred is none }
-    if judged.verdict == :missed and judged.blurred is some(miss) {
-      expect before.all(
-        earlier => not whole.has_match(earlier)
-          or not (earlier.blurred is some(span) and share_air(span, miss))
-      )
-    }
-  }
-}
-
-test "even if the layer only shows at a height that the prior stops short of" {
-  (_, before, after) = with_less_of_a_retrieval(136)
-  expect before[4].blurred is not none and after[4].verdict == :near_excluded
-}
-
-test "a blurred layer may run on into a height with no prior" {
-  world = world_with_prior(each(169, 255, 708))
-  expect program(world) == model(world)
 }
