@@ -65,7 +65,7 @@ test "a height within reach below the launch takes the last reading there" {
   expect ascent.at(100.001, reaching) fails :above_burst
 }
 
-test "the reach is no help if the launch has no reading, however near the next one is" {
+test "the launch reach is no help if the launch has no reading, however near the next one is" {
   ascent = Ascent("a", [row(0, 10, none), row(1, 11, each(some(8), none))])
   expect ascent.at(9, reaching) fails :below_launch
   expect ascent.at(10, reaching) fails :in_gap

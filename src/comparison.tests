@@ -222,7 +222,9 @@ test "every height has the outcome that a slow model gives it" (seed: u32) {
   expect_outcomes_of_model(rows, channels, each(0, 9.999, 10), none)
 }
 
-test "and so it has with kernels and a prior" (seed: u32) {
+test "with kernels and a prior, every height has the outcome that a slow model gives it" (
+  seed: u32,
+) {
   var rng = random.new(seed)
   rows = random_flight(edit rng)
   channels = as_kernels(edit rng, random_channels(edit rng, lowest_weight: -1))

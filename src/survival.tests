@@ -207,7 +207,7 @@ test "a clear rise that the instrument lacks is a miss, however ragged the air i
   expect_clear_rises_are_missed(seed)
 }
 
-test "even if the steps that add most to it don't survive without their neighbours" {
+test "a clear rise is a miss, even if the steps that add most to it need their neighbours to survive" {
   expect_clear_rises_are_missed(52_420_864)
 }
 

@@ -111,7 +111,7 @@ test "a displaced layer isn't missed because an excluded height cuts the instrum
   expect verdicts(layer_at(500, 700), gentle, lacks: 1000) == [:near_excluded]
 }
 
-test "nor because it cuts the blurred one short" {
+test "a displaced layer isn't missed because an excluded height cuts the blurred one short" {
   expect verdicts(layer_at(200, 1800), layer_at(1500, 1800)) == [:displaced]
   expect verdicts(layer_at(200, 1800), layer_at(1500, 1800), lacks: 1400) == [:near_excluded]
 }
