@@ -4,23 +4,18 @@
 Each ascent has one deep inversion. The instrument reads 0.3 C too warm, and on alternate ascents
 doesn't see the inversion. Pass a number of days to try a larger size.
 """
-import csv
-import io
 import math
-import os
 import random
-import subprocess
 import sys
-from datetime import datetime, timedelta
+
+from records import (
+    BALLOON, PROFILES, SECONDS_BETWEEN_ASCENTS, WEIGHTS, judged, profile_rows, stamp, table, write,
+)
 
 DAYS = int(sys.argv[1]) if len(sys.argv) > 1 else 10
 LEVELS = range(0, 5800, 100)
-START = datetime(2026, 1, 1)
+SCAN_SECONDS = range(0, SECONDS_BETWEEN_ASCENTS, 120)
 random.seed(1)
-
-
-def stamp(seconds):
-    return (START + timedelta(seconds=seconds)).isoformat() + "Z"
 
 
 def air(height, has_inversion):
@@ -34,54 +29,37 @@ def weights(level):
     return [(source, math.exp(-(((source - level) / width) ** 2) / 2)) for source in sources]
 
 
-def ground_profile(has_inversion):
-    return [
-        sum(w * air(source, has_inversion) for source, w in weights(level))
-        / sum(w for _, w in weights(level))
-        + 0.3
-        for level in LEVELS
-    ]
+def reading(level, has_inversion):
+    blend = weights(level)
+    blurred = sum(w * air(source, has_inversion) for source, w in blend) / sum(w for _, w in blend)
+    return f"{blurred + 0.3:.2f}"
 
 
-def write_inputs():
-    with open("weights.csv", "w") as out:
-        out.write("height_m,source_height_m,weight\n")
-        for level in LEVELS:
-            out.writelines(f"{level},{source},{w}\n" for source, w in weights(level))
-
-    profiles = [ground_profile(True), ground_profile(False)]
-    with open("balloon.csv", "w") as balloon, open("ground.csv", "w") as ground:
-        balloon.write("ascent,time,altitude_m,latitude,longitude,temperature_c\n")
-        ground.write("time,height_m,temperature_c\n")
-        for ascent in range(2 * DAYS):
-            launch = ascent * 43_200
-            for second in range(6000):
-                temperature = air(second * 5, True) + random.gauss(0, 0.1)
-                balloon.write(
-                    f"{ascent},{stamp(launch + second)},{second * 5},"
-                    f"50,{8 + second * 1e-4:.4f},{temperature:.2f}\n"
-                )
-            for second in range(0, 43_200, 120):
-                time = stamp(launch + second)
-                readings = zip(LEVELS, profiles[ascent % 2])
-                ground.writelines(f"{time},{level},{value:.2f}\n" for level, value in readings)
+def balloon_rows():
+    for ascent in range(2 * DAYS):
+        for second in range(6000):
+            height, longitude = 5 * second, f"{8 + second * 1e-4:.4f}"
+            temperature = air(height, True) + random.gauss(0, 0.1)
+            yield ascent, stamp(ascent, second), height, 50, longitude, f"{temperature:.2f}"
 
 
-def table(name):
-    command = [os.environ["PROGRAM"], "balloon.csv", "ground.csv", "weights.csv", "--csv", name]
-    command += "--latitude 50 --longitude 8 --altitude 0".split()
-    printed = subprocess.run(command, check=True, stdout=subprocess.PIPE, text=True).stdout
-    return list(csv.DictReader(io.StringIO(printed)))
+def ground_rows():
+    scans = [{level: reading(level, sees_it) for level in LEVELS} for sees_it in (True, False)]
+    for ascent in range(2 * DAYS):
+        yield from profile_rows(ascent, SCAN_SECONDS, scans[ascent % 2])
 
 
-write_inputs()
+write("balloon.csv", BALLOON, balloon_rows())
+write("ground.csv", PROFILES, ground_rows())
+write("weights.csv", WEIGHTS, ((level, *term) for level in LEVELS for term in weights(level)))
+inputs = "balloon.csv ground.csv weights.csv"
 
-bias = table("bias")
+bias = table("bias", inputs)
 assert [int(row["compared"]) for row in bias] == [2 * DAYS] * len(LEVELS)
 for row in bias[:6]:
     assert abs(float(row["bias_c"]) - 0.3) < 0.05, row
 
-judged = [row for row in table("layers") if row["verdict"] not in ("too_thin", "not_assessed")]
-assert [row["verdict"] for row in judged] == ["detected", "missed"] * DAYS, judged
-for row in judged:
+layers = judged(table("layers", inputs))
+assert [row["verdict"] for row in layers] == ["detected", "missed"] * DAYS, layers
+for row in layers:
     assert 900 < float(row["balloon_base_m"]) < float(row["balloon_top_m"]) < 1400, row

@@ -4,33 +4,19 @@
 The ascents are full-sized and noisy, so each has hundreds of thin layers at --min-rise 0.2, and the
 weights are finely spaced. Pass a number of ascents to try a larger size.
 """
-import csv
-import io
 import math
-import os
 import random
 import resource
-import subprocess
 import sys
-from datetime import datetime, timedelta
+
+from records import BALLOON, PROFILES, WEIGHTS, profile_rows, stamp, table, write
 
 ASCENTS = int(sys.argv[1]) if len(sys.argv) > 1 else 30
 LEVELS = range(0, 5800, 100)
-START = datetime(2026, 1, 1)
-
-
-def stamp(ascent, seconds):
-    return (START + timedelta(hours=12 * ascent, seconds=seconds)).isoformat() + "Z"
 
 
 def air(height):
     return 10 - 0.0065 * min(height, 11_000) + min(max(height - 1000, 0), 300) * 0.025
-
-
-def write(name, header, rows):
-    with open(name, "w") as out:
-        out.write(header + "\n")
-        out.writelines(",".join(map(str, row)) + "\n" for row in rows)
 
 
 def write_balloon(name, lacking=()):
@@ -42,16 +28,13 @@ def write_balloon(name, lacking=()):
         for second in range(6000)
         if 5 * second not in lacking
     )
-    write(name, "ascent,time,altitude_m,latitude,longitude,temperature_c", rows)
+    write(name, BALLOON, rows)
 
 
 def write_profiles(name, seconds, heights):
-    rows = (
-        (stamp(ascent, seconds), height, f"{air(height):.2f}")
-        for ascent in range(ASCENTS)
-        for height in heights
-    )
-    write(name, "time,height_m,temperature_c", rows)
+    profile = {height: f"{air(height):.2f}" for height in heights}
+    rows = (row for ascent in range(ASCENTS) for row in profile_rows(ascent, [seconds], profile))
+    write(name, PROFILES, rows)
 
 
 def kernel(level, reach):
@@ -64,7 +47,7 @@ def kernel(level, reach):
 
 def write_weights(name, levels, reach=10_000):
     rows = (row for level in levels for row in kernel(level, reach))
-    write(name, "height_m,source_height_m,weight", rows)
+    write(name, WEIGHTS, rows)
 
 
 def processor_time():
@@ -74,11 +57,9 @@ def processor_time():
 
 
 def run(arguments):
-    command = [os.environ["PROGRAM"], *arguments.split(), "--csv", "bias", "--min-rise", "0.2"]
-    command += "--latitude 50 --longitude 8 --altitude 0".split()
     before = processor_time()
-    printed = subprocess.run(command, check=True, stdout=subprocess.PIPE, text=True).stdout
-    return processor_time() - before, list(csv.DictReader(io.StringIO(printed)))
+    rows = table("bias", f"{arguments} --min-rise 0.2")
+    return processor_time() - before, rows
 
 
 def expect_as_quick(whole, reason, partial):
