@@ -1,27 +1,44 @@
 # profile-match
 
-Compares weather balloon ascents with a ground instrument's temperature profiles, and separates real
-disagreement from detail that the instrument could never see. It pairs each height by time and
-distance, blurs the balloon data with the instrument's own weights, and reports the bias by height
-and what became of each layer in which temperature rises with height.
+This command checks a ground instrument's temperature profiles against weather balloon ascents. A balloon
+measures fine detail as it rises and drifts, but the instrument sees a blurred picture of the air overhead.
+Comparing the two directly would blame the instrument for detail that it could never see.
+
+So the command pairs each height by time and distance, and blurs the balloon's data with the instrument's own
+weights. It then reports the instrument's bias at each height. It also finds each *layer* in which temperature
+rises with height, and says whether the instrument detected it, displaced it or missed it, or whether it was
+too thin to see.
 
 ## Running it
+You need three CSV files: the balloon's record, the instrument's record, and the instrument's weights. The
+folder example/ has made-up ones. Run this from the top of the project, where the three options say where the
+instrument stands:
 
     stet build
     tmp/main example/balloon.csv example/ground.csv example/weights.csv \
       --latitude 52.21 --longitude 14.12 --altitude 110
 
-The three options say where the instrument stands. That prints [example/report.txt](example/report.txt),
-from made-up data. Add `--csv bias`, `--csv layers` or `--csv heights` for one table as CSV. The last
-has a row for every height of every ascent, with its pair or the reason it was excluded.
+That prints [example/report.txt](example/report.txt). It has the bias by height, then the heights that were
+excluded and why, and it ends with the layers:
 
-For a retrieval, give its averaging kernels as the weights, and its prior:
+    Of 4 layers: 1 detected, 1 displaced, 1 missed, 1 too_thin, 0 not_assessed.
+    ascent  verdict                balloon              blurred               ground  shift_m  reason
+    night   detected       0..250 m +5.000      0..400 m +3.100      0..400 m +3.040   -3.077
+    night   too_thin     900..950 m +1.200                                                     vanishes when blurred
+    night   displaced  1500..1700 m +4.000  1400..1800 m +2.537  1600..2000 m +1.870  260.343
+    noon    missed       500..700 m +3.500    400..800 m +1.756
+
+Add `--csv bias`, `--csv layers` or `--csv heights` to get one table as CSV. The last has a row for every
+height of every ascent, with its pair or the reason that it was excluded.
+
+Some instruments make a *retrieval*, which starts from an expected profile, its *prior*, and moves towards
+what it measures. For one of those, give its averaging kernels as the weights, and its prior too:
 
     tmp/main example/balloon.csv example/ground.csv example/kernels.csv \
       --latitude 52.21 --longitude 14.12 --altitude 110 \
       --prior example/prior.csv --min-response 0.5 --launch-reach 5
 
-That prints [example/report-with-prior.txt](example/report-with-prior.txt).
+That prints [example/report-with-prior.txt](example/report-with-prior.txt). These are the other options:
 
 | Option | Default | Meaning |
 |-|-|-|
@@ -36,12 +53,12 @@ That prints [example/report-with-prior.txt](example/report-with-prior.txt).
 | `--tolerance` | 100 | how far a layer's centre may move and be detected, in metres |
 | `--max-shift` | 500 | how far its middle may move and be displaced, in metres |
 
-It exits with 1 for a file that's unreadable or damaged, 2 for a wrong option, and 3 if output was
+The command exits with 1 for a file that's unreadable or damaged, 2 for a wrong option, and 3 if output was
 lost. A year of data (730 ascents and 15 million ground readings) takes a few seconds and 600 MB,
 or about 700 MB with a prior for every scan. Excluded heights add little to that, but see the limits.
 
 ## The files
-Each is CSV with a header. Rows and columns may be in any order, and other columns are ignored.
+Each file is CSV with a header. Rows and columns may be in any order, and other columns are ignored.
 Times look like `2026-01-15T11:00:00Z`, or have an offset. A blank or `NaN` is a missing measurement.
 A temperature of -99 or less, or 99 or more, is refused, since it's likely to be a fill value.
 
@@ -113,147 +130,142 @@ height with no weights is within `--max-shift` of its base or top.
 Noise or small dips can cut a deep inversion into layers that are each too thin. If they survive
 together, they get one more row, whose reason is `joins several thin layers`.
 
+[NOTES.md](NOTES.md) has the finer rules.
+
 ## Limits
-- **A layer that only shows with a neighbour's help can be a miss.** Two layers of 2 C, at 1,000-1,100 m
-  and 1,180-1,230 m, can blur into a rise of 1.8 C. The first is the miss, though by itself in cooling
-  air it would blur to 0.3 C.
-- **Weights are points, not slabs of air.** With sources 50 m apart, a spike of 3 C in one reading can be
-  missed if it's on a source, and too thin if it's 20 m higher. A gap between two sources doesn't
-  exclude the height.
-- **A layer that an excluded height cuts short is judged by what's left,** so an exclusion can turn
-  displaced into detected, or the reverse.
-- **An exclusion that cuts a single scan's layer short may leave a miss.** Say that the blurred layer is
-  at 200-400 m, and one of two paired scans warms by 0.8 C from 600 to 1,000 m. That's not assessed, but
-  it's a miss if 900 m is excluded.
-- **Any weight above the burst or in a gap excludes a height,** however small it is, prior or not. So
-  kernels with long tails can lose a whole ascent to one gap, unless you trim them.
-- **A prior that has the real layer can earn a detection.** If the layer survives, an instrument that only
-  repeats its prior can't be told from one that sees it. Any overlap with the balloon's layer is enough.
-- **Only the prior's one match can confuse a layer.** Its other layers don't, and nor does a rise of less
-  than `--min-ground-rise`, though they can still move the blurred layer or the instrument's. When the match
-  does confuse it, a perfect instrument can lose its detection, and a blind one is spared its miss.
-- **A high `--min-ground-rise` excuses a blind instrument too.** If it's 1, a layer that blurs to 0.8 C can
-  be detected by an instrument that overstates it, but never missed. Two layers with a dip of 0.7 C between
-  them can be hidden too, unless an excluded height parts them. So the counts lean towards detections.
-- **A wiggle can still be matched,** if no ground layer overlaps the blurred one, or if the wiggle does too
-  and its middle is nearer. A layer's strength doesn't count.
-- **Missing weights further off than `--max-shift` can leave a layer too thin,** if it would only show there.
-  A height that neither the ground record nor the weights name doesn't count at all.
-- **Rounding can tip a layer that's right on a limit.** Temperatures are kept to 0.001 C. A layer that blurs
-  to just `--min-rise` or `--min-ground-rise` can be missed by an instrument that has 0.001 C less, even a
-  perfect one. A dip or a shift that's right on its limit can go either way too.
-- **A prior that changes during an ascent can bias and blame a perfect retrieval.** Every scan is compared
-  with the prior of the launch, and not with its own.
-- **Hundreds of thin layers in air that doesn't cool are slow,** with finely spaced weights. With 0.1 C of
-  noise, `--min-rise 0.2` and 1,000 sources for each height, a year of air that's even for 6 km takes a few
-  minutes. An exclusion in a deep inversion, or a prior that stops short, can double or triple a run's time.
-- **Other implausible records are used,** such as a fill value of -88.8 or 0, or a last row that's cut
-  off inside its number.
+These follow from the rules, but can mislead you with no warning, or stop a run.
+
+### A file is refused
 - **Some real records are refused:** a balloon that sinks over 1,000 m and recovers, two or more false
   low altitudes in a row, and air that really is -99 C or colder. One such ascent or reading refuses the
   whole file, so remove those rows or blank their values.
+- **One flight can refuse the whole file in two more ways.** One is an ascent with no altitudes, as from a
+  failed sonde. The other is a row every second across a leap second, which is called two rows for the next
+  midnight.
+- **Weights whose sum is exactly 1% of their sizes can be refused,** with no prior, as 5.05 and -4.95 are.
+  Any whose sum is less than that always are.
+
+### Bad data is used
+- **Other implausible records are used,** such as a fill value of -88.8 or 0, or a last row that's cut
+  off inside its number.
 - **Some false climbs aren't refused.** Two flights under one name pass if the fall between them, or the
   second climb, is 1,000 m or less, or if just one row shows that fall and it's taken for a glitch. A false
   high altitude passes if it's out by about 1,000 m or less, or if the balloon climbs no more than
   1,000 m after it. The climb is then lost up to that altitude.
 
-[NOTES.md](NOTES.md) has the open questions and the finer rules.
+### A height is excluded, or its bias is misleading
+- **Any weight above the burst or in a gap excludes a height,** however small it is, prior or not. So
+  kernels with long tails can lose a whole ascent to one gap, unless you trim them.
+- **A blend can take in a reading from long before the launch, or from far away.** The limits on time and
+  distance only apply to the height that's compared, and not to its sources. So a sonde that read 20 C indoors
+  at 0 m, half an hour before its launch from 0.1 m, biases every height with weight at 0 m.
+- **A prior that changes during an ascent can bias and blame a perfect retrieval.** Every scan is compared
+  with the prior of the launch, and not with its own.
+
+### The instrument gets more credit than it earned
+- **A detection says nothing of a layer's strength.** A ground layer of 0.5 C can detect a blurred one of 10 C.
+- **A step between two scans can earn a detection.** If the later scan is warmer throughout, the paired
+  readings can have a layer that neither scan has.
+- **Raising `--min-ground-rise` can earn a detection,** when that joins two ground layers. A layer that the
+  instrument missed between them is then matched with the two together.
+- **A high `--min-ground-rise` excuses a blind instrument too.** If it's 1, a layer that blurs to 0.8 C can
+  be detected by an instrument that overstates it, but never missed. Two layers with a dip of 0.7 C between
+  them can be hidden too, unless an excluded height parts them. So the counts lean towards detections.
+- **A prior that has the real layer can earn a detection.** If the layer survives, an instrument that only
+  repeats its prior can't be told from one that sees it. Any overlap with the balloon's layer is enough.
+
+### The instrument gets more blame than it earned
+- **A layer that only shows with a neighbour's help can be a miss.** Two layers of 2 C, at 1,000-1,100 m
+  and 1,180-1,230 m, can blur into a rise of 1.8 C. The first is the miss, though by itself in cooling
+  air it would blur to 0.3 C.
+- **An exclusion that cuts a single scan's layer short may leave a miss.** Say that the blurred layer is
+  at 200-400 m, and one of two paired scans warms by 0.8 C from 600 to 1,000 m. That's not assessed, but
+  it's a miss if 900 m is excluded.
+- **Rounding can tip a layer that's right on a limit.** Temperatures are kept to 0.001 C. A layer that blurs
+  to just `--min-rise` or `--min-ground-rise` can be missed by an instrument that has 0.001 C less, even a
+  perfect one. A dip or a shift that's right on its limit can go either way too.
+
+### A verdict can go either way
+- **A wiggle can still be matched,** if no ground layer overlaps the blurred one, or if the wiggle does too
+  and its middle is nearer. A layer's strength doesn't count.
+- **A layer that an excluded height cuts short is judged by what's left,** so an exclusion can turn
+  displaced into detected, or the reverse.
+- **Only the prior's one match can confuse a layer.** Its other layers don't, and nor does a rise of less
+  than `--min-ground-rise`, though they can still move the blurred layer or the instrument's. When the match
+  does confuse it, a perfect instrument can lose its detection, and a blind one is spared its miss.
+- **Weights are points, not slabs of air.** With sources 50 m apart, a spike of 3 C in one reading can be
+  missed if it's on a source, and too thin if it's 20 m higher. A gap between two sources doesn't
+  exclude the height.
+
+### A layer is called too thin, or isn't listed
+- **A strong layer can be too thin because it blurs into another.** Only the one that adds most to a blurred
+  layer is judged, even if the other adds several degrees and the instrument reports both.
+- **Missing weights further off than `--max-shift` can leave a layer too thin,** if it would only show there.
+  A height that neither the ground record nor the weights name doesn't count at all.
+- **A dropout between two sources can lose a layer,** with no row and no exclusion. No layer is traced across
+  a gap, and a gap only excludes a height if that height or one of its sources is in it.
+- **An inversion that only the instrument reports isn't listed,** however strong. It only shows in the bias.
+
+### A run is slow
+- **Hundreds of thin layers in air that doesn't cool are slow,** with finely spaced weights. With 0.1 C of
+  noise, `--min-rise 0.2` and 1,000 sources for each height, a year of air that's even for 6 km takes a few
+  minutes. An exclusion in a deep inversion, or a prior that stops short, can double or triple a run's time.
 
 ## What's proved, and what's tested
-The proofs start from the rows and the options as they were read, and end at the results before they're
-laid out. They hold for every run that finishes. That a run doesn't crash is only tested.
+What's *proved* is checked by the compiler for every possible input. The proofs start from the rows and the
+options as they were read, end at the results before they're laid out, and hold for every run that finishes.
+Reading the files, the printed output, and that a run doesn't crash are only tested. The ranges of the input,
+and the order of the readings and the priors, are checked on every run.
 
-Below, an ascent has *no bias* if each of its pairs has a bias of exactly 0.000. It isn't proved that a
-perfect instrument gets that, and it often doesn't: rounding can leave 0.001 C, and a change of prior
-during the ascent can leave much more. The limits above say what that can do to a verdict.
+**Nothing is made up where the balloon didn't measure.** It's proved that only readings on the way up are used,
+and that no height is compared if it or one of its sources is above the burst, in a gap, beyond the prior, or
+further below the launch than `--launch-reach`. A value between two readings is on the line between them. An
+ascent is refused for falling and climbing again exactly when the rule above says so, though the time in the
+message is only tested.
 
-**The climb and the pairs.** Proved:
-- An ascent that falls over 1,000 m and climbs over 1,000 m again gives no result, unless the fall is a
-  glitch in one row. No other is refused for that. The time in the message is only tested.
-- The launch is an ascent's first row, and the burst is its highest. The readings that are used are
-  just those on the way up, and of several at one height, the last.
-- The balloon *covers* a height if it has a reading there, or one on each side with no gap between them.
-  The value is then on the line between the two. It never covers a height above the burst. Below the
-  launch, it covers only those within `--launch-reach`, which take the reading at the launch if there is one.
-- An ascent's prior is the latest at or before its first row. A prior has a value just at the heights
-  that it spans, which is one of its temperatures or on the line between two neighbouring ones.
-- A height that has weights is compared exactly when the balloon covers it and all of its sources, and
-  passes it within `--max-distance`, and within `--max-time` of a ground reading. Those two limits don't
-  apply to the sources. Any prior has to span the height and its sources, and the response has to reach
-  any `--min-response`.
-- The ground reading that's used is the nearest in time, or the earlier of two.
-- A blurred value is the mean of the balloon's temperatures by that height's own weights, or for a kernel,
-  the prior plus the sum of weight × (balloon − prior), to the nearest thousandth. Which way a tie
-  goes is only tested, and so is scaling and rounding the weights in the file.
-- At each height, the compared and the excluded add up to the number of ascents. The reason for an
-  exclusion is true, but which of several true ones is given is only tested.
-- A height's bias and raw bias are the means over the pairs that were counted for it, and each
-  ascent's pair at that height is among those.
-- The pairs and the exclusions don't depend on `--min-ground-rise`.
+**Every height is accounted for.** It's proved that each height of each ascent is counted once, that it's compared
+whenever the data and the limits allow, and that otherwise the reason that's given is true. A pair has the ground
+reading that's nearest in time, and the latest prior at or before the launch. Working out distances, and which of
+several true reasons is given, are only tested.
 
-**Layers.** Proved:
-- Every layer's top is above its base, and at least `--min-rise` warmer. A balloon layer runs between
-  two readings and crosses no gap. A blurred or ground layer runs between two compared heights, has
-  their temperatures, and crosses no excluded height.
-- A ground layer warms by `--min-ground-rise`. The balloon's layers don't depend on that option. It's only
-  tested that the blurred and the joined layers don't, and that the option never makes a layer too thin.
-- The search for layers overlooks no rise of the size that it's asked for, in the blurred profile or the
-  ground's, unless an excluded height is in the way. That the balloon's layers are all found, and just
-  where a layer ends, are only tested.
-- A layer's centre in its own profile is never outside it.
+**The bias is what it says.** It's proved that a blurred value follows from the height's own weights and any prior,
+to the nearest thousandth of a degree, and that the bias and the raw bias are the means over the pairs that were
+counted. None of that depends on `--min-ground-rise`. Scaling and rounding the weights in the file, which way a
+tie is rounded, and the spread are only tested.
 
-**Verdicts.** A balloon layer *survives* if the weights make a rise of `--min-rise` between two heights of
-a blurred layer, in all of three ways: from the balloon's readings, from those with all other warming
-flattened out, and from the layer's own warming alone. With a prior, the last two use an even prior in
-place of the real one, and have to hold at the temperatures of both the layer's base and its top. Proved:
-- A layer is only detected, displaced or missed if it survives.
-- A layer doesn't survive in a blurred one whose weights all lie above it, or all below it, whatever
-  the prior is.
-- A layer that survives is never said to vanish. It's given a blurred layer, or else another layer that
-  survives with it is given one.
-- No two layers are given the same blurred one, which can only go to the one that adds most to it.
-- A joined layer has a blurred one to itself, in which no single layer survives. Choosing which
-  layers to join, and that a clear rise in ragged air is always judged, are only tested.
-- A blurred layer's *match* is the nearest ground layer that overlaps it, or else the nearest that's within
-  `--max-shift` and neither overlaps another blurred layer nor is nearer to one. Ground layers come from the
-  paired readings, so a match may be one that no single scan has.
-- If the paired readings rise by `--min-ground-rise` inside a blurred layer, any match overlaps that layer.
-- With a match, a layer is detected if the size of its shift is within `--tolerance`, and otherwise it's
-  displaced, unless it's confused or hidden. Working out the two centres and the shift is only tested.
-- If its blurred layer has no match, it's not assessed when exclusions could hide one, or when a scan
-  that's paired with it has one by itself. Otherwise it's missed, unless it's confused or hidden. Only such
-  a scan gives the reason "paired with more than one scan".
-- A verdict becomes "confused with a layer in the prior" exactly when the rule for that above says so, and
-  never without a prior. If every paired reading equals the ascent's prior, any layer that's detected or
-  displaced has a match that overlaps the balloon's layer.
-- Any other miss or displacement becomes "hidden by --min-ground-rise" exactly when the blurred values,
-  taken as the readings, have no match within `--tolerance`. That never happens unless the option is above
-  `--min-rise`.
-- Neither the paired readings nor a paired scan ever rises by `--min-ground-rise` inside a missed
-  blurred layer.
-- In an ascent with no bias, no layer is missed or displaced, whatever `--min-ground-rise` is. For a constant
-  bias, that's only tested.
-- A miss or a "too thin" has every height around it compared, and no verdict is withheld for excluded
-  heights in an ascent that has none. Which exclusions further off withhold a miss, and that no verdict
-  is withheld needlessly, are only tested.
-- Every height within `--max-shift` of a layer that's too thin has weights.
-- A layer isn't called too thin if it would show between two heights with weights, at or across an excluded
-  one, whatever a missing prior might have been. Where the balloon didn't measure all that the weights
-  reach, that's only tested.
-- Flattening leaves the layer as it is and no warming outside it, and changes nothing if there was
-  none. How much cooling it keeps beside other layers is only tested. So are the blurring of a
-  layer's own warming, how much it adds to a blurred layer, and whether two layers overlap and how far
-  apart they are.
+**The layers that are listed are really there.** It's proved that each warms by at least its limit, between two
+readings or two compared heights, and crosses no gap or excluded height of its own profile. No such rise is
+overlooked in the blurred profile or the ground's. That the balloon's layers are all found, just where a layer
+ends, and which thin layers are joined are only tested.
 
-**Only tested,** besides: reading the files, distances, the spread, and the output. Pairing, layer
-finding and every verdict are compared with slow models on random input, with and without a prior, and
-the verdicts with a higher `--min-ground-rise` or missing weights too. In air that's made from known
-inversions, a layer that's missed by itself is tested to be part of a miss among others. Random flights
-are judged again with readings taken away, which must not turn a judged layer into a "too thin", or one
-that was detected or displaced into a miss. They're also judged again from each scan alone, and with a
-shorter prior or a limit on the response. A perfect retrieval is run at full size, and its mean bias
-must be 0.000. That test has one prior for each ascent, and needs no value between two of the balloon's
-readings. Full-sized ascents are timed with and without exclusions of seven kinds.
+**The instrument isn't blamed for what it couldn't see.** A layer *survives* if the weights make a rise of
+`--min-rise` out of the measured air, and out of that layer by itself with an even prior. It's proved that only a
+layer that survives is detected, displaced or missed, and that no two layers are judged by the same blurred one.
+If every pair in an ascent has a bias of exactly 0.000, no layer is missed or displaced. That a perfect instrument
+gets that bias isn't proved, and rounding or a change of prior can spoil it, as the limits say. Some of the blurring
+of a layer by itself, and that a constant bias is never blamed, are only tested.
 
-**Checked as it runs:** the ranges of the input, and that a climb's heights, a height's ground
-readings, the priors and each one's heights are in order.
+**Each verdict follows the rules above.** It's proved that a layer gets the match that they describe, that it's
+detected or displaced by the size of its shift, and that it's confused or hidden exactly when they say so. A layer is
+never missed if the paired readings, or one paired scan, rise by `--min-ground-rise` inside its blurred layer. An
+instrument that only repeats its prior is only matched by a layer that overlaps the balloon's. Working out the
+shift, whether two layers overlap, and how far apart they are is only tested.
+
+**Missing data doesn't pass for a miss or a thin layer.** It's proved that either verdict has every height around it
+compared. A layer that's too thin has weights at every height within `--max-shift`, and wouldn't show at or across
+an excluded height whose weights the balloon covered. No verdict is withheld for excluded heights in an ascent that
+has none. Which exclusions further off withhold a verdict, and that none does so needlessly, are only tested.
+
+The tests compare the pairing, the layers and every verdict with slow models on random input, with and without a
+prior. They also judge random flights again with data taken away, which must not make a judged layer too thin, or
+a miss of one that was matched. Scripts run the built program on full-sized records with known answers, and time
+it with and without seven kinds of exclusion.
+
+## Changing it
+These two commands have to pass, and `stet prove --list-claims` lists just what's proved:
+
+    stet prove --thorough
+    stet test --thorough --scripts
+
+Each file in src/ begins by saying what it's for. comparison.stet is a good place to start, since it pairs an
+ascent's heights and then has verdicts.stet judge its layers.

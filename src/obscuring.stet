@@ -43,8 +43,8 @@ pub spec fn may_be_obscured(scene: Scene, layer: Layer) -> Bool {
   Doubts(scene, ceiling).may_hide(scene, layer)
 }
 
-// Answers that for one layer after another. Blurring every level is slow, so this keeps the latest
-// doubts, which all the layers between the same two gaps can share.
+// Says whether each of a scene's layers may be obscured. Blurring every level is slow, so this
+// keeps the latest doubts, which all the layers between the same two gaps can share.
 pub type Obscurity {
   pub readonly scene: Scene,
   has_exclusions: Bool,
