@@ -199,7 +199,8 @@ pub fn judge_layers(scene: Scene) -> List<Finding> {
     invariant identical(obscurity.scene, scene) and findings.size == i
     invariant every finding in findings { supports(seen, finding) }
     invariant every k in 0..i {
-      if findings[k].verdict == :vanished { found[k] == :washed_out }
+      findings[k].blurred == (if found[k] is :becomes(layer) { some(layer) } else { none })
+        and if findings[k].verdict == :vanished { found[k] == :washed_out }
     }
 
     findings.push(
