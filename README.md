@@ -245,16 +245,17 @@ If every pair in an ascent has a bias of exactly 0.000, no layer is missed or di
 gets that bias isn't proved, and rounding or a change of prior can spoil it, as the limits say. Some of the blurring
 of a layer by itself, and that a constant bias is never blamed, are only tested.
 
-**Each verdict follows the rules above.** It's proved that a layer gets the match that they describe, that it's
+**Each verdict follows the rules above and in NOTES.md.** It's proved that a layer gets the match that they describe, that it's
 detected or displaced by the size of its shift, and that it's confused or hidden exactly when they say so. A layer is
 never missed if the paired readings, or one paired scan, rise by `--min-ground-rise` inside its blurred layer. An
 instrument that only repeats its prior is only matched by a layer that overlaps the balloon's. Working out the
 shift, whether two layers overlap, and how far apart they are is only tested.
 
 **Missing data doesn't pass for a miss or a thin layer.** It's proved that either verdict has every height around it
-compared. A layer that's too thin has weights at every height within `--max-shift`, and wouldn't show at or across
-an excluded height whose weights the balloon covered. No verdict is withheld for excluded heights in an ascent that
-has none. Which exclusions further off withhold a verdict, and that none does so needlessly, are only tested.
+compared. Every height within `--max-shift` of a layer that's too thin has weights. Nor would that layer show between
+two heights with weights, at or across an excluded one, though that's only tested where the weights reach air that
+the balloon didn't measure. No verdict is withheld for excluded heights in an ascent that has none. Which exclusions
+further off withhold a miss, and that no verdict is withheld needlessly, are only tested.
 
 The tests compare the pairing, the layers and every verdict with slow models on random input, with and without a
 prior. They also judge random flights again with data taken away, which must not make a judged layer too thin, or
