@@ -195,6 +195,7 @@ pub fn judge_layers(scene: Scene) -> List<Finding> {
   fine = balloon_layers(scene.ascent, scene.gap, scene.min_rise())
   found = fates(scene, fine, matcher.blurred)
   var obscurity = Obscurity(scene), findings = List<Finding>()
+  findings.reserve(fine.size)
   for i, balloon in fine {
     invariant identical(obscurity.scene, scene) and findings.size == i
     invariant every finding in findings { supports(seen, finding) }
